@@ -1,0 +1,26 @@
+// The band's old C module, legacy/drill.c. drill.c, beside this file, answers the port by calling
+// it.
+import ./geometry { Counts, Length, Move, Point, SquaredDistance }
+
+// Two players who come too close. They are positions in a list of moves, and `first` is the lower.
+pub data ClosePass {
+  first: Size,
+  second: Size,
+  gap: Length,             // at their closest, rounded down
+  tenths_of_counts: Size,  // when they're closest
+}
+
+pub port Drill {
+  // Returns each move's stride, rounded up, so that one that's over a limit never looks within it.
+  strides(moves: [Move], counts: Counts) readonly -> List<Size>
+
+  // Returns a table with a row for each start and a column for each spot, one row after another.
+  squared_distances(starts: [Point], spots: [Point]) readonly -> List<SquaredDistance>
+
+  // Returns the pairs that come closer than the clearance, in order of `first` and then `second`.
+  close_passes(moves: [Move], clearance: Length, counts: Counts) readonly -> List<ClosePass>
+
+  // The old rule: each player in turn takes the nearest spot that's still free.
+  nearest_free_spots(starts: [Point], spots: [Point]) readonly -> List<Size>
+    require starts.size == spots.size
+}

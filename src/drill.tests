@@ -1,0 +1,58 @@
+// These tests call the real C code.
+import ./geometry { max_length }
+import ./samples { march, point }
+
+test "a stride is the distance over the counts, rounded up" {
+  moves = [march((0, 0), (3000, 4000)), march((0, 0), (5000, 1)), march((7, 7), (7, 7))]
+  expect Drill.strides(moves, 8) == [625, 626, 0]
+}
+
+test "the table of distances has a row for each start" {
+  expect Drill.squared_distances([point(0, 0), point(1, 0)], [point(3, 4), point(1, 0)])
+    == [25, 1, 20, 0]
+}
+
+test "two players whose paths cross at the same moment collide" {
+  moves = [march((0, 0), (8000, 8000)), march((0, 2000), (8000, 2000))]
+  expect Drill.close_passes(moves, 500, 16)
+    == [ClosePass { first: 0, second: 1, gap: 0, tenths_of_counts: 40 }]
+}
+
+test "two players whose paths cross at different moments don't" {
+  moves = [march((0, 0), (8000, 0)), march((7000, -1000), (7000, 7000))]
+  expect Drill.close_passes(moves, 500, 16).is_empty()
+}
+
+test "passing at exactly the clearance is allowed" {
+  moves = [march((0, 0), (8000, 0)), march((8000, 500), (0, 500))]
+  expect Drill.close_passes(moves, 500, 8).is_empty()
+  expect Drill.close_passes(moves, 501, 8)
+    == [ClosePass { first: 0, second: 1, gap: 500, tenths_of_counts: 40 }]
+}
+
+test "standing too close at the start or the end counts" {
+  moves = [march((0, 0), (0, 0)), march((300, 0), (9000, 0)), march((-9000, 0), (-400, 0))]
+  expect Drill.close_passes(moves, 500, 8) == [
+    ClosePass { first: 0, second: 1, gap: 300, tenths_of_counts: 0 },
+    ClosePass { first: 0, second: 2, gap: 400, tenths_of_counts: 80 },
+  ]
+}
+
+test "the longest possible moves don't overflow" {
+  far = max_length
+  moves = [march((-far, -far), (far, far)), march((far, far), (-far, -far))]
+  expect Drill.strides(moves, 1) == [282_842_713, 282_842_713]
+  expect Drill.close_passes(moves, far, 2)
+    == [ClosePass { first: 0, second: 1, gap: 0, tenths_of_counts: 10 }]
+}
+
+test "the old rule leaves the last player a sprint" {
+  starts = [point(20, 0), point(10, 0), point(0, 0)]
+  spots = [point(10, 0), point(20, 0), point(30, 0)]
+  expect Drill.nearest_free_spots(starts, spots) == [1, 0, 2]
+}
+
+test "empty lists have empty answers" {
+  expect Drill.strides([], 1).is_empty() and Drill.close_passes([], 1, 1).is_empty()
+  expect Drill.squared_distances([], []).is_empty() and Drill.nearest_free_spots([], []).is_empty()
+}

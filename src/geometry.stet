@@ -1,5 +1,6 @@
 // Places and moves on the field. Every length is a whole number of thousandths of the chart's unit,
 // so comparisons are exact, and a tie comes out the same way in C as it does here.
+part proofs/geometry
 
 // This is far larger than any field, and small enough that the arithmetic fits in 128 bits.
 pub const max_length = 100_000_000
@@ -16,3 +17,55 @@ pub data Point { x: Coordinate, y: Coordinate }
 
 // A straight march at a steady pace. The whole band sets off together and arrives together.
 pub data Move { from: Point, to: Point }
+
+pub fn Move.squared_length(self) -> SquaredDistance {
+  x = @to.x - @from.x
+  y = @to.y - @from.y
+  x * x + y * y
+}
+
+// Whether the move can be marched in `counts` strides, none of them longer than `limit`.
+pub fn Move.fits(self, limit: Length, counts: Counts) -> Bool {
+  reach = i128(limit * counts)
+  i128(@squared_length()) <= reach * reach
+}
+
+// The moment that's `elapsed / whole` of the way through a move.
+spec data Instant { elapsed: Int, whole: Int }
+
+// Where one coordinate is at that moment, multiplied by `whole` to keep it exact.
+spec fn position(from: Int, to: Int, now: Instant) -> Int {
+  from * (now.whole - now.elapsed) + to * now.elapsed
+}
+
+spec fn are_close_at(a: Move, b: Move, clearance: Int, now: Instant) -> Bool {
+  x = position(a.from.x, a.to.x, now) - position(b.from.x, b.to.x, now)
+  y = position(a.from.y, a.to.y, now) - position(b.from.y, b.to.y, now)
+  0 <= now.elapsed <= now.whole and x * x + y * y < clearance * clearance * now.whole * now.whole
+}
+
+// Whether two players are less than `clearance` apart at any moment, even between two counts.
+pub spec fn are_ever_close(a: Move, b: Move, clearance: Int) -> Bool {
+  any now: Instant { are_close_at(a, b, clearance, now) }
+}
+
+pub fn pass_too_close(a: Move, b: Move, clearance: Length) -> Bool {
+  claim result == are_ever_close(a, b, clearance)
+
+  // As `b` sees it, `a` starts at (x, y) and drifts in a straight line.
+  x = i128(a.from.x - b.from.x)
+  y = i128(a.from.y - b.from.y)
+  drift_x = i128(a.to.x - b.to.x) - x
+  drift_y = i128(a.to.y - b.to.y) - y
+
+  // After a fraction t of the move, the squared gap less the squared clearance is
+  // room - 2 * closing * t + drift * t * t. That's least at the start, at the end, or in between
+  // where t is closing / drift.
+  room = x * x + y * y - i128(clearance * clearance)
+  closing = -(x * drift_x + y * drift_y)
+  drift = drift_x * drift_x + drift_y * drift_y
+  proof closest_moment_decides(a, b, clearance, x, y, drift_x, drift_y)
+  if closing <= 0 { return room < 0 }
+  if closing >= drift { return room - 2 * closing + drift < 0 }
+  room * drift < closing * closing
+}

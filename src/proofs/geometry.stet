@@ -1,0 +1,103 @@
+// Why `pass_too_close` only has to look at one moment of a move.
+part of geometry
+
+// The parabola that `pass_too_close` describes, at t = elapsed / whole, times whole * whole.
+spec fn parabola(room: Int, closing: Int, drift: Int, elapsed: Int, whole: Int) -> Int {
+  room * whole * whole - 2 * closing * elapsed * whole + drift * elapsed * elapsed
+}
+
+spec fn dips_below_zero(room: Int, closing: Int, drift: Int) -> Bool {
+  if closing <= 0 { return room < 0 }
+  if closing >= drift { return room - 2 * closing + drift < 0 }
+  room * drift < closing * closing
+}
+
+proof fn no_other_moment_is_lower(room: Int, closing: Int, drift: Int, elapsed: Int, whole: Int) {
+  require drift >= 0, 0 <= elapsed <= whole, not dips_below_zero(room, closing, drift)
+  claim parabola(room, closing, drift, elapsed, whole) >= 0
+
+  spec height = parabola(room, closing, drift, elapsed, whole)
+  if closing <= 0 {
+    prove room * whole * whole >= 0 and closing * elapsed * whole <= 0
+    prove drift * elapsed * elapsed >= 0
+  } else if closing >= drift {
+    spec left = whole - elapsed
+    prove height
+      == (room - 2 * closing + drift) * whole * whole
+        + 2 * (closing - drift) * left * whole
+        + drift * left * left
+    prove (room - 2 * closing + drift) * whole * whole >= 0
+    prove (closing - drift) * left * whole >= 0 and drift * left * left >= 0
+  } else {
+    spec offset = drift * elapsed - closing * whole
+    prove drift * height == (room * drift - closing * closing) * whole * whole + offset * offset
+    prove (room * drift - closing * closing) * whole * whole >= 0 and offset * offset >= 0
+  }
+}
+
+proof fn lowest_point_is_below_zero(room: Int, closing: Int, drift: Int) {
+  require drift > 0, room * drift < closing * closing
+  claim parabola(room, closing, drift, closing, drift) < 0
+
+  prove parabola(room, closing, drift, closing, drift) == drift * (room * drift - closing * closing)
+}
+
+proof fn gap_is_a_parabola(
+  a: Move,
+  b: Move,
+  clearance: Int,
+  x: Int,
+  y: Int,
+  drift_x: Int,
+  drift_y: Int,
+  now: Instant,
+) {
+  require x == a.from.x - b.from.x, drift_x == a.to.x - b.to.x - x
+  require y == a.from.y - b.from.y, drift_y == a.to.y - b.to.y - y
+
+  spec room = x * x + y * y - clearance * clearance
+  spec closing = -(x * drift_x + y * drift_y)
+  spec drift = drift_x * drift_x + drift_y * drift_y
+  claim are_close_at(a, b, clearance, now)
+    == (0 <= now.elapsed <= now.whole
+      and parabola(room, closing, drift, now.elapsed, now.whole) < 0)
+}
+
+proof fn closest_moment_decides(
+  a: Move,
+  b: Move,
+  clearance: Int,
+  x: Int,
+  y: Int,
+  drift_x: Int,
+  drift_y: Int,
+) {
+  require x == a.from.x - b.from.x, drift_x == a.to.x - b.to.x - x
+  require y == a.from.y - b.from.y, drift_y == a.to.y - b.to.y - y
+
+  spec room = x * x + y * y - clearance * clearance
+  spec closing = -(x * drift_x + y * drift_y)
+  spec drift = drift_x * drift_x + drift_y * drift_y
+  claim are_ever_close(a, b, clearance) == dips_below_zero(room, closing, drift)
+
+  if dips_below_zero(room, closing, drift) {
+    if closing <= 0 {
+      prove are_close_at(a, b, clearance, Instant { elapsed: 0, whole: 1 })
+    } else if closing >= drift {
+      prove are_close_at(a, b, clearance, Instant { elapsed: 1, whole: 1 })
+    } else {
+      lowest_point_is_below_zero(room, closing, drift)
+      gap_is_a_parabola(a, b, clearance, x, y, drift_x, drift_y, Instant {
+        elapsed: closing,
+        whole: drift,
+      })
+    }
+  } else {
+    prove every now: Instant { not are_close_at(a, b, clearance, now) } by {
+      gap_is_a_parabola(a, b, clearance, x, y, drift_x, drift_y, now)
+      if 0 <= now.elapsed <= now.whole {
+        no_other_moment_is_lower(room, closing, drift, now.elapsed, now.whole)
+      }
+    }
+  }
+}

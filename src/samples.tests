@@ -1,5 +1,6 @@
 // Ways for the tests to build their inputs.
-import ./geometry { Coordinate, Move, Point }
+import ./geometry { Coordinate, Length, Move, Point }
+import ./transition { Player, Section, Spot, Transition }
 
 pub fn point(x: Coordinate, y: Coordinate) -> Point { Point { x, y } }
 
@@ -12,3 +13,23 @@ pub type Near = Int where -4 <= it <= 4
 pub data SmallMove { from: (Near, Near), to: (Near, Near) }
 
 pub fn SmallMove.full(self) -> Move { march((@from.0, @from.1), (@to.0, @to.1)) }
+
+// One player, and one spot in the same section, which is theirs if it's pinned.
+pub data Entry { section: Text = "trumpet", move: Move, is_pinned: Bool = false }
+
+// A transition of one count, so that a stride is as long as its move.
+pub fn transition_of(
+  entries: [Entry],
+  stride_limit: Length = 1000,
+  clearance: Length = 0,
+) -> Transition {
+  var players = List<Player>(), spots = List<Spot>()
+  for index, entry in entries {
+    section = Section { name: entry.section, stride_limit }
+    pinned_player: Size? = if entry.is_pinned { index } else { none }
+    players.push(Player { name: "P{index}", section, at: entry.move.from })
+    spots.push(Spot { section, at: entry.move.to, pinned_player })
+  }
+
+  Transition { players, spots, counts: 1, clearance }
+}

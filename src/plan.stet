@@ -1,0 +1,60 @@
+// Who goes where. Only this module can make or change a Plan, so every one keeps the rules below,
+// whichever code proposed it.
+import ./geometry { Move }
+import ./transition { Group, Transition }
+
+pub type Plan { pub readonly transition: Transition, pub readonly spot_of: List<Size> }
+  claim @transition.allows(@spot_of)
+
+// What that means for the spots: each receives exactly one player, who is from its section, and who
+// is the pinned player if it has one.
+pub proof fn every_spot_is_filled(plan: Plan, spot: Size) {
+  require spot < plan.transition.spots.size
+
+  spec wanted = plan.transition.spots[spot]
+  claim any player in 0..plan.transition.players.size {
+    plan.spot_of[player] == spot
+      and plan.transition.players[player].section == wanted.section
+      and (if wanted.pinned_player is some(pinned) { player == pinned })
+      and every other, taken in plan.spot_of {
+        if taken == spot { other == player }
+      }
+  }
+
+  pigeonhole_in_range(plan.spot_of, taken => taken, 0, plan.spot_of.size)
+}
+
+// An answer from the C module or from a search was wrong. That's a bug, whatever the chart says.
+pub table FailedCheck | message: LogLine {
+  invalid_plan        | "a plan didn't give every spot one player who may take it"
+}
+
+// Sends pinned players to their spots, and asks `choose` about the rest, a section at a time. It
+// answers with a position in the group's spots for each of the group's players.
+pub fn Plan.by_section(transition: Transition, choose: fn(Group) -> List<Size>) -> Plan {
+  claim if succeeds { result.transition == transition }
+
+  var chosen = Map<Size, Size>()
+  for index, spot in transition.spots {
+    if spot.pinned_player is some(player) { chosen[player] = index }
+  }
+
+  for group in transition.groups() {
+    for at, choice in choose(group) {
+      player = group.players.get(at) else fail FailedCheck.invalid_plan
+      chosen[player] = group.spots.get(choice) else fail FailedCheck.invalid_plan
+    }
+  }
+
+  var spot_of = List<Size>()
+  for player in 0..transition.players.size {
+    spot_of.push(chosen.get(player) else fail FailedCheck.invalid_plan)
+  }
+
+  if not transition.allows(spot_of) { fail FailedCheck.invalid_plan }
+  Plan { transition, spot_of }
+}
+
+pub fn Plan.move_of(self, player: Size) -> Move { @transition.move(player, @spot_of[player]) }
+
+pub fn Plan.moves(self) -> List<Move> { List.filled_by(@spot_of.size, player => @move_of(player)) }

@@ -1,0 +1,63 @@
+// The band's change from one picture to the next: where the players stand, and the spots to fill.
+// Players and spots are known by their positions in a Transition's lists.
+import ./geometry { Counts, Length, Move, Point }
+
+pub data Section { name: Text, stride_limit: Length }
+pub data Player { name: Text, section: Section, at: Point }
+pub data Spot { section: Section, at: Point, pinned_player: Size? = none }
+
+pub data Transition {
+  players: List<Player>,
+  spots: List<Spot>,
+  counts: Counts,
+  clearance: Length,  // No two players should be closer than this.
+}
+
+pub fn Transition.move(self, player: Size, spot: Size) -> Move {
+  Move { from: @players[player].at, to: @spots[spot].at }
+}
+
+pub fn Transition.may_take(self, player: Size, spot: Size) -> Bool {
+  @spots[spot].section == @players[player].section
+    and (@spots[spot].pinned_player is none or @spots[spot].pinned_player == player)
+}
+
+// Whether `spot_of` gives each player a spot of their own that they may take, with none left over.
+pub fn Transition.allows(self, spot_of: [Size]) -> Bool {
+  spot_of.size == @players.size
+    and spot_of.size == @spots.size
+    and (every player, spot in spot_of { spot < @spots.size and @may_take(player, spot) })
+    and (every player, spot in spot_of {
+      every other in 0..player { spot_of[other] != spot }
+    })
+}
+
+// One section's players and spots, apart from the pinned ones. Any of them may take any of these.
+pub data Group { section: Section, players: List<Size> = [], spots: List<Size> = [] }
+
+pub fn Transition.groups(self) -> List<Group> {
+  var by_section = Map<Text, Group>(), pinned = Set<Size>()
+  for index, spot in @spots {
+    if spot.pinned_player is some(player) {
+      pinned.add(player)
+    } else {
+      by_section.get_or_insert(spot.section.name, Group { section: spot.section }).spots.push(index)
+    }
+  }
+
+  for index, player in @players {
+    if pinned.has(index) { continue }
+    edit group = by_section.get_or_insert(player.section.name, Group { section: player.section })
+    group.players.push(index)
+  }
+
+  by_section.values()
+}
+
+pub fn Group.starts(self, transition: Transition) -> List<Point> {
+  @players.map(player => transition.players[player].at)
+}
+
+pub fn Group.ends(self, transition: Transition) -> List<Point> {
+  @spots.map(spot => transition.spots[spot].at)
+}

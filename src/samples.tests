@@ -33,3 +33,14 @@ pub fn transition_of(
 
   Transition { players, spots, counts: 1, clearance }
 }
+
+// Every order of the numbers below `size`, for tests that try all the possible answers.
+pub fn permutations(size: Size) -> List<List<Size>> {
+  var orders: List<List<Size>> = [[]]
+  for next in 0..size {
+    orders =
+      orders.flat_map(order => List.filled_by(next + 1, at => order[..at] + [next] + order[at..]))
+  }
+
+  orders
+}

@@ -27,6 +27,7 @@ pub proof fn every_spot_is_filled(plan: Plan, spot: Size) {
 // An answer from the C module or from a search was wrong. That's a bug, whatever the chart says.
 pub table FailedCheck | message: LogLine {
   invalid_plan        | "a plan didn't give every spot one player who may take it"
+  not_shortest        | "a longest stride couldn't be shown to be the shortest possible"
 }
 
 // Sends pinned players to their spots, and asks `choose` about the rest, a section at a time. It

@@ -1,4 +1,5 @@
 // Ways for the tests to build their inputs.
+import random
 import ./geometry { Coordinate, Length, Move, Point }
 import ./transition { Player, Section, Spot, Transition }
 
@@ -43,4 +44,16 @@ pub fn permutations(size: Size) -> List<List<Size>> {
   }
 
   orders
+}
+
+// Up to six players in two sections on a small grid, a few of them pinned, with tight limits.
+pub fn small_band(seed: u64) -> Transition {
+  var rng = random.new(seed)
+  entries = List.filled_by(rng.below(7), _ => Entry {
+    section: if rng.below(4) == 0 { "tuba" } else { "trumpet" },
+    move: march((rng.below(9), rng.below(9)), (rng.below(9), rng.below(9))),
+    is_pinned: rng.below(5) == 0,
+  })
+
+  transition_of(entries, stride_limit: rng.below(12), clearance: rng.below(4))
 }

@@ -1,6 +1,6 @@
 // The band's change from one picture to the next: where the players stand, and the spots to fill.
 // Players and spots are known by their positions in a Transition's lists.
-import ./geometry { Counts, Length, Move, Point }
+import ./geometry { Counts, Length, Move, Point, SquaredDistance }
 
 pub data Section { name: Text, stride_limit: Length }
 pub data Player { name: Text, section: Section, at: Point }
@@ -15,6 +15,10 @@ pub data Transition {
 
 pub fn Transition.move(self, player: Size, spot: Size) -> Move {
   Move { from: @players[player].at, to: @spots[spot].at }
+}
+
+pub fn Transition.squared_distance(self, player: Size, spot: Size) -> SquaredDistance {
+  @move(player, spot).squared_length()
 }
 
 pub fn Transition.may_take(self, player: Size, spot: Size) -> Bool {

@@ -1,0 +1,47 @@
+import ./samples { Entry, march, permutations, small_band, transition_of }
+
+fn file_of_three() -> Transition {
+  transition_of([20, 10, 0].map(x => Entry { move: march((x, 0), (x + 10, 0)) }))
+}
+
+test "a file shuffles along, and nobody sprints" {
+  expect shortest_strides(file_of_three()).spot_of == [0, 1, 2]
+}
+
+// The longest move of a section's unpinned players, so that a long pinned move can't hide a bad
+// one.
+fn longest_free_move(transition: Transition, spot_of: [Size], section: Str) -> Int {
+  var longest = 0
+  for player, index in spot_of {
+    spot = transition.spots[index]
+    if spot.section.name != section or spot.pinned_player is not none { continue }
+    from = transition.players[player].at
+    longest = max(longest, (spot.at.x - from.x).pow(2) + (spot.at.y - from.y).pow(2))
+  }
+
+  longest
+}
+
+test "it agrees with trying every way to fill the spots" (seed: u64) {
+  transition = small_band(seed)
+  plan = shortest_strides(transition)
+  rivals = permutations(transition.players.size).filter(rival => transition.allows(rival))
+  for section in ["trumpet", "tuba"] {
+    expect rivals.map(rival => longest_free_move(transition, rival, section)).min()
+      == longest_free_move(transition, plan.spot_of, section)
+  }
+}
+
+test "wrong distances from the C module can't pass off a worse plan" {
+  // These make the old rule's answer look free, or look like the best that's possible.
+  cost = each(0, 900)
+  Drill.squared_distances.answer_next([999, cost, 999, 999, 999, cost, cost, 999, 999])
+  expect shortest_strides(file_of_three()) fails FailedCheck.not_shortest
+}
+
+test "a crowd can't count a player twice" {
+  transition = file_of_three()
+  section = transition.players[0].section
+  expect Crowd { section, players: [2], squared_distance: 100 }.is_genuine(transition)
+  expect not Crowd { section, players: [2, 2], squared_distance: 101 }.is_genuine(transition)
+}

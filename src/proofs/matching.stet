@@ -1,0 +1,96 @@
+// Why a genuine crowd shows that no plan is shorter. It's the pigeonhole principle.
+part of matching
+
+spec fn Crowd.reaches(self, transition: Transition, spot: Size) -> Bool {
+  any player in @players {
+    player < transition.players.size
+      and spot < transition.spots.size
+      and transition.may_take(player, spot)
+      and transition.squared_distance(player, spot) < @squared_distance
+  }
+}
+
+spec fn Crowd.sends_one_far(self, transition: Transition, rival: [Size]) -> Bool {
+  any player in @players {
+    player < transition.players.size
+      and transition.players[player].section == @section
+      and transition.squared_distance(player, rival[player]) >= @squared_distance
+  }
+}
+
+spec fn Crowd.always_sends_one_far(self, transition: Transition) -> Bool {
+  every rival: List<Size> {
+    if transition.allows(rival) { @sends_one_far(transition, rival) }
+  }
+}
+
+proof fn too_few_near_spots(crowd: Crowd, transition: Transition, near_spots: [Size]) {
+  require every player in crowd.players {
+    player < transition.players.size and transition.players[player].section == crowd.section
+  }
+
+  require crowd.players.all_distinct(player => player), near_spots.size < crowd.players.size
+  require every spot in 0..transition.spots.size {
+    if crowd.reaches(transition, spot) { near_spots.has(spot) }
+  }
+
+  claim crowd.always_sends_one_far(transition)
+
+  prove every rival: List<Size> {
+    if transition.allows(rival) { crowd.sends_one_far(transition, rival) }
+  } by {
+    if not crowd.sends_one_far(transition, rival) {
+      prove every player in crowd.players { crowd.reaches(transition, rival[player]) } by {
+        prove rival[player] < transition.spots.size and transition.may_take(player, rival[player])
+        prove transition.squared_distance(player, rival[player]) < crowd.squared_distance
+      }
+
+      prove every player in crowd.players { near_spots.has(rival[player]) }
+      each_needs_a_spot(rival, crowd.players, near_spots)
+    }
+  }
+}
+
+proof fn each_needs_a_spot(rival: [Size], players: [Size], spots: [Size]) {
+  require rival.all_distinct(spot => spot), players.all_distinct(player => player)
+  require every player in players { player < rival.size and spots.has(rival[player]) }
+  claim players.size <= spots.size
+
+  spec taken = players.map(player => rival.get(player) else 0)
+  prove every i in 0..players.size {
+    every j in 0..i { taken[i] != taken[j] }
+  } by {
+    cases players[i] < players[j]
+  }
+
+  pigeonhole(taken, spot => spot, spots)
+}
+
+proof fn crowds_bound_every_rival(plan: Plan, crowds: [Crowd]) {
+  require every crowd in crowds { crowd.always_sends_one_far(plan.transition) }
+  require every player in 0..plan.spot_of.size { is_accounted_for(plan, crowds, player) }
+  claim is_shortest(plan)
+
+  prove every rival: List<Size> {
+    if plan.transition.allows(rival) {
+      every player in 0..plan.spot_of.size { is_no_shorter(rival, plan, player) }
+    }
+  } by {
+    prove every player in 0..plan.spot_of.size { is_no_shorter(rival, plan, player) } by {
+      if plan.transition.spots[plan.spot_of[player]].pinned_player == player {
+        pin_binds_every_rival(plan, rival, player)
+      } else {
+        prove is_accounted_for(plan, crowds, player)
+        prove every crowd in crowds { crowd.sends_one_far(plan.transition, rival) }
+      }
+    }
+  }
+}
+
+proof fn pin_binds_every_rival(plan: Plan, rival: [Size], player: Size) {
+  require plan.transition.allows(rival), player < plan.spot_of.size
+  require plan.transition.spots[plan.spot_of[player]].pinned_player == player
+  claim rival[player] == plan.spot_of[player]
+
+  pigeonhole_in_range(rival, spot => spot, 0, rival.size)
+}

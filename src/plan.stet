@@ -28,6 +28,7 @@ pub proof fn every_spot_is_filled(plan: Plan, spot: Size) {
 pub table FailedCheck | message: LogLine {
   invalid_plan        | "a plan didn't give every spot one player who may take it"
   not_shortest        | "a longest stride couldn't be shown to be the shortest possible"
+  wrong_passes        | "the C module's near collisions weren't the real ones"
 }
 
 // Sends pinned players to their spots, and asks `choose` about the rest, a section at a time. It

@@ -21,6 +21,10 @@ pub fn Transition.squared_distance(self, player: Size, spot: Size) -> SquaredDis
   @move(player, spot).squared_length()
 }
 
+pub fn Transition.is_within_limit(self, player: Size, spot: Size) -> Bool {
+  @move(player, spot).fits(@players[player].section.stride_limit, @counts)
+}
+
 pub fn Transition.may_take(self, player: Size, spot: Size) -> Bool {
   @spots[spot].section == @players[player].section
     and (@spots[spot].pinned_player is none or @spots[spot].pinned_player == player)

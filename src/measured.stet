@@ -1,0 +1,63 @@
+// A plan with the C module's measurements. Its list of close passes is checked here, since a
+// missing one could get someone hurt.
+import ./drill { ClosePass, Drill }
+import ./geometry { Length, Move, are_ever_close, pass_too_close }
+import ./plan { FailedCheck, Plan }
+
+pub type Measured {
+  pub readonly plan: Plan,
+  pub readonly strides: List<Size>,
+  pub readonly close_passes: List<ClosePass>,
+}
+  // A pair is listed exactly when there's a moment at which they're too close.
+  claim every first in 0..@plan.spot_of.size {
+    every second in first + 1..@plan.spot_of.size {
+      @close_passes.any(pass => pass.first == first and pass.second == second)
+        == are_ever_close(@plan.move_of(first), @plan.move_of(second), @plan.transition.clearance)
+    }
+  }
+
+pub fn Measured.of(take plan: Plan) -> Measured {
+  claim if succeeds { result.plan == old plan }
+
+  moves = plan.moves()
+  clearance = plan.transition.clearance
+  close_passes = Drill.close_passes(moves, clearance, plan.transition.counts)
+  if close_passes.map(pass => (pass.first, pass.second)) != close_pairs(moves, clearance) {
+    fail FailedCheck.wrong_passes
+  }
+
+  strides = Drill.strides(moves, plan.transition.counts)
+  Measured { plan, strides, close_passes }
+}
+
+fn close_pairs(moves: [Move], clearance: Length) -> List<(Size, Size)> {
+  claim every a in 0..moves.size {
+    every b in a + 1..moves.size {
+      result.has((a, b)) == are_ever_close(moves[a], moves[b], clearance)
+    }
+  }
+
+  var pairs = List<(Size, Size)>()
+  for first in 0..moves.size {
+    invariant every a in 0..moves.size {
+      every b in a + 1..moves.size {
+        pairs.has((a, b)) == (a < first and are_ever_close(moves[a], moves[b], clearance))
+      }
+    }
+
+    for second in first + 1..moves.size {
+      invariant every a in 0..moves.size {
+        every b in a + 1..moves.size {
+          pairs.has((a, b))
+            == ((a < first or (a == first and b < second))
+              and are_ever_close(moves[a], moves[b], clearance))
+        }
+      }
+
+      if pass_too_close(moves[first], moves[second], clearance) { pairs.push((first, second)) }
+    }
+  }
+
+  pairs
+}

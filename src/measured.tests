@@ -1,0 +1,21 @@
+import ./samples { Entry, march, transition_of }
+
+// The first two players meet head on, and the third is well clear of them.
+fn head_on() -> Plan {
+  moves = [march((0, 0), (80, 0)), march((80, 3), (0, 3)), march((0, 50), (30, 90))]
+  transition = transition_of(moves.map(move => Entry { move, is_pinned: true }), clearance: 5)
+  Plan.by_section(transition, _ => [])
+}
+
+test "a plan's strides and close passes are measured" {
+  measured = Measured.of(head_on())
+  expect measured.strides == [80, 80, 50]
+  expect measured.close_passes == [ClosePass { first: 0, second: 1, gap: 3, tenths_of_counts: 5 }]
+}
+
+test "a close pass that the C module misses, repeats or makes up is noticed" {
+  real = ClosePass { first: 0, second: 1, gap: 3, tenths_of_counts: 5 }
+  answers: List<List<ClosePass>> = [[], [real, real], [real, ClosePass { ..real, second: 2 }]]
+  Drill.close_passes.answer_next(answers[each(0..3)])
+  expect Measured.of(head_on()) fails FailedCheck.wrong_passes
+}

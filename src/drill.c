@@ -41,6 +41,23 @@ static ClosePassList drill_close_passes(MoveList moves, int64_t clearance, int64
   return passes;
 }
 
+// Counts the close passes of `first` and `second`, if they marched `a` and `b` in place of their moves.
+static int64_t count_passes(MoveList moves, size_t first, size_t second, dr_move a, dr_move b, int64_t clearance) {
+  int64_t count = dr_too_close(a, b, clearance);
+  for (size_t other = 0; other < moves.size; other++) {
+    if (other == first || other == second) continue;
+    dr_move move = old_move(moves.data[other]);
+    count += dr_too_close(a, move, clearance) + dr_too_close(b, move, clearance);
+  }
+  return count;
+}
+
+static int64_t drill_passes_saved_by_exchange(MoveList moves, int64_t first, int64_t second, int64_t clearance) {
+  dr_move a = old_move(moves.data[first]), b = old_move(moves.data[second]);
+  return count_passes(moves, first, second, a, b, clearance) -
+         count_passes(moves, first, second, (dr_move){a.from, b.to}, (dr_move){b.from, a.to}, clearance);
+}
+
 static IntList drill_nearest_free_spots(PointList starts, PointList spots) {
   dr_point *points = stet_allocate(spots.size * sizeof *points);
   bool *taken = stet_allocate(spots.size * sizeof *taken);

@@ -20,6 +20,12 @@ pub port Drill {
   // Returns the pairs that come closer than the clearance, in order of `first` and then `second`.
   close_passes(moves: [Move], clearance: Length, counts: Counts) readonly -> List<ClosePass>
 
+  // Returns how many fewer close passes there would be if two players traded spots. It's negative
+  // if there would be more.
+  passes_saved_by_exchange(moves: [Move], first: Size, second: Size, clearance: Length) readonly
+    -> Int
+    require first < second < moves.size
+
   // The old rule: each player in turn takes the nearest spot that's still free.
   nearest_free_spots(starts: [Point], spots: [Point]) readonly -> List<Size>
     require starts.size == spots.size

@@ -1,6 +1,6 @@
 // These tests call the real C code.
 import ./geometry { max_length }
-import ./samples { march, point }
+import ./samples { SmallMove, march, point }
 
 test "a stride is the distance over the counts, rounded up" {
   moves = [march((0, 0), (3000, 4000)), march((0, 0), (5000, 1)), march((7, 7), (7, 7))]
@@ -44,6 +44,20 @@ test "the longest possible moves don't overflow" {
   expect Drill.strides(moves, 1) == [282_842_713, 282_842_713]
   expect Drill.close_passes(moves, far, 2)
     == [ClosePass { first: 0, second: 1, gap: 0, tenths_of_counts: 10 }]
+}
+
+test "what an exchange saves agrees with counting again" (
+  a: SmallMove,
+  b: SmallMove,
+  others: List<SmallMove>,
+) {
+  before = [a.full()] + others.map(move => move.full()) + [b.full()]
+  last = before.size - 1
+  var after = copy before
+  after[0].to = before[last].to
+  after[last].to = before[0].to
+  expect Drill.passes_saved_by_exchange(before, 0, last, 2)
+    == Drill.close_passes(before, 2, 1).size - Drill.close_passes(after, 2, 1).size
 }
 
 test "the old rule leaves the last player a sprint" {

@@ -60,3 +60,26 @@ pub fn Plan.by_section(transition: Transition, choose: fn(Group) -> List<Size>) 
 pub fn Plan.move_of(self, player: Size) -> Move { @transition.move(player, @spot_of[player]) }
 
 pub fn Plan.moves(self) -> List<Move> { List.filled_by(@spot_of.size, player => @move_of(player)) }
+
+pub fn Plan.is_within_limit(self, player: Size) -> Bool {
+  @transition.is_within_limit(player, @spot_of[player])
+}
+
+// Two players may trade spots if each may take the other's, and can reach it within their limit.
+pub fn Plan.may_exchange(self, first: Size, second: Size) -> Bool {
+  @transition.may_take(first, @spot_of[second])
+    and @transition.may_take(second, @spot_of[first])
+    and @transition.is_within_limit(first, @spot_of[second])
+    and @transition.is_within_limit(second, @spot_of[first])
+}
+
+// This is the only way to change a plan.
+pub fn Plan.exchange(edit self, first: Size, second: Size) {
+  require first < @spot_of.size, second < @spot_of.size, @may_exchange(first, second)
+  claim @transition == old @transition
+  claim @spot_of == (old @spot_of)
+    .with_item_at(first, old @spot_of[second])
+    .with_item_at(second, old @spot_of[first])
+
+  @spot_of.swap(first, second)
+}

@@ -1,0 +1,102 @@
+// Repairs close passes by having two players of a section trade spots.
+import ./drill { Drill }
+import ./geometry { SquaredDistance }
+import ./plan { Plan }
+import ./transition { Section }
+
+pub data Exchange { first: Size, second: Size }
+
+// Whether everyone who has been sent to a different spot can reach it within their stride limit.
+// This is written from the coordinates, so that it shares nothing with the code's own test.
+pub spec fn pushes_nobody_too_far(before: Plan, after: Plan) -> Bool {
+  every index, player in after.transition.players {
+    to = after.transition.spots[after.spot_of[index]].at
+    reach = player.section.stride_limit * after.transition.counts
+    after.spot_of[index] == before.spot_of[index]
+      or (to.x - player.at.x) * (to.x - player.at.x) + (to.y - player.at.y) * (to.y - player.at.y)
+        <= reach * reach
+  }
+}
+
+// Makes exchanges until no single one would leave fewer close passes, and returns them in order.
+// Each one leaves fewer, so this comes to an end.
+pub fn repair(edit plan: Plan) -> List<Exchange> {
+  claim plan.transition == old plan.transition and pushes_nobody_too_far(old plan, plan)
+
+  var exchanges = List<Exchange>()
+  loop {
+    made = repair_round(edit plan)
+    if made.is_empty() { return exchanges }
+    exchanges.append(made)
+  }
+}
+
+fn repair_round(edit plan: Plan) -> List<Exchange> {
+  var made = List<Exchange>(), traded = Set<Size>(), moves = plan.moves()
+  for candidate in candidates(plan) {
+    // Lengthening is a last resort, and what's been done so far may have opened a gentler way.
+    if candidate.lengthens and not made.is_empty() { break }
+
+    Exchange { first, second } = candidate.exchange
+    if traded.has(first) or traded.has(second) { continue }  // The candidate is out of date.
+    if Drill.passes_saved_by_exchange(moves, first, second, plan.transition.clearance) <= 0 {
+      continue
+    }
+
+    plan.exchange(first, second)
+    moves = plan.moves()
+    traded.extend([first, second])
+    made.push(candidate.exchange)
+  }
+
+  made
+}
+
+data Candidate {
+  exchange: Exchange,
+  longer_move: SquaredDistance,  // of the two new ones
+  lengthens: Bool,               // whether it would make the section's longest stride longer
+}
+
+// Returns the exchanges that are allowed and that involve someone in a close pass, gentlest first.
+fn candidates(plan: Plan) -> List<Candidate> {
+  transition = plan.transition
+  var passes_close = List.filled(plan.spot_of.size, false)
+  for pass in Drill.close_passes(plan.moves(), transition.clearance, transition.counts) {
+    passes_close[pass.first] = true
+    passes_close[pass.second] = true
+  }
+
+  var found = List<Candidate>()
+  for group in transition.groups() {
+    longest = longest_move(plan, group.section)
+    for at, second in group.players {
+      for first in group.players[..at] {
+        if not (passes_close[first] or passes_close[second]) { continue }
+        if not plan.may_exchange(first, second) { continue }
+        longer_move = max(
+          transition.squared_distance(first, plan.spot_of[second]),
+          transition.squared_distance(second, plan.spot_of[first]),
+        )
+
+        found.push(Candidate {
+          exchange: Exchange { first, second },
+          longer_move,
+          lengthens: longer_move > longest,
+        })
+      }
+    }
+  }
+
+  found.sort_by(candidate => (candidate.lengthens, candidate.longer_move))
+  found
+}
+
+fn longest_move(plan: Plan, section: Section) -> SquaredDistance {
+  var longest: SquaredDistance = 0
+  for index, player in plan.transition.players {
+    if player.section == section { longest = max(longest, plan.move_of(index).squared_length()) }
+  }
+
+  longest
+}

@@ -1,0 +1,98 @@
+import ./geometry { Length, pass_too_close }
+import ./matching
+import ./old_rule
+import ./samples { Entry, march, small_band, transition_of }
+import ./transition { Transition }
+
+// A tuba stands in the way of the first of two trumpets, whose stride grows from 120 to 130 if they
+// trade spots.
+fn blocked(stride_limit: Length, is_pinned: Bool = false) -> Plan {
+  entries = [
+    Entry { move: march((0, 0), (120, 0)) },
+    Entry { move: march((20, 50), (120, 50)), is_pinned },
+    Entry { move: march((60, 0), (60, 0)), section: "tuba" },
+  ]
+
+  matching.shortest_strides(transition_of(entries, stride_limit, clearance: 3))
+}
+
+test "an exchange takes a player round someone who's in the way" {
+  var plan = blocked(stride_limit: 130)
+  expect repair(edit plan) == [Exchange { first: 0, second: 1 }] and plan.spot_of == [1, 0, 2]
+}
+
+test "it isn't made if it's past the stride limit" {
+  var plan = blocked(stride_limit: 129)
+  expect repair(edit plan).is_empty() and plan.spot_of == [0, 1, 2]
+}
+
+test "it isn't made with a pinned player" {
+  var plan = blocked(stride_limit: 130, is_pinned: true)
+  expect repair(edit plan).is_empty() and plan.spot_of == [0, 1, 2]
+}
+
+fn count_passes(transition: Transition, spot_of: [Size]) -> Int {
+  var count = 0
+  for a in 0..spot_of.size {
+    for b in 0..a {
+      first = transition.move(a, spot_of[a])
+      if pass_too_close(first, transition.move(b, spot_of[b]), transition.clearance) { count += 1 }
+    }
+  }
+
+  count
+}
+
+fn traded(spot_of: [Size], exchange: Exchange) -> List<Size> {
+  var after = copy spot_of
+  after.swap(exchange.first, exchange.second)
+  after
+}
+
+// Every exchange that keeps the rules and leaves fewer close passes, found by trying them all.
+fn helpful_exchanges(transition: Transition, spot_of: [Size]) -> List<Exchange> {
+  var helpful = List<Exchange>()
+  for second in 0..spot_of.size {
+    for first in 0..second {
+      after = traded(spot_of, Exchange { first, second })
+      if transition.allows(after)
+          and [first, second].all(player => transition.is_within_limit(player, after[player]))
+          and count_passes(transition, after) < count_passes(transition, spot_of) {
+        helpful.push(Exchange { first, second })
+      }
+    }
+  }
+
+  helpful
+}
+
+// How long the exchange would make its section's longest move, or 0 if that wouldn't grow.
+fn lengthened_to(transition: Transition, spot_of: [Size], exchange: Exchange) -> Int {
+  after = traded(spot_of, exchange)
+  var longest_before = 0, longest_after = 0
+  for index, player in transition.players {
+    if player.section != transition.players[exchange.first].section { continue }
+    longest_before = max(longest_before, transition.squared_distance(index, spot_of[index]))
+    longest_after = max(longest_after, transition.squared_distance(index, after[index]))
+  }
+
+  if longest_after > longest_before { longest_after } else { 0 }
+}
+
+test "each exchange helps and is as gentle as any, and none that helps is left" (seed: u64) {
+  transition = small_band(seed)
+
+  // The old rule's plans need more repairs, so they're a harder start.
+  for start in [matching.shortest_strides(transition), old_rule.nearest_free_spots(transition)] {
+    var plan = copy start, spot_of = copy start.spot_of
+    for exchange in repair(edit plan) {
+      helpful = helpful_exchanges(transition, spot_of)
+      expect helpful.has(exchange)
+      expect helpful.map(other => lengthened_to(transition, spot_of, other)).min()
+        == lengthened_to(transition, spot_of, exchange)
+      spot_of = traded(spot_of, exchange)
+    }
+
+    expect plan.spot_of == spot_of and helpful_exchanges(transition, spot_of).is_empty()
+  }
+}

@@ -1,0 +1,184 @@
+// Reads a chart, which is the arranger's file of sections and pictures. README.md has the format.
+import unicode
+import ./geometry { Coordinate, Counts, Length, Point, max_counts, max_length }
+import ./transition { Player, Section, Spot }
+
+// A picture after the first. It has as many spots for each section as that section has players.
+pub data Picture { title: Text, counts: Counts, spots: List<Spot> = [] }
+
+pub data Chart {
+  clearance: Length,
+  start_title: Text,
+  players: List<Player>,
+  pictures: List<Picture>,
+}
+
+pub data InvalidChart { line: Size, message: Text }
+
+pub fn parse(text: Str) -> Chart {
+  var reader = Reader {}
+  for index, line in text.trim_prefix("\u{feff}").lines() {
+    reader.line = index + 1
+    reader.read_line(line.words().list())
+  }
+
+  reader.finish()
+}
+
+// What's been read so far. The maps are keyed by `unicode.name_key`, so that case doesn't matter.
+type Reader {
+  line: Size = 1,
+  clearance: Length? = none,
+  sections: Map<Text, Section> = Map(),
+  start_title: Text? = none,
+  players: List<Player> = [],
+  player_indexes: Map<Text, Size> = Map(),
+  pictures: List<Picture> = [],
+  picture_line: Size = 1,  // where the last of `pictures` began
+}
+
+const keywords: List<Text> = ["clearance", "section", "start", "march"]
+
+fn Reader.invalid(self, take message: Text) -> InvalidChart {
+  InvalidChart { line: @line, message }
+}
+
+fn Reader.read_line(edit self, words: [Str]) {
+  keyword = words.first() else return
+  if keyword.starts_with("#") { return }
+  match keyword.lower_ascii() {
+    "clearance" => @read_clearance(words)
+    "section" => @read_section(words)
+    "start" => @read_start(words)
+    "march" => @read_march(words)
+    else => @read_place(words)
+  }
+}
+
+fn Reader.read_clearance(edit self, words: [Str]) {
+  [_, distance] = words else fail @invalid("expected `clearance DISTANCE`")
+  if @clearance is not none { fail @invalid("there's already a clearance") }
+  @clearance = @length(distance)
+}
+
+fn Reader.read_section(edit self, words: [Str]) {
+  [_, name, limit] =
+    words else fail @invalid("expected `section NAME STRIDE-LIMIT`, with a name of one word")
+  key = unicode.name_key(name)
+  if keywords.has(key) or key.starts_with("#") { fail @invalid("a section can't be named {name}") }
+  if @sections.has(key) { fail @invalid("there's already a section named {name}") }
+  @sections[key] = Section { name, stride_limit: @length(limit) }
+}
+
+fn Reader.read_start(edit self, words: [Str]) {
+  if words.size < 2 { fail @invalid("expected `start TITLE`") }
+  if @start_title is not none { fail @invalid("there's already a start") }
+  @start_title = words[1..].join(" ")
+}
+
+fn Reader.read_march(edit self, words: [Str]) {
+  if words.size < 4 or not words[2].equals_no_case_ascii("to") {
+    fail @invalid("expected `march COUNTS to TITLE`")
+  }
+
+  if @players.is_empty() {
+    fail @invalid("expected `start TITLE` and its players first")
+  }
+
+  @check_last_picture()
+
+  counts = parse_counts(words[1])
+    else fail @invalid("{words[1]} isn't a whole number of counts from 1 to {max_counts}")
+  @pictures.push(Picture { title: words[3..].join(" "), counts })
+  @picture_line = @line
+}
+
+// Reads a player in the starting picture, or a spot in a later one.
+fn Reader.read_place(edit self, words: [Str]) {
+  section = @sections.get(unicode.name_key(words[0]))
+    else fail @invalid("there's no section named {words[0]}")
+  if @start_title is none { fail @invalid("expected `start TITLE` first") }
+  if words.size < 3 { fail @invalid("expected an x and a y after the section") }
+
+  at = Point { x: @coordinate(words[1]), y: @coordinate(words[2]) }
+  name = words[3..].join(" ")
+  if @pictures.is_empty() {
+    @add_player(Player { name, section, at })
+  } else {
+    pinned_player: Size? = if name.is_empty() { none } else { @player_to_pin(name, section) }
+    @pictures[@pictures.size - 1].spots.push(Spot { section, at, pinned_player })
+  }
+}
+
+fn Reader.add_player(edit self, take player: Player) {
+  key = unicode.name_key(player.name)
+  if key.is_empty() {
+    fail @invalid("a player in the starting picture needs a name")
+  }
+
+  if @player_indexes.has(key) {
+    fail @invalid("there's already a player named {player.name}")
+  }
+
+  @player_indexes[key] = @players.size
+  @players.push(player)
+}
+
+fn Reader.player_to_pin(self, name: Str, section: Section) -> Size {
+  index =
+    @player_indexes.get(unicode.name_key(name)) else fail @invalid("there's no player named {name}")
+  player = @players[index]
+  if player.section != section {
+    fail @invalid("{player.name} plays {player.section.name}, not {section.name}")
+  }
+
+  if @pictures[@pictures.size - 1].spots.any(spot => spot.pinned_player == index) {
+    fail @invalid("{player.name} is already pinned in this picture")
+  }
+
+  index
+}
+
+fn Reader.check_last_picture(self) {
+  picture = @pictures.last() else return
+  for _, section in @sections {
+    players = @players.count(player => player.section == section)
+    spots = picture.spots.count(spot => spot.section == section)
+    if spots != players {
+      has = spots.with_noun("spot", "spots")
+      needs = players.with_noun("player", "players")
+      fail InvalidChart {
+        line: @picture_line,
+        message: "{section.name} has {needs}, but {has} in {picture.title}",
+      }
+    }
+  }
+}
+
+fn Reader.finish(self) -> Chart {
+  @check_last_picture()
+  clearance = @clearance else fail @invalid("the chart ends without a `clearance DISTANCE`")
+  start_title = @start_title else fail @invalid("the chart ends without a `start TITLE`")
+  if @pictures.is_empty() {
+    fail @invalid("the chart ends without a `march COUNTS to TITLE`")
+  }
+
+  Chart { clearance, start_title, players: @players, pictures: @pictures }
+}
+
+fn parse_counts(word: Str) -> Counts? { Counts.of(try word.to_int()) }
+
+fn Reader.length(self, word: Str) -> Length { Length(@thousandths(word, lowest: 0)) }
+
+fn Reader.coordinate(self, word: Str) -> Coordinate { @thousandths(word, lowest: -max_length) }
+
+type Units = Decimal(3)
+
+fn Reader.thousandths(self, word: Str, lowest: Coordinate) -> Coordinate {
+  if Units.read(word) is some(number) and lowest <= number.units <= max_length {
+    return number.units
+  }
+
+  range = "from {lowest / 1000} to {max_length / 1000}"
+  fail @invalid("{word} isn't a number {range} with at most 3 decimal places")
+}

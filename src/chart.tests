@@ -1,0 +1,100 @@
+import ./samples { point }
+
+const valid = """
+  # Two trumpets and a tuba
+  clearance 0.5
+  section trumpet 0.9
+  section tuba 0.625
+  start Opening block
+  trumpet 0 0 Ann Lee
+  trumpet -2.5 0 Zoë
+  tuba 4 0.001 Cy
+
+  march 16 to The arrow
+  tuba 4 8
+  trumpet 1 8 Zoë
+  trumpet 2 8
+  """
+
+test "a chart is read" {
+  trumpet = Section { name: "trumpet", stride_limit: 900 }
+  tuba = Section { name: "tuba", stride_limit: 625 }
+  players: List<Player> = [
+    Player { name: "Ann Lee", section: trumpet, at: point(0, 0) },
+    Player { name: "Zoë", section: trumpet, at: point(-2500, 0) },
+    Player { name: "Cy", section: tuba, at: point(4000, 1) },
+  ]
+  spots: List<Spot> = [
+    Spot { section: tuba, at: point(4000, 8000) },
+    Spot { section: trumpet, at: point(1000, 8000), pinned_player: 1 },
+    Spot { section: trumpet, at: point(2000, 8000) },
+  ]
+
+  pictures: List<Picture> = [Picture { title: "The arrow", counts: 16, spots }]
+  expect parse(valid) == Chart { clearance: 500, start_title: "Opening block", players, pictures }
+}
+
+test "case, spacing, CR LF and a byte-order mark make no difference" {
+  expect parse("\u{feff}" + valid.replace("\n", "\r\n").replace(" ", " \t")) == parse(valid)
+  expect parse(valid.replace("trumpet 1 8 Zoë", "Trumpet 1 8 ZOË").replace("march", "March"))
+    == parse(valid)
+}
+
+// The complaint about the valid chart after one edit.
+fn complaint(before: Str, after: Str) -> Text {
+  _ = parse(valid.replace(before, after)) catch e { return "{e.line}: {e.message}" }
+  "no complaint"
+}
+
+test "each section needs exactly as many spots as it has players" {
+  expect complaint("tuba 4 8", "") == "10: tuba has 1 player, but 0 spots in The arrow"
+  expect complaint("tuba 4 8", "trumpet 4 8")
+    == "10: trumpet has 2 players, but 3 spots in The arrow"
+  expect complaint("trumpet 2 8", "march 8 to Next")
+    == "10: trumpet has 2 players, but 1 spot in The arrow"
+}
+
+test "a pin names a player of that section, once" {
+  expect complaint("8 Zoë", "8 Max") == "12: there's no player named Max"
+  expect complaint("8 Zoë", "8 Cy") == "12: Cy plays tuba, not trumpet"
+  expect complaint("2 8", "2 8 zoë") == "13: Zoë is already pinned in this picture"
+}
+
+test "names have to be there, and be different" {
+  expect complaint(" Cy", "") == "8: a player in the starting picture needs a name"
+  expect complaint("Cy", "ann lee") == "8: there's already a player named ann lee"
+  expect complaint("section tuba", "section Trumpet")
+    == "4: there's already a section named Trumpet"
+  expect complaint("section tuba", "section march") == "4: a section can't be named march"
+  expect complaint("tuba 4 8", "oboe 4 8") == "11: there's no section named oboe"
+}
+
+test "a number that's out of range or too fine is refused, not rounded" {
+  word = each("0.0001", "100000.001", "-100000.001", "99999999999999999999", "nan", "1,5")
+  expect complaint("0.001", word)
+    == "8: {word} isn't a number from -100000 to 100000 with at most 3 decimal places"
+  expect complaint("0.9", "-1")
+    == "3: -1 isn't a number from 0 to 100000 with at most 3 decimal places"
+  expect complaint("16", "0") == "10: 0 isn't a whole number of counts from 1 to 100000"
+}
+
+test "lines that are missing, repeated or out of order are refused" {
+  expect complaint(valid, "") == "1: the chart ends without a `clearance DISTANCE`"
+  expect complaint(valid, "clearance 1") == "1: the chart ends without a `start TITLE`"
+  expect complaint(valid, "clearance 1\nstart A")
+    == "2: the chart ends without a `march COUNTS to TITLE`"
+  expect complaint("start Opening block", "") == "6: expected `start TITLE` first"
+  expect complaint("start Opening block", "march 8 to B")
+    == "5: expected `start TITLE` and its players first"
+  expect complaint("march 16 to", "start") == "10: there's already a start"
+  expect complaint("section tuba", "clearance") == "4: there's already a clearance"
+}
+
+test "a line with the wrong words says what was expected" {
+  expect complaint(" 0.5", "") == "2: expected `clearance DISTANCE`"
+  expect complaint("section tuba", "section bass drum")
+    == "4: expected `section NAME STRIDE-LIMIT`, with a name of one word"
+  expect complaint(" Opening block", "") == "5: expected `start TITLE`"
+  expect complaint("16 to", "16") == "10: expected `march COUNTS to TITLE`"
+  expect complaint("tuba 4 8", "tuba 4") == "11: expected an x and a y after the section"
+}

@@ -1,0 +1,83 @@
+// Plans a whole show, one picture after another.
+import ./chart { Chart }
+import ./matching
+import ./measured { Measured }
+import ./old_rule
+import ./plan { Plan }
+import ./repair { Exchange }
+import ./transition { Transition }
+
+// Three plans for the same transition. The band marches the last, and the others are to compare.
+pub data Outcome {
+  by_old_rule: Measured,
+  matched: Measured,
+  repaired: Measured,
+  exchanges: List<Exchange>,
+}
+
+spec fn keeps_every_limit(transition: Transition, spot_of: [Size]) -> Bool {
+  every player, spot in spot_of { transition.is_within_limit(player, spot) }
+}
+
+pub fn plan_transition(transition: Transition) -> Outcome {
+  claim if succeeds {
+    result.matched.plan.transition == transition
+      and result.repaired.plan.transition == transition
+      and matching.is_shortest(result.matched.plan)
+      and repair.pushes_nobody_too_far(result.matched.plan, result.repaired.plan)
+  }
+
+  // Nobody is sent past their limit if there was a way to fill the spots that avoids it.
+  claim if succeeds {
+    every rival: List<Size> {
+      if transition.allows(rival) and keeps_every_limit(transition, rival) {
+        keeps_every_limit(transition, result.repaired.plan.spot_of)
+      }
+    }
+  }
+
+  matched = matching.shortest_strides(transition)
+  var repaired = copy matched
+  exchanges = repair.repair(edit repaired)
+  Outcome {
+    by_old_rule: Measured.of(old_rule.nearest_free_spots(transition)),
+    matched: Measured.of(matched),
+    repaired: Measured.of(repaired),
+    exchanges,
+  }
+}
+
+// Whether the band can march it as it is, with no near collision and nobody over their limit.
+pub fn Outcome.is_clean(self) -> Bool {
+  @repaired.close_passes.is_empty() and players_over_limit(@repaired.plan).is_empty()
+}
+
+pub fn players_over_limit(plan: Plan) -> List<Size> {
+  var players = List<Size>()
+  for player in 0..plan.spot_of.size {
+    if not plan.is_within_limit(player) { players.push(player) }
+  }
+
+  players
+}
+
+pub data March { from_title: Text, to_title: Text, outcome: Outcome }
+
+// Each march begins where the one before left the players.
+pub fn plan_show(chart: Chart) -> List<March> {
+  var marches = List<March>(), players = copy chart.players, from_title = copy chart.start_title
+  for picture in chart.pictures {
+    outcome = plan_transition(Transition {
+      players: copy players,
+      spots: picture.spots,
+      counts: picture.counts,
+      clearance: chart.clearance,
+    })
+
+    for index, move in outcome.repaired.plan.moves() { players[index].at = move.to }
+    marches.push(March { from_title, to_title: picture.title, outcome })
+    from_title = picture.title
+  }
+
+  marches
+}

@@ -1,6 +1,6 @@
 // Reads a chart, which is the arranger's file of sections and pictures. README.md has the format.
 import unicode
-import ./geometry { Coordinate, Counts, Length, Point, max_counts, max_length }
+import ./geometry { Coordinate, Counts, Length, Point, Units, max_counts, max_length }
 import ./transition { Player, Section, Spot }
 
 // A picture after the first. It has as many spots for each section as that section has players.
@@ -15,10 +15,11 @@ pub data Chart {
 
 pub data InvalidChart { line: Size, message: Text }
 
-pub fn parse(text: Str) -> Chart {
+pub fn parse(bytes: [u8]) -> Chart {
   var reader = Reader {}
-  for index, line in text.trim_prefix("\u{feff}").lines() {
+  for index, raw_line in (bytes.strip_prefix("\u{feff}") else bytes).split('\n').list() {
     reader.line = index + 1
+    line = raw_line.utf8() else fail reader.invalid("the line isn't UTF-8")
     reader.read_line(line.words().list())
   }
 
@@ -171,8 +172,6 @@ fn parse_counts(word: Str) -> Counts? { Counts.of(try word.to_int()) }
 fn Reader.length(self, word: Str) -> Length { Length(@thousandths(word, lowest: 0)) }
 
 fn Reader.coordinate(self, word: Str) -> Coordinate { @thousandths(word, lowest: -max_length) }
-
-type Units = Decimal(3)
 
 fn Reader.thousandths(self, word: Str, lowest: Coordinate) -> Coordinate {
   if Units.read(word) is some(number) and lowest <= number.units <= max_length {

@@ -10,6 +10,9 @@ pub type Coordinate = Int where -max_length <= it <= max_length
 pub type Length = Int where 0 <= it <= max_length
 pub type SquaredDistance = Int where 0 <= it <= 8 * max_length * max_length
 
+// A length or a coordinate as people write it.
+pub type Units = Decimal(3)
+
 // The number of beats that a move lasts. A player takes one stride on each.
 pub type Counts = Int where 1 <= it <= max_counts
 

@@ -1,0 +1,115 @@
+// The printed sheet for one march: each player's move, the comparison, and any trouble that's left.
+import printf
+import unicode
+import ./geometry { Point, Units }
+import ./measured { Measured }
+import ./show { March, Outcome, players_over_limit }
+import ./transition { Section }
+
+pub fn sheet(march: March) -> Text {
+  outcome = march.outcome
+  counts = outcome.repaired.plan.transition.counts.with_noun("count", "counts")
+  title = printf.replace_control_chars("{march.from_title} -> {march.to_title}, {counts}")
+  parts: List<Text> = [
+    "{title}\n",
+    moves(outcome),
+    comparison(outcome),
+    near_collisions(outcome.repaired),
+  ]
+  parts.join("\n")
+}
+
+fn moves(outcome: Outcome) -> Text {
+  plan = outcome.repaired.plan
+  var rows: List<List<Text>> = [["Player", "Section", "From", "To", "Stride", "Notes"]]
+  for index, player in plan.transition.players {
+    move = plan.move_of(index)
+    stride = length(outcome.repaired.strides[index])
+    rows.push([
+      player.name,
+      player.section.name,
+      place(move.from),
+      place(move.to),
+      stride,
+      notes(outcome, index),
+    ])
+  }
+
+  unicode.format_table(rows, [:left, :left, :left, :left, :right])
+}
+
+fn notes(outcome: Outcome, player: Size) -> Text {
+  plan = outcome.repaired.plan
+  spot = plan.spot_of[player]
+  var found = List<Text>()
+  if plan.transition.spots[spot].pinned_player is not none { found.push("pinned") }
+  if spot != outcome.matched.plan.spot_of[player] { found.push("exchanged") }
+  if not plan.is_within_limit(player) {
+    found.push("OVER THE LIMIT of {length(plan.transition.players[player].section.stride_limit)}")
+  }
+
+  found.join(", ")
+}
+
+fn comparison(outcome: Outcome) -> Text {
+  exchanges = outcome.exchanges.size.with_noun("exchange", "exchanges")
+  var rows: List<List<Text>> = [["", "Nearest free spot", "Matched", "After {exchanges}"]]
+  rows.push(compared("Longest stride", outcome, measured => longest_stride(measured, _ => true)))
+
+  var sections = List<Section>()
+  for player in outcome.repaired.plan.transition.players { sections.push_unique(player.section) }
+  for section in sections {
+    label = "  {section.name} (limit {length(section.stride_limit)})"
+    rows.push(
+      compared(label, outcome, measured => longest_stride(measured, other => other == section))
+    )
+  }
+
+  rows.push(
+    compared(
+      "Players over their limit",
+      outcome,
+      measured => "{players_over_limit(measured.plan).size}",
+    )
+  )
+  rows.push(compared("Near collisions", outcome, measured => "{measured.close_passes.size}"))
+  unicode.format_table(rows, [:left, :right, :right, :right])
+}
+
+fn compared(label: Str, outcome: Outcome, figure: fn(Measured) -> Text) -> List<Text> {
+  [label, figure(outcome.by_old_rule), figure(outcome.matched), figure(outcome.repaired)]
+}
+
+fn longest_stride(measured: Measured, includes: fn(Section) -> Bool) -> Text {
+  var longest = 0
+  for index, player in measured.plan.transition.players {
+    if includes(player.section) { longest = max(longest, measured.strides[index]) }
+  }
+
+  length(longest)
+}
+
+fn near_collisions(measured: Measured) -> Text {
+  transition = measured.plan.transition
+  clearance = length(transition.clearance)
+  if measured.close_passes.is_empty() { return "Nobody passes closer than {clearance}.\n" }
+
+  var text = "Still passing closer than {clearance}:\n"
+  for pass in measured.close_passes {
+    pair = printf.replace_control_chars(
+      "{transition.players[pass.first].name} and {transition.players[pass.second].name}"
+    )
+    count = Tenths.units(pass.tenths_of_counts).text().without_trailing_zeros()
+    text.add("  {pair}, {length(pass.gap)} apart at count {count}\n")
+  }
+
+  text
+}
+
+type Tenths = Decimal(1)
+
+fn length(thousandths: Int) -> Text { Units.units(thousandths).text() }
+
+fn place(point: Point) -> Text {
+  "({length(point.x).without_trailing_zeros()}, {length(point.y).without_trailing_zeros()})"
+}

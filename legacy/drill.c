@@ -39,7 +39,16 @@ static inline closest find_closest(dr_move a, dr_move b) {
   return (closest){(__int128)cross * cross, -dot(start, drift), dot(drift, drift)};
 }
 
+/* Whether an offset along one axis is at least `clearance`, on the same side, from start to end. */
+static bool stays_clear(int64_t start, int64_t end, int64_t clearance) {
+  return ((start >= clearance) & (end >= clearance)) | ((start <= -clearance) & (end <= -clearance));
+}
+
 bool dr_too_close(dr_move a, dr_move b, int64_t clearance) {
+  /* Most pairs are far apart throughout, which takes no multiplying to see. */
+  if (stays_clear(a.from.x - b.from.x, a.to.x - b.to.x, clearance) |
+      stays_clear(a.from.y - b.from.y, a.to.y - b.to.y, clearance)) return false;
+
   closest c = find_closest(a, b);
   return c.squared_gap < (__int128)(clearance * clearance) * c.scale;
 }

@@ -10,6 +10,9 @@ pub data ClosePass {
   tenths_of_counts: Size,  // when they're closest
 }
 
+// Two players who trade spots.
+pub data Exchange { first: Size, second: Size }
+
 pub port Drill {
   // Returns each move's stride, rounded up, so that one that's over a limit never looks within it.
   strides(moves: [Move], counts: Counts) readonly -> List<Size>
@@ -20,11 +23,9 @@ pub port Drill {
   // Returns the pairs that come closer than the clearance, in order of `first` and then `second`.
   close_passes(moves: [Move], clearance: Length, counts: Counts) readonly -> List<ClosePass>
 
-  // Returns how many fewer close passes there would be if two players traded spots. It's negative
-  // if there would be more.
-  passes_saved_by_exchange(moves: [Move], first: Size, second: Size, clearance: Length) readonly
-    -> Int
-    require first < second < moves.size
+  // Returns the position of the first of these exchanges that would leave fewer close passes.
+  first_helpful_exchange(moves: [Move], exchanges: [Exchange], clearance: Length) readonly -> Size?
+    require exchanges.all(exchange => exchange.first < exchange.second < moves.size)
 
   // The old rule: each player in turn takes the nearest spot that's still free.
   nearest_free_spots(starts: [Point], spots: [Point]) readonly -> List<Size>

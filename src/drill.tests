@@ -46,7 +46,7 @@ test "the longest possible moves don't overflow" {
     == [ClosePass { first: 0, second: 1, gap: 0, tenths_of_counts: 10 }]
 }
 
-test "what an exchange saves agrees with counting again" (
+test "whether an exchange helps agrees with counting again" (
   a: SmallMove,
   b: SmallMove,
   others: List<SmallMove>,
@@ -56,8 +56,9 @@ test "what an exchange saves agrees with counting again" (
   var after = copy before
   after[0].to = before[last].to
   after[last].to = before[0].to
-  expect Drill.passes_saved_by_exchange(before, 0, last, 2)
-    == Drill.close_passes(before, 2, 1).size - Drill.close_passes(after, 2, 1).size
+  helps = Drill.close_passes(after, 2, 1).size < Drill.close_passes(before, 2, 1).size
+  found = Drill.first_helpful_exchange(before, [Exchange { first: 0, second: last }], 2)
+  expect found == if helps { 0 } else { none }
 }
 
 test "the old rule leaves the last player a sprint" {

@@ -1,10 +1,8 @@
 // Repairs close passes by having two players of a section trade spots.
-import ./drill { Drill }
+import ./drill { Drill, Exchange }
 import ./geometry { SquaredDistance }
 import ./plan { Plan }
 import ./transition { Section }
-
-pub data Exchange { first: Size, second: Size }
 
 // Whether everyone who has been sent to a different spot can reach it within their stride limit.
 // This is written from the coordinates, so that it shares nothing with the code's own test.
@@ -31,25 +29,27 @@ pub fn repair(edit plan: Plan) -> List<Exchange> {
   }
 }
 
+// Goes through the candidates once, and makes those exchanges that help.
 fn repair_round(edit plan: Plan) -> List<Exchange> {
-  var made = List<Exchange>(), traded = Set<Size>(), moves = plan.moves()
-  for candidate in candidates(plan) {
-    // Lengthening is a last resort, and what's been done so far may have opened a gentler way.
-    if candidate.lengthens and not made.is_empty() { break }
+  var made = List<Exchange>(), pending = candidates(plan)
+  loop {
+    exchanges = pending.map(candidate => candidate.exchange)
+    at = Drill.first_helpful_exchange(plan.moves(), exchanges, plan.transition.clearance)
+      else return made
+    chosen = exchanges[at]
+    plan.exchange(chosen.first, chosen.second)
+    made.push(chosen)
 
-    Exchange { first, second } = candidate.exchange
-    if traded.has(first) or traded.has(second) { continue }  // The candidate is out of date.
-    if Drill.passes_saved_by_exchange(moves, first, second, plan.transition.clearance) <= 0 {
-      continue
-    }
-
-    plan.exchange(first, second)
-    moves = plan.moves()
-    traded.extend([first, second])
-    made.push(candidate.exchange)
+    // These two players' other candidates are out of date. Lengthening is a last resort, so it
+    // waits for a new round, in case this exchange has opened a gentler way.
+    pending = pending[at + 1..].filter(
+      candidate => not candidate.lengthens and not share_a_player(candidate.exchange, chosen)
+    )
   }
+}
 
-  made
+fn share_a_player(a: Exchange, b: Exchange) -> Bool {
+  a.first == b.first or a.first == b.second or a.second == b.first or a.second == b.second
 }
 
 data Candidate {

@@ -1,10 +1,11 @@
 // Plans a whole show, one picture after another.
 import ./chart { Chart }
+import ./drill { Exchange }
 import ./matching
 import ./measured { Measured }
 import ./old_rule
 import ./plan { Plan }
-import ./repair { Exchange }
+import ./repair
 import ./transition { Transition }
 
 // Three plans for the same transition. The band marches the last, and the others are to compare.

@@ -71,10 +71,6 @@ fn Crowd.is_genuine(self, transition: Transition) -> Bool {
 
   var near_spots = List<Size>()
   for spot in 0..transition.spots.size {
-    invariant every earlier in 0..spot {
-      if @reaches(transition, earlier) { near_spots.has(earlier) }
-    }
-
     if @is_near(transition, spot) { near_spots.push(spot) }
   }
 

@@ -40,12 +40,6 @@ fn close_pairs(moves: [Move], clearance: Length) -> List<(Size, Size)> {
 
   var pairs = List<(Size, Size)>()
   for first in 0..moves.size {
-    invariant every a in 0..moves.size {
-      every b in a + 1..moves.size {
-        pairs.has((a, b)) == (a < first and are_ever_close(moves[a], moves[b], clearance))
-      }
-    }
-
     for second in first + 1..moves.size {
       invariant every a in 0..moves.size {
         every b in a + 1..moves.size {

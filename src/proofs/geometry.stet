@@ -16,21 +16,12 @@ proof fn no_other_moment_is_lower(room: Int, closing: Int, drift: Int, elapsed: 
   require drift >= 0, 0 <= elapsed <= whole, not dips_below_zero(room, closing, drift)
   claim parabola(room, closing, drift, elapsed, whole) >= 0
 
-  spec height = parabola(room, closing, drift, elapsed, whole)
-  if closing <= 0 {
-    prove room * whole * whole >= 0 and closing * elapsed * whole <= 0
-    prove drift * elapsed * elapsed >= 0
-  } else if closing >= drift {
-    spec left = whole - elapsed
-    prove height
-      == (room - 2 * closing + drift) * whole * whole
-        + 2 * (closing - drift) * left * whole
-        + drift * left * left
-    prove (room - 2 * closing + drift) * whole * whole >= 0
-    prove (closing - drift) * left * whole >= 0 and drift * left * left >= 0
-  } else {
+  // When the lowest point is in between, completing the square leaves two terms that aren't
+  // negative.
+  if 0 < closing < drift {
     spec offset = drift * elapsed - closing * whole
-    prove drift * height == (room * drift - closing * closing) * whole * whole + offset * offset
+    prove drift * parabola(room, closing, drift, elapsed, whole)
+      == (room * drift - closing * closing) * whole * whole + offset * offset
     prove (room * drift - closing * closing) * whole * whole >= 0 and offset * offset >= 0
   }
 }
@@ -38,8 +29,6 @@ proof fn no_other_moment_is_lower(room: Int, closing: Int, drift: Int, elapsed: 
 proof fn lowest_point_is_below_zero(room: Int, closing: Int, drift: Int) {
   require drift > 0, room * drift < closing * closing
   claim parabola(room, closing, drift, closing, drift) < 0
-
-  prove parabola(room, closing, drift, closing, drift) == drift * (room * drift - closing * closing)
 }
 
 proof fn gap_is_a_parabola(
@@ -94,7 +83,6 @@ proof fn closest_moment_decides(
     }
   } else {
     prove every now: Instant { not are_close_at(a, b, clearance, now) } by {
-      gap_is_a_parabola(a, b, clearance, x, y, drift_x, drift_y, now)
       if 0 <= now.elapsed <= now.whole {
         no_other_moment_is_lower(room, closing, drift, now.elapsed, now.whole)
       }

@@ -40,12 +40,6 @@ proof fn too_few_near_spots(crowd: Crowd, transition: Transition, near_spots: [S
     if transition.allows(rival) { crowd.sends_one_far(transition, rival) }
   } by {
     if not crowd.sends_one_far(transition, rival) {
-      prove every player in crowd.players { crowd.reaches(transition, rival[player]) } by {
-        prove rival[player] < transition.spots.size and transition.may_take(player, rival[player])
-        prove transition.squared_distance(player, rival[player]) < crowd.squared_distance
-      }
-
-      prove every player in crowd.players { near_spots.has(rival[player]) }
       each_needs_a_spot(rival, crowd.players, near_spots)
     }
   }
@@ -57,11 +51,6 @@ proof fn each_needs_a_spot(rival: [Size], players: [Size], spots: [Size]) {
   claim players.size <= spots.size
 
   spec taken = players.map(player => rival.get(player) else 0)
-  prove every i in 0..players.size {
-    every j in 0..i { taken[i] != taken[j] }
-  } by {
-    cases players[i] < players[j]
-  }
 
   pigeonhole(taken, spot => spot, spots)
 }
@@ -79,9 +68,6 @@ proof fn crowds_bound_every_rival(plan: Plan, crowds: [Crowd]) {
     prove every player in 0..plan.spot_of.size { is_no_shorter(rival, plan, player) } by {
       if plan.transition.spots[plan.spot_of[player]].pinned_player == player {
         pin_binds_every_rival(plan, rival, player)
-      } else {
-        prove is_accounted_for(plan, crowds, player)
-        prove every crowd in crowds { crowd.sends_one_far(plan.transition, rival) }
       }
     }
   }

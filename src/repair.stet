@@ -37,8 +37,13 @@ fn repair_round(edit plan: Plan) -> List<Exchange> {
     at = Drill.first_helpful_exchange(plan.moves(), exchanges, plan.transition.clearance)
       else return made
     chosen = exchanges[at]
+    section = copy plan.transition.players[chosen.first].section
+    longest = longest_move(plan, section)
     plan.exchange(chosen.first, chosen.second)
     made.push(chosen)
+
+    // If the section's longest stride has changed, so has which candidates would lengthen it.
+    if longest_move(plan, section) != longest { return made }
 
     // These two players' other candidates are out of date. Lengthening is a last resort, so it
     // waits for a new round, in case this exchange has opened a gentler way.

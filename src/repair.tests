@@ -1,7 +1,7 @@
 import ./geometry { Length, pass_too_close }
 import ./matching
 import ./old_rule
-import ./samples { Entry, march, small_band, transition_of }
+import ./samples { Entry, crowded_band, march, small_band, transition_of }
 import ./transition { Transition }
 
 // A tuba stands in the way of the first of two trumpets, whose stride grows from 120 to 130 if they
@@ -79,9 +79,8 @@ fn lengthened_to(transition: Transition, spot_of: [Size], exchange: Exchange) ->
   if longest_after > longest_before { longest_after } else { 0 }
 }
 
-test "each exchange helps and is as gentle as any, and none that helps is left" (seed: u64) {
-  transition = small_band(seed)
-
+// Each exchange helps, and is as gentle as any that would. At the end, none that helps is left.
+fn expect_good_repairs(transition: Transition) {
   // The old rule's plans need more repairs, so they're a harder start.
   for start in [matching.shortest_strides(transition), old_rule.nearest_free_spots(transition)] {
     var plan = copy start, spot_of = copy start.spot_of
@@ -95,4 +94,10 @@ test "each exchange helps and is as gentle as any, and none that helps is left" 
 
     expect plan.spot_of == spot_of and helpful_exchanges(transition, spot_of).is_empty()
   }
+}
+
+test "small bands are repaired by the rules" (seed: u64) { expect_good_repairs(small_band(seed)) }
+
+test "crowded bands are repaired by the rules" {
+  for seed in 0..100 { expect_good_repairs(crowded_band(u64(seed))) }
 }

@@ -46,14 +46,26 @@ pub fn permutations(size: Size) -> List<List<Size>> {
   orders
 }
 
-// Up to six players in two sections on a small grid, a few of them pinned, with tight limits.
-pub fn small_band(seed: u64) -> Transition {
-  var rng = random.new(seed)
-  entries = List.filled_by(rng.below(7), _ => Entry {
+// Players in two sections, a few of them pinned, on a square grid that's `width` across.
+fn random_entries(edit rng: random.Rng, count: Size, width: Length) -> List<Entry> {
+  List.filled_by(count, _ => Entry {
     section: if rng.below(4) == 0 { "tuba" } else { "trumpet" },
-    move: march((rng.below(9), rng.below(9)), (rng.below(9), rng.below(9))),
+    move: march((rng.below(width), rng.below(width)), (rng.below(width), rng.below(width))),
     is_pinned: rng.below(5) == 0,
   })
+}
 
+// Up to six players, so that every way to fill the spots can be tried, with tight limits.
+pub fn small_band(seed: u64) -> Transition {
+  var rng = random.new(seed)
+  count = rng.below(7)
+  entries = random_entries(edit rng, count, width: 9)
   transition_of(entries, stride_limit: rng.below(12), clearance: rng.below(4))
+}
+
+// Enough players in each other's way that a repair usually takes several exchanges.
+pub fn crowded_band(seed: u64) -> Transition {
+  var rng = random.new(seed)
+  entries = random_entries(edit rng, 18, width: 100)
+  transition_of(entries, stride_limit: 50 + rng.below(80), clearance: 10)
 }

@@ -23,6 +23,8 @@ pub fn repair(edit plan: Plan) -> List<Exchange> {
 
   var exchanges = List<Exchange>()
   loop {
+    invariant plan.transition == old plan.transition and pushes_nobody_too_far(old plan, plan)
+
     made = repair_round(edit plan)
     if made.is_empty() { return exchanges }
     exchanges.append(made)
@@ -31,8 +33,12 @@ pub fn repair(edit plan: Plan) -> List<Exchange> {
 
 // Goes through the candidates once, and makes those exchanges that help.
 fn repair_round(edit plan: Plan) -> List<Exchange> {
+  claim plan.transition == old plan.transition and pushes_nobody_too_far(old plan, plan)
+
   var made = List<Exchange>(), pending = candidates(plan)
   loop {
+    invariant plan.transition == old plan.transition and pushes_nobody_too_far(old plan, plan)
+
     exchanges = pending.map(candidate => candidate.exchange)
     at = Drill.first_helpful_exchange(plan.moves(), exchanges, plan.transition.clearance)
       else return made

@@ -31,6 +31,13 @@ test "it isn't made with a pinned player" {
   expect repair(edit plan).is_empty() and plan.spot_of == [0, 1, 2]
 }
 
+test "a candidate is out of date if either of its players has traded" {
+  made = Exchange { first: 1, second: 3 }
+  (first, second) = each((1, 2), (0, 1), (3, 4), (2, 3))
+  expect share_a_player(Exchange { first, second }, made)
+  expect not share_a_player(Exchange { first: 0, second: 2 }, made)
+}
+
 fn count_passes(transition: Transition, spot_of: [Size]) -> Int {
   var count = 0
   for a in 0..spot_of.size {

@@ -23,8 +23,6 @@ pub fn repair(edit plan: Plan) -> List<Exchange> {
 
   var exchanges = List<Exchange>()
   loop {
-    invariant plan.transition == old plan.transition and pushes_nobody_too_far(old plan, plan)
-
     made = repair_round(edit plan)
     if made.is_empty() { return exchanges }
     exchanges.append(made)

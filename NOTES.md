@@ -6,7 +6,8 @@
   has to decide exactly who passes too close, or its answers will be refused.
 - **May a repair lengthen the longest stride?** The spec wants that stride as short as possible, but
   bounds an exchange only by the instrument's limit. Here it may, up to that limit, once the
-  exchanges that don't lengthen it can do no more. The comparison shows both figures.
+  exchanges that don't lengthen it can do no more. It can then be longer than the old rule's. The
+  comparison shows all three figures.
 - **What if a picture can't be reached within a stride limit?** The moves are still printed, with
   each player who is over the limit marked, and the exit code is 1.
 
@@ -17,3 +18,24 @@
 4. Any pair who pass closer than the allowed distance is reported.
 5. An exchange never pushes anyone past their instrument's stride limit.
 6. Repairs never leave more near collisions than they found.
+
+## Other rules
+- Each march is planned on its own. A pin in a later picture doesn't steer a player toward it sooner.
+- A pin holds for one picture. To have a player stand still, pin them to the spot that they're on.
+- A pin is kept even if it puts the player over their limit or in someone's way.
+- A long pinned move is no excuse for the rest of its section, whose longest stride is still as short
+  as it can be.
+- Among matchings with the same longest stride, one with the least total of squared distances is
+  chosen, give or take rounding. The same chart always gives the same moves.
+- An exchange is between two unpinned players of one section. Both have to end up within the limit,
+  even one who was over it before.
+- If an exchange has to lengthen a section's longest stride, it's the one with the shortest new stride.
+- Passing at exactly the clearance is allowed, and so is a stride of exactly the limit.
+- Standing too close in either picture is a near collision, and that includes sharing a spot.
+- Strides are printed rounded up and gaps rounded down, so trouble never looks like none.
+- The old rule takes players in the chart's order, and gives a tie to the earlier spot. It's given the
+  same pins and starting places as the new one.
+- Case doesn't matter in names or keywords. Two players can't share a name, and a section can't be
+  named after a keyword.
+- A march has from 1 to 100,000 counts. A number that's out of range or too fine is refused, and never
+  rounded.

@@ -102,6 +102,8 @@ arithmetic, and it's proved that a plan which passes those checks keeps them.
   bands.
 - That each exchange leaves fewer near collisions, and that no single exchange that would help is
   left. Several together might still do better.
+- Looking up a player's start and end, and the distance between them, which the proofs share with
+  the code.
 - The figures for strides, gaps and counts, and the old rule's choices.
 - Reading the chart, starting each march where the last one ended, printing and the exit codes. A
   script checks the printed sheets for 400 players with arithmetic of its own.

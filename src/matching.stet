@@ -7,6 +7,7 @@ import ./bottleneck { Costs }
 import ./drill { Drill }
 import ./geometry { SquaredDistance }
 import ./plan { FailedCheck, Plan }
+import ./rules { fills_the_spots, route, squared_span }
 import ./transition { Section, Transition }
 
 part proofs/matching
@@ -17,15 +18,15 @@ pub spec fn is_no_shorter(rival: [Size], plan: Plan, player: Size) -> Bool {
   transition = plan.transition
   any other in 0..transition.players.size {
     transition.players[other].section == transition.players[player].section
-      and transition.squared_distance(other, rival[other])
-        >= transition.squared_distance(player, plan.spot_of[player])
+      and squared_span(route(transition, other, rival[other]))
+        >= squared_span(route(transition, player, plan.spot_of[player]))
   }
 }
 
 // Whether no way to fill the spots gives any section a shorter longest move.
 pub spec fn is_shortest(plan: Plan) -> Bool {
   every rival: List<Size> {
-    if plan.transition.allows(rival) {
+    if fills_the_spots(plan.transition, rival) {
       every player in 0..plan.spot_of.size { is_no_shorter(rival, plan, player) }
     }
   }

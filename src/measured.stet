@@ -3,6 +3,7 @@
 import ./drill { ClosePass, Drill }
 import ./geometry { Length, Move, are_ever_close, pass_too_close }
 import ./plan { FailedCheck, Plan }
+import ./rules { route }
 
 pub type Measured {
   pub readonly plan: Plan,
@@ -12,8 +13,11 @@ pub type Measured {
   // A pair is listed exactly when there's a moment at which they're too close.
   claim every first in 0..@plan.spot_of.size {
     every second in first + 1..@plan.spot_of.size {
-      @close_passes.any(pass => pass.first == first and pass.second == second)
-        == are_ever_close(@plan.move_of(first), @plan.move_of(second), @plan.transition.clearance)
+      @close_passes.any(pass => pass.first == first and pass.second == second) == are_ever_close(
+        route(@plan.transition, first, @plan.spot_of[first]),
+        route(@plan.transition, second, @plan.spot_of[second]),
+        @plan.transition.clearance,
+      )
     }
   }
 

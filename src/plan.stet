@@ -1,10 +1,11 @@
 // Who goes where. Only this module can make or change a Plan, so every one keeps the rules below,
 // whichever code proposed it.
 import ./geometry { Move }
+import ./rules { can_reach, fills_the_spots }
 import ./transition { Group, Transition }
 
 pub type Plan { pub readonly transition: Transition, pub readonly spot_of: List<Size> }
-  claim @transition.allows(@spot_of)
+  claim fills_the_spots(@transition, @spot_of)
 
 // What that means for the spots: each receives exactly one player, who is from its section, and who
 // is the pinned player if it has one.
@@ -80,6 +81,8 @@ pub fn Plan.exchange(edit self, first: Size, second: Size) {
   claim @spot_of == (old @spot_of)
     .with_item_at(first, old @spot_of[second])
     .with_item_at(second, old @spot_of[first])
+  claim can_reach(@transition, first, @spot_of[first])
+  claim can_reach(@transition, second, @spot_of[second])
 
   @spot_of.swap(first, second)
 }

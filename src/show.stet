@@ -6,6 +6,7 @@ import ./measured { Measured }
 import ./old_rule
 import ./plan { Plan }
 import ./repair
+import ./rules { can_reach, fills_the_spots }
 import ./transition { Transition }
 
 // Three plans for the same transition. The band marches the last, and the others are to compare.
@@ -17,7 +18,7 @@ pub data Outcome {
 }
 
 spec fn keeps_every_limit(transition: Transition, spot_of: [Size]) -> Bool {
-  every player, spot in spot_of { transition.is_within_limit(player, spot) }
+  every player, spot in spot_of { can_reach(transition, player, spot) }
 }
 
 pub fn plan_transition(transition: Transition) -> Outcome {
@@ -31,7 +32,7 @@ pub fn plan_transition(transition: Transition) -> Outcome {
   // Nobody is sent past their limit if there was a way to fill the spots that avoids it.
   claim if succeeds {
     every rival: List<Size> {
-      if transition.allows(rival) and keeps_every_limit(transition, rival) {
+      if fills_the_spots(transition, rival) and keeps_every_limit(transition, rival) {
         keeps_every_limit(transition, result.repaired.plan.spot_of)
       }
     }

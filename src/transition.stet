@@ -1,6 +1,7 @@
 // The band's change from one picture to the next: where the players stand, and the spots to fill.
 // Players and spots are known by their positions in a Transition's lists.
 import ./geometry { Counts, Length, Move, Point, SquaredDistance }
+import ./rules { can_reach, fills_the_spots, route, squared_span }
 
 pub data Section { name: Text, stride_limit: Length }
 pub data Player { name: Text, section: Section, at: Point }
@@ -14,14 +15,20 @@ pub data Transition {
 }
 
 pub fn Transition.move(self, player: Size, spot: Size) -> Move {
+  claim result == route(self, player, spot)
+
   Move { from: @players[player].at, to: @spots[spot].at }
 }
 
 pub fn Transition.squared_distance(self, player: Size, spot: Size) -> SquaredDistance {
+  claim result == squared_span(route(self, player, spot))
+
   @move(player, spot).squared_length()
 }
 
 pub fn Transition.is_within_limit(self, player: Size, spot: Size) -> Bool {
+  claim result == can_reach(self, player, spot)
+
   @move(player, spot).fits(@players[player].section.stride_limit, @counts)
 }
 
@@ -32,6 +39,8 @@ pub fn Transition.may_take(self, player: Size, spot: Size) -> Bool {
 
 // Whether `spot_of` gives each player a spot of their own that they may take, with none left over.
 pub fn Transition.allows(self, spot_of: [Size]) -> Bool {
+  claim result == fills_the_spots(self, spot_of)
+
   spot_of.size == @players.size
     and spot_of.size == @spots.size
     and (every player, spot in spot_of { spot < @spots.size and @may_take(player, spot) })

@@ -14,13 +14,13 @@ spec fn Crowd.sends_one_far(self, transition: Transition, rival: [Size]) -> Bool
   any player in @players {
     player < transition.players.size
       and transition.players[player].section == @section
-      and transition.squared_distance(player, rival[player]) >= @squared_distance
+      and squared_span(route(transition, player, rival[player])) >= @squared_distance
   }
 }
 
 spec fn Crowd.always_sends_one_far(self, transition: Transition) -> Bool {
   every rival: List<Size> {
-    if transition.allows(rival) { @sends_one_far(transition, rival) }
+    if fills_the_spots(transition, rival) { @sends_one_far(transition, rival) }
   }
 }
 
@@ -37,7 +37,7 @@ proof fn too_few_near_spots(crowd: Crowd, transition: Transition, near_spots: [S
   claim crowd.always_sends_one_far(transition)
 
   prove every rival: List<Size> {
-    if transition.allows(rival) { crowd.sends_one_far(transition, rival) }
+    if fills_the_spots(transition, rival) { crowd.sends_one_far(transition, rival) }
   } by {
     if not crowd.sends_one_far(transition, rival) {
       each_needs_a_spot(rival, crowd.players, near_spots)
@@ -61,7 +61,7 @@ proof fn crowds_bound_every_rival(plan: Plan, crowds: [Crowd]) {
   claim is_shortest(plan)
 
   prove every rival: List<Size> {
-    if plan.transition.allows(rival) {
+    if fills_the_spots(plan.transition, rival) {
       every player in 0..plan.spot_of.size { is_no_shorter(rival, plan, player) }
     }
   } by {
@@ -74,7 +74,7 @@ proof fn crowds_bound_every_rival(plan: Plan, crowds: [Crowd]) {
 }
 
 proof fn pin_binds_every_rival(plan: Plan, rival: [Size], player: Size) {
-  require plan.transition.allows(rival), player < plan.spot_of.size
+  require fills_the_spots(plan.transition, rival), player < plan.spot_of.size
   require plan.transition.spots[plan.spot_of[player]].pinned_player == player
   claim rival[player] == plan.spot_of[player]
 

@@ -1,0 +1,39 @@
+// The terms that the claims are written in. They're worked out from the chart's own numbers, and
+// call none of the program's functions, so that a slip in the code can't change a claim to match.
+import ./geometry { Move }
+import ./transition { Transition }
+
+// The way from where the player stands to the spot.
+pub spec fn route(transition: Transition, player: Int, spot: Int) -> Move {
+  Move { from: transition.players[player].at, to: transition.spots[spot].at }
+}
+
+pub spec fn squared_span(move: Move) -> Int {
+  x = move.to.x - move.from.x
+  y = move.to.y - move.from.y
+  x * x + y * y
+}
+
+// Whether `counts` strides of this length are enough for the move.
+pub spec fn is_covered(move: Move, stride: Int, counts: Int) -> Bool {
+  stride >= 0 and squared_span(move) <= (stride * counts) * (stride * counts)
+}
+
+// Whether the player can get to the spot without going over their instrument's stride limit.
+pub spec fn can_reach(transition: Transition, player: Int, spot: Int) -> Bool {
+  limit = transition.players[player].section.stride_limit
+  is_covered(route(transition, player, spot), limit, transition.counts)
+}
+
+// Whether each player has a spot to themselves, in their section and not pinned to someone else,
+// with no spot left over.
+pub spec fn fills_the_spots(transition: Transition, spot_of: [Size]) -> Bool {
+  spot_of.size == transition.players.size
+    and spot_of.size == transition.spots.size
+    and spot_of.all_distinct(spot => spot)
+    and every player, spot in spot_of {
+      spot < transition.spots.size
+        and transition.spots[spot].section == transition.players[player].section
+        and if transition.spots[spot].pinned_player is some(pinned) { pinned == player }
+    }
+}

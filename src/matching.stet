@@ -7,23 +7,25 @@ import ./bottleneck { Costs }
 import ./drill { Drill }
 import ./geometry { SquaredDistance }
 import ./plan { FailedCheck, Plan }
-import ./rules { fills_the_spots, route, squared_span }
+import ./rules { fills_the_spots, has_pin, route, squared_span }
 import ./transition { Section, Transition }
 
 part proofs/matching
 
 // Whether someone in `player`'s section has at least as far to go under `rival` as `player` has in
-// the plan.
+// the plan. A pinned player's move is no excuse for an unpinned player's.
 pub spec fn is_no_shorter(rival: [Size], plan: Plan, player: Size) -> Bool {
   transition = plan.transition
   any other in 0..transition.players.size {
     transition.players[other].section == transition.players[player].section
+      and (has_pin(transition, player) or not has_pin(transition, other))
       and squared_span(route(transition, other, rival[other]))
         >= squared_span(route(transition, player, plan.spot_of[player]))
   }
 }
 
-// Whether no way to fill the spots gives any section a shorter longest move.
+// Whether no way to fill the spots gives any section a shorter longest move, whether or not its
+// pinned players are counted.
 pub spec fn is_shortest(plan: Plan) -> Bool {
   every rival: List<Size> {
     if fills_the_spots(plan.transition, rival) {
@@ -49,8 +51,8 @@ pub fn shortest_strides(transition: Transition) -> Plan {
   plan
 }
 
-// Players of one section who outnumber the spots that are nearer than some distance to any of them.
-// However the spots are filled, one of them has to go at least that far.
+// Unpinned players of one section who outnumber the spots that are nearer than some distance to any
+// of them. However the spots are filled, one of them has to go at least that far.
 data Crowd { section: Section, players: List<Size>, squared_distance: SquaredDistance }
 
 fn Crowd.is_near(self, transition: Transition, spot: Size) -> Bool {
@@ -68,6 +70,7 @@ fn Crowd.is_genuine(self, transition: Transition) -> Bool {
   for at, player in @players {
     if player >= transition.players.size or @players[..at].has(player) { return false }
     if transition.players[player].section != @section { return false }
+    if transition.spots.any(spot => spot.pinned_player == player) { return false }
   }
 
   var near_spots = List<Size>()
@@ -95,7 +98,8 @@ fn is_shown_shortest(plan: Plan, crowds: [Crowd]) -> Bool {
   true
 }
 
-// Whether the player is pinned, or goes no further than someone in their section has to.
+// Whether the player is pinned, or goes no further than some unpinned player in their section has
+// to.
 fn is_accounted_for(plan: Plan, crowds: [Crowd], player: Size) -> Bool {
   spot = plan.spot_of[player]
   plan.transition.spots[spot].pinned_player == player or crowds.any(crowd => {

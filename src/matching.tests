@@ -45,3 +45,20 @@ test "a crowd can't count a player twice" {
   expect Crowd { section, players: [2], squared_distance: 100 }.is_genuine(transition)
   expect not Crowd { section, players: [2, 2], squared_distance: 101 }.is_genuine(transition)
 }
+
+test "a crowd is all from its own section" {
+  section = Section { name: "tuba", stride_limit: 1000 }
+  expect not Crowd { section, players: [2], squared_distance: 100 }.is_genuine(file_of_three())
+}
+
+test "a long pinned move can't excuse a sprint by someone else" {
+  var entries = [20, 10, 0].map(x => Entry { move: march((x, 0), (x + 10, 0)) })
+  entries.push(Entry { move: march((0, 500), (900, 500)), is_pinned: true })
+  transition = transition_of(entries)
+  expect shortest_strides(transition).spot_of == [0, 1, 2, 3]
+
+  // The pinned player is further from every spot than the sprint is long.
+  with_sprint = Plan.by_section(transition, _ => [1, 2, 0])
+  crowd = Crowd { section: transition.players[3].section, players: [3], squared_distance: 900 }
+  expect not is_shown_shortest(with_sprint, [crowd])
+}

@@ -37,3 +37,7 @@ pub spec fn fills_the_spots(transition: Transition, spot_of: [Size]) -> Bool {
         and if transition.spots[spot].pinned_player is some(pinned) { pinned == player }
     }
 }
+
+pub spec fn has_pin(transition: Transition, player: Int) -> Bool {
+  any spot in transition.spots { spot.pinned_player is some(pinned) and pinned == player }
+}

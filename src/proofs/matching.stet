@@ -14,6 +14,7 @@ spec fn Crowd.sends_one_far(self, transition: Transition, rival: [Size]) -> Bool
   any player in @players {
     player < transition.players.size
       and transition.players[player].section == @section
+      and not has_pin(transition, player)
       and squared_span(route(transition, player, rival[player])) >= @squared_distance
   }
 }
@@ -26,7 +27,9 @@ spec fn Crowd.always_sends_one_far(self, transition: Transition) -> Bool {
 
 proof fn too_few_near_spots(crowd: Crowd, transition: Transition, near_spots: [Size]) {
   require every player in crowd.players {
-    player < transition.players.size and transition.players[player].section == crowd.section
+    player < transition.players.size
+      and transition.players[player].section == crowd.section
+      and not has_pin(transition, player)
   }
 
   require crowd.players.all_distinct(player => player), near_spots.size < crowd.players.size

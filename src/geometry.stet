@@ -1,5 +1,7 @@
 // Places and moves on the field. Every length is a whole number of thousandths of the chart's unit,
 // so comparisons are exact, and a tie comes out the same way in C as it does here.
+import ./rules { is_stride_of }
+
 part proofs/geometry
 
 // This is far larger than any field, and small enough that the arithmetic fits in 128 bits.
@@ -31,6 +33,19 @@ pub fn Move.squared_length(self) -> SquaredDistance {
 pub fn Move.fits(self, limit: Length, counts: Counts) -> Bool {
   reach = i128(limit * counts)
   i128(@squared_length()) <= reach * reach
+}
+
+// Whether this is the length of each of the move's strides, rounded up.
+pub fn Move.has_stride(self, stride: Size, counts: Counts) -> Bool {
+  claim result == is_stride_of(self, stride, counts)
+
+  // No move is this long, and the squares below could overflow.
+  if stride > 3 * max_length { return false }
+
+  squared = i128(@squared_length())
+  reach = i128(stride * counts)
+  short = reach - i128(counts)
+  squared <= reach * reach and (stride == 0 or squared > short * short)
 }
 
 // The moment that's `elapsed / whole` of the way through a move.

@@ -17,6 +17,7 @@ test "players who march side by side at the clearance don't" {
 fn expect_c_agrees(a: Move, b: Move, limit: Length, counts: Counts) {
   expect Drill.squared_distances([a.from], [a.to]) == [a.squared_length()]
   expect a.fits(limit, counts) == (Drill.strides([a], counts)[0] <= limit)
+  expect a.has_stride(Drill.strides([a], counts)[0], counts)
 
   passes = Drill.close_passes([a, b], limit, counts)
   expect passes.is_empty() != pass_too_close(a, b, limit)

@@ -1,9 +1,9 @@
-// A plan with the C module's measurements. Its list of close passes is checked here, since a
-// missing one could get someone hurt.
+// A plan with the C module's measurements. They're all checked here, since a missing close pass
+// could get someone hurt, and a wrong stride would mislead the arranger.
 import ./drill { ClosePass, Drill }
 import ./geometry { Length, Move, are_ever_close, pass_too_close }
-import ./plan { FailedCheck, Plan }
-import ./rules { route }
+import ./plan { FailedCheck, Plan, routes }
+import ./rules { is_stride_of }
 
 pub type Measured {
   pub readonly plan: Plan,
@@ -13,12 +13,13 @@ pub type Measured {
   // A pair is listed exactly when there's a moment at which they're too close.
   claim every first in 0..@plan.spot_of.size {
     every second in first + 1..@plan.spot_of.size {
-      @close_passes.any(pass => pass.first == first and pass.second == second) == are_ever_close(
-        route(@plan.transition, first, @plan.spot_of[first]),
-        route(@plan.transition, second, @plan.spot_of[second]),
-        @plan.transition.clearance,
-      )
+      @close_passes.any(pass => pass.first == first and pass.second == second)
+        == are_ever_close(routes(@plan)[first], routes(@plan)[second], @plan.transition.clearance)
     }
+  }
+
+  claim @strides.size == @plan.spot_of.size and every player, stride in @strides {
+    is_stride_of(routes(@plan)[player], stride, @plan.transition.counts)
   }
 
 pub fn Measured.of(take plan: Plan) -> Measured {
@@ -26,12 +27,18 @@ pub fn Measured.of(take plan: Plan) -> Measured {
 
   moves = plan.moves()
   clearance = plan.transition.clearance
-  close_passes = Drill.close_passes(moves, clearance, plan.transition.counts)
+  counts = plan.transition.counts
+  close_passes = Drill.close_passes(moves, clearance, counts)
   if close_passes.map(pass => (pass.first, pass.second)) != close_pairs(moves, clearance) {
     fail FailedCheck.wrong_passes
   }
 
-  strides = Drill.strides(moves, plan.transition.counts)
+  strides = Drill.strides(moves, counts)
+  if strides.size != moves.size { fail FailedCheck.wrong_strides }
+  for player, move in moves {
+    if not move.has_stride(strides[player], counts) { fail FailedCheck.wrong_strides }
+  }
+
   Measured { plan, strides, close_passes }
 }
 

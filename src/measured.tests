@@ -19,3 +19,16 @@ test "a close pass that the C module misses, repeats or makes up is noticed" {
   Drill.close_passes.answer_next(answers[each(0..3)])
   expect Measured.of(head_on()) fails FailedCheck.wrong_passes
 }
+
+test "a stride that the C module gets wrong, leaves out or makes up is noticed" {
+  answers: List<List<Size>> = [
+    [79, 80, 50],
+    [80, 80, 51],
+    [80, 0, 50],
+    [1 << 56, 80, 50],
+    [80, 80],
+    [80, 80, 50, 0],
+  ]
+  Drill.strides.answer_next(answers[each(0..6)])
+  expect Measured.of(head_on()) fails FailedCheck.wrong_strides
+}

@@ -1,7 +1,7 @@
 // Who goes where. Only this module can make or change a Plan, so every one keeps the rules below,
 // whichever code proposed it.
 import ./geometry { Move }
-import ./rules { can_reach, fills_the_spots }
+import ./rules { can_reach, fills_the_spots, route }
 import ./transition { Group, Transition }
 
 pub type Plan { pub readonly transition: Transition, pub readonly spot_of: List<Size> }
@@ -30,6 +30,7 @@ pub table FailedCheck | message: LogLine {
   invalid_plan        | "a plan didn't give every spot one player who may take it"
   not_shortest        | "a longest stride couldn't be shown to be the shortest possible"
   wrong_passes        | "the C module's near collisions weren't the real ones"
+  wrong_strides       | "the C module's strides weren't the real ones"
 }
 
 // Sends pinned players to their spots, and asks `choose` about the rest, a section at a time. It
@@ -60,7 +61,22 @@ pub fn Plan.by_section(transition: Transition, choose: fn(Group) -> List<Size>) 
 
 pub fn Plan.move_of(self, player: Size) -> Move { @transition.move(player, @spot_of[player]) }
 
-pub fn Plan.moves(self) -> List<Move> { List.filled_by(@spot_of.size, player => @move_of(player)) }
+// Each player's move, as the claims see it.
+pub spec fn routes(plan: Plan) -> [Move] {
+  claim result.size == plan.spot_of.size
+  claim every player, spot in plan.spot_of {
+    result[player] == route(plan.transition, player, spot)
+  }
+
+  range_list(0, plan.spot_of.size)
+    .map(player => route(plan.transition, player, plan.spot_of[player]))
+}
+
+pub fn Plan.moves(self) -> List<Move> {
+  claim result == routes(self)
+
+  List.filled_by(@spot_of.size, player => @move_of(player))
+}
 
 pub fn Plan.is_within_limit(self, player: Size) -> Bool {
   @transition.is_within_limit(player, @spot_of[player])

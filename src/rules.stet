@@ -19,6 +19,11 @@ pub spec fn is_covered(move: Move, stride: Int, counts: Int) -> Bool {
   stride >= 0 and squared_span(move) <= (stride * counts) * (stride * counts)
 }
 
+// Whether `stride` is the move's distance over the counts, rounded up.
+pub spec fn is_stride_of(move: Move, stride: Int, counts: Int) -> Bool {
+  is_covered(move, stride, counts) and not is_covered(move, stride - 1, counts)
+}
+
 // Whether the player can get to the spot without going over their instrument's stride limit.
 pub spec fn can_reach(transition: Transition, player: Int, spot: Int) -> Bool {
   limit = transition.players[player].section.stride_limit

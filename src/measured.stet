@@ -1,37 +1,45 @@
 // A plan with the C module's measurements. They're all checked here, since a missing close pass
 // could get someone hurt, and a wrong stride would mislead the arranger.
 import ./drill { ClosePass, Drill }
-import ./geometry { Length, Move, are_ever_close, pass_too_close }
+import ./geometry { Counts, Length, Move, are_ever_close, pass_too_close }
 import ./plan { FailedCheck, Plan, routes }
-import ./rules { is_stride_of }
+import ./rules { collision_count, collisions_with, is_stride_of }
 
 pub type Measured {
   pub readonly plan: Plan,
   pub readonly strides: List<Size>,
   pub readonly close_passes: List<ClosePass>,
 }
-  // A pair is listed exactly when there's a moment at which they're too close.
-  claim every first in 0..@plan.spot_of.size {
-    every second in first + 1..@plan.spot_of.size {
-      @close_passes.any(pass => pass.first == first and pass.second == second)
-        == are_ever_close(routes(@plan)[first], routes(@plan)[second], @plan.transition.clearance)
+  claim are_the_strides(@strides, routes(@plan), @plan.transition.counts)
+  claim are_the_close_pairs(@close_passes, routes(@plan), @plan.transition.clearance)
+
+spec fn are_the_strides(strides: [Size], moves: [Move], counts: Int) -> Bool {
+  strides.size == moves.size
+    and every player, move in moves { is_stride_of(move, strides[player], counts) }
+}
+
+// Whether a pair is listed exactly when there's a moment at which they're too close. The size rules
+// out repeats, and anything else.
+spec fn are_the_close_pairs(passes: [ClosePass], moves: [Move], clearance: Int) -> Bool {
+  passes.size == collision_count(moves, clearance) and every first in 0..moves.size {
+    every second in first + 1..moves.size {
+      passes.any(pass => pass.first == first and pass.second == second)
+        == are_ever_close(moves[first], moves[second], clearance)
     }
   }
-
-  claim @strides.size == @plan.spot_of.size and every player, stride in @strides {
-    is_stride_of(routes(@plan)[player], stride, @plan.transition.counts)
-  }
+}
 
 pub fn Measured.of(take plan: Plan) -> Measured {
   claim if succeeds { result.plan == old plan }
 
   moves = plan.moves()
-  clearance = plan.transition.clearance
-  counts = plan.transition.counts
-  close_passes = Drill.close_passes(moves, clearance, counts)
-  if close_passes.map(pass => (pass.first, pass.second)) != close_pairs(moves, clearance) {
-    fail FailedCheck.wrong_passes
-  }
+  close_passes = checked_passes(moves, plan.transition.clearance, plan.transition.counts)
+  strides = checked_strides(moves, plan.transition.counts)
+  Measured { plan, strides, close_passes }
+}
+
+fn checked_strides(moves: [Move], counts: Counts) -> List<Size> {
+  claim if succeeds { are_the_strides(result, moves, counts) }
 
   strides = Drill.strides(moves, counts)
   if strides.size != moves.size { fail FailedCheck.wrong_strides }
@@ -39,10 +47,22 @@ pub fn Measured.of(take plan: Plan) -> Measured {
     if not move.has_stride(strides[player], counts) { fail FailedCheck.wrong_strides }
   }
 
-  Measured { plan, strides, close_passes }
+  strides
+}
+
+fn checked_passes(moves: [Move], clearance: Length, counts: Counts) -> List<ClosePass> {
+  claim if succeeds { are_the_close_pairs(result, moves, clearance) }
+
+  passes = Drill.close_passes(moves, clearance, counts)
+  if passes.map(pass => (pass.first, pass.second)) != close_pairs(moves, clearance) {
+    fail FailedCheck.wrong_passes
+  }
+
+  passes
 }
 
 fn close_pairs(moves: [Move], clearance: Length) -> List<(Size, Size)> {
+  claim result.size == collision_count(moves, clearance)
   claim every a in 0..moves.size {
     every b in a + 1..moves.size {
       result.has((a, b)) == are_ever_close(moves[a], moves[b], clearance)
@@ -51,7 +71,13 @@ fn close_pairs(moves: [Move], clearance: Length) -> List<(Size, Size)> {
 
   var pairs = List<(Size, Size)>()
   for first in 0..moves.size {
+    invariant pairs.size + collision_count(moves[first..], clearance)
+      == collision_count(moves, clearance)
+
+    spec listed = pairs.size
     for second in first + 1..moves.size {
+      invariant pairs.size
+        == listed + collisions_with(moves[first], moves[first + 1..second], clearance)
       invariant every a in 0..moves.size {
         every b in a + 1..moves.size {
           pairs.has((a, b))

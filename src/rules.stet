@@ -1,6 +1,6 @@
 // The terms that the claims are written in. They're worked out from the chart's own numbers, and
 // call none of the program's functions, so that a slip in the code can't change a claim to match.
-import ./geometry { Move }
+import ./geometry { Move, are_ever_close }
 import ./transition { Transition }
 
 // The way from where the player stands to the spot.
@@ -45,4 +45,17 @@ pub spec fn fills_the_spots(transition: Transition, spot_of: [Size]) -> Bool {
 
 pub spec fn has_pin(transition: Transition, player: Int) -> Bool {
   any spot in transition.spots { spot.pinned_player is some(pinned) and pinned == player }
+}
+
+// How many of the others come closer than the clearance to the player who makes this move.
+pub spec fn collisions_with(move: Move, others: [Move], clearance: Int) -> Int {
+  others.count(other => are_ever_close(move, other, clearance))
+}
+
+// How many pairs of players come closer than the clearance.
+pub spec fn collision_count(moves: [Move], clearance: Int) -> Int {
+  claim result >= 0
+
+  if moves.size == 0 { return 0 }
+  collisions_with(moves[0], moves[1..], clearance) + collision_count(moves[1..], clearance)
 }

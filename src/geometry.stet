@@ -87,3 +87,68 @@ pub fn pass_too_close(a: Move, b: Move, clearance: Length) -> Bool {
   if closing >= drift { return room - 2 * closing + drift < 0 }
   room * drift < closing * closing
 }
+
+// Whether this is how far apart two players are at their closest, rounded down.
+pub spec fn is_closest_gap(a: Move, b: Move, gap: Int) -> Bool {
+  not are_ever_close(a, b, gap) and are_ever_close(a, b, gap + 1)
+}
+
+// The square of the gap at that moment, multiplied by the square of `whole`.
+spec fn squared_gap_at(a: Move, b: Move, now: Instant) -> Int {
+  x = position(a.from.x, a.to.x, now) - position(b.from.x, b.to.x, now)
+  y = position(a.from.y, a.to.y, now) - position(b.from.y, b.to.y, now)
+  x * x + y * y
+}
+
+spec fn is_during_move(now: Instant) -> Bool { now.whole > 0 and 0 <= now.elapsed <= now.whole }
+
+// Whether two players are closer at `now` than at `other`, or just as close and no later.
+spec fn beats(a: Move, b: Move, now: Instant, other: Instant) -> Bool {
+  gap = squared_gap_at(a, b, now) * other.whole * other.whole
+  other_gap = squared_gap_at(a, b, other) * now.whole * now.whole
+  gap < other_gap or (gap == other_gap and now.elapsed * other.whole <= other.elapsed * now.whole)
+}
+
+spec fn is_first_closest(a: Move, b: Move, now: Instant) -> Bool {
+  is_during_move(now) and every other: Instant {
+    if is_during_move(other) { beats(a, b, now, other) }
+  }
+}
+
+// Whether the moment is this many tenths of a count, to the nearest. The C module gives a moment as
+// a float, so one that's within a thousandth of halfway may go either way.
+spec fn rounds_to(now: Instant, tenths: Int, counts: Int) -> Bool {
+  -501 * now.whole <= 1000 * (tenths * now.whole - 10 * counts * now.elapsed) <= 501 * now.whole
+}
+
+// Whether this is when two players are first at their closest, in tenths of a count.
+pub spec fn is_closest_count(a: Move, b: Move, tenths: Int, counts: Int) -> Bool {
+  any now: Instant {
+    is_first_closest(a, b, now) and rounds_to(now, tenths, counts)
+  }
+}
+
+pub fn are_closest_at(a: Move, b: Move, tenths: Size, counts: Counts) -> Bool {
+  claim if result { is_closest_count(a, b, tenths, counts) }
+
+  (elapsed, whole) = closest_moment(a, b)
+  error = i128(tenths) * whole - i128(10 * counts) * elapsed
+  -501 * whole <= 1000 * error <= 501 * whole
+}
+
+// Returns how far through the move two players are first at their closest, as a fraction.
+fn closest_moment(a: Move, b: Move) -> (i128, i128) {
+  claim is_first_closest(a, b, Instant { elapsed: result.0, whole: result.1 })
+
+  // These mean the same as in `pass_too_close`.
+  x = i128(a.from.x - b.from.x)
+  y = i128(a.from.y - b.from.y)
+  drift_x = i128(a.to.x - b.to.x) - x
+  drift_y = i128(a.to.y - b.to.y) - y
+  closing = -(x * drift_x + y * drift_y)
+  drift = drift_x * drift_x + drift_y * drift_y
+  proof lowest_point_is_closest(a, b, x, y, drift_x, drift_y)
+  if closing <= 0 { return (0, 1) }
+  if closing >= drift { return (1, 1) }
+  (closing, drift)
+}

@@ -14,6 +14,26 @@ test "players who march side by side at the clearance don't" {
   expect not pass_too_close(march((0, 0), (900, 0)), march((0, 500), (900, 500)), 500)
 }
 
+// The tenths that are accepted for a march of one count, past someone who stands at this x.
+fn accepted_tenths(x: Coordinate) -> List<Int> {
+  List
+    .filled_by(12, tenths => tenths)
+    .filter(tenths => are_closest_at(march((0, 0), (10_000, 0)), march((x, 1), (x, 1)), tenths, 1))
+}
+
+test accepted_tenths {
+  -5     => [0]
+  2498   => [2]
+  2500   => [2, 3]
+  2502   => [3]
+  20_000 => [10]
+}
+
+test "players who keep the same gap are closest at the start" {
+  (a, b) = (march((0, 0), (900, 0)), march((0, 5), (900, 5)))
+  expect are_closest_at(a, b, 0, 8) and not are_closest_at(a, b, 80, 8)
+}
+
 fn expect_c_agrees(a: Move, b: Move, limit: Length, counts: Counts) {
   expect Drill.squared_distances([a.from], [a.to]) == [a.squared_length()]
   expect a.fits(limit, counts) == (Drill.strides([a], counts)[0] <= limit)
@@ -23,6 +43,7 @@ fn expect_c_agrees(a: Move, b: Move, limit: Length, counts: Counts) {
   expect passes.is_empty() != pass_too_close(a, b, limit)
   for pass in passes {
     expect not pass_too_close(a, b, pass.gap) and pass_too_close(a, b, pass.gap + 1)
+    expect are_closest_at(a, b, pass.tenths_of_counts, counts)
   }
 }
 

@@ -1,7 +1,10 @@
 // A plan with the C module's measurements. They're all checked here, since a missing close pass
 // could get someone hurt, and a wrong stride would mislead the arranger.
 import ./drill { ClosePass, Drill }
-import ./geometry { Counts, Length, Move, are_ever_close, pass_too_close }
+import ./geometry {
+  Counts, Length, Move, are_closest_at, are_ever_close, is_closest_count, is_closest_gap,
+  max_length, pass_too_close,
+}
 import ./plan { FailedCheck, Plan, routes }
 import ./rules { collision_count, collisions_with, is_stride_of }
 
@@ -12,6 +15,7 @@ pub type Measured {
 }
   claim are_the_strides(@strides, routes(@plan), @plan.transition.counts)
   claim are_the_close_pairs(@close_passes, routes(@plan), @plan.transition.clearance)
+  claim every pass in @close_passes { is_accurate(pass, routes(@plan), @plan.transition.counts) }
 
 spec fn are_the_strides(strides: [Size], moves: [Move], counts: Int) -> Bool {
   strides.size == moves.size
@@ -27,6 +31,13 @@ spec fn are_the_close_pairs(passes: [ClosePass], moves: [Move], clearance: Int) 
         == are_ever_close(moves[first], moves[second], clearance)
     }
   }
+}
+
+// Whether it truly says how close its two players come, and when.
+spec fn is_accurate(pass: ClosePass, moves: [Move], counts: Int) -> Bool {
+  pass.first < pass.second < moves.size
+    and is_closest_gap(moves[pass.first], moves[pass.second], pass.gap)
+    and is_closest_count(moves[pass.first], moves[pass.second], pass.tenths_of_counts, counts)
 }
 
 pub fn Measured.of(take plan: Plan) -> Measured {
@@ -52,13 +63,31 @@ fn checked_strides(moves: [Move], counts: Counts) -> List<Size> {
 
 fn checked_passes(moves: [Move], clearance: Length, counts: Counts) -> List<ClosePass> {
   claim if succeeds { are_the_close_pairs(result, moves, clearance) }
+  claim if succeeds {
+    every pass in result { is_accurate(pass, moves, counts) }
+  }
 
   passes = Drill.close_passes(moves, clearance, counts)
   if passes.map(pass => (pass.first, pass.second)) != close_pairs(moves, clearance) {
     fail FailedCheck.wrong_passes
   }
 
+  for pass in passes {
+    if not has_true_figures(pass, moves, counts) { fail FailedCheck.wrong_approach }
+  }
+
   passes
+}
+
+fn has_true_figures(pass: ClosePass, moves: [Move], counts: Counts) -> Bool {
+  claim if result { is_accurate(pass, moves, counts) }
+
+  if not (pass.first < pass.second < moves.size and pass.gap < max_length) { return false }
+  a = moves[pass.first]
+  b = moves[pass.second]
+  not pass_too_close(a, b, pass.gap)
+    and pass_too_close(a, b, pass.gap + 1)
+    and are_closest_at(a, b, pass.tenths_of_counts, counts)
 }
 
 fn close_pairs(moves: [Move], clearance: Length) -> List<(Size, Size)> {

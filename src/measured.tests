@@ -32,3 +32,9 @@ test "a stride that the C module gets wrong, leaves out or makes up is noticed" 
   Drill.strides.answer_next(answers[each(0..6)])
   expect Measured.of(head_on()) fails FailedCheck.wrong_strides
 }
+
+test "a gap or a count that the C module gets wrong is noticed" {
+  (gap, tenths_of_counts) = each((2, 5), (4, 5), (max_length, 5), (3, 4), (3, 6), (3, 1 << 56))
+  Drill.close_passes.answer_next([ClosePass { first: 0, second: 1, gap, tenths_of_counts }])
+  expect Measured.of(head_on()) fails FailedCheck.wrong_approach
+}

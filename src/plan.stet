@@ -30,6 +30,7 @@ pub table FailedCheck | message: LogLine {
   invalid_plan        | "a plan didn't give every spot one player who may take it"
   not_shortest        | "a longest stride couldn't be shown to be the shortest possible"
   wrong_passes        | "the C module's near collisions weren't the real ones"
+  wrong_approach      | "the C module's gap or count for a near collision wasn't the real one"
   wrong_strides       | "the C module's strides weren't the real ones"
 }
 

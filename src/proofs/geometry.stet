@@ -1,4 +1,5 @@
-// Why `pass_too_close` only has to look at one moment of a move.
+// Why `pass_too_close` only has to look at one moment of a move, and why that's the moment
+// that `closest_moment` returns.
 part of geometry
 
 // The parabola that `pass_too_close` describes, at t = elapsed / whole, times whole * whole.
@@ -87,5 +88,52 @@ proof fn closest_moment_decides(
         no_other_moment_is_lower(room, closing, drift, now.elapsed, now.whole)
       }
     }
+  }
+}
+
+spec fn lowest_point(closing: Int, drift: Int) -> Instant {
+  if closing <= 0 { return Instant { elapsed: 0, whole: 1 } }
+  if closing >= drift { return Instant { elapsed: 1, whole: 1 } }
+  Instant { elapsed: closing, whole: drift }
+}
+
+proof fn lowest_point_comes_first(start: Int, closing: Int, drift: Int, elapsed: Int, whole: Int) {
+  require drift >= 0, whole > 0, 0 <= elapsed <= whole
+
+  spec now = lowest_point(closing, drift)
+  spec lowest = parabola(start, closing, drift, now.elapsed, now.whole) * whole * whole
+  spec other = parabola(start, closing, drift, elapsed, whole) * now.whole * now.whole
+  claim lowest < other or (lowest == other and now.elapsed * whole <= elapsed * now.whole)
+
+  // In each case the difference is a product, whose factors aren't negative.
+  if closing <= 0 {
+    prove other - lowest == elapsed * (drift * elapsed - 2 * closing * whole)
+    prove drift * elapsed - 2 * closing * whole >= 0
+  } else if closing >= drift {
+    prove other - lowest == (whole - elapsed) * (2 * closing * whole - drift * (whole + elapsed))
+    prove if elapsed < whole { 2 * closing * whole - drift * (whole + elapsed) > 0 }
+  } else {
+    spec offset = drift * elapsed - closing * whole
+    prove other - lowest == drift * (offset * offset)
+    prove if offset != 0 { drift * (offset * offset) > 0 }
+  }
+}
+
+proof fn lowest_point_is_closest(a: Move, b: Move, x: Int, y: Int, drift_x: Int, drift_y: Int) {
+  require x == a.from.x - b.from.x, drift_x == a.to.x - b.to.x - x
+  require y == a.from.y - b.from.y, drift_y == a.to.y - b.to.y - y
+
+  spec start = x * x + y * y
+  spec closing = -(x * drift_x + y * drift_y)
+  spec drift = drift_x * drift_x + drift_y * drift_y
+  spec now = lowest_point(closing, drift)
+  claim is_first_closest(a, b, now)
+
+  prove every other: Instant {
+    if is_during_move(other) { beats(a, b, now, other) }
+  } by {
+    prove squared_gap_at(a, b, now) == parabola(start, closing, drift, now.elapsed, now.whole)
+    prove squared_gap_at(a, b, other) == parabola(start, closing, drift, other.elapsed, other.whole)
+    lowest_point_comes_first(start, closing, drift, other.elapsed, other.whole)
   }
 }

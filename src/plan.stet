@@ -31,6 +31,7 @@ pub table FailedCheck | message: LogLine {
   not_shortest        | "a longest stride couldn't be shown to be the shortest possible"
   wrong_passes        | "the C module's near collisions weren't the real ones"
   wrong_approach      | "the C module's gap or count for a near collision wasn't the real one"
+  unhelpful_exchange  | "an exchange that the C module chose wouldn't leave fewer near collisions"
   wrong_strides       | "the C module's strides weren't the real ones"
 }
 

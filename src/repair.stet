@@ -1,7 +1,9 @@
 // Repairs close passes by having two players of a section trade spots.
+import ./collisions
 import ./drill { Drill, Exchange }
 import ./geometry { SquaredDistance }
-import ./plan { Plan }
+import ./plan { FailedCheck, Plan, routes }
+import ./rules { collision_count }
 import ./transition { Section }
 
 // Whether everyone who has been sent to a different spot can reach it within their stride limit.
@@ -16,13 +18,25 @@ pub spec fn pushes_nobody_too_far(before: Plan, after: Plan) -> Bool {
   }
 }
 
-// Makes exchanges until no single one would leave fewer close passes, and returns them in order.
-// Each one leaves fewer, so this comes to an end.
+spec fn collisions_in(plan: Plan) -> Int {
+  collision_count(routes(plan), plan.transition.clearance)
+}
+
+// Makes exchanges until the C module finds none that would leave fewer close passes, and returns
+// them in order.
 pub fn repair(edit plan: Plan) -> List<Exchange> {
   claim plan.transition == old plan.transition and pushes_nobody_too_far(old plan, plan)
+  claim collisions_in(plan) <= collisions_in(old plan)
+  claim if succeeds { collisions_in(plan) + result.size <= collisions_in(old plan) }
+
+  // Each turn of this loop, and of a round's, asks the C module. So they end whatever it answers.
+  claim Drill.first_helpful_exchange.calls.size <= 2 * collisions_in(old plan) + 1
 
   var exchanges = List<Exchange>()
   loop {
+    invariant collisions_in(plan) + exchanges.size <= collisions_in(old plan)
+    invariant Drill.first_helpful_exchange.calls.size <= 2 * exchanges.size
+
     made = repair_round(edit plan)
     if made.is_empty() { return exchanges }
     exchanges.append(made)
@@ -32,18 +46,24 @@ pub fn repair(edit plan: Plan) -> List<Exchange> {
 // Goes through the candidates once, and makes those exchanges that help.
 fn repair_round(edit plan: Plan) -> List<Exchange> {
   claim plan.transition == old plan.transition and pushes_nobody_too_far(old plan, plan)
+  claim collisions_in(plan) <= collisions_in(old plan)
+  claim if succeeds { collisions_in(plan) + result.size <= collisions_in(old plan) }
+  claim Drill.first_helpful_exchange.calls.size <= collisions_in(old plan) + 1
+  claim if succeeds { Drill.first_helpful_exchange.calls.size <= result.size + 1 }
 
   var made = List<Exchange>(), pending = candidates(plan)
   loop {
     invariant plan.transition == old plan.transition and pushes_nobody_too_far(old plan, plan)
+    invariant collisions_in(plan) + made.size <= collisions_in(old plan)
+    invariant Drill.first_helpful_exchange.calls.size == made.size
 
     exchanges = pending.map(candidate => candidate.exchange)
     at = Drill.first_helpful_exchange(plan.moves(), exchanges, plan.transition.clearance)
       else return made
-    chosen = exchanges[at]
+    chosen = exchanges.get(at) else fail FailedCheck.unhelpful_exchange
     section = copy plan.transition.players[chosen.first].section
     longest = longest_move(plan, section)
-    plan.exchange(chosen.first, chosen.second)
+    make_helpful_exchange(edit plan, chosen)
     made.push(chosen)
 
     // If the section's longest stride has changed, so has which candidates would lengthen it.
@@ -55,6 +75,20 @@ fn repair_round(edit plan: Plan) -> List<Exchange> {
       candidate => not candidate.lengthens and not share_a_player(candidate.exchange, chosen)
     )
   }
+}
+
+// Fails, and changes nothing, unless the exchange leaves fewer close passes.
+fn make_helpful_exchange(edit plan: Plan, exchange: Exchange) {
+  claim plan.transition == old plan.transition and pushes_nobody_too_far(old plan, plan)
+  claim if succeeds { collisions_in(plan) < collisions_in(old plan) } else { plan == old plan }
+
+  Exchange { first, second } = exchange
+  if collisions.saved_by_exchange(plan.moves(), first, second, plan.transition.clearance) <= 0 {
+    fail FailedCheck.unhelpful_exchange
+  }
+
+  plan.exchange(first, second)
+  prove routes(plan) == collisions.traded(routes(old plan), first, second)
 }
 
 fn share_a_player(a: Exchange, b: Exchange) -> Bool {

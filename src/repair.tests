@@ -31,6 +31,29 @@ test "it isn't made with a pinned player" {
   expect repair(edit plan).is_empty() and plan.spot_of == [0, 1, 2]
 }
 
+test "an exchange that leaves no fewer close passes is refused, whatever the C module says" {
+  // Two trumpets start out too close, which no exchange can mend. A tuba stands off to one side, or
+  // where it would then be in their way.
+  tuba = each((500, 500), (60, 22))
+  entries = [
+    Entry { move: march((0, 0), (120, 0)) },
+    Entry { move: march((0, 1), (120, 50)) },
+    Entry { move: march((tuba.0, tuba.1), (tuba.0, tuba.1)), section: "tuba" },
+  ]
+  before = matching.shortest_strides(transition_of(entries, clearance: 3))
+
+  var plan = copy before
+  Drill.first_helpful_exchange.answer_next(0)
+  expect repair(edit plan) fails FailedCheck.unhelpful_exchange
+  expect plan == before
+}
+
+test "an exchange that wasn't offered to the C module is refused" {
+  var plan = blocked(stride_limit: 130)
+  Drill.first_helpful_exchange.answer_next(1)
+  expect repair(edit plan) fails FailedCheck.unhelpful_exchange
+}
+
 test "a candidate is out of date if either of its players has traded" {
   made = Exchange { first: 1, second: 3 }
   (first, second) = each((1, 2), (0, 1), (3, 4), (2, 3))

@@ -1,0 +1,54 @@
+// Works out what an exchange does to the number of near collisions. It only looks at the pairs that
+// the two players are in, which is far quicker than counting again.
+import ./geometry { Length, Move, Point, are_ever_close, closeness_is_mutual, pass_too_close }
+import ./rules { collision_count, collisions_with }
+
+part proofs/collisions
+
+// The moves after two players have traded the spots that they march to.
+pub spec fn traded(moves: [Move], first: Int, second: Int) -> [Move] {
+  moves
+    .with_item_at(first, Move { from: moves[first].from, to: moves[second].to })
+    .with_item_at(second, Move { from: moves[second].from, to: moves[first].to })
+}
+
+// Returns how many fewer near collisions there would be if two players traded spots. It's negative
+// if there would be more.
+pub fn saved_by_exchange(moves: [Move], first: Size, second: Size, clearance: Length) -> Int {
+  require first < second < moves.size
+  claim result
+    == collision_count(moves, clearance) - collision_count(traded(moves, first, second), clearance)
+
+  var changed = copy moves
+  by_first = redirect(edit changed, first, moves[second].to, clearance)
+  by_second = redirect(edit changed, second, moves[first].to, clearance)
+  by_first + by_second
+}
+
+// Sends one player somewhere else, and returns how many fewer near collisions that leaves.
+fn redirect(edit moves: List<Move>, player: Size, to: Point, clearance: Length) -> Int {
+  require player < moves.size
+  claim moves == (old moves).with_item_at(player, Move { from: old moves[player].from, to })
+  claim result == collision_count(old moves, clearance) - collision_count(moves, clearance)
+
+  before = collisions_of(moves, player, clearance)
+  moves[player].to = to
+  prove moves.without(player) == (old moves).without(player)
+  before - collisions_of(moves, player, clearance)
+}
+
+fn collisions_of(moves: [Move], player: Size, clearance: Length) -> Int {
+  require player < moves.size
+  claim result
+    == collision_count(moves, clearance) - collision_count(moves.without(player), clearance)
+
+  proof one_player_accounts_for(moves, player, clearance)
+  count_close(moves[player], moves[..player], clearance)
+    + count_close(moves[player], moves[player + 1..], clearance)
+}
+
+fn count_close(move: Move, others: [Move], clearance: Length) -> Int {
+  claim result == collisions_with(move, others, clearance)
+
+  others.count(other => pass_too_close(move, other, clearance))
+}

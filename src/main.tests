@@ -1,6 +1,6 @@
 // These tests run the real main, with the real C module, on a simulated machine.
 import server/scenarios { CommandResult, run_command, start_command }
-import ./drill { Drill }
+import ./drill { ClosePass, Drill }
 
 const wedge_chart: [u8] = embed "../examples/wedge.chart"
 const wedge_sheet: [u8] = embed "../examples/wedge.txt"
@@ -97,6 +97,26 @@ test "a wrong answer from the C module prints no moves, and the exit code is 4" 
     Drill.nearest_free_spots.answer_next([0, 0, 0, 0])
     stderr = "march: internal error: a plan didn't give every spot one player who may take it\n"
     expect run_command("wedge.chart") == CommandResult { exit_code: 4, stderr }
+  })
+}
+
+fn expect_internal_error(check: plan.FailedCheck) {
+  stderr = "march: internal error: {check.message}\n"
+  expect run_command("wedge.chart") == CommandResult { exit_code: 4, stderr }
+}
+
+test "a table of distances of the wrong size is a failed check, and no crash" with scenarios {
+  with_tool(() => {
+    Drill.squared_distances.answer_next(List.filled(each(0, 15, 17), 1))
+    expect_internal_error(:wrong_distances)
+  })
+}
+
+test "a close pass with a player who doesn't exist is a failed check, and no crash" with scenarios {
+  with_tool(() => {
+    (first, second) = each((0, 6), (6, 0))
+    Drill.close_passes.answer_next([ClosePass { first, second, gap: 0, tenths_of_counts: 0 }])
+    expect_internal_error(:wrong_passes)
   })
 }
 

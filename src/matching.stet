@@ -40,7 +40,9 @@ pub fn shortest_strides(transition: Transition) -> Plan {
   var crowds = List<Crowd>()
   plan = Plan.by_section(transition, group => {
     cells = Drill.squared_distances(group.starts(transition), group.ends(transition))
-    costs = Costs { size: group.players.size, cells }
+    size = group.players.size
+    if cells.size != size * size { fail FailedCheck.wrong_distances }
+    costs = Costs { size, cells }
     bottleneck = costs.bottleneck()
     players = bottleneck.crowded_rows.map(row => group.players[row])
     crowds.push(Crowd { section: group.section, players, squared_distance: bottleneck.cost })

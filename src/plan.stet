@@ -29,6 +29,7 @@ pub proof fn every_spot_is_filled(plan: Plan, spot: Size) {
 pub table FailedCheck | message: LogLine {
   invalid_plan        | "a plan didn't give every spot one player who may take it"
   not_shortest        | "a longest stride couldn't be shown to be the shortest possible"
+  wrong_distances     | "the C module's table of distances wasn't the right size"
   wrong_passes        | "the C module's near collisions weren't the real ones"
   wrong_approach      | "the C module's gap or count for a near collision wasn't the real one"
   unhelpful_exchange  | "an exchange that the C module chose wouldn't leave fewer near collisions"
@@ -37,7 +38,10 @@ pub table FailedCheck | message: LogLine {
 
 // Sends pinned players to their spots, and asks `choose` about the rest, a section at a time. It
 // answers with a position in the group's spots for each of the group's players.
-pub fn Plan.by_section(transition: Transition, choose: fn(Group) -> List<Size>) -> Plan {
+pub fn Plan.by_section(
+  transition: Transition,
+  choose: fn(Group) -> List<Size> fails FailedCheck,
+) -> Plan {
   claim if succeeds { result.transition == transition }
 
   var chosen = Map<Size, Size>()

@@ -106,6 +106,7 @@ fn candidates(plan: Plan) -> List<Candidate> {
   transition = plan.transition
   var passes_close = List.filled(plan.spot_of.size, false)
   for pass in Drill.close_passes(plan.moves(), transition.clearance, transition.counts) {
+    if not (pass.first < pass.second < passes_close.size) { fail FailedCheck.wrong_passes }
     passes_close[pass.first] = true
     passes_close[pass.second] = true
   }

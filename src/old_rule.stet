@@ -4,6 +4,8 @@ import ./plan { Plan }
 import ./transition { Transition }
 
 pub fn nearest_free_spots(transition: Transition) -> Plan {
+  claim if succeeds { result.transition == transition }
+
   Plan.by_section(transition, group => {
     Drill.nearest_free_spots(group.starts(transition), group.ends(transition))
   })

@@ -6,28 +6,48 @@ import ./measured { Measured }
 import ./old_rule
 import ./plan { Plan }
 import ./repair
-import ./rules { can_reach, fills_the_spots }
-import ./transition { Transition }
+import ./rules { can_reach, fills_the_spots, has_pin }
+import ./transition { Section, Transition }
 
 // Three plans for the same transition. The band marches the last, and the others are to compare.
-pub data Outcome {
-  by_old_rule: Measured,
-  matched: Measured,
-  repaired: Measured,
-  exchanges: List<Exchange>,
+pub type Outcome {
+  pub readonly by_old_rule: Measured,
+  pub readonly matched: Measured,
+  pub readonly repaired: Measured,
+  pub readonly exchanges: List<Exchange>,
 }
+  claim @by_old_rule.plan.transition == @repaired.plan.transition
+    and @matched.plan.transition == @repaired.plan.transition
+    and matching.is_shortest(@matched.plan)
+    and repair.pushes_nobody_too_far(@matched.plan, @repaired.plan)
+
+  // Repairs never leave more near collisions than they found, and save one for each exchange.
+  claim @repaired.close_passes.size + @exchanges.size <= @matched.close_passes.size
 
 spec fn keeps_every_limit(transition: Transition, spot_of: [Size]) -> Bool {
   every player, spot in spot_of { can_reach(transition, player, spot) }
 }
 
-pub fn plan_transition(transition: Transition) -> Outcome {
-  claim if succeeds {
-    result.matched.plan.transition == transition
-      and result.repaired.plan.transition == transition
-      and matching.is_shortest(result.matched.plan)
-      and repair.pushes_nobody_too_far(result.matched.plan, result.repaired.plan)
+// Whether the section's unpinned players are all within their limit.
+spec fn spares_section(transition: Transition, spot_of: [Size], section: Section) -> Bool {
+  every player, spot in spot_of {
+    if transition.players[player].section == section and not has_pin(transition, player) {
+      can_reach(transition, player, spot)
+    }
   }
+}
+
+// A long pinned move, or another section's trouble, never puts a section over its limit.
+pub proof fn no_section_is_needlessly_over(outcome: Outcome, rival: [Size], section: Section) {
+  spec plan = outcome.repaired.plan
+
+  require fills_the_spots(plan.transition, rival), spares_section(plan.transition, rival, section)
+
+  claim spares_section(plan.transition, plan.spot_of, section)
+}
+
+pub fn plan_transition(transition: Transition) -> Outcome {
+  claim if succeeds { result.repaired.plan.transition == transition }
 
   // Nobody is sent past their limit if there was a way to fill the spots that avoids it.
   claim if succeeds {

@@ -7,7 +7,7 @@ import ./old_rule
 import ./plan { Plan }
 import ./repair
 import ./rules { can_reach, fills_the_spots, has_pin }
-import ./transition { Section, Transition }
+import ./transition { Player, Section, Transition }
 
 // Three plans for the same transition. The band marches the last, and the others are to compare.
 pub type Outcome {
@@ -85,21 +85,74 @@ pub fn players_over_limit(plan: Plan) -> List<Size> {
 
 pub data March { from_title: Text, to_title: Text, outcome: Outcome }
 
-// Each march begins where the one before left the players.
+// Whether these are the same players, standing on the spots that the plan sent them to.
+spec fn stand_where_sent(players: [Player], plan: Plan) -> Bool {
+  players.size == plan.spot_of.size and every index, player in players {
+    player.name == plan.transition.players[index].name
+      and player.section == plan.transition.players[index].section
+      and player.at == plan.transition.spots[plan.spot_of[index]].at
+  }
+}
+
+// Whether this is the picture that the band is in after the first `done` marches.
+spec fn is_reached(
+  chart: Chart,
+  marches: [March],
+  done: Int,
+  title: Str,
+  players: [Player],
+) -> Bool {
+  if done == 0 {
+    return title == chart.start_title and players == chart.players
+  }
+
+  last = marches[done - 1]
+  title == last.to_title and stand_where_sent(players, last.outcome.repaired.plan)
+}
+
+// Whether each march goes to its own picture, with that picture's spots, pins and counts, from
+// where the repaired plan before it left the players.
+spec fn follows_chart(chart: Chart, marches: [March]) -> Bool {
+  marches.size <= chart.pictures.size and every index, march in marches {
+    transition = march.outcome.repaired.plan.transition
+    march.to_title == chart.pictures[index].title
+      and transition.spots == chart.pictures[index].spots
+      and transition.counts == chart.pictures[index].counts
+      and transition.clearance == chart.clearance
+      and is_reached(chart, marches, index, march.from_title, transition.players)
+  }
+}
+
 pub fn plan_show(chart: Chart) -> List<March> {
+  claim if succeeds {
+    result.size == chart.pictures.size and follows_chart(chart, result)
+  }
+
   var marches = List<March>(), players = copy chart.players, from_title = copy chart.start_title
-  for picture in chart.pictures {
+  for done, picture in chart.pictures {
+    invariant marches.size == done and follows_chart(chart, marches)
+    invariant is_reached(chart, marches, done, from_title, players)
+
     outcome = plan_transition(Transition {
-      players: copy players,
+      players,
       spots: picture.spots,
       counts: picture.counts,
       clearance: chart.clearance,
     })
 
-    for index, move in outcome.repaired.plan.moves() { players[index].at = move.to }
+    players = players_after(outcome.repaired.plan)
     marches.push(March { from_title, to_title: picture.title, outcome })
     from_title = picture.title
   }
 
   marches
+}
+
+fn players_after(plan: Plan) -> List<Player> {
+  claim stand_where_sent(result, plan)
+
+  List.filled_by(plan.spot_of.size, index => Player {
+    ..plan.transition.players[index],
+    at: plan.move_of(index).to,
+  })
 }

@@ -28,6 +28,19 @@ fn report_error(exit_code: u8, message: Str) -> u8 {
 }
 
 fn main() -> u8 {
+  // Once a show is planned, the exit code says whether every march is safe, unless output was lost.
+  claim every show.plan_show(_) returned marches {
+    is_safe = marches.all(march => show.is_safe(march.outcome.repaired.plan))
+    result == if io.with_stdout failed _ { 3 } else if is_safe { 0 } else { 1 }
+  }
+
+  // The sheets for that show are all that's printed. If a check failed, nothing is.
+  claim every show.plan_show(_) returned marches {
+    if result != 3 { io.printed() == report.sheets(marches).bytes }
+  }
+
+  claim if show.plan_show failed _ { result == 4 and io.printed() == "".bytes }
+
   options = cli.read<Options>("march") catch e { return cli.report(e) }
   marches = show.plan_show(read_chart(options.chart)) catch e {
     return match e {
@@ -37,7 +50,7 @@ fn main() -> u8 {
     }
   }
 
-  sheets = marches.map(march => report.sheet(march)).join("\n\n")
+  sheets = report.sheets(marches)
   io.with_stdout(print => print(sheets.bytes)) catch e {
     return report_error(3, "the output is incomplete: {e}")
   }

@@ -6,6 +6,8 @@ import ./measured { Measured }
 import ./show { March, Outcome, players_over_limit }
 import ./transition { Section }
 
+pub fn sheets(marches: [March]) -> Text { marches.map(march => sheet(march)).join("\n\n") }
+
 pub fn sheet(march: March) -> Text {
   outcome = march.outcome
   counts = outcome.repaired.plan.transition.counts.with_noun("count", "counts")

@@ -1,10 +1,11 @@
 // Plans a whole show, one picture after another.
 import ./chart { Chart }
 import ./drill { Exchange }
+import ./geometry { are_ever_close }
 import ./matching
 import ./measured { Measured }
 import ./old_rule
-import ./plan { Plan }
+import ./plan { Plan, routes }
 import ./repair
 import ./rules { can_reach, fills_the_spots, has_pin }
 import ./transition { Player, Section, Transition }
@@ -69,12 +70,34 @@ pub fn plan_transition(transition: Transition) -> Outcome {
   }
 }
 
-// Whether the band can march it as it is, with no near collision and nobody over their limit.
+// Whether nobody is over their limit, and no two players are ever closer than the clearance.
+pub spec fn is_safe(plan: Plan) -> Bool {
+  moves = routes(plan)
+  keeps_every_limit(plan.transition, plan.spot_of) and every first in 0..moves.size {
+    every second in first + 1..moves.size {
+      not are_ever_close(moves[first], moves[second], plan.transition.clearance)
+    }
+  }
+}
+
+// Whether the band can march it as it is.
 pub fn Outcome.is_clean(self) -> Bool {
+  claim result == is_safe(@repaired.plan)
+
+  // The first pair on the list is what makes it unsafe.
+  prove if @repaired.close_passes.first() is some(pass) {
+    moves = routes(@repaired.plan)
+    pass.first < pass.second < moves.size
+      and are_ever_close(moves[pass.first], moves[pass.second], @repaired.plan.transition.clearance)
+  }
+
   @repaired.close_passes.is_empty() and players_over_limit(@repaired.plan).is_empty()
 }
 
 pub fn players_over_limit(plan: Plan) -> List<Size> {
+  claim result == range_list(0, plan.spot_of.size)
+    .filter(player => not can_reach(plan.transition, player, plan.spot_of[player]))
+
   var players = List<Size>()
   for player in 0..plan.spot_of.size {
     if not plan.is_within_limit(player) { players.push(player) }

@@ -1,0 +1,198 @@
+#!/usr/bin/env python3
+"""Runs $PROGRAM on many small shows, and checks every printed figure by trying every plan.
+
+The proofs stop before the sheet's text is written, and begin after the chart is read, so this covers
+both ends. It uses exact fractions, and shares nothing with the program or its C module.
+"""
+import itertools
+import math
+import os
+import random
+import re
+import subprocess
+from collections import Counter, namedtuple
+from fractions import Fraction
+
+# Lengths are in thousandths. A plan is a tuple with each player's place in the list of spots.
+Spot = namedtuple("Spot", "section at pin")
+March = namedtuple("March", "sections limits clearance starts spots counts")
+MAX_LENGTH = 100_000_000
+seen = Counter()
+
+
+def length(thousandths):
+    return f"{thousandths / 1000:.3f}"
+
+
+def place(point):
+    return "({}, {})".format(*(length(n).rstrip("0").rstrip(".") for n in point))
+
+
+def squared(start, end):
+    return (end[0] - start[0]) ** 2 + (end[1] - start[1]) ** 2
+
+
+def squared_move(march, plan, player):
+    return squared(march.starts[player], march.spots[plan[player]].at)
+
+
+def stride(march, plan, player):
+    move = squared_move(march, plan, player)
+    return math.isqrt(move - 1) // march.counts + 1 if move else 0
+
+
+def is_over(march, plan, player):
+    return stride(march, plan, player) > march.limits[march.sections[player]]
+
+
+def close_passes(march, plan):
+    """Yields each pair that's too close, with their gap and the count at which they're closest."""
+    for a, b in itertools.combinations(range(len(plan)), 2):
+        x, y = (p - q for p, q in zip(march.starts[a], march.starts[b]))
+        end_x, end_y = (p - q for p, q in zip(march.spots[plan[a]].at, march.spots[plan[b]].at))
+        dx, dy = end_x - x, end_y - y
+        t = min(max(Fraction(-(x * dx + y * dy), dx * dx + dy * dy), 0), 1) if dx or dy else 0
+        squared_gap = (x + t * dx) ** 2 + (y + t * dy) ** 2
+        if squared_gap < march.clearance**2:
+            yield a, b, math.isqrt(math.floor(squared_gap)), t * march.counts
+
+
+def every_plan(march):
+    def may_take(player, spot):
+        return spot.section == march.sections[player] and spot.pin in (None, player)
+
+    orders = itertools.permutations(range(len(march.spots)))
+    return [plan for plan in orders if all(may_take(i, march.spots[at]) for i, at in enumerate(plan))]
+
+
+def by_old_rule(march):
+    plan = {spot.pin: at for at, spot in enumerate(march.spots) if spot.pin is not None}
+    for player, start in enumerate(march.starts):
+        if player not in plan:
+            ours = [at for at, spot in enumerate(march.spots) if spot.section == march.sections[player]]
+            free = [at for at in ours if at not in plan.values()]
+            plan[player] = min(free, key=lambda at: squared(start, march.spots[at].at))
+    return tuple(plan[player] for player in range(len(plan)))
+
+
+def best_matchings(march, plans):
+    """Those with the shortest longest move for each section's unpinned players, and the least total."""
+    for section in march.limits:
+        def moves(plan):
+            free = [i for i, at in enumerate(plan) if march.spots[at].pin is None]
+            return [squared_move(march, plan, i) for i in free if march.sections[i] == section]
+
+        def cost(plan):
+            return max(moves(plan), default=0), sum(moves(plan))
+
+        least = min(map(cost, plans))
+        plans = [plan for plan in plans if cost(plan) == least]
+    return plans
+
+
+def figures(march, plan):
+    """One column of the comparison, by the label of each row."""
+    players = range(len(plan))
+    column = {"Longest stride": length(max(stride(march, plan, i) for i in players))}
+    for section in march.sections:
+        longest = max(stride(march, plan, i) for i in players if march.sections[i] == section)
+        column[f"{section} (limit {length(march.limits[section])})"] = length(longest)
+    column["Players over their limit"] = str(sum(is_over(march, plan, i) for i in players))
+    column["Near collisions"] = str(len(list(close_passes(march, plan))))
+    return column
+
+
+def player_row(march, matched, plan, player):
+    spot, section = march.spots[plan[player]], march.sections[player]
+    notes = ["pinned"] * (spot.pin is not None) + ["exchanged"] * (plan[player] != matched[player])
+    notes += [f"OVER THE LIMIT of {length(march.limits[section])}"] * is_over(march, plan, player)
+    row = [f"P{player}", section, place(march.starts[player]), place(spot.at)]
+    return row + [length(stride(march, plan, player))] + [", ".join(notes)] * bool(notes)
+
+
+def cells(table):
+    return [re.split("  +", line.strip()) for line in table.splitlines()]
+
+
+def check_trouble(march, plan, text):
+    heading, *lines = text.splitlines()
+    passes = list(close_passes(march, plan))
+    clearance = length(march.clearance)
+    assert heading == (f"Still passing closer than {clearance}:" if passes else f"Nobody passes closer than {clearance}.")
+    assert len(lines) == len(passes)
+    for line, (a, b, gap, count) in zip(lines, passes):
+        words, printed = line.rsplit(" ", 1)
+        assert words == f"  P{a} and P{b}, {length(gap)} apart at count"
+        assert abs(Fraction(printed) - count) <= Fraction(1, 20)
+
+
+def check_sheet(march, number, sheet):
+    """Returns where the players end up, and whether the march is safe."""
+    title, moves, comparison, trouble = sheet.split("\n\n")
+    assert title == f"Set {number} -> Set {number + 1}, {march.counts:,} count{'s' * (march.counts > 1)}"
+    rows, (heading, *compared) = cells(moves)[1:], cells(comparison)
+    old, middle, last = ({row[0]: row[column] for row in compared} for column in (1, 2, 3))
+    assert old == figures(march, by_old_rule(march))
+
+    # Matchings can tie and spots can coincide, so any pair of plans that explains the sheet will do.
+    plans = every_plan(march)
+    explained = [
+        (matched, plan)
+        for plan in plans if [place(march.spots[at].at) for at in plan] == [row[3] for row in rows]
+        for matched in best_matchings(march, plans)
+        if rows == [player_row(march, matched, plan, i) for i in range(len(plan))]
+        and middle == figures(march, matched)
+    ]
+    assert explained
+    matched, plan = explained[0]
+    assert last == figures(march, plan)
+    check_trouble(march, plan, trouble)
+
+    exchanges = int(heading[2].split()[1])
+    moved = [i for i in range(len(plan)) if plan[i] != matched[i]]
+    assert len(moved) / 2 <= exchanges <= int(middle["Near collisions"]) - int(last["Near collisions"])
+    assert not any(is_over(march, plan, i) for i in moved)
+    seen["exchanges"] += exchanges
+    return [march.spots[at].at for at in plan], last["Near collisions"] == last["Players over their limit"] == "0"
+
+
+def check_show(rng):
+    # A coarse grid makes ties and shared spots common. The widest reaches the largest coordinates.
+    step, reach = rng.choice([(1, 3), (250, 4), (1, 4000), (MAX_LENGTH // 4, 4)])
+    longest = step * reach
+
+    def point():
+        return step * rng.randint(-reach, reach), step * rng.randint(-reach, reach)
+
+    limits = {name: rng.choice([rng.randint(0, longest), longest]) for name in ("flute", "tuba", "unused")}
+    sections = rng.choices(["flute", "tuba"], [2, 1], k=rng.randint(1, 6))
+    clearance, starts = rng.randint(0, longest // 2), [point() for _ in sections]
+    lines = [f"clearance {length(clearance)}", *(f"section {name} {length(n)}" for name, n in limits.items())]
+    lines += ["start Set 0", *(f"{sections[i]} {length(x)} {length(y)} P{i}" for i, (x, y) in enumerate(starts))]
+    pictures = []
+    for number in range(rng.randint(1, 3)):
+        spots = [Spot(section, point(), i if rng.random() < 0.2 else None) for i, section in enumerate(sections)]
+        rng.shuffle(spots)
+        counts = rng.choice([1, 2, 3, 8, 100_000])
+        pictures.append((spots, counts))
+        lines.append(f"march {counts} to Set {number + 1}")
+        lines += [f"{section} {length(x)} {length(y)} {'' if pin is None else f'P{pin}'}" for section, (x, y), pin in spots]
+
+    chart = "\n".join(lines)
+    run = subprocess.run([os.environ["PROGRAM"]], input=chart, text=True, capture_output=True, timeout=60)
+    try:
+        sheets, exit_code = run.stdout.split("\n\n\n"), 0
+        assert run.stderr == "" and len(sheets) == len(pictures)
+        for number, (sheet, picture) in enumerate(zip(sheets, pictures)):
+            starts, is_safe = check_sheet(March(sections, limits, clearance, starts, *picture), number, sheet)
+            exit_code |= not is_safe
+        assert run.returncode == exit_code
+        seen[f"exit code {exit_code}"] += 1
+    except AssertionError:
+        print(chart, run.stdout, run.stderr, sep="\n\n")
+        raise
+
+
+for seed in range(600):
+    check_show(random.Random(seed))
+assert all(seen[case] >= 50 for case in ("exchanges", "exit code 0", "exit code 1")), seen

@@ -40,6 +40,11 @@ test "case, spacing, CR LF and a byte-order mark make no difference" {
     == parse(valid)
 }
 
+test "any keyword can be in capitals" {
+  keyword = each("clearance ", "section ", "start ", "march ", " to ")
+  expect parse(valid.replace(keyword, keyword.upper_ascii())) == parse(valid)
+}
+
 // The complaint about the valid chart after one edit.
 fn complaint(before: Str, after: Str) -> Text {
   _ = parse(valid.replace(before, after)) catch e { return "{e.line}: {e.message}" }
@@ -76,6 +81,13 @@ test "a number that's out of range or too fine is refused, not rounded" {
   expect complaint("0.9", "-1")
     == "3: -1 isn't a number from 0 to 100000 with at most 3 decimal places"
   expect complaint("16", "0") == "10: 0 isn't a whole number of counts from 1 to 100000"
+}
+
+test "a march has a whole number of counts from 1 to 100,000" {
+  expect parse(valid.replace("16", "1")).pictures[0].counts == 1
+  expect parse(valid.replace("16", "100000")).pictures[0].counts == 100_000
+  word = each("100001", "-1", "7.5")
+  expect complaint("16", word) == "10: {word} isn't a whole number of counts from 1 to 100000"
 }
 
 test "lines that are missing, repeated or out of order are refused" {

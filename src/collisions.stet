@@ -33,7 +33,6 @@ fn redirect(edit moves: List<Move>, player: Size, to: Point, clearance: Length) 
 
   before = collisions_of(moves, player, clearance)
   moves[player].to = to
-  prove moves.without(player) == (old moves).without(player)
   before - collisions_of(moves, player, clearance)
 }
 

@@ -69,10 +69,6 @@ pub spec fn are_ever_close(a: Move, b: Move, clearance: Int) -> Bool {
 
 pub proof fn closeness_is_mutual(a: Move, b: Move, clearance: Int) {
   claim are_ever_close(a, b, clearance) == are_ever_close(b, a, clearance)
-
-  prove every now: Instant {
-    are_close_at(a, b, clearance, now) == are_close_at(b, a, clearance, now)
-  }
 }
 
 pub fn pass_too_close(a: Move, b: Move, clearance: Length) -> Bool {

@@ -100,6 +100,7 @@ fn close_pairs(moves: [Move], clearance: Length) -> List<(Size, Size)> {
 
   var pairs = List<(Size, Size)>()
   for first in 0..moves.size {
+    // The pairs that aren't listed yet are those among the players from `first` on.
     invariant pairs.size + collision_count(moves[first..], clearance)
       == collision_count(moves, clearance)
 

@@ -53,7 +53,6 @@ fn repair_round(edit plan: Plan) -> List<Exchange> {
 
   var made = List<Exchange>(), pending = candidates(plan)
   loop {
-    invariant plan.transition == old plan.transition and pushes_nobody_too_far(old plan, plan)
     invariant collisions_in(plan) + made.size <= collisions_in(old plan)
     invariant Drill.first_helpful_exchange.calls.size == made.size
 

@@ -133,7 +133,6 @@ proof fn lowest_point_is_closest(a: Move, b: Move, x: Int, y: Int, drift_x: Int,
     if is_during_move(other) { beats(a, b, now, other) }
   } by {
     prove squared_gap_at(a, b, now) == parabola(start, closing, drift, now.elapsed, now.whole)
-    prove squared_gap_at(a, b, other) == parabola(start, closing, drift, other.elapsed, other.whole)
     lowest_point_comes_first(start, closing, drift, other.elapsed, other.whole)
   }
 }

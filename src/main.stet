@@ -28,6 +28,10 @@ fn report_error(exit_code: u8, message: Str) -> u8 {
 }
 
 fn main() -> u8 {
+  claim before show.plan_show(planned) {
+    any chart.parse(_) returned parsed { parsed == planned }
+  }
+
   // Once a show is planned, the exit code says whether every march is safe, unless output was lost.
   claim every show.plan_show(_) returned marches {
     is_safe = marches.all(march => show.is_safe(march.outcome.repaired.plan))

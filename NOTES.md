@@ -3,7 +3,8 @@
 ## Open questions
 - **Where is the old C module?** The spec describes it, but it wasn't supplied. legacy/drill.c is a
   stand-in written from that description. To use the real one, change the calls in src/drill.c. It
-  has to decide exactly who passes too close, or its answers will be refused.
+  has to decide exactly who passes too close and whether an exchange helps, and round its strides, gaps
+  and counts as below, or its answers will be refused.
 - **May a repair lengthen the longest stride?** The spec wants that stride as short as possible, but
   bounds an exchange only by the instrument's limit. Here it may, up to that limit, once the
   exchanges that don't lengthen it can do no more. It can then be longer than the old rule's. The
@@ -14,17 +15,18 @@
 ## Rules that must always hold
 1. Every spot receives exactly one player, from the right section.
 2. A pinned player keeps their spot.
-3. Before any repairs, each section's longest stride is as short as it can be.
+3. Before any repairs, each section's longest stride is as short as it can be, with or without its
+   pinned players.
 4. Any pair who pass closer than the allowed distance is reported.
 5. An exchange never pushes anyone past their instrument's stride limit.
 6. Repairs never leave more near collisions than they found.
+7. Each march begins where the repaired plan before it left the players.
+8. The exit code for a planned show is 0 only if nobody passes too close or is over their limit.
 
 ## Other rules
 - Each march is planned on its own. A pin in a later picture doesn't steer a player toward it sooner.
 - A pin holds for one picture. To have a player stand still, pin them to the spot that they're on.
 - A pin is kept even if it puts the player over their limit or in someone's way.
-- A long pinned move is no excuse for the rest of its section, whose longest stride is still as short
-  as it can be.
 - Among matchings with the same longest stride, one with the least total of squared distances is
   chosen, give or take rounding. The same chart always gives the same moves.
 - An exchange is between two unpinned players of one section. Both have to end up within the limit,
@@ -32,7 +34,8 @@
 - If an exchange has to lengthen a section's longest stride, it's the one with the shortest new stride.
 - Passing at exactly the clearance is allowed, and so is a stride of exactly the limit.
 - Standing too close in either picture is a near collision, and that includes sharing a spot.
-- Strides are printed rounded up and gaps rounded down, so trouble never looks like none.
+- Strides are printed rounded up and gaps rounded down, so trouble never looks like none. A near
+  collision's count is when the two are first at their closest, to the nearest tenth.
 - The old rule takes players in the chart's order, and gives a tie to the earlier spot. It's given the
   same pins and starting places as the new one.
 - Case doesn't matter in names or keywords. Two players can't share a name, and a section can't be

@@ -68,6 +68,7 @@ The moves are those of the last column, after the exchanges.
 | 2 | The command line is wrong, or the chart can't be read or has a mistake, whose line is given. |
 | 3 | The output couldn't be written. |
 | 4 | An internal check failed, and no moves were printed. |
+| 101 | The program or the C module crashed, or the module gave an impossible value, such as a negative stride. |
 
 ## Charts
 | Line | Meaning |
@@ -86,24 +87,46 @@ distance divided by the counts. A tangled march takes about 3 seconds to plan fo
 about 30 for 1,000.
 
 ## What's proved
-Nothing is proved about the C code or the search. The rules below are checked on every run, in exact
-arithmetic, and it's proved that a plan which passes those checks keeps them.
+Nothing is proved about the C code or the searches. Their answers are checked on every run, in exact
+arithmetic, and it's proved that whatever passes those checks keeps the rules below. If a check fails,
+it's proved that no moves are printed and the exit code is 4. The proofs begin with the chart as it was
+read, and end with the figures that are handed to src/report.stet to be laid out. Their terms, such as
+a distance or a stride, are defined apart from the code that works them out.
 
+Checked on every run, with a proof that the check is enough:
 - Every spot receives exactly one player from its section, and a pinned spot receives its pinned
-  player.
+  player. That goes for all three plans in the comparison.
 - Before the exchanges, no other way to fill the spots gives any section a shorter longest stride.
+  That's still so if the pinned players are left out, so a long pinned move hides nothing.
+- Both players in an exchange end up within their stride limit. So if the spots can be filled with
+  nobody over their limit, then nobody is. The same goes for any one section's unpinned players.
+  An exchange that broke the limit would stop the program with 101, and not 4.
+- Each exchange leaves fewer near collisions, so repairs never leave more than they found. The C
+  module can't keep the repairs going forever by its answers.
 - A pair is on the list of near collisions exactly when they're closer than the clearance at some
-  moment, even between two counts.
-- Everyone whose spot was changed by the exchanges ends up within their stride limit. So if the
-  spots can be filled with nobody over their limit, then nobody is.
+  moment, even between two counts, and the list's length is the number of such pairs.
+- Each player's stride is the true one, rounded up. Each near collision's gap is the true one, rounded
+  down, and its count is when the two are first that close, to the nearest tenth. A count that's
+  within 0.0001 of halfway may go either way.
+
+Proved of a show that has passed those checks:
+- There's one march for each picture after the first, in order, with that picture's spots, pins and
+  counts. It begins where the repaired plan before it left the players.
+- The players who are counted as over their limit are exactly those who are.
+- Unless the output couldn't be written, the exit code is 0 if nobody in any march passes too close or
+  is over their limit, and otherwise 1.
 
 ## What's only tested
-- That the search finds a plan that passes the checks. It's compared with trying every plan for small
-  bands.
-- That each exchange leaves fewer near collisions, and that no single exchange that would help is
-  left. Several together might still do better.
-- Looking up a player's start and end, and the distance between them, which the proofs share with
-  the code.
-- The figures for strides, gaps and counts, and the old rule's choices.
-- Reading the chart, starting each march where the last one ended, printing and the exit codes. A
-  script checks the printed sheets for 400 players with arithmetic of its own.
+- That the checks pass, so that a valid chart gets its moves and not exit code 4, and that the program
+  doesn't crash or hang. The matching is compared with trying every plan for small bands.
+- That the matching has the least total of squared distances among its ties.
+- That no single exchange that would help is left, and that the gentlest is made first. Several
+  together might still do better.
+- That the printed number of exchanges is the number that were made.
+- That the old rule's plan really gives each player the nearest free spot.
+- Reading the chart, and exit code 2.
+- Laying out the sheets. That includes giving each march its sheet and each near collision its line,
+  the notes beside each player, and picking the longest strides for the comparison.
+
+Two scripts in test/ run the built program with arithmetic of their own. One checks every printed
+figure of 600 small shows, and the other checks the moves and near collisions for 400 players.

@@ -7,7 +7,7 @@ pub data ClosePass {
   first: Size,
   second: Size,
   gap: Length,             // at their closest, rounded down
-  tenths_of_counts: Size,  // when they're closest
+  tenths_of_counts: Size,  // when they're first that close, to the nearest tenth
 }
 
 // Two players who trade spots.

@@ -34,3 +34,25 @@ test "either kind of trouble is enough" {
   marches = plan_show(chart.parse(two_marches.replace(before, after)))
   expect not marches[1].outcome.is_clean()
 }
+
+// The gentlest repair sends Ann a long way. Only then can she trade with Bob, who has little to do.
+const long_way_round = """
+  clearance 1
+  section flute 1
+  start Before
+  flute 2 7 Ann
+  flute 7 6 Bob
+  flute 1 2 Cy
+  flute 1 1 Dee
+  march 8 to After
+  flute 5 2
+  flute 3 4
+  flute 4 2
+  flute 6 6
+  """
+
+test "a stride that a repair lengthened is shortened again if there's a clear way" {
+  outcome = plan_show(chart.parse(long_way_round))[0].outcome
+  expect outcome.is_clean() and outcome.repaired.strides == [516, 560, 354, 396]
+  expect outcome.exchanges.size == 2
+}

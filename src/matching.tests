@@ -1,4 +1,4 @@
-import ./samples { Entry, march, permutations, small_band, transition_of }
+import ./samples { Entry, longest_free_move, march, permutations, small_band, transition_of }
 
 fn file_of_three() -> Transition {
   transition_of([20, 10, 0].map(x => Entry { move: march((x, 0), (x + 10, 0)) }))
@@ -6,20 +6,6 @@ fn file_of_three() -> Transition {
 
 test "a file shuffles along, and nobody sprints" {
   expect shortest_strides(file_of_three()).spot_of == [0, 1, 2]
-}
-
-// The longest move of a section's unpinned players, so that a long pinned move can't hide a bad
-// one.
-fn longest_free_move(transition: Transition, spot_of: [Size], section: Str) -> Int {
-  var longest = 0
-  for player, index in spot_of {
-    spot = transition.spots[index]
-    if spot.section.name != section or spot.pinned_player is not none { continue }
-    from = transition.players[player].at
-    longest = max(longest, (spot.at.x - from.x).pow(2) + (spot.at.y - from.y).pow(2))
-  }
-
-  longest
 }
 
 test "it agrees with trying every way to fill the spots" (seed: u64) {

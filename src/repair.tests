@@ -1,7 +1,7 @@
 import ./geometry { Length, pass_too_close }
 import ./matching
 import ./old_rule
-import ./samples { Entry, crowded_band, march, small_band, transition_of }
+import ./samples { Entry, crowded_band, longest_free_move, march, small_band, transition_of }
 import ./transition { Transition }
 
 // A tuba stands in the way of the first of two trumpets, whose stride grows from 120 to 130 if they
@@ -130,4 +130,43 @@ test "small bands are repaired by the rules" (seed: u64) { expect_good_repairs(s
 
 test "crowded bands are repaired by the rules" {
   for seed in 0..100 { expect_good_repairs(crowded_band(u64(seed))) }
+}
+
+fn passes_nobody(transition: Transition, spot_of: [Size], player: Size) -> Bool {
+  move = transition.move(player, spot_of[player])
+  for other, spot in spot_of {
+    if other == player { continue }
+    if pass_too_close(move, transition.move(other, spot), transition.clearance) { return false }
+  }
+
+  true
+}
+
+// Whatever the repairs did, no section is left with a long stride for nothing.
+fn expect_no_needless_stride(transition: Transition) {
+  var plan = matching.shortest_strides(transition)
+  _ = repair(edit plan)
+  for second in 0..plan.spot_of.size {
+    for first in 0..second {
+      after = traded(plan.spot_of, Exchange { first, second })
+      is_harmless = transition.allows(after) and [first, second].all(player => {
+        transition.is_within_limit(player, after[player])
+          and passes_nobody(transition, after, player)
+      })
+
+      if not is_harmless { continue }
+
+      section = transition.players[first].section.name
+      expect longest_free_move(transition, after, section)
+        >= longest_free_move(transition, plan.spot_of, section)
+    }
+  }
+}
+
+test "no harmless exchange would shorten a small band's longest strides" (seed: u64) {
+  expect_no_needless_stride(small_band(seed))
+}
+
+test "no harmless exchange would shorten a crowded band's longest strides" {
+  for seed in 0..300 { expect_no_needless_stride(crowded_band(u64(seed))) }
 }

@@ -69,3 +69,17 @@ pub fn crowded_band(seed: u64) -> Transition {
   entries = random_entries(edit rng, 18, width: 100)
   transition_of(entries, stride_limit: 50 + rng.below(80), clearance: 10)
 }
+
+// The longest move of a section's unpinned players, so that a long pinned move can't hide a bad
+// one.
+pub fn longest_free_move(transition: Transition, spot_of: [Size], section: Str) -> Int {
+  var longest = 0
+  for player, index in spot_of {
+    spot = transition.spots[index]
+    if spot.section.name != section or spot.pinned_player is not none { continue }
+    from = transition.players[player].at
+    longest = max(longest, (spot.at.x - from.x).pow(2) + (spot.at.y - from.y).pow(2))
+  }
+
+  longest
+}

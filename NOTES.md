@@ -32,6 +32,9 @@
 - An exchange is between two unpinned players of one section. Both have to end up within the limit,
   even one who was over it before.
 - If an exchange has to lengthen a section's longest stride, it's the one with the shortest new stride.
+- Once no exchange saves a near collision, one is also made if it shortens a stride that's longer than
+  its section's unpinned players needed before the repairs. Both players have to end up with shorter
+  strides than that one, and clear of everyone. It counts toward the printed number of exchanges.
 - Passing at exactly the clearance is allowed, and so is a stride of exactly the limit.
 - Standing too close in either picture is a near collision, and that includes sharing a spot.
 - Strides are printed rounded up and gaps rounded down, so trouble never looks like none. A near

@@ -1,8 +1,9 @@
 # Marching to the Next Picture
 
 `march` reads a marching band's successive formations and says who goes where. Within each
-instrument section it makes the longest stride as short as possible, and then it repairs close passes
-by having players trade spots. The band's old C module (legacy/) still measures the strides and near
+instrument section it makes the longest stride as short as possible, and then it repairs close
+passes by having players trade spots. If that lengthens a stride, further exchanges shorten it again
+where they safely can. The band's old C module (legacy/) still measures the strides and near
 collisions, and its nearest-free-spot rule is run for comparison.
 
 ## Running it
@@ -101,8 +102,9 @@ Checked on every run, with a proof that the check is enough:
 - Both players in an exchange end up within their stride limit. So if the spots can be filled with
   nobody over their limit, then nobody is. The same goes for any one section's unpinned players.
   An exchange that broke the limit would stop the program with 101, and not 4.
-- Each exchange leaves fewer near collisions, so repairs never leave more than they found. The C
-  module can't keep the repairs going forever by its answers.
+- No exchange adds to the number of near collisions, and if any are made, fewer are left. The ones
+  that are left may be closer than before. The C module can't keep the repairs going forever by its
+  answers.
 - A pair is on the list of near collisions exactly when they're closer than the clearance at some
   moment, even between two counts, and the list's length is the number of such pairs.
 - Each player's stride is the true one, rounded up. Each near collision's gap is the true one, rounded
@@ -120,8 +122,10 @@ Proved of a show that has passed those checks:
 - That the checks pass, so that a valid chart gets its moves and not exit code 4, and that the program
   doesn't crash or hang. The matching is compared with trying every plan for small bands.
 - That the matching has the least total of squared distances among its ties.
-- That no single exchange that would help is left, and that the gentlest is made first. Several
-  together might still do better.
+- That no single exchange that would save a near collision is left, and that the gentlest is made
+  first. Several together might still do better.
+- That no single exchange is left that would shorten a section's longest stride and leave its two
+  players clear of everyone.
 - That the printed number of exchanges is the number that were made.
 - That the old rule's plan really gives each player the nearest free spot.
 - Reading the chart, and exit code 2.

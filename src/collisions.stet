@@ -25,6 +25,23 @@ pub fn saved_by_exchange(moves: [Move], first: Size, second: Size, clearance: Le
   by_first + by_second
 }
 
+// Whether two players would be in no near collision at all if they traded spots.
+pub fn leaves_both_clear(moves: [Move], first: Size, second: Size, clearance: Length) -> Bool {
+  require first < second < moves.size
+  claim if result {
+    collision_count(traded(moves, first, second), clearance) <= collision_count(moves, clearance)
+  }
+
+  var changed = copy moves
+  changed[first].to = moves[second].to
+  changed[second].to = moves[first].to
+  prove changed == traded(moves, first, second)
+  prove changed.without(second).without(first) == moves.without(second).without(first)
+  proof two_players_account_for(moves, first, second, clearance)
+  proof two_players_account_for(changed, first, second, clearance)
+  collisions_of(changed, first, clearance) == 0 and collisions_of(changed, second, clearance) == 0
+}
+
 // Sends one player somewhere else, and returns how many fewer near collisions that leaves.
 fn redirect(edit moves: List<Move>, player: Size, to: Point, clearance: Length) -> Int {
   require player < moves.size

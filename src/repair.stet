@@ -1,4 +1,5 @@
-// Repairs close passes by having two players of a section trade spots.
+// Repairs close passes by having two players of a section trade spots, and then shortens what
+// strides it can of those that this lengthened.
 import ./collisions
 import ./drill { Drill, Exchange }
 import ./geometry { SquaredDistance }
@@ -22,9 +23,34 @@ spec fn collisions_in(plan: Plan) -> Int {
   collision_count(routes(plan), plan.transition.clearance)
 }
 
-// Makes exchanges until the C module finds none that would leave fewer close passes, and returns
-// them in order.
+// Makes exchanges until none is left that would save a close pass or shorten a lengthened move, and
+// returns them in order.
 pub fn repair(edit plan: Plan) -> List<Exchange> {
+  claim plan.transition == old plan.transition and pushes_nobody_too_far(old plan, plan)
+  claim collisions_in(plan) <= collisions_in(old plan)
+  claim if succeeds and not result.is_empty() { collisions_in(plan) < collisions_in(old plan) }
+  claim Drill.first_helpful_exchange.calls.size <= 3 * collisions_in(old plan) + 1
+
+  unrepaired = copy plan
+  var exchanges = List<Exchange>()
+  loop {
+    invariant exchanges.is_empty() or collisions_in(plan) < collisions_in(old plan)
+    invariant Drill.first_helpful_exchange.calls.size
+      <= 3 * (collisions_in(old plan) - collisions_in(plan))
+
+    helpful = save_close_passes(edit plan)
+    if helpful.is_empty() { return exchanges }
+    exchanges.append(helpful)
+
+    // Shortening a move can open the way to saving another close pass.
+    shortening = shorten_moves(edit plan, unrepaired)
+    if shortening.is_empty() { return exchanges }
+    exchanges.append(shortening)
+  }
+}
+
+// Makes exchanges until the C module finds none that would leave fewer close passes.
+fn save_close_passes(edit plan: Plan) -> List<Exchange> {
   claim plan.transition == old plan.transition and pushes_nobody_too_far(old plan, plan)
   claim collisions_in(plan) <= collisions_in(old plan)
   claim if succeeds { collisions_in(plan) + result.size <= collisions_in(old plan) }
@@ -117,11 +143,7 @@ fn candidates(plan: Plan) -> List<Candidate> {
       for first in group.players[..at] {
         if not (passes_close[first] or passes_close[second]) { continue }
         if not plan.may_exchange(first, second) { continue }
-        longer_move = max(
-          transition.squared_distance(first, plan.spot_of[second]),
-          transition.squared_distance(second, plan.spot_of[first]),
-        )
-
+        longer_move = longer_move_if_traded(plan, first, second)
         found.push(Candidate {
           exchange: Exchange { first, second },
           longer_move,
@@ -135,6 +157,13 @@ fn candidates(plan: Plan) -> List<Candidate> {
   found
 }
 
+fn longer_move_if_traded(plan: Plan, first: Size, second: Size) -> SquaredDistance {
+  max(
+    plan.transition.squared_distance(first, plan.spot_of[second]),
+    plan.transition.squared_distance(second, plan.spot_of[first]),
+  )
+}
+
 fn longest_move(plan: Plan, section: Section) -> SquaredDistance {
   var longest: SquaredDistance = 0
   for index, player in plan.transition.players {
@@ -142,4 +171,51 @@ fn longest_move(plan: Plan, section: Section) -> SquaredDistance {
   }
 
   longest
+}
+
+// Shortens the moves that are longer than any in their group was before the repairs. Each exchange
+// replaces a move with two shorter ones, so this ends.
+fn shorten_moves(edit plan: Plan, unrepaired: Plan) -> List<Exchange> {
+  claim plan.transition == old plan.transition and pushes_nobody_too_far(old plan, plan)
+  claim collisions_in(plan) <= collisions_in(old plan)
+
+  var made = List<Exchange>()
+  while first_shortening(plan, unrepaired) is some(exchange) {
+    invariant collisions_in(plan) <= collisions_in(old plan)
+
+    spec before = routes(plan)
+    plan.exchange(exchange.first, exchange.second)
+    prove routes(plan) == collisions.traded(before, exchange.first, exchange.second)
+    made.push(exchange)
+  }
+
+  made
+}
+
+// Both players have to end up clear of everyone, so that a shorter stride is never bought with a
+// new close pass, or a closer one.
+fn first_shortening(plan: Plan, unrepaired: Plan) -> Exchange? {
+  claim if result is some(exchange) {
+    traded = collisions.traded(routes(plan), exchange.first, exchange.second)
+    collision_count(traded, plan.transition.clearance) <= collisions_in(plan)
+  }
+
+  moves = plan.moves()
+  for group in plan.transition.groups() {
+    needed = group.players.map(player => unrepaired.move_of(player).squared_length()).max()
+      else panic("a group has a player")
+    for at, second in group.players {
+      for first in group.players[..at] {
+        longer_move = max(moves[first].squared_length(), moves[second].squared_length())
+        if longer_move > needed
+            and longer_move_if_traded(plan, first, second) < longer_move
+            and plan.may_exchange(first, second)
+            and collisions.leaves_both_clear(moves, first, second, plan.transition.clearance) {
+          return Exchange { first, second }
+        }
+      }
+    }
+  }
+
+  none
 }

@@ -109,29 +109,6 @@ fn lengthened_to(transition: Transition, spot_of: [Size], exchange: Exchange) ->
   if longest_after > longest_before { longest_after } else { 0 }
 }
 
-// Each exchange helps, and is as gentle as any that would. At the end, none that helps is left.
-fn expect_good_repairs(transition: Transition) {
-  // The old rule's plans need more repairs, so they're a harder start.
-  for start in [matching.shortest_strides(transition), old_rule.nearest_free_spots(transition)] {
-    var plan = copy start, spot_of = copy start.spot_of
-    for exchange in repair(edit plan) {
-      helpful = helpful_exchanges(transition, spot_of)
-      expect helpful.has(exchange)
-      expect helpful.map(other => lengthened_to(transition, spot_of, other)).min()
-        == lengthened_to(transition, spot_of, exchange)
-      spot_of = traded(spot_of, exchange)
-    }
-
-    expect plan.spot_of == spot_of and helpful_exchanges(transition, spot_of).is_empty()
-  }
-}
-
-test "small bands are repaired by the rules" (seed: u64) { expect_good_repairs(small_band(seed)) }
-
-test "crowded bands are repaired by the rules" {
-  for seed in 0..100 { expect_good_repairs(crowded_band(u64(seed))) }
-}
-
 fn passes_nobody(transition: Transition, spot_of: [Size], player: Size) -> Bool {
   move = transition.move(player, spot_of[player])
   for other, spot in spot_of {
@@ -142,6 +119,60 @@ fn passes_nobody(transition: Transition, spot_of: [Size], player: Size) -> Bool 
   true
 }
 
+// Whether the exchange that led to `after` kept the rules, and left its two players clear of
+// everyone.
+fn is_harmless(transition: Transition, after: [Size], exchange: Exchange) -> Bool {
+  transition.allows(after) and [exchange.first, exchange.second].all(player => {
+    transition.is_within_limit(player, after[player]) and passes_nobody(transition, after, player)
+  })
+}
+
+// Whether the exchange harmlessly shortens a move that's longer than its section needed at the
+// start.
+fn is_shortening(start: Plan, spot_of: [Size], exchange: Exchange) -> Bool {
+  transition = start.transition
+  after = traded(spot_of, exchange)
+  pair = [exchange.first, exchange.second]
+  needed = longest_free_move(transition, start.spot_of, transition.players[pair[0]].section.name)
+  is_harmless(transition, after, exchange) and pair.any(player => {
+    long = transition.squared_distance(player, spot_of[player])
+    long > needed and pair.all(other => transition.squared_distance(other, after[other]) < long)
+  })
+}
+
+// Each exchange helps, and is as gentle as any that would. Once none helps, there may be a run of
+// them that shorten moves. At the end, none of either kind is left.
+fn expect_good_repairs(transition: Transition) {
+  // The old rule's plans need more repairs, so they're a harder start.
+  for start in [matching.shortest_strides(transition), old_rule.nearest_free_spots(transition)] {
+    var plan = copy start, spot_of = copy start.spot_of, is_in_run = false
+    for exchange in repair(edit plan) {
+      helpful = helpful_exchanges(transition, spot_of)
+      is_in_run = (is_in_run or helpful.is_empty()) and is_shortening(start, spot_of, exchange)
+      if not is_in_run {
+        expect helpful.has(exchange)
+        expect helpful.map(other => lengthened_to(transition, spot_of, other)).min()
+          == lengthened_to(transition, spot_of, exchange)
+      }
+
+      spot_of = traded(spot_of, exchange)
+    }
+
+    expect plan.spot_of == spot_of and helpful_exchanges(transition, spot_of).is_empty()
+    for second in 0..spot_of.size {
+      for first in 0..second {
+        expect not is_shortening(start, spot_of, Exchange { first, second })
+      }
+    }
+  }
+}
+
+test "small bands are repaired by the rules" (seed: u64) { expect_good_repairs(small_band(seed)) }
+
+test "crowded bands are repaired by the rules" {
+  for seed in 0..100 { expect_good_repairs(crowded_band(u64(seed))) }
+}
+
 // Whatever the repairs did, no section is left with a long stride for nothing.
 fn expect_no_needless_stride(transition: Transition) {
   var plan = matching.shortest_strides(transition)
@@ -149,13 +180,7 @@ fn expect_no_needless_stride(transition: Transition) {
   for second in 0..plan.spot_of.size {
     for first in 0..second {
       after = traded(plan.spot_of, Exchange { first, second })
-      is_harmless = transition.allows(after) and [first, second].all(player => {
-        transition.is_within_limit(player, after[player])
-          and passes_nobody(transition, after, player)
-      })
-
-      if not is_harmless { continue }
-
+      if not is_harmless(transition, after, Exchange { first, second }) { continue }
       section = transition.players[first].section.name
       expect longest_free_move(transition, after, section)
         >= longest_free_move(transition, plan.spot_of, section)

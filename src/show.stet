@@ -22,8 +22,9 @@ pub type Outcome {
     and matching.is_shortest(@matched.plan)
     and repair.pushes_nobody_too_far(@matched.plan, @repaired.plan)
 
-  // Repairs never leave more near collisions than they found, and save one for each exchange.
-  claim @repaired.close_passes.size + @exchanges.size <= @matched.close_passes.size
+  // Repairs never leave more near collisions than they found, and leave fewer if there are any.
+  claim @repaired.close_passes.size <= @matched.close_passes.size
+  claim @exchanges.is_empty() or @repaired.close_passes.size < @matched.close_passes.size
 
 spec fn keeps_every_limit(transition: Transition, spot_of: [Size]) -> Bool {
   every player, spot in spot_of { can_reach(transition, player, spot) }

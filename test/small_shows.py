@@ -110,6 +110,11 @@ def player_row(march, matched, plan, player):
     return row + [length(stride(march, plan, player))] + [", ".join(notes)] * bool(notes)
 
 
+def inversions(plan):
+    """Each exchange changes this by an odd number."""
+    return sum(a > b for a, b in itertools.combinations(plan, 2))
+
+
 def cells(table):
     return [re.split("  +", line.strip()) for line in table.splitlines()]
 
@@ -150,7 +155,9 @@ def check_sheet(march, number, sheet):
 
     exchanges = int(heading[2].split()[1])
     moved = [i for i in range(len(plan)) if plan[i] != matched[i]]
-    assert len(moved) / 2 <= exchanges <= int(middle["Near collisions"]) - int(last["Near collisions"])
+    saved = int(middle["Near collisions"]) - int(last["Near collisions"])
+    assert len(moved) / 2 <= exchanges and (saved > 0 if exchanges else saved == 0)
+    assert any((inversions(before) + inversions(after) + exchanges) % 2 == 0 for before, after in explained)
     assert not any(is_over(march, plan, i) for i in moved)
     seen["exchanges"] += exchanges
     return [march.spots[at].at for at in plan], last["Near collisions"] == last["Players over their limit"] == "0"

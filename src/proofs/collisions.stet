@@ -21,3 +21,25 @@ proof fn one_player_accounts_for(moves: [Move], player: Int, clearance: Int) {
         + Int(are_ever_close(moves[0], moves[player], clearance))
   }
 }
+
+// Taking two players away removes no more pairs than the two are in, and adds none.
+proof fn two_players_account_for(moves: [Move], first: Int, second: Int, clearance: Int) {
+  require 0 <= first < second < moves.size
+
+  spec all = collision_count(moves, clearance)
+  spec others = collision_count(moves.without(second).without(first), clearance)
+  claim others <= all
+  claim if collision_count(moves.without(first), clearance) == all
+      and collision_count(moves.without(second), clearance) == all {
+    others == all
+  }
+
+  spec rest = moves.without(second)
+  one_player_accounts_for(moves, first, clearance)
+  one_player_accounts_for(moves, second, clearance)
+  one_player_accounts_for(rest, first, clearance)
+  prove rest[..first] == moves[..first]
+  prove rest[first + 1..] == moves[first + 1..].without(second - first - 1)
+  prove collisions_with(moves[first], rest[first + 1..], clearance)
+    <= collisions_with(moves[first], moves[first + 1..], clearance)
+}

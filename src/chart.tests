@@ -110,3 +110,24 @@ test "a line with the wrong words says what was expected" {
   expect complaint("16 to", "16") == "10: expected `march COUNTS to TITLE`"
   expect complaint("tuba 4 8", "tuba 4") == "11: expected an x and a y after the section"
 }
+
+test "two players can't have names that look the same" {
+  twin = each("Ann\u{a0}Lee", "Ann Lee\u{200e}", "Ann\u{200b} Lee", "Ann Lee\u{200d}")
+  expect complaint("Cy", twin).starts_with("8: there's already a player named Ann")
+}
+
+test "a name that can't be seen is no name" {
+  expect complaint("Cy", each("\u{200e}", "\u{200d}"))
+    == "8: a player in the starting picture needs a name"
+}
+
+test "a no-break space is a space, and a direction mark is nothing" {
+  (plain, pasted) = each(
+    ("tuba 4 8", "tuba 4 8\u{a0}"),
+    ("\n\n", "\n\u{a0}\n"),
+    ("Ann Lee", "Ann\u{a0}Lee"),
+    ("The arrow", "The arrow\u{200f}"),
+  )
+  expect complaint(plain, pasted) == "no complaint"
+  expect parse(valid.replace(plain, pasted)) == parse(valid)
+}

@@ -131,3 +131,38 @@ test "a no-break space is a space, and a direction mark is nothing" {
   expect complaint(plain, pasted) == "no complaint"
   expect parse(valid.replace(plain, pasted)) == parse(valid)
 }
+
+fn every_char_where(is_wanted: fn(Char) -> Bool) -> List<Char> {
+  var found = List<Char>()
+  for code in 0..=0x10ffff {
+    if Char.of(u32(code)) is some(c) and is_wanted(c) { found.push(c) }
+  }
+
+  found
+}
+
+test "every kind of space reads as a plain one" {
+  for space in every_char_where(c => c.is_space() and c is not '\n' | '\r') {
+    spaced = valid.replace(" ", "{space}").replace("\n", "{space}\n{space}")
+    expect parse(spaced) == parse(valid)
+  }
+}
+
+test "nothing invisible makes a name, or tells two names apart" {
+  for c in every_char_where(c => unicode.is_default_ignorable(c)) {
+    expect complaint("Cy", "{c}") == "8: a player in the starting picture needs a name"
+    expect complaint("section tuba", "section {c}").starts_with("4: ")
+    expect complaint("section tuba", "section trum{c}pet").starts_with("4: there's already a")
+    for name in ["{c}Ann Lee", "A{c}nn Lee", "Ann {c} Lee", "Ann Lee {c}"] {
+      expect complaint("Cy", name).starts_with("8: there's already a player")
+      expect parse(valid.replace("8 Zoë", "8 {name}")).pictures[0].spots[1].pinned_player == 0
+    }
+  }
+}
+
+test "control characters all print alike, so they don't tell two names apart" {
+  for c in every_char_where(c => unicode.category(c) is :control and not c.is_space()) {
+    expect complaint("Ann Lee", "A\x01\ntrumpet 1 1 A{c}")
+      .starts_with("7: there's already a player")
+  }
+}

@@ -1,4 +1,5 @@
 // Reads a chart, which is the arranger's file of sections and pictures. README.md has the format.
+import printf
 import unicode
 import ./geometry { Coordinate, Counts, Length, Point, Units, max_counts, max_length }
 import ./transition { Player, Section, Spot }
@@ -17,16 +18,38 @@ pub data InvalidChart { line: Size, message: Text }
 
 pub fn parse(bytes: [u8]) -> Chart {
   var reader = Reader {}
-  for index, raw_line in (bytes.strip_prefix("\u{feff}") else bytes).split('\n').list() {
+  for index, raw_line in bytes.split('\n').list() {
     reader.line = index + 1
     line = raw_line.utf8() else fail reader.invalid("the line isn't UTF-8")
-    reader.read_line(line.words().list())
+    reader.read_line(unicode.words(without(line, c => is_stray(c))))
   }
 
   reader.finish()
 }
 
-// What's been read so far. The maps are keyed by `unicode.name_key`, so that case doesn't matter.
+// Whether it's an invisible character that pasted text often has, such as a direction mark or a
+// byte-order mark. Joiners and variation selectors aren't, since they shape the letters of a name.
+fn is_stray(c: Char) -> Bool {
+  is_joiner = c is '\u{200c}' | '\u{200d}'
+  unicode.is_default_ignorable(c) and not is_joiner and unicode.category(c) is not :nonspacing_mark
+}
+
+// Names have the same key if they only differ in case, or in ways that the sheet wouldn't show.
+fn key_of(name: Str) -> Text {
+  visible = without(name, c => unicode.is_default_ignorable(c))
+  unicode.name_key(printf.replace_control_chars(unicode.words(visible).join(" ")))
+}
+
+fn without(text: Str, is_unwanted: fn(Char) -> Bool) -> Text {
+  var kept = ""
+  for c in text.chars {
+    if not is_unwanted(c) { kept.push_char(c) }
+  }
+
+  kept
+}
+
+// What's been read so far. The maps are keyed by `key_of`.
 type Reader {
   line: Size = 1,
   clearance: Length? = none,
@@ -65,8 +88,11 @@ fn Reader.read_clearance(edit self, words: [Str]) {
 fn Reader.read_section(edit self, words: [Str]) {
   [_, name, limit] =
     words else fail @invalid("expected `section NAME STRIDE-LIMIT`, with a name of one word")
-  key = unicode.name_key(name)
-  if keywords.has(key) or key.starts_with("#") { fail @invalid("a section can't be named {name}") }
+  key = key_of(name)
+  if keywords.has(key) or key.is_empty() or key.starts_with("#") {
+    fail @invalid("a section can't be named {name}")
+  }
+
   if @sections.has(key) { fail @invalid("there's already a section named {name}") }
   @sections[key] = Section { name, stride_limit: @length(limit) }
 }
@@ -96,8 +122,8 @@ fn Reader.read_march(edit self, words: [Str]) {
 
 // Reads a player in the starting picture, or a spot in a later one.
 fn Reader.read_place(edit self, words: [Str]) {
-  section = @sections.get(unicode.name_key(words[0]))
-    else fail @invalid("there's no section named {words[0]}")
+  section =
+    @sections.get(key_of(words[0])) else fail @invalid("there's no section named {words[0]}")
   if @start_title is none { fail @invalid("expected `start TITLE` first") }
   if words.size < 3 { fail @invalid("expected an x and a y after the section") }
 
@@ -106,13 +132,18 @@ fn Reader.read_place(edit self, words: [Str]) {
   if @pictures.is_empty() {
     @add_player(Player { name, section, at })
   } else {
-    pinned_player: Size? = if name.is_empty() { none } else { @player_to_pin(name, section) }
+    pinned_player: Size? = if key_of(name).is_empty() {
+      none
+    } else {
+      @player_to_pin(name, section)
+    }
+
     @pictures[@pictures.size - 1].spots.push(Spot { section, at, pinned_player })
   }
 }
 
 fn Reader.add_player(edit self, take player: Player) {
-  key = unicode.name_key(player.name)
+  key = key_of(player.name)
   if key.is_empty() {
     fail @invalid("a player in the starting picture needs a name")
   }
@@ -126,8 +157,7 @@ fn Reader.add_player(edit self, take player: Player) {
 }
 
 fn Reader.player_to_pin(self, name: Str, section: Section) -> Size {
-  index =
-    @player_indexes.get(unicode.name_key(name)) else fail @invalid("there's no player named {name}")
+  index = @player_indexes.get(key_of(name)) else fail @invalid("there's no player named {name}")
   player = @players[index]
   if player.section != section {
     fail @invalid("{player.name} plays {player.section.name}, not {section.name}")

@@ -166,3 +166,8 @@ test "control characters all print alike, so they don't tell two names apart" {
       .starts_with("7: there's already a player")
   }
 }
+
+test "a name keeps the invisible characters that shape its letters" {
+  name = each("علی\u{200c}رضا", "葛\u{e0100}城")
+  expect parse(valid.replace("Cy", name)).players[2].name == name
+}

@@ -171,3 +171,8 @@ test "a name keeps the invisible characters that shape its letters" {
   name = each("علی\u{200c}رضا", "葛\u{e0100}城")
   expect parse(valid.replace("Cy", name)).players[2].name == name
 }
+
+test "a comment that ends with a lone CR doesn't swallow the march after it" {
+  closer = "\n# Closer\rmarch 8 to Exit\rtuba 4 9\rtrumpet 1 9\rtrumpet 2 9\r"
+  expect parse(valid + closer).pictures.map(picture => picture.title) == ["The arrow", "Exit"]
+}

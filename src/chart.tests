@@ -176,3 +176,26 @@ test "a comment that ends with a lone CR doesn't swallow the march after it" {
   closer = "\n# Closer\rmarch 8 to Exit\rtuba 4 9\rtrumpet 1 9\rtrumpet 2 9\r"
   expect parse(valid + closer).pictures.map(picture => picture.title) == ["The arrow", "Exit"]
 }
+
+type LineEnding = lf | cr_lf | cr
+
+// Ends each line of the text in the next of these ways, and with LF once they run out.
+fn with_endings(text: Str, endings: [LineEnding]) -> Text {
+  var ended = ""
+  for index, line in text.lines() {
+    // The space keeps a CR and the LF of an empty line from being one line ending.
+    ended.add(" {line}")
+    ended.add(match endings.get(index) else :lf {
+      :lf => "\n"
+      :cr_lf => "\r\n"
+      :cr => "\r"
+    })
+  }
+
+  ended
+}
+
+test "any mix of line endings gives the same chart and line numbers" (endings: List<LineEnding>) {
+  expect parse(with_endings(valid, endings)) == parse(valid)
+  expect parse(with_endings(valid + "\noboe 1 2", endings)) fails InvalidChart { line: 14, .. }
+}

@@ -43,6 +43,7 @@
   same pins and starting places as the new one.
 - Case doesn't matter in names or keywords. Two players can't share a name, and a section can't be
   named after a keyword.
+- A chart's lines may end with LF, CR LF or CR, in any mix.
 - Any Unicode space is a space, and invisible characters never tell two names apart. They're dropped,
   apart from the joiners and variation selectors that shape a name's letters.
 - A march has from 1 to 100,000 counts. A number that's out of range or too fine is refused, and never

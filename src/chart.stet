@@ -18,7 +18,8 @@ pub data InvalidChart { line: Size, message: Text }
 
 pub fn parse(bytes: [u8]) -> Chart {
   var reader = Reader {}
-  for index, raw_line in bytes.split('\n').list() {
+  unified = bytes.replace("\r\n", "\n").replace("\r", "\n")
+  for index, raw_line in unified.split('\n').list() {
     reader.line = index + 1
     line = raw_line.utf8() else fail reader.invalid("the line isn't UTF-8")
     reader.read_line(unicode.words(without(line, c => is_stray(c))))

@@ -94,6 +94,9 @@ it's proved that no moves are printed and the exit code is 4. The proofs begin w
 read, and end with the figures that are handed to src/report.stet to be laid out. Their terms, such as
 a distance or a stride, are defined apart from the code that works them out.
 
+It's also proved that a chart that's accepted goes on to be planned, and that one that's refused
+prints no moves and gives exit code 2.
+
 Checked on every run, with a proof that the check is enough:
 - Every spot receives exactly one player from its section, and a pinned spot receives its pinned
   player. That goes for all three plans in the comparison.
@@ -128,7 +131,7 @@ Proved of a show that has passed those checks:
   players clear of everyone.
 - That the printed number of exchanges is the number that were made.
 - That the old rule's plan really gives each player the nearest free spot.
-- Reading the chart, and exit code 2.
+- Reading the chart and finding its mistakes, and exit code 2 for any other reason.
 - Laying out the sheets. That includes giving each march its sheet and each near collision its line,
   the notes beside each player, and picking the longest strides for the comparison.
 

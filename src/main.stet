@@ -32,6 +32,10 @@ fn main() -> u8 {
     any chart.parse(_) returned parsed { parsed == planned }
   }
 
+  // A chart is either planned or refused, so 0 and 1 are never given for one that wasn't checked.
+  claim after chart.parse(_) returned _ { show.plan_show called }
+  claim if chart.parse failed _ { result == 2 and io.printed() == "".bytes }
+
   // Once a show is planned, the exit code says whether every march is safe, unless output was lost.
   claim every show.plan_show(_) returned marches {
     is_safe = marches.all(march => show.is_safe(march.outcome.repaired.plan))

@@ -9,6 +9,15 @@
   bounds an exchange only by the instrument's limit. Here it may, up to that limit, once the
   exchanges that don't lengthen it can do no more. It can then be longer than the old rule's. The
   comparison shows all three figures.
+- **Is one head-on collision better than two near misses?** Repairs only count near collisions. So an
+  exchange can turn three passes at 0.7 or more into two, of which one has a gap of 0. It's reported,
+  and the exit code is 1. The alternative is to refuse an exchange that makes the closest pass closer,
+  which would leave more near collisions.
+- **Should a march look ahead to the next picture's pins?** It doesn't. Ann may be sent to the right
+  when the left was as near, and then go over her limit to reach a pin on the left. That's reported,
+  and pinning her in the earlier picture too avoids it. The alternative is to plan the marches together.
+- **Should repairs try several exchanges at once?** They only try one at a time. So a march can be left
+  with a near collision, or a long stride, that a trade among three players would avoid.
 - **What if a picture can't be reached within a stride limit?** The moves are still printed, with
   each player who is over the limit marked, and the exit code is 1.
 
@@ -24,7 +33,7 @@
 8. The exit code for a planned show is 0 only if nobody passes too close or is over their limit.
 
 ## Other rules
-- Each march is planned on its own. A pin in a later picture doesn't steer a player toward it sooner.
+- A `#` only begins a comment at the start of a line. Later on, it's part of a name or a title.
 - A pin holds for one picture. To have a player stand still, pin them to the spot that they're on.
 - A pin is kept even if it puts the player over their limit or in someone's way.
 - Among matchings with the same longest stride, one with the least total of squared distances is

@@ -66,7 +66,7 @@ The moves are those of the last column, after the exchanges.
 |-|-|
 | 0 | Nobody passes too close or is over their limit. |
 | 1 | The moves were printed, but someone does or is. |
-| 2 | The command line is wrong, or the chart can't be read or has a mistake, whose line is given. |
+| 2 | The command line is wrong, march.foreign is missing, or the chart can't be read or has a mistake, whose line is given. |
 | 3 | The output couldn't be written. |
 | 4 | An internal check failed, and no moves were printed. |
 | 101 | The program or the C module crashed, or the module gave an impossible value, such as a negative stride. |
@@ -84,8 +84,8 @@ players. Use one unit for every length, up to 100,000 and with at most three dec
 lines, and lines that begin with `#`, are skipped.
 
 Everyone marches in a straight line at a steady pace, one stride to a count, so a stride is the
-distance divided by the counts. A tangled march takes about 3 seconds to plan for 500 players, and
-about 30 for 1,000.
+distance divided by the counts. For 500 players, most marches take a second or two to plan. One in
+which whole sections cross each other can take 12 seconds, or about a minute for 1,000 players.
 
 ## What's proved
 Nothing is proved about the C code or the searches. Their answers are checked on every run, in exact
@@ -102,9 +102,10 @@ Checked on every run, with a proof that the check is enough:
   player. That goes for all three plans in the comparison.
 - Before the exchanges, no other way to fill the spots gives any section a shorter longest stride.
   That's still so if the pinned players are left out, so a long pinned move hides nothing.
-- Both players in an exchange end up within their stride limit. So if the spots can be filled with
-  nobody over their limit, then nobody is. The same goes for any one section's unpinned players.
-  An exchange that broke the limit would stop the program with 101, and not 4.
+- Both players in an exchange end up within their stride limit. So if a march's spots can be filled
+  with nobody over their limit, from where the march before left the players, then nobody is. The
+  same goes for any one section's unpinned players. An exchange that broke the limit would stop the
+  program with 101, and not 4.
 - No exchange adds to the number of near collisions, and if any are made, fewer are left. The ones
   that are left may be closer than before. The C module can't keep the repairs going forever by its
   answers.

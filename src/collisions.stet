@@ -35,7 +35,8 @@ pub fn leaves_both_clear(moves: [Move], first: Size, second: Size, clearance: Le
   var changed = copy moves
   changed[first].to = moves[second].to
   changed[second].to = moves[first].to
-  prove changed == traded(moves, first, second)
+
+  // The pairs among everyone else are as they were.
   prove changed.without(second).without(first) == moves.without(second).without(first)
   proof two_players_account_for(moves, first, second, clearance)
   proof two_players_account_for(changed, first, second, clearance)

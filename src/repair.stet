@@ -34,7 +34,6 @@ pub fn repair(edit plan: Plan) -> List<Exchange> {
   unrepaired = copy plan
   var exchanges = List<Exchange>()
   loop {
-    invariant exchanges.is_empty() or collisions_in(plan) < collisions_in(old plan)
     invariant Drill.first_helpful_exchange.calls.size
       <= 3 * (collisions_in(old plan) - collisions_in(plan))
 

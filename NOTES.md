@@ -1,25 +1,10 @@
 # Notes
 
 ## Open questions
-- **Where is the old C module?** The spec describes it, but it wasn't supplied. legacy/drill.c is a
-  stand-in written from that description. To use the real one, change the calls in src/drill.c. It
-  has to decide exactly who passes too close and whether an exchange helps, and round its strides, gaps
-  and counts as below, or its answers will be refused.
-- **May a repair lengthen the longest stride?** The spec wants that stride as short as possible, but
-  bounds an exchange only by the instrument's limit. Here it may, up to that limit, once the
-  exchanges that don't lengthen it can do no more. It can then be longer than the old rule's. The
-  comparison shows all three figures.
 - **Is one head-on collision better than two near misses?** Repairs only count near collisions. So an
   exchange can turn three passes at 0.7 or more into two, of which one has a gap of 0. It's reported,
   and the exit code is 1. The alternative is to refuse an exchange that makes the closest pass closer,
   which would leave more near collisions.
-- **Should a march look ahead to the next picture's pins?** It doesn't. Ann may be sent to the right
-  when the left was as near, and then go over her limit to reach a pin on the left. That's reported,
-  and pinning her in the earlier picture too avoids it. The alternative is to plan the marches together.
-- **Should repairs try several exchanges at once?** They only try one at a time. So a march can be left
-  with a near collision, or a long stride, that a trade among three players would avoid.
-- **What if a picture can't be reached within a stride limit?** The moves are still printed, with
-  each player who is over the limit marked, and the exit code is 1.
 
 ## Rules that must always hold
 1. Every spot receives exactly one player, from the right section.
@@ -33,21 +18,29 @@
 8. The exit code for a planned show is 0 only if nobody passes too close or is over their limit.
 
 ## Other rules
+- The C module in legacy/ is the band's module. There's no other.
 - A `#` only begins a comment at the start of a line. Later on, it's part of a name or a title.
 - A pin holds for one picture. To have a player stand still, pin them to the spot that they're on.
 - A pin is kept even if it puts the player over their limit or in someone's way.
+- A march doesn't look ahead to later pins. The arranger can pin the player earlier too.
+- A picture that's out of reach is still printed, with each player who is over their limit marked, and
+  the exit code is 1.
 - Among matchings with the same longest stride, one with the least total of squared distances is
   chosen, give or take rounding. The same chart always gives the same moves.
 - An exchange is between two unpinned players of one section. Both have to end up within the limit,
   even one who was over it before.
-- If an exchange has to lengthen a section's longest stride, it's the one with the shortest new stride.
+- Exchanges are tried one at a time, so a near collision can be left that a trade among three would
+  clear.
+- As a last resort, a repair may lengthen a section's longest stride up to the instrument's limit, even
+  past the old rule's figure. The exchange that's made is the one with the shortest new stride.
 - Once no exchange saves a near collision, one is also made if it shortens a stride that's longer than
   its section's unpinned players needed before the repairs. Both players have to end up with shorter
   strides than that one, and clear of everyone. It counts toward the printed number of exchanges.
 - Passing at exactly the clearance is allowed, and so is a stride of exactly the limit.
 - Standing too close in either picture is a near collision, and that includes sharing a spot.
 - Strides are printed rounded up and gaps rounded down, so trouble never looks like none. A near
-  collision's count is when the two are first at their closest, to the nearest tenth.
+  collision's count is when the two are first at their closest, to the nearest tenth. One that's
+  within 0.0001 of halfway between two tenths may round either way.
 - The old rule takes players in the chart's order, and gives a tie to the earlier spot. It's given the
   same pins and starting places as the new one.
 - Case doesn't matter in names or keywords. Two players can't share a name, and a section can't be
@@ -57,3 +50,4 @@
   apart from the joiners and variation selectors that shape a name's letters.
 - A march has from 1 to 100,000 counts. A number that's out of range or too fine is refused, and never
   rounded.
+- An impossible value from C, or an exchange past a limit, stops the program with exit code 101, not 4.

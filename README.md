@@ -87,6 +87,13 @@ Everyone marches in a straight line at a steady pace, one stride to a count, so 
 distance divided by the counts. For 500 players, most marches take a second or two to plan. One in
 which whole sections cross each other can take 12 seconds, or about a minute for 1,000 players.
 
+## Limits
+- Exchanges are tried one at a time, so a near collision can be left that a trade among three players
+  would clear. It's still listed.
+- A march doesn't look ahead to later pins. A player may be sent one way when the other was as near,
+  and then go over their limit to reach a pin in the next picture. To avoid that, pin them in the
+  earlier picture too.
+
 ## What's proved
 Nothing is proved about the C code or the searches. Their answers are checked on every run, in exact
 arithmetic, and it's proved that whatever passes those checks keeps the rules below. If a check fails,

@@ -72,6 +72,50 @@ test "trouble in any march is printed, and the exit code is 1" with scenarios {
   })
 }
 
+// Exchanging Ann and Bob would leave two near collisions, but send Bob straight through Cy.
+const three_brushes = """
+  clearance 0.75
+  section flute 0.9
+  section tuba 0.65
+  start Opener
+  flute 1 2 Ann
+  flute 1 1 Bob
+  tuba 0 1 Cy
+  march 8 to Second
+  flute 3 1
+  flute 1 0
+  tuba 3 0
+  """
+
+const three_brushes_sheet = """
+  Opener -> Second, 8 counts
+
+  Player  Section  From    To      Stride  Notes
+  Ann     flute    (1, 2)  (1, 0)   0.250
+  Bob     flute    (1, 1)  (3, 1)   0.250
+  Cy      tuba     (0, 1)  (3, 0)   0.396
+
+                            Nearest free spot  Matched  After 0 exchanges
+  Longest stride                        0.396    0.396              0.396
+    flute (limit 0.900)                 0.250    0.250              0.250
+    tuba (limit 0.650)                  0.396    0.396              0.396
+  Players over their limit                  0        0                  0
+  Near collisions                           3        3                  3
+
+  Still passing closer than 0.750:
+    Ann and Bob, 0.707 apart at count 2
+    Ann and Cy, 0.632 apart at count 3.2
+    Bob and Cy, 0.707 apart at count 4
+
+  """
+
+test "three near misses aren't repaired into a collision" with scenarios {
+  with_tool(() => {
+    expect run_command("", input: three_brushes)
+      == CommandResult { exit_code: 1, stdout: three_brushes_sheet }
+  })
+}
+
 test "control characters in a chart don't reach the terminal" with scenarios {
   with_tool(() => {
     input = head_on.replace("Ann", "A\x1b").replace("Halt", "H\x1b").replace("flute", "f\x1b")

@@ -1,7 +1,7 @@
 // Works out what an exchange does to the number of near collisions. It only looks at the pairs that
 // the two players are in, which is far quicker than counting again.
 import ./geometry { Length, Move, Point, are_ever_close, closeness_is_mutual, pass_too_close }
-import ./rules { collision_count, collisions_with }
+import ./rules { collision_count, collisions_with, comes_within }
 
 part proofs/collisions
 
@@ -10,6 +10,17 @@ pub spec fn traded(moves: [Move], first: Int, second: Int) -> [Move] {
   moves
     .with_item_at(first, Move { from: moves[first].from, to: moves[second].to })
     .with_item_at(second, Move { from: moves[second].from, to: moves[first].to })
+}
+
+// Whether the closest near collision that either player is in would be no closer if they traded
+// spots. Distances are whole thousandths, so this compares gaps as they're printed.
+pub spec fn is_no_closer(moves: [Move], first: Int, second: Int, clearance: Int) -> Bool {
+  after = traded(moves, first, second)
+  every distance in 0..=clearance {
+    if comes_within(after, first, distance) or comes_within(after, second, distance) {
+      comes_within(moves, first, distance) or comes_within(moves, second, distance)
+    }
+  }
 }
 
 // Returns how many fewer near collisions there would be if two players traded spots. It's negative

@@ -2,7 +2,7 @@
 // strides it can of those that this lengthened.
 import ./collisions
 import ./drill { Drill, Exchange }
-import ./geometry { SquaredDistance }
+import ./geometry { Move, SquaredDistance }
 import ./plan { FailedCheck, Plan, routes }
 import ./rules { collision_count }
 import ./transition { Section }
@@ -19,6 +19,33 @@ pub spec fn pushes_nobody_too_far(before: Plan, after: Plan) -> Bool {
   }
 }
 
+// What has to be true of every exchange, given the moves just before it.
+pub spec fn is_sound(moves: [Move], exchange: Exchange, clearance: Int) -> Bool {
+  Exchange { first, second } = exchange
+  first < second < moves.size and collisions.is_no_closer(moves, first, second, clearance)
+}
+
+// Whether making the exchanges in order turns `before` into `after`, and each is sound in its turn.
+pub spec fn is_sound_run(
+  before: [Move],
+  exchanges: [Exchange],
+  after: [Move],
+  clearance: Int,
+) -> Bool {
+  exchange = exchanges.first() else return before == after
+  is_sound(before, exchange, clearance)
+    and is_sound_run(
+      collisions.traded(before, exchange.first, exchange.second),
+      exchanges[1..],
+      after,
+      clearance,
+    )
+}
+
+pub spec fn leads_soundly(before: Plan, exchanges: [Exchange], after: Plan) -> Bool {
+  is_sound_run(routes(before), exchanges, routes(after), before.transition.clearance)
+}
+
 spec fn collisions_in(plan: Plan) -> Int {
   collision_count(routes(plan), plan.transition.clearance)
 }
@@ -28,6 +55,7 @@ spec fn collisions_in(plan: Plan) -> Int {
 pub fn repair(edit plan: Plan) -> List<Exchange> {
   claim plan.transition == old plan.transition and pushes_nobody_too_far(old plan, plan)
   claim collisions_in(plan) <= collisions_in(old plan)
+  claim if succeeds { leads_soundly(old plan, result, plan) }
   claim if succeeds and not result.is_empty() { collisions_in(plan) < collisions_in(old plan) }
   claim Drill.first_helpful_exchange.calls.size <= 3 * collisions_in(old plan) + 1
 

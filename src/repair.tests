@@ -79,16 +79,34 @@ fn traded(spot_of: [Size], exchange: Exchange) -> List<Size> {
   after
 }
 
+// The smallest gap, rounded down, of the close passes that either player is in. It's the clearance
+// if they're in none.
+fn smallest_gap(transition: Transition, spot_of: [Size], exchange: Exchange) -> Int {
+  var gap = transition.clearance
+  for player in [exchange.first, exchange.second] {
+    move = transition.move(player, spot_of[player])
+    for other, spot in spot_of {
+      if other == player { continue }
+      while pass_too_close(move, transition.move(other, spot), gap) { gap -= 1 }
+    }
+  }
+
+  gap
+}
+
 // Every exchange that keeps the rules and leaves fewer close passes, found by trying them all.
 fn helpful_exchanges(transition: Transition, spot_of: [Size]) -> List<Exchange> {
   var helpful = List<Exchange>()
   for second in 0..spot_of.size {
     for first in 0..second {
-      after = traded(spot_of, Exchange { first, second })
+      exchange = Exchange { first, second }
+      after = traded(spot_of, exchange)
       if transition.allows(after)
           and [first, second].all(player => transition.is_within_limit(player, after[player]))
-          and count_passes(transition, after) < count_passes(transition, spot_of) {
-        helpful.push(Exchange { first, second })
+          and count_passes(transition, after) < count_passes(transition, spot_of)
+          and smallest_gap(transition, after, exchange)
+            >= smallest_gap(transition, spot_of, exchange) {
+        helpful.push(exchange)
       }
     }
   }

@@ -59,3 +59,10 @@ pub spec fn collision_count(moves: [Move], clearance: Int) -> Int {
   if moves.size == 0 { return 0 }
   collisions_with(moves[0], moves[1..], clearance) + collision_count(moves[1..], clearance)
 }
+
+// Whether the player is ever less than `distance` from anyone else.
+pub spec fn comes_within(moves: [Move], player: Int, distance: Int) -> Bool {
+  any other in 0..moves.size {
+    other != player and are_ever_close(moves[player], moves[other], distance)
+  }
+}

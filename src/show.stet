@@ -26,6 +26,14 @@ pub type Outcome {
   claim @repaired.close_passes.size <= @matched.close_passes.size
   claim @exchanges.is_empty() or @repaired.close_passes.size < @matched.close_passes.size
 
+  // The listed exchanges are what led to the repaired plan, and each kept the rules.
+  claim repair.leads_soundly(@matched.plan, @exchanges, @repaired.plan)
+
+  // The closest pass, as it's printed, is never closer after the repairs than it was as matched.
+  claim every pass in @repaired.close_passes {
+    any earlier in @matched.close_passes { earlier.gap <= pass.gap }
+  }
+
 spec fn keeps_every_limit(transition: Transition, spot_of: [Size]) -> Bool {
   every player, spot in spot_of { can_reach(transition, player, spot) }
 }

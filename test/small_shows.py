@@ -110,6 +110,12 @@ def player_row(march, matched, plan, player):
     return row + [length(stride(march, plan, player))] + [", ".join(notes)] * bool(notes)
 
 
+def smallest_gap(march, plan, players):
+    """Of the near collisions that any of these players is in, or the clearance if there are none."""
+    gaps = (gap for a, b, gap, _ in close_passes(march, plan) if a in players or b in players)
+    return min(gaps, default=march.clearance)
+
+
 def inversions(plan):
     """Each exchange changes this by an odd number."""
     return sum(a > b for a, b in itertools.combinations(plan, 2))
@@ -159,6 +165,7 @@ def check_sheet(march, number, sheet):
     assert len(moved) / 2 <= exchanges and (saved > 0 if exchanges else saved == 0)
     assert any((inversions(before) + inversions(after) + exchanges) % 2 == 0 for before, after in explained)
     assert not any(is_over(march, plan, i) for i in moved)
+    assert smallest_gap(march, plan, range(len(plan))) >= smallest_gap(march, matched, range(len(plan)))
     seen["exchanges"] += exchanges
     return [march.spots[at].at for at in plan], last["Near collisions"] == last["Players over their limit"] == "0"
 

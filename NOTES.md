@@ -1,10 +1,7 @@
 # Notes
 
 ## Open questions
-- **Is one head-on collision better than two near misses?** Repairs only count near collisions. So an
-  exchange can turn three passes at 0.7 or more into two, of which one has a gap of 0. It's reported,
-  and the exit code is 1. The alternative is to refuse an exchange that makes the closest pass closer,
-  which would leave more near collisions.
+None.
 
 ## Rules that must always hold
 1. Every spot receives exactly one player, from the right section.
@@ -16,6 +13,8 @@
 6. Repairs never leave more near collisions than they found.
 7. Each march begins where the repaired plan before it left the players.
 8. The exit code for a planned show is 0 only if nobody passes too close or is over their limit.
+9. No exchange makes the closest pass of its two players closer, however many near collisions it would
+   save. So a march's closest pass is never closer after the repairs than it was as matched.
 
 ## Other rules
 - The C module in legacy/ is the band's module. There's no other.
@@ -29,6 +28,13 @@
   chosen, give or take rounding. The same chart always gives the same moves.
 - An exchange is between two unpinned players of one section. Both have to end up within the limit,
   even one who was over it before.
+- An exchange's closest pass is the smallest gap among the near collisions that either of its players is
+  in, with each other or with anyone else. A closer pass between two others excuses nothing, and a pass
+  at the clearance or beyond doesn't count.
+- Those gaps are compared as they're printed, just before the exchange and just after it. An equal gap
+  is allowed, and so is a new near collision that's no closer than that smallest gap.
+- When an exchange is ruled out, the others are still tried in the same order. Repairs stop only when no
+  allowed exchange is left.
 - Exchanges are tried one at a time, so a near collision can be left that a trade among three would
   clear.
 - As a last resort, a repair may lengthen a section's longest stride up to the instrument's limit, even

@@ -1,6 +1,8 @@
-// Works out what an exchange does to the number of near collisions. It only looks at the pairs that
-// the two players are in, which is far quicker than counting again.
-import ./geometry { Length, Move, Point, are_ever_close, closeness_is_mutual, pass_too_close }
+// Works out what an exchange does to the number of near collisions, and to how close they are. It
+// only looks at the pairs that the two players are in, which is far quicker than counting again.
+import ./geometry {
+  Length, Move, Point, are_ever_close, closeness_grows, closeness_is_mutual, pass_too_close,
+}
 import ./rules { collision_count, collisions_with, comes_within }
 
 part proofs/collisions
@@ -36,6 +38,21 @@ pub fn saved_by_exchange(moves: [Move], first: Size, second: Size, clearance: Le
   by_first + by_second
 }
 
+// Whether trading spots would make the closest near collision that either player is in closer.
+pub fn brings_closer(moves: [Move], first: Size, second: Size, clearance: Length) -> Bool {
+  require first < second < moves.size
+  claim result == not is_no_closer(moves, first, second, clearance)
+
+  first_gap = smallest_gap(moves, first, clearance)
+  second_gap = smallest_gap(moves, second, clearance)
+  gap = min(first_gap, second_gap)
+  proof coming_within_grows(moves, first, gap, first_gap)
+  proof coming_within_grows(moves, second, gap, second_gap)
+  changed = with_traded_spots(moves, first, second)
+  proof one_gap_decides(moves, first, second, gap, clearance)
+  passes_within(changed, first, gap) or passes_within(changed, second, gap)
+}
+
 // Whether two players would be in no near collision at all if they traded spots.
 pub fn leaves_both_clear(moves: [Move], first: Size, second: Size, clearance: Length) -> Bool {
   require first < second < moves.size
@@ -43,15 +60,54 @@ pub fn leaves_both_clear(moves: [Move], first: Size, second: Size, clearance: Le
     collision_count(traded(moves, first, second), clearance) <= collision_count(moves, clearance)
   }
 
-  var changed = copy moves
-  changed[first].to = moves[second].to
-  changed[second].to = moves[first].to
+  claim if result { is_no_closer(moves, first, second, clearance) }
+
+  changed = with_traded_spots(moves, first, second)
 
   // The pairs among everyone else are as they were.
   prove changed.without(second).without(first) == moves.without(second).without(first)
   proof two_players_account_for(moves, first, second, clearance)
   proof two_players_account_for(changed, first, second, clearance)
+  proof one_gap_decides(moves, first, second, clearance, clearance)
   collisions_of(changed, first, clearance) == 0 and collisions_of(changed, second, clearance) == 0
+}
+
+fn with_traded_spots(moves: [Move], first: Size, second: Size) -> List<Move> {
+  require first < second < moves.size
+  claim result == traded(moves, first, second)
+
+  var changed = copy moves
+  changed[first].to = moves[second].to
+  changed[second].to = moves[first].to
+  changed
+}
+
+// Returns the smallest gap of the player's near collisions, rounded down, or the clearance if there
+// are none. It's a binary search.
+fn smallest_gap(moves: [Move], player: Size, clearance: Length) -> Length {
+  require player < moves.size
+  claim result <= clearance and not comes_within(moves, player, result)
+  claim result == clearance or comes_within(moves, player, result + 1)
+
+  var low: Length = 0, high = clearance
+  while low < high {
+    invariant low <= high <= clearance and not comes_within(moves, player, low)
+    invariant high == clearance or comes_within(moves, player, high + 1)
+
+    middle = (low + high + 1) / 2
+    if passes_within(moves, player, middle) { high = middle - 1 } else { low = middle }
+  }
+
+  low
+}
+
+fn passes_within(moves: [Move], player: Size, distance: Length) -> Bool {
+  require player < moves.size
+  claim result == comes_within(moves, player, distance)
+
+  any other in 0..moves.size {
+    other != player and pass_too_close(moves[player], moves[other], distance)
+  }
 }
 
 // Sends one player somewhere else, and returns how many fewer near collisions that leaves.
@@ -69,6 +125,7 @@ fn collisions_of(moves: [Move], player: Size, clearance: Length) -> Int {
   require player < moves.size
   claim result
     == collision_count(moves, clearance) - collision_count(moves.without(player), clearance)
+  claim (result > 0) == comes_within(moves, player, clearance)
 
   proof one_player_accounts_for(moves, player, clearance)
   count_close(moves[player], moves[..player], clearance)

@@ -41,30 +41,49 @@ static ClosePassList drill_close_passes(MoveList moves, int64_t clearance, int64
   return passes;
 }
 
-// Whether two players would be in fewer close passes if they traded spots. `passes` has the number
-// that each player is in now.
-static bool exchange_helps(MoveList moves, const int64_t *passes, Exchange exchange, int64_t clearance) {
+// Some close passes: how many, and their smallest gap, which is the clearance if there are none.
+typedef struct { int64_t count, gap; } Tally;
+
+static int64_t smaller(int64_t a, int64_t b) { return a < b ? a : b; }
+
+static void add_pass(Tally *tally, int64_t gap) {
+  tally->count++;
+  tally->gap = smaller(tally->gap, gap);
+}
+
+// Whether two players would be in fewer close passes if they traded spots, with none closer than the
+// closest that either is in now. `passes` has those that each player is in now.
+static bool exchange_helps(MoveList moves, const Tally *passes, Exchange exchange, int64_t clearance) {
   size_t first = exchange.first, second = exchange.second;
   dr_move old_a = to_dr_move(moves.data[first]), old_b = to_dr_move(moves.data[second]);
-  int64_t before = passes[first] + passes[second] - dr_too_close(old_a, old_b, clearance);
+  int64_t before = passes[first].count + passes[second].count - dr_too_close(old_a, old_b, clearance);
+  int64_t gap = smaller(passes[first].gap, passes[second].gap);
 
   dr_move a = {old_a.from, old_b.to}, b = {old_b.from, old_a.to};
+  if (dr_too_close(a, b, gap)) return false;
+
   int64_t after = dr_too_close(a, b, clearance);
   for (size_t other = 0; other < moves.size && after < before; other++) {
     if (other == first || other == second) continue;
     dr_move move = to_dr_move(moves.data[other]);
-    after += dr_too_close(a, move, clearance) + dr_too_close(b, move, clearance);
+    int64_t close = dr_too_close(a, move, clearance) + dr_too_close(b, move, clearance);
+    if (close && (dr_too_close(a, move, gap) || dr_too_close(b, move, gap))) return false;
+    after += close;
   }
   return after < before;
 }
 
 static IntOrNone drill_first_helpful_exchange(MoveList moves, ExchangeList exchanges, int64_t clearance) {
-  int64_t *passes = stet_allocate(moves.size * sizeof *passes);
+  Tally *passes = stet_allocate(moves.size * sizeof *passes);
+  for (size_t i = 0; i < moves.size; i++) passes[i] = (Tally){0, clearance};
   for (size_t first = 0; first < moves.size; first++) {
     for (size_t second = first + 1; second < moves.size; second++) {
-      if (!dr_too_close(to_dr_move(moves.data[first]), to_dr_move(moves.data[second]), clearance)) continue;
-      passes[first]++;
-      passes[second]++;
+      dr_move a = to_dr_move(moves.data[first]), b = to_dr_move(moves.data[second]);
+      if (!dr_too_close(a, b, clearance)) continue;
+
+      int64_t gap = dr_closest_approach(a, b).gap;
+      add_pass(&passes[first], gap);
+      add_pass(&passes[second], gap);
     }
   }
 

@@ -23,7 +23,8 @@ pub port Drill {
   // Returns the pairs that come closer than the clearance, in order of `first` and then `second`.
   close_passes(moves: [Move], clearance: Length, counts: Counts) readonly -> List<ClosePass>
 
-  // Returns the position of the first of these exchanges that would leave fewer close passes.
+  // Returns the position of the first of these exchanges that would leave fewer close passes, and
+  // wouldn't make the closest one of its two players closer. Gaps are compared rounded down.
   first_helpful_exchange(moves: [Move], exchanges: [Exchange], clearance: Length) readonly -> Size?
     require exchanges.all(exchange => exchange.first < exchange.second < moves.size)
 

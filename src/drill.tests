@@ -46,7 +46,12 @@ test "the longest possible moves don't overflow" {
     == [ClosePass { first: 0, second: 1, gap: 0, tenths_of_counts: 10 }]
 }
 
-test "whether an exchange helps agrees with counting again" (
+// Of the passes that the first or the last player is in.
+fn smallest_gap(passes: [ClosePass], last: Size) -> Int? {
+  passes.filter(pass => pass.first == 0 or pass.second == last).map(pass => Int(pass.gap)).min()
+}
+
+test "whether an exchange helps agrees with measuring again" (
   a: SmallMove,
   b: SmallMove,
   others: List<SmallMove>,
@@ -56,7 +61,10 @@ test "whether an exchange helps agrees with counting again" (
   var after = copy before
   after[0].to = before[last].to
   after[last].to = before[0].to
-  helps = Drill.close_passes(after, 2, 1).size < Drill.close_passes(before, 2, 1).size
+  old_passes = Drill.close_passes(before, 2, 1)
+  new_passes = Drill.close_passes(after, 2, 1)
+  helps = new_passes.size < old_passes.size
+    and (smallest_gap(new_passes, last) else 2) >= (smallest_gap(old_passes, last) else 2)
   found = Drill.first_helpful_exchange(before, [Exchange { first: 0, second: last }], 2)
   expect found == if helps { 0 } else { none }
 }

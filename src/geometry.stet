@@ -71,6 +71,15 @@ pub proof fn closeness_is_mutual(a: Move, b: Move, clearance: Int) {
   claim are_ever_close(a, b, clearance) == are_ever_close(b, a, clearance)
 }
 
+// Two players who come within one distance come within any greater one.
+pub proof fn closeness_grows(a: Move, b: Move, near: Int, far: Int) {
+  claim if 0 <= near <= far and are_ever_close(a, b, near) { are_ever_close(a, b, far) }
+
+  prove every now: Instant {
+    if 0 <= near <= far and are_close_at(a, b, near, now) { are_close_at(a, b, far, now) }
+  }
+}
+
 pub fn pass_too_close(a: Move, b: Move, clearance: Length) -> Bool {
   claim result == are_ever_close(a, b, clearance)
 

@@ -33,6 +33,7 @@ pub table FailedCheck | message: LogLine {
   wrong_passes        | "the C module's near collisions weren't the real ones"
   wrong_approach      | "the C module's gap or count for a near collision wasn't the real one"
   unhelpful_exchange  | "an exchange that the C module chose wouldn't leave fewer near collisions"
+  closer_pass         | "an exchange that the C module chose would make a near collision closer"
   wrong_strides       | "the C module's strides weren't the real ones"
 }
 

@@ -2,10 +2,12 @@
 // strides it can of those that this lengthened.
 import ./collisions
 import ./drill { Drill, Exchange }
-import ./geometry { Move, SquaredDistance }
+import ./geometry { Move, SquaredDistance, are_ever_close, closeness_is_mutual }
 import ./plan { FailedCheck, Plan, routes }
-import ./rules { collision_count }
+import ./rules { collision_count, comes_within, has_pass_within }
 import ./transition { Section }
+
+part proofs/repair
 
 // Whether everyone who has been sent to a different spot can reach it within their stride limit.
 // This is written from the coordinates, so that it shares nothing with the code's own test.
@@ -42,6 +44,24 @@ pub spec fn is_sound_run(
     )
 }
 
+// So the closest pass of all gets no closer either.
+pub proof fn run_brings_nobody_closer(
+  before: [Move],
+  exchanges: [Exchange],
+  after: [Move],
+  distance: Int,
+  clearance: Int,
+) {
+  require is_sound_run(before, exchanges, after, clearance), 0 <= distance <= clearance
+  claim if has_pass_within(after, distance) { has_pass_within(before, distance) }
+
+  if exchanges.first() is some(exchange) {
+    spec next = collisions.traded(before, exchange.first, exchange.second)
+    exchange_brings_nobody_closer(before, exchange, distance, clearance)
+    run_brings_nobody_closer(next, exchanges[1..], after, distance, clearance)
+  }
+}
+
 pub spec fn leads_soundly(before: Plan, exchanges: [Exchange], after: Plan) -> Bool {
   is_sound_run(routes(before), exchanges, routes(after), before.transition.clearance)
 }
@@ -62,25 +82,31 @@ pub fn repair(edit plan: Plan) -> List<Exchange> {
   unrepaired = copy plan
   var exchanges = List<Exchange>()
   loop {
+    invariant leads_soundly(old plan, exchanges, plan)
     invariant Drill.first_helpful_exchange.calls.size
       <= 3 * (collisions_in(old plan) - collisions_in(plan))
 
+    spec before_saving = plan
     helpful = save_close_passes(edit plan)
+    proof repairs_join(old plan, exchanges, before_saving, helpful, plan)
     if helpful.is_empty() { return exchanges }
     exchanges.append(helpful)
 
     // Shortening a move can open the way to saving another close pass.
+    spec before_shortening = plan
     shortening = shorten_moves(edit plan, unrepaired)
+    proof repairs_join(old plan, exchanges, before_shortening, shortening, plan)
     if shortening.is_empty() { return exchanges }
     exchanges.append(shortening)
   }
 }
 
-// Makes exchanges until the C module finds none that would leave fewer close passes.
+// Makes exchanges until the C module finds none that helps.
 fn save_close_passes(edit plan: Plan) -> List<Exchange> {
   claim plan.transition == old plan.transition and pushes_nobody_too_far(old plan, plan)
   claim collisions_in(plan) <= collisions_in(old plan)
   claim if succeeds { collisions_in(plan) + result.size <= collisions_in(old plan) }
+  claim if succeeds { leads_soundly(old plan, result, plan) }
 
   // Each turn of this loop, and of a round's, asks the C module. So they end whatever it answers.
   claim Drill.first_helpful_exchange.calls.size <= 2 * collisions_in(old plan) + 1
@@ -89,8 +115,11 @@ fn save_close_passes(edit plan: Plan) -> List<Exchange> {
   loop {
     invariant collisions_in(plan) + exchanges.size <= collisions_in(old plan)
     invariant Drill.first_helpful_exchange.calls.size <= 2 * exchanges.size
+    invariant leads_soundly(old plan, exchanges, plan)
 
+    spec before = plan
     made = repair_round(edit plan)
+    proof repairs_join(old plan, exchanges, before, made, plan)
     if made.is_empty() { return exchanges }
     exchanges.append(made)
   }
@@ -101,6 +130,7 @@ fn repair_round(edit plan: Plan) -> List<Exchange> {
   claim plan.transition == old plan.transition and pushes_nobody_too_far(old plan, plan)
   claim collisions_in(plan) <= collisions_in(old plan)
   claim if succeeds { collisions_in(plan) + result.size <= collisions_in(old plan) }
+  claim if succeeds { leads_soundly(old plan, result, plan) }
   claim Drill.first_helpful_exchange.calls.size <= collisions_in(old plan) + 1
   claim if succeeds { Drill.first_helpful_exchange.calls.size <= result.size + 1 }
 
@@ -108,6 +138,7 @@ fn repair_round(edit plan: Plan) -> List<Exchange> {
   loop {
     invariant collisions_in(plan) + made.size <= collisions_in(old plan)
     invariant Drill.first_helpful_exchange.calls.size == made.size
+    invariant leads_soundly(old plan, made, plan)
 
     exchanges = pending.map(candidate => candidate.exchange)
     at = Drill.first_helpful_exchange(plan.moves(), exchanges, plan.transition.clearance)
@@ -115,7 +146,9 @@ fn repair_round(edit plan: Plan) -> List<Exchange> {
     chosen = exchanges.get(at) else fail FailedCheck.unhelpful_exchange
     section = copy plan.transition.players[chosen.first].section
     longest = longest_move(plan, section)
+    spec before = plan
     make_helpful_exchange(edit plan, chosen)
+    proof repairs_join(old plan, made, before, [chosen], plan)
     made.push(chosen)
 
     // If the section's longest stride has changed, so has which candidates would lengthen it.
@@ -129,14 +162,21 @@ fn repair_round(edit plan: Plan) -> List<Exchange> {
   }
 }
 
-// Fails, and changes nothing, unless the exchange leaves fewer close passes.
+// Fails, and changes nothing, unless the exchange leaves fewer close passes, and keeps its two
+// players' closest one from getting closer.
 fn make_helpful_exchange(edit plan: Plan, exchange: Exchange) {
   claim plan.transition == old plan.transition and pushes_nobody_too_far(old plan, plan)
   claim if succeeds { collisions_in(plan) < collisions_in(old plan) } else { plan == old plan }
+  claim if succeeds { leads_soundly(old plan, [exchange], plan) }
 
   Exchange { first, second } = exchange
-  if collisions.saved_by_exchange(plan.moves(), first, second, plan.transition.clearance) <= 0 {
+  moves = plan.moves()
+  if collisions.saved_by_exchange(moves, first, second, plan.transition.clearance) <= 0 {
     fail FailedCheck.unhelpful_exchange
+  }
+
+  if collisions.brings_closer(moves, first, second, plan.transition.clearance) {
+    fail FailedCheck.closer_pass
   }
 
   plan.exchange(first, second)
@@ -205,14 +245,17 @@ fn longest_move(plan: Plan, section: Section) -> SquaredDistance {
 fn shorten_moves(edit plan: Plan, unrepaired: Plan) -> List<Exchange> {
   claim plan.transition == old plan.transition and pushes_nobody_too_far(old plan, plan)
   claim collisions_in(plan) <= collisions_in(old plan)
+  claim leads_soundly(old plan, result, plan)
 
   var made = List<Exchange>()
   while first_shortening(plan, unrepaired) is some(exchange) {
     invariant collisions_in(plan) <= collisions_in(old plan)
+    invariant leads_soundly(old plan, made, plan)
 
-    spec before = routes(plan)
+    spec before = plan
     plan.exchange(exchange.first, exchange.second)
-    prove routes(plan) == collisions.traded(before, exchange.first, exchange.second)
+    prove routes(plan) == collisions.traded(routes(before), exchange.first, exchange.second)
+    proof repairs_join(old plan, made, before, [exchange], plan)
     made.push(exchange)
   }
 
@@ -225,6 +268,7 @@ fn first_shortening(plan: Plan, unrepaired: Plan) -> Exchange? {
   claim if result is some(exchange) {
     traded = collisions.traded(routes(plan), exchange.first, exchange.second)
     collision_count(traded, plan.transition.clearance) <= collisions_in(plan)
+      and is_sound(routes(plan), exchange, plan.transition.clearance)
   }
 
   moves = plan.moves()

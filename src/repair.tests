@@ -48,6 +48,21 @@ test "an exchange that leaves no fewer close passes is refused, whatever the C m
   expect plan == before
 }
 
+test "an exchange that makes a close pass closer is refused, whatever the C module says" {
+  // It would turn three close passes into two, but send the second trumpet through the tuba.
+  entries = [
+    Entry { move: march((100, 200), (100, 0)) },
+    Entry { move: march((100, 100), (300, 100)) },
+    Entry { move: march((0, 100), (300, 0)), section: "tuba" },
+  ]
+  before = matching.shortest_strides(transition_of(entries, clearance: 75))
+
+  var plan = copy before
+  Drill.first_helpful_exchange.answer_next(0)
+  expect repair(edit plan) fails FailedCheck.closer_pass
+  expect plan == before
+}
+
 test "an exchange that wasn't offered to the C module is refused" {
   var plan = blocked(stride_limit: 130)
   Drill.first_helpful_exchange.answer_next(1)

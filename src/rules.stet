@@ -66,3 +66,8 @@ pub spec fn comes_within(moves: [Move], player: Int, distance: Int) -> Bool {
     other != player and are_ever_close(moves[player], moves[other], distance)
   }
 }
+
+// Whether any two players are ever less than `distance` apart.
+pub spec fn has_pass_within(moves: [Move], distance: Int) -> Bool {
+  any player in 0..moves.size { comes_within(moves, player, distance) }
+}

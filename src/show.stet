@@ -1,14 +1,16 @@
 // Plans a whole show, one picture after another.
 import ./chart { Chart }
-import ./drill { Exchange }
-import ./geometry { are_ever_close }
+import ./drill { ClosePass, Exchange }
+import ./geometry { are_ever_close, closeness_grows, closeness_is_mutual }
 import ./matching
 import ./measured { Measured }
 import ./old_rule
 import ./plan { Plan, routes }
 import ./repair
-import ./rules { can_reach, fills_the_spots, has_pin }
+import ./rules { can_reach, comes_within, fills_the_spots, has_pass_within, has_pin }
 import ./transition { Player, Section, Transition }
+
+part proofs/show
 
 // Three plans for the same transition. The band marches the last, and the others are to compare.
 pub type Outcome {
@@ -71,12 +73,11 @@ pub fn plan_transition(transition: Transition) -> Outcome {
   matched = matching.shortest_strides(transition)
   var repaired = copy matched
   exchanges = repair.repair(edit repaired)
-  Outcome {
-    by_old_rule: Measured.of(old_rule.nearest_free_spots(transition)),
-    matched: Measured.of(matched),
-    repaired: Measured.of(repaired),
-    exchanges,
-  }
+  by_old_rule = Measured.of(old_rule.nearest_free_spots(transition))
+  before = Measured.of(matched)
+  after = Measured.of(repaired)
+  proof listed_gaps_are_no_closer(before, exchanges, after)
+  Outcome { by_old_rule, matched: before, repaired: after, exchanges }
 }
 
 // Whether nobody is over their limit, and no two players are ever closer than the clearance.

@@ -1,4 +1,5 @@
-// Why changing one player's move only changes the count by the pairs that they're in.
+// Why changing one player's move only changes the count by the pairs that they're in, and why one
+// distance settles whether an exchange makes a pass closer.
 part of collisions
 
 proof fn one_player_accounts_for(moves: [Move], player: Int, clearance: Int) {
@@ -42,4 +43,45 @@ proof fn two_players_account_for(moves: [Move], first: Int, second: Int, clearan
   prove rest[first + 1..] == moves[first + 1..].without(second - first - 1)
   prove collisions_with(moves[first], rest[first + 1..], clearance)
     <= collisions_with(moves[first], moves[first + 1..], clearance)
+}
+
+proof fn coming_within_grows(moves: [Move], player: Int, near: Int, far: Int) {
+  require 0 <= player < moves.size
+  claim if 0 <= near <= far and comes_within(moves, player, near) {
+    comes_within(moves, player, far)
+  }
+
+  prove every other in 0..moves.size {
+    if 0 <= near <= far and are_ever_close(moves[player], moves[other], near) {
+      are_ever_close(moves[player], moves[other], far)
+    }
+  } by {
+    closeness_grows(moves[player], moves[other], near, far)
+  }
+}
+
+// It's enough to try one distance, which is the smallest gap that the two players have now.
+proof fn one_gap_decides(moves: [Move], first: Int, second: Int, gap: Int, clearance: Int) {
+  require 0 <= first < second < moves.size, 0 <= gap <= clearance
+  require gap == clearance
+    or comes_within(moves, first, gap + 1)
+    or comes_within(moves, second, gap + 1)
+
+  spec after = traded(moves, first, second)
+  claim if not comes_within(after, first, gap) and not comes_within(after, second, gap) {
+    is_no_closer(moves, first, second, clearance)
+  }
+
+  if not comes_within(after, first, gap) and not comes_within(after, second, gap) {
+    prove every distance in 0..=clearance {
+      if comes_within(after, first, distance) or comes_within(after, second, distance) {
+        comes_within(moves, first, distance) or comes_within(moves, second, distance)
+      }
+    } by {
+      coming_within_grows(after, first, distance, gap)
+      coming_within_grows(after, second, distance, gap)
+      coming_within_grows(moves, first, gap + 1, distance)
+      coming_within_grows(moves, second, gap + 1, distance)
+    }
+  }
 }

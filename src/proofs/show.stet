@@ -1,0 +1,64 @@
+// Why the gaps that are listed after the repairs are no smaller than the smallest before them.
+part of show
+
+proof fn listed_gaps_are_no_closer(before: Measured, exchanges: [Exchange], after: Measured) {
+  require repair.leads_soundly(before.plan, exchanges, after.plan)
+  require before.plan.transition == after.plan.transition
+  claim every pass in after.close_passes {
+    any earlier in before.close_passes { earlier.gap <= pass.gap }
+  } by {
+    spec clearance = before.plan.transition.clearance
+    listed_pass_is_real(after, pass)
+    repair.run_brings_nobody_closer(
+      routes(before.plan),
+      exchanges,
+      routes(after.plan),
+      pass.gap + 1,
+      clearance,
+    )
+    real_pass_is_listed(before, pass.gap + 1)
+  }
+}
+
+proof fn listed_pass_is_real(measured: Measured, pass: ClosePass) {
+  require measured.close_passes.has(pass)
+
+  spec moves = routes(measured.plan)
+  spec clearance = measured.plan.transition.clearance
+  claim pass.gap < clearance and has_pass_within(moves, pass.gap + 1)
+
+  prove pass.first < pass.second < moves.size
+  prove are_ever_close(moves[pass.first], moves[pass.second], clearance)
+  closeness_grows(moves[pass.first], moves[pass.second], clearance, pass.gap)
+  prove comes_within(moves, pass.first, pass.gap + 1)
+}
+
+proof fn real_pass_is_listed(measured: Measured, distance: Int) {
+  spec moves = routes(measured.plan)
+  spec clearance = measured.plan.transition.clearance
+
+  require 0 <= distance <= clearance, has_pass_within(moves, distance)
+
+  claim any pass in measured.close_passes { pass.gap < distance }
+
+  prove every a in 0..moves.size {
+    every b in 0..moves.size {
+      if a != b and are_ever_close(moves[a], moves[b], distance) {
+        any pass in measured.close_passes { pass.gap < distance }
+      }
+    }
+  } by {
+    if a != b and are_ever_close(moves[a], moves[b], distance) {
+      spec first = min(a, b)
+      spec second = max(a, b)
+      closeness_is_mutual(moves[a], moves[b], distance)
+      closeness_grows(moves[first], moves[second], distance, clearance)
+      prove measured.close_passes.any(pass => pass.first == first and pass.second == second)
+      prove every pass in measured.close_passes {
+        if pass.first == first and pass.second == second { pass.gap < distance }
+      } by {
+        closeness_grows(moves[first], moves[second], distance, pass.gap)
+      }
+    }
+  }
+}

@@ -56,3 +56,110 @@ test "a stride that a repair lengthened is shortened again if there's a clear wa
   expect outcome.is_clean() and outcome.repaired.strides == [516, 560, 354, 396]
   expect outcome.exchanges.size == 2
 }
+
+// A chart of one march, from the lines of its two pictures.
+fn one_march(clearance: Str, players: [Str], spots: [Str]) -> Text {
+  sections = "section flute 0.9\nsection tuba 0.65\nsection drum 0.625"
+  pictures = "start Opener\n{players.join("\n")}\nmarch 8 to Second\n{spots.join("\n")}"
+  "clearance {clearance}\n{sections}\n{pictures}\n"
+}
+
+fn plan_march(clearance: Str, players: [Str], spots: [Str]) -> March {
+  plan_show(chart.parse(one_march(clearance, players, spots)))[0]
+}
+
+// Each pass is two players, their gap, and when it is in tenths of a count.
+fn expect_repaired(march: March, exchanges: Size, spot_of: [Size], passes: [(Int, Int, Int, Int)]) {
+  repaired = march.outcome.repaired
+  expect march.outcome.exchanges.size == exchanges and repaired.plan.spot_of == spot_of
+  expect passes == repaired.close_passes.map(
+    pass => (Int(pass.first), Int(pass.second), Int(pass.gap), Int(pass.tenths_of_counts))
+  )
+}
+
+test "a closer pass between two other players excuses nothing" {
+  planned = plan_march(
+    "0.75",
+    ["flute 1 2 Ann", "flute 1 1 Bob", "tuba 0 1 Cy", "drum 20 0 Gus", "drum 24 0 Hal"],
+    ["flute 3 1", "flute 1 0", "tuba 3 0", "drum 24 0 Gus", "drum 20 0 Hal"],
+  )
+  passes = [(0, 1, 707, 20), (0, 2, 632, 32), (1, 2, 707, 40), (3, 4, 0, 40)]
+  expect_repaired(planned, exchanges: 0, spot_of: [1, 0, 2, 3, 4], passes: passes)
+}
+
+test "when the gentlest exchange is ruled out, the next is tried" {
+  // Exchanging Cy and Dee would take Ann and Cy from 0.468 to 0.171.
+  planned = plan_march(
+    "0.75",
+    ["flute 3 1 Ann", "tuba 0 1 Bob", "tuba 1 2 Cy", "tuba 3 0 Dee"],
+    ["flute 2 5", "tuba 5 3", "tuba 5 2", "tuba 0 2"],
+  )
+  expect_repaired(planned, exchanges: 1, spot_of: [0, 2, 3, 1], passes: [])
+}
+
+test "a pass that's only a little closer rules an exchange out" {
+  // The exchange would leave just Ann and Cy, at 0.171.
+  planned = plan_march(
+    "0.75",
+    ["flute 2 0 Ann", "flute 0 0 Bob", "tuba 0 1 Cy"],
+    ["flute 0 2", "flute 0 1", "tuba 3 0"],
+  )
+  passes = [(0, 2, 185, 33), (1, 2, 707, 13)]
+  expect_repaired(planned, exchanges: 0, spot_of: [1, 0, 2], passes: passes)
+}
+
+test "an exchange may leave an equal gap" {
+  // As matched, Ann passes both of the others at 0.707.
+  planned = plan_march(
+    "1",
+    ["flute 0 2 Ann", "flute 0 3 Bob", "tuba 2 3 Cy"],
+    ["flute 2 2", "flute 1 2", "tuba 1 0"],
+  )
+  expect_repaired(planned, exchanges: 1, spot_of: [1, 0, 2], passes: [(0, 1, 707, 40)])
+}
+
+test "it's the smallest gap of the two players together that counts" {
+  // As matched, Cy passes Ann at 0.707 and Bob at 0.632.
+  planned = plan_march(
+    "1",
+    ["flute 3 1 Ann", "flute 1 4 Bob", "tuba 0 3 Cy"],
+    ["flute 2 2", "flute 4 3", "tuba 4 2"],
+  )
+  expect_repaired(planned, exchanges: 1, spot_of: [0, 1, 2], passes: [(0, 2, 742, 52)])
+}
+
+test "an exchange may make a new near collision that's no closer" {
+  // As matched, Ann passes Bob at 0.994 and Cy at 0.100, and those two are clear of each other.
+  planned = plan_march(
+    "1",
+    ["flute 1.5 2.5 Ann", "flute 3 3 Bob", "tuba 3 1.5 Cy"],
+    ["flute 3 0", "flute 0.5 2", "tuba 2.5 0.5"],
+  )
+  expect_repaired(planned, exchanges: 1, spot_of: [1, 0, 2], passes: [(1, 2, 363, 56)])
+}
+
+test "gaps are compared as they're printed" {
+  players: List<Str> = ["flute 0 2 Ann", "flute 0.5 0.5 Bob"]
+  spots: List<Str> = ["flute 3.5 2.5", "flute 3 3", "tuba 0 0"]
+
+  // The exchange takes the closest pass from 0.2236 to 0.2234.
+  allowed = plan_march("1", players + ["tuba 1.499 4 Cy"], spots)
+  kept = [(0, 1, 707, 80), (0, 2, 223, 30)]
+  expect_repaired(allowed, exchanges: 1, spot_of: [1, 0, 2], passes: kept)
+
+  // Here it would take it to 0.2229.
+  refused = plan_march("1", players + ["tuba 1.5 4 Cy"], spots)
+  passes = [(0, 1, 223, 56), (0, 2, 483, 29), (1, 2, 982, 37)]
+  expect_repaired(refused, exchanges: 0, spot_of: [0, 1, 2], passes: passes)
+}
+
+test "the march after a ruled-out exchange begins where the players were matched" {
+  first = one_march(
+    "0.75",
+    ["flute 1 2 Ann", "flute 1 1 Bob", "tuba 0 1 Cy"],
+    ["flute 3 1", "flute 1 0", "tuba 3 0"],
+  )
+  marches = plan_show(chart.parse("{first}march 8 to Third\nflute 3 5\nflute 1 4\ntuba 3 4"))
+  expect_repaired(marches[1], exchanges: 0, spot_of: [1, 0, 2], passes: [])
+  expect marches[1].outcome.repaired.plan.move_of(0) == march((1000, 0), (1000, 4000))
+}

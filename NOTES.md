@@ -15,6 +15,8 @@ None.
 8. The exit code for a planned show is 0 only if nobody passes too close or is over their limit.
 9. No exchange makes the closest pass of its two players closer, however many near collisions it would
    save. So a march's closest pass is never closer after the repairs than it was as matched.
+10. Every exchange either saves a near collision, or shortens a stride and leaves both players clear of
+    everyone.
 
 ## Other rules
 - The C module in legacy/ is the band's module. There's no other.

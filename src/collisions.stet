@@ -61,6 +61,9 @@ pub fn leaves_both_clear(moves: [Move], first: Size, second: Size, clearance: Le
   }
 
   claim if result { is_no_closer(moves, first, second, clearance) }
+  claim result
+    == not (comes_within(traded(moves, first, second), first, clearance)
+      or comes_within(traded(moves, first, second), second, clearance))
 
   changed = with_traded_spots(moves, first, second)
 

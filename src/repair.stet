@@ -4,7 +4,7 @@ import ./collisions
 import ./drill { Drill, Exchange }
 import ./geometry { Move, SquaredDistance, are_ever_close, closeness_is_mutual }
 import ./plan { FailedCheck, Plan, routes }
-import ./rules { collision_count, comes_within, has_pass_within }
+import ./rules { collision_count, comes_within, has_pass_within, squared_span }
 import ./transition { Section }
 
 part proofs/repair
@@ -21,10 +21,23 @@ pub spec fn pushes_nobody_too_far(before: Plan, after: Plan) -> Bool {
   }
 }
 
+// Whether the exchange saves a near collision, or else shortens the longer of its two strides and
+// leaves both players clear of everyone.
+pub spec fn achieves_something(moves: [Move], first: Int, second: Int, clearance: Int) -> Bool {
+  after = collisions.traded(moves, first, second)
+  shortens = max(squared_span(after[first]), squared_span(after[second]))
+    < max(squared_span(moves[first]), squared_span(moves[second]))
+  are_clear =
+    not comes_within(after, first, clearance) and not comes_within(after, second, clearance)
+  collision_count(after, clearance) < collision_count(moves, clearance) or (shortens and are_clear)
+}
+
 // What has to be true of every exchange, given the moves just before it.
 pub spec fn is_sound(moves: [Move], exchange: Exchange, clearance: Int) -> Bool {
   Exchange { first, second } = exchange
-  first < second < moves.size and collisions.is_no_closer(moves, first, second, clearance)
+  first < second < moves.size
+    and collisions.is_no_closer(moves, first, second, clearance)
+    and achieves_something(moves, first, second, clearance)
 }
 
 // Whether making the exchanges in order turns `before` into `after`, and each is sound in its turn.

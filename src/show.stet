@@ -28,7 +28,8 @@ pub type Outcome {
   claim @repaired.close_passes.size <= @matched.close_passes.size
   claim @exchanges.is_empty() or @repaired.close_passes.size < @matched.close_passes.size
 
-  // The listed exchanges are what led to the repaired plan, and each kept the rules.
+  // The listed exchanges are what led to the repaired plan. Each achieved something, and none made
+  // its two players' closest pass closer.
   claim repair.leads_soundly(@matched.plan, @exchanges, @repaired.plan)
 
   // The closest pass, as it's printed, is never closer after the repairs than it was as matched.

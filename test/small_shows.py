@@ -116,9 +116,26 @@ def smallest_gap(march, plan, players):
     return min(gaps, default=march.clearance)
 
 
-def inversions(plan):
-    """Each exchange changes this by an odd number."""
-    return sum(a > b for a, b in itertools.combinations(plan, 2))
+def allowed_exchanges(march, plans, plan):
+    """Yields each plan that's one exchange away, if it achieves something and brings nobody closer."""
+    for pair in itertools.combinations(range(len(plan)), 2):
+        traded = dict(zip(pair, reversed(pair)))
+        after = tuple(plan[traded.get(i, i)] for i in range(len(plan)))
+        if after not in plans or any(is_over(march, after, i) for i in pair):
+            continue
+        old_gap, new_gap = (smallest_gap(march, each, pair) for each in (plan, after))
+        old_count, new_count = (len(list(close_passes(march, each))) for each in (plan, after))
+        old_move, new_move = (max(squared_move(march, each, i) for i in pair) for each in (plan, after))
+        if new_gap >= old_gap and (new_count < old_count or (new_move < old_move and new_gap == march.clearance)):
+            yield after
+
+
+def reachable(march, plans, start, exchanges):
+    """The plans that exactly this many allowed exchanges can lead to."""
+    reached = {start}
+    for _ in range(exchanges):
+        reached = {after for plan in reached for after in allowed_exchanges(march, plans, plan)}
+    return reached
 
 
 def cells(table):
@@ -163,7 +180,7 @@ def check_sheet(march, number, sheet):
     moved = [i for i in range(len(plan)) if plan[i] != matched[i]]
     saved = int(middle["Near collisions"]) - int(last["Near collisions"])
     assert len(moved) / 2 <= exchanges and (saved > 0 if exchanges else saved == 0)
-    assert any((inversions(before) + inversions(after) + exchanges) % 2 == 0 for before, after in explained)
+    assert any(after in reachable(march, plans, before, exchanges) for before, after in explained)
     assert not any(is_over(march, plan, i) for i in moved)
     assert smallest_gap(march, plan, range(len(plan))) >= smallest_gap(march, matched, range(len(plan)))
     seen["exchanges"] += exchanges

@@ -1,8 +1,6 @@
 // Works out what an exchange does to the number of near collisions, and to how close they are. It
 // only looks at the pairs that the two players are in, which is far quicker than counting again.
-import ./geometry {
-  Length, Move, Point, are_ever_close, closeness_grows, closeness_is_mutual, pass_too_close,
-}
+import ./geometry { Length, Move, Point, are_ever_close, closeness_is_mutual, pass_too_close }
 import ./rules { collision_count, collisions_with, comes_within }
 
 part proofs/collisions
@@ -94,6 +92,7 @@ fn smallest_gap(moves: [Move], player: Size, clearance: Length) -> Length {
 
   var low: Length = 0, high = clearance
   while low < high {
+    // The gap is between `low` and `high`.
     invariant low <= high <= clearance and not comes_within(moves, player, low)
     invariant high == clearance or comes_within(moves, player, high + 1)
 

@@ -74,10 +74,6 @@ pub proof fn closeness_is_mutual(a: Move, b: Move, clearance: Int) {
 // Two players who come within one distance come within any greater one.
 pub proof fn closeness_grows(a: Move, b: Move, near: Int, far: Int) {
   claim if 0 <= near <= far and are_ever_close(a, b, near) { are_ever_close(a, b, far) }
-
-  prove every now: Instant {
-    if 0 <= near <= far and are_close_at(a, b, near, now) { are_close_at(a, b, far, now) }
-  }
 }
 
 pub fn pass_too_close(a: Move, b: Move, clearance: Length) -> Bool {

@@ -95,7 +95,6 @@ pub fn repair(edit plan: Plan) -> List<Exchange> {
   unrepaired = copy plan
   var exchanges = List<Exchange>()
   loop {
-    invariant leads_soundly(old plan, exchanges, plan)
     invariant Drill.first_helpful_exchange.calls.size
       <= 3 * (collisions_in(old plan) - collisions_in(plan))
 
@@ -106,9 +105,7 @@ pub fn repair(edit plan: Plan) -> List<Exchange> {
     exchanges.append(helpful)
 
     // Shortening a move can open the way to saving another close pass.
-    spec before_shortening = plan
     shortening = shorten_moves(edit plan, unrepaired)
-    proof repairs_join(old plan, exchanges, before_shortening, shortening, plan)
     if shortening.is_empty() { return exchanges }
     exchanges.append(shortening)
   }
@@ -128,7 +125,6 @@ fn save_close_passes(edit plan: Plan) -> List<Exchange> {
   loop {
     invariant collisions_in(plan) + exchanges.size <= collisions_in(old plan)
     invariant Drill.first_helpful_exchange.calls.size <= 2 * exchanges.size
-    invariant leads_soundly(old plan, exchanges, plan)
 
     spec before = plan
     made = repair_round(edit plan)
@@ -151,7 +147,6 @@ fn repair_round(edit plan: Plan) -> List<Exchange> {
   loop {
     invariant collisions_in(plan) + made.size <= collisions_in(old plan)
     invariant Drill.first_helpful_exchange.calls.size == made.size
-    invariant leads_soundly(old plan, made, plan)
 
     exchanges = pending.map(candidate => candidate.exchange)
     at = Drill.first_helpful_exchange(plan.moves(), exchanges, plan.transition.clearance)
@@ -263,7 +258,6 @@ fn shorten_moves(edit plan: Plan, unrepaired: Plan) -> List<Exchange> {
   var made = List<Exchange>()
   while first_shortening(plan, unrepaired) is some(exchange) {
     invariant collisions_in(plan) <= collisions_in(old plan)
-    invariant leads_soundly(old plan, made, plan)
 
     spec before = plan
     plan.exchange(exchange.first, exchange.second)

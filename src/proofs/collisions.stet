@@ -15,8 +15,6 @@ proof fn one_player_accounts_for(moves: [Move], player: Int, clearance: Int) {
 
     // Their pair with the first player is counted from the first player's side.
     closeness_is_mutual(moves[0], moves[player], clearance)
-    prove moves[..player] == [moves[0]] + rest[..player - 1]
-    prove moves[player + 1..] == rest[player..]
     prove collisions_with(moves[0], rest, clearance)
       == collisions_with(moves[0], rest.without(player - 1), clearance)
         + Int(are_ever_close(moves[0], moves[player], clearance))
@@ -50,14 +48,6 @@ proof fn coming_within_grows(moves: [Move], player: Int, near: Int, far: Int) {
   claim if 0 <= near <= far and comes_within(moves, player, near) {
     comes_within(moves, player, far)
   }
-
-  prove every other in 0..moves.size {
-    if 0 <= near <= far and are_ever_close(moves[player], moves[other], near) {
-      are_ever_close(moves[player], moves[other], far)
-    }
-  } by {
-    closeness_grows(moves[player], moves[other], near, far)
-  }
 }
 
 // It's enough to try one distance, which is the smallest gap that the two players have now.
@@ -78,6 +68,7 @@ proof fn one_gap_decides(moves: [Move], first: Int, second: Int, gap: Int, clear
         comes_within(moves, first, distance) or comes_within(moves, second, distance)
       }
     } by {
+      // Neither would come within a distance up to the gap, and one already comes within any other.
       coming_within_grows(after, first, distance, gap)
       coming_within_grows(after, second, distance, gap)
       coming_within_grows(moves, first, gap + 1, distance)

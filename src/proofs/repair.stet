@@ -16,7 +16,6 @@ proof fn runs_join(
   if earlier.first() is some(exchange) {
     spec next = collisions.traded(start, exchange.first, exchange.second)
     runs_join(next, earlier[1..], middle, later, end, clearance)
-    prove (earlier + later)[1..] == earlier[1..] + later
   }
 }
 
@@ -54,11 +53,5 @@ proof fn exchange_brings_nobody_closer(
     }
   } by {
     closeness_is_mutual(after[a], after[b], distance)
-    if a != b and are_ever_close(after[a], after[b], distance) {
-      prove comes_within(after, a, distance) and comes_within(after, b, distance)
-      prove comes_within(moves, a, distance)
-        or comes_within(moves, exchange.first, distance)
-        or comes_within(moves, exchange.second, distance)
-    }
   }
 }

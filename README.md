@@ -2,9 +2,10 @@
 
 `march` reads a marching band's successive formations and says who goes where. Within each
 instrument section it makes the longest stride as short as possible, and then it repairs close
-passes by having players trade spots. If that lengthens a stride, further exchanges shorten it again
-where they safely can. The band's old C module (legacy/) still measures the strides and near
-collisions, and its nearest-free-spot rule is run for comparison.
+passes by having players trade spots, but never in a way that makes their closest pass closer. If that
+lengthens a stride, further exchanges shorten it again where they safely can. The band's old C module
+(legacy/) still measures the strides and near collisions, and its nearest-free-spot rule is run for
+comparison.
 
 ## Running it
 Building needs a C compiler. Keep the folder out/march.foreign beside the program.
@@ -85,7 +86,7 @@ lines, and lines that begin with `#`, are skipped.
 
 Everyone marches in a straight line at a steady pace, one stride to a count, so a stride is the
 distance divided by the counts. For 500 players, most marches take a second or two to plan. One in
-which whole sections cross each other can take 12 seconds, or about a minute for 1,000 players.
+which whole sections cross each other can take 12 seconds, or up to a few minutes for 1,000 players.
 
 ## Limits
 - Exchanges are tried one at a time, so a near collision can be left that a trade among three players
@@ -113,9 +114,13 @@ Checked on every run, with a proof that the check is enough:
   with nobody over their limit, from where the march before left the players, then nobody is. The
   same goes for any one section's unpinned players. An exchange that broke the limit would stop the
   program with 101, and not 4.
-- No exchange adds to the number of near collisions, and if any are made, fewer are left. The ones
-  that are left may be closer than before. The C module can't keep the repairs going forever by its
-  answers.
+- No exchange makes the closest near collision of its two players closer, with gaps compared as
+  they're printed. So a march's closest near collision is never closer after the repairs than it was
+  as matched.
+- Every exchange either saves a near collision, or shortens the longer of its two strides and leaves
+  both players clear of everyone. That's the true stride, so the printed one may not change.
+- No exchange adds to the number of near collisions, and if any are made, fewer are left. The C module
+  can't keep the repairs going forever by its answers.
 - A pair is on the list of near collisions exactly when they're closer than the clearance at some
   moment, even between two counts, and the list's length is the number of such pairs.
 - Each player's stride is the true one, rounded up. Each near collision's gap is the true one, rounded
@@ -133,15 +138,15 @@ Proved of a show that has passed those checks:
 - That the checks pass, so that a valid chart gets its moves and not exit code 4, and that the program
   doesn't crash or hang. The matching is compared with trying every plan for small bands.
 - That the matching has the least total of squared distances among its ties.
-- That no single exchange that would save a near collision is left, and that the gentlest is made
-  first. Several together might still do better.
+- That no single allowed exchange that would save a near collision is left, and that the gentlest is
+  made first.
 - That no single exchange is left that would shorten a section's longest stride and leave its two
   players clear of everyone.
-- That the printed number of exchanges is the number that were made.
 - That the old rule's plan really gives each player the nearest free spot.
 - Reading the chart and finding its mistakes, and exit code 2 for any other reason.
 - Laying out the sheets. That includes giving each march its sheet and each near collision its line,
-  the notes beside each player, and picking the longest strides for the comparison.
+  the notes beside each player, the number of exchanges, and picking the longest strides for the
+  comparison.
 
 Two scripts in test/ run the built program with arithmetic of their own. One checks every printed
 figure of 600 small shows, and the other checks the moves and near collisions for 400 players.

@@ -8,15 +8,19 @@ None.
 2. A pinned player keeps their spot.
 3. Before any repairs, each section's longest stride is as short as it can be, with or without its
    pinned players.
-4. Any pair who pass closer than the allowed distance is reported.
+4. Any pair who pass closer than the allowed distance, on straight paths or bent ones, is reported.
 5. An exchange never pushes anyone past their instrument's stride limit.
 6. Repairs never leave more near collisions than they found.
 7. Each march begins where the repaired plan before it left the players.
-8. The exit code for a planned show is 0 only if nobody passes too close or is over their limit.
+8. The exit code for a planned show is 0 only if nobody passes too close or is over their limit. With
+   `--bend`, that's after the bends.
 9. No exchange makes the closest pass of its two players closer, however many near collisions it would
    save. So a march's closest pass is never closer after the repairs than it was as matched.
 10. Every exchange either saves a near collision, or shortens a stride and leaves both players clear of
     everyone.
+11. A bend that the program finds always saves a near collision, never makes its player's closest pass
+    closer, and never puts them over their limit.
+12. `--bend` never changes who goes to which spot, or a halfway point that the chart gives.
 
 ## Other rules
 - The C module in legacy/ is the band's module. There's no other.
@@ -44,6 +48,24 @@ None.
 - Once no exchange saves a near collision, one is also made if it shortens a stride that's longer than
   its section's unpinned players needed before the repairs. Both players have to end up with shorter
   strides than that one, and clear of everyone. It counts toward the printed number of exchanges.
+- A halfway point in the chart holds for one march. It's kept even if it puts the player over their limit
+  or in someone's way, and even if they end on the spot that they began on.
+- Every column of the comparison uses the chart's halfway points, and so do the rules for exchanges. So
+  such a player's stride can be their section's longest, which an exchange then doesn't lengthen.
+- A `via` may come before its player's pin. So one without a pin is only refused when its picture ends,
+  after any other mistake in that picture.
+- With `--bend`, a march is bent once its exchanges are done, and no exchange is tried after that.
+  Players are taken in the chart's order, round after round, until a whole round bends nobody.
+- A player, pinned or not, can be bent if they're in a near collision, have no halfway point yet, and
+  aren't staying on their spot. A bend is never moved or taken back.
+- The points that are tried are up to 8 steps in x and in y from the path's midpoint, rounded down to a
+  thousandth (toward the lower number, if it's negative). A step is half the clearance, rounded up to a
+  thousandth. A point outside the chart's range of numbers is skipped.
+- A point is allowed if it leaves the player within their limit and in fewer near collisions, with their
+  closest one no closer, as printed. The one that leaves the fewest is taken. Ties go to the shortest
+  true stride, then the smallest x, then the smallest y.
+- A pair who come close in both halves of a march are one near collision. Its gap and count are those of
+  the truly closer pass, even if both gaps would print alike, or of the first if they're exactly equal.
 - Passing at exactly the clearance is allowed, and so is a stride of exactly the limit.
 - Standing too close in either picture is a near collision, and that includes sharing a spot.
 - Strides are printed rounded up and gaps rounded down, so trouble never looks like none. A near
@@ -52,7 +74,7 @@ None.
 - The old rule takes players in the chart's order, and gives a tie to the earlier spot. It's given the
   same pins and starting places as the new one.
 - Case doesn't matter in names or keywords. Two players can't share a name, and a section can't be
-  named after a keyword.
+  named after a keyword, which includes `via`.
 - A chart's lines may end with LF, CR LF or CR, in any mix.
 - Any Unicode space is a space, and invisible characters never tell two names apart. They're dropped,
   apart from the joiners and variation selectors that shape a name's letters.

@@ -1,4 +1,5 @@
-// The C side of drill.stet. It applies the old module's measurements to whole lists.
+// The C side of drill.stet. It applies the old module's measurements to whole lists, and adds those
+// for bent moves, which that module doesn't know.
 // files: legacy
 // cc: -Ilegacy legacy/drill.c -lm
 #include <math.h>
@@ -8,10 +9,31 @@
 static dr_point to_dr_point(Point point) { return (dr_point){point.x, point.y}; }
 static dr_move to_dr_move(Move move) { return (dr_move){to_dr_point(move.from), to_dr_point(move.to)}; }
 
+static int64_t smaller(int64_t a, int64_t b) { return a < b ? a : b; }
+static int64_t larger(int64_t a, int64_t b) { return a > b ? a : b; }
+
+// A double can't hold every 64-bit number, so its square root is only a first guess.
+static int64_t floor_sqrt(int64_t n) {
+  int64_t root = (int64_t)sqrt((double)n);
+  while (root * root > n) root--;
+  while ((root + 1) * (root + 1) <= n) root++;
+  return root;
+}
+
+static int64_t stride(Move move, int64_t counts) {
+  dr_move straight = to_dr_move(move);
+  if (!move.via.is_some) return dr_stride(straight, counts);
+
+  // Half the counts needn't be a whole number, so this is twice the longer leg over all of them.
+  dr_point via = to_dr_point(move.via.value);
+  int64_t squared = 4 * larger(dr_squared_distance(straight.from, via), dr_squared_distance(via, straight.to));
+  return squared == 0 ? 0 : floor_sqrt(squared - 1) / counts + 1;
+}
+
 static IntList drill_strides(MoveList moves, int64_t counts) {
   IntList strides = {0};
   for (size_t i = 0; i < moves.size; i++) {
-    stet_push(&strides, dr_stride(to_dr_move(moves.data[i]), counts));
+    stet_push(&strides, stride(moves.data[i], counts));
   }
   return strides;
 }
@@ -43,8 +65,6 @@ static ClosePassList drill_close_passes(MoveList moves, int64_t clearance, int64
 
 // Some close passes: how many, and their smallest gap, which is the clearance if there are none.
 typedef struct { int64_t count, gap; } Tally;
-
-static int64_t smaller(int64_t a, int64_t b) { return a < b ? a : b; }
 
 static void add_pass(Tally *tally, int64_t gap) {
   tally->count++;

@@ -1,10 +1,22 @@
 // These tests call the real C code.
 import ./geometry { max_length }
-import ./samples { SmallMove, march, point }
+import ./samples { SmallMove, bent, march, point }
 
 test "a stride is the distance over the counts, rounded up" {
   moves = [march((0, 0), (3000, 4000)), march((0, 0), (5000, 1)), march((7, 7), (7, 7))]
   expect Drill.strides(moves, 8) == [625, 626, 0]
+}
+
+test "a bent stride is the longer leg over half the counts, rounded up" {
+  moves = [
+    bent((0, 0), (2100, 2800), (2100, 2800)),
+    bent((0, 0), (1, 0), (3501, 1)),
+    bent((7, 7), (7, 7), (7, 7)),
+  ]
+  expect Drill.strides(moves, 7) == [1000, 1001, 0]
+
+  far = max_length
+  expect Drill.strides([bent((-far, -far), (far, far), (-far, -far))], 1) == [565_685_425]
 }
 
 test "the table of distances has a row for each start" {

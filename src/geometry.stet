@@ -1,6 +1,6 @@
 // Places and moves on the field. Every length is a whole number of thousandths of the chart's unit,
 // so comparisons are exact, and a tie comes out the same way in C as it does here.
-import ./rules { is_stride_of }
+import ./rules { is_stride_of, squared_span }
 
 part proofs/geometry
 
@@ -11,6 +11,7 @@ pub const max_counts = 100_000
 pub type Coordinate = Int where -max_length <= it <= max_length
 pub type Length = Int where 0 <= it <= max_length
 pub type SquaredDistance = Int where 0 <= it <= 8 * max_length * max_length
+pub type SquaredSpan = Int where 0 <= it <= 32 * max_length * max_length
 
 // A length or a coordinate as people write it.
 pub type Units = Decimal(3)
@@ -20,13 +21,23 @@ pub type Counts = Int where 1 <= it <= max_counts
 
 pub data Point { x: Coordinate, y: Coordinate }
 
-// A straight march at a steady pace. The whole band sets off together and arrives together.
-pub data Move { from: Point, to: Point }
-
-pub fn Move.squared_length(self) -> SquaredDistance {
-  x = @to.x - @from.x
-  y = @to.y - @from.y
+fn Point.squared_distance(self, other: Point) -> SquaredDistance {
+  x = other.x - @x
+  y = other.y - @y
   x * x + y * y
+}
+
+// One player's march. The whole band sets off together and arrives together. A move is straight, at
+// a steady pace, unless it has a halfway point. Then it has two such legs, of half the counts each.
+pub data Move { from: Point, to: Point, via: Point? = none }
+
+// The square of how far the move's longest stride would go in all of the counts. For a straight
+// move, that's its length.
+pub fn Move.squared_length(self) -> SquaredSpan {
+  claim result == squared_span(self)
+
+  via = @via else return @from.squared_distance(@to)
+  4 * max(@from.squared_distance(via), via.squared_distance(@to))
 }
 
 // Whether the move can be marched in `counts` strides, none of them longer than `limit`.
@@ -35,12 +46,12 @@ pub fn Move.fits(self, limit: Length, counts: Counts) -> Bool {
   i128(@squared_length()) <= reach * reach
 }
 
-// Whether this is the length of each of the move's strides, rounded up.
+// Whether this is the length of the move's longest stride, rounded up.
 pub fn Move.has_stride(self, stride: Size, counts: Counts) -> Bool {
   claim result == is_stride_of(self, stride, counts)
 
   // No move is this long, and the squares below could overflow.
-  if stride > 3 * max_length { return false }
+  if stride > 6 * max_length { return false }
 
   squared = i128(@squared_length())
   reach = i128(stride * counts)

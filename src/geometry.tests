@@ -1,9 +1,15 @@
 import ./drill { Drill }
-import ./samples { SmallMove, march }
+import ./samples { SmallMove, bent, march }
 
 test "a stride of exactly the limit fits" {
   expect march((0, 0), (3000, 4000)).fits(625, 8)
   expect not march((0, 0), (5000, 1)).fits(625, 8)
+}
+
+test "the limit applies to each leg of a bent move" {
+  expect bent((0, 0), (2100, 2800), (0, 0)).fits(1000, 7)
+  expect not bent((0, 0), (3500, 1), (3500, 1)).fits(1000, 7)
+  expect not bent((0, 0), (0, 0), (3500, 1)).fits(1000, 7)
 }
 
 test "players who swap places within one count pass too close" {
@@ -35,7 +41,7 @@ test "players who keep the same gap are closest at the start" {
 }
 
 fn expect_c_agrees(a: Move, b: Move, limit: Length, counts: Counts) {
-  expect Drill.squared_distances([a.from], [a.to]) == [a.squared_length()]
+  expect Drill.squared_distances([a.from], [a.to]) == [a.from.squared_distance(a.to)]
   expect a.fits(limit, counts) == (Drill.strides([a], counts)[0] <= limit)
   expect a.has_stride(Drill.strides([a], counts)[0], counts)
 

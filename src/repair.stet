@@ -2,7 +2,7 @@
 // strides it can of those that this lengthened.
 import ./collisions
 import ./drill { Drill, Exchange }
-import ./geometry { Move, SquaredDistance, are_ever_close, closeness_is_mutual }
+import ./geometry { Move, SquaredSpan, are_ever_close, closeness_is_mutual }
 import ./plan { FailedCheck, Plan, routes }
 import ./rules { collision_count, comes_within, has_pass_within, squared_span }
 import ./transition { Section }
@@ -197,8 +197,8 @@ fn share_a_player(a: Exchange, b: Exchange) -> Bool {
 
 data Candidate {
   exchange: Exchange,
-  longer_move: SquaredDistance,  // of the two new ones
-  lengthens: Bool,               // whether it would make the section's longest stride longer
+  longer_move: SquaredSpan,  // of the two new ones
+  lengthens: Bool,           // whether it would make the section's longest stride longer
 }
 
 // Returns the exchanges that are allowed and that involve someone in a close pass, gentlest first.
@@ -232,15 +232,15 @@ fn candidates(plan: Plan) -> List<Candidate> {
   found
 }
 
-fn longer_move_if_traded(plan: Plan, first: Size, second: Size) -> SquaredDistance {
+fn longer_move_if_traded(plan: Plan, first: Size, second: Size) -> SquaredSpan {
   max(
     plan.transition.squared_distance(first, plan.spot_of[second]),
     plan.transition.squared_distance(second, plan.spot_of[first]),
   )
 }
 
-fn longest_move(plan: Plan, section: Section) -> SquaredDistance {
-  var longest: SquaredDistance = 0
+fn longest_move(plan: Plan, section: Section) -> SquaredSpan {
+  var longest: SquaredSpan = 0
   for index, player in plan.transition.players {
     if player.section == section { longest = max(longest, plan.move_of(index).squared_length()) }
   }

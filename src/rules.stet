@@ -1,6 +1,6 @@
 // The terms that the claims are written in. They're worked out from the chart's own numbers, and
 // call none of the program's functions, so that a slip in the code can't change a claim to match.
-import ./geometry { Move, are_ever_close }
+import ./geometry { Move, Point, are_ever_close }
 import ./transition { Transition }
 
 // The way from where the player stands to the spot.
@@ -8,10 +8,15 @@ pub spec fn route(transition: Transition, player: Int, spot: Int) -> Move {
   Move { from: transition.players[player].at, to: transition.spots[spot].at }
 }
 
+spec fn squared_leg(from: Point, to: Point) -> Int {
+  (to.x - from.x) * (to.x - from.x) + (to.y - from.y) * (to.y - from.y)
+}
+
+// The square of the move's stride times its counts. A bent move's stride is its longer leg over
+// half the counts, which is the same as twice that leg over all of them.
 pub spec fn squared_span(move: Move) -> Int {
-  x = move.to.x - move.from.x
-  y = move.to.y - move.from.y
-  x * x + y * y
+  via = move.via else return squared_leg(move.from, move.to)
+  2 * 2 * max(squared_leg(move.from, via), squared_leg(via, move.to))
 }
 
 // Whether `counts` strides of this length are enough for the move.
@@ -19,7 +24,7 @@ pub spec fn is_covered(move: Move, stride: Int, counts: Int) -> Bool {
   stride >= 0 and squared_span(move) <= (stride * counts) * (stride * counts)
 }
 
-// Whether `stride` is the move's distance over the counts, rounded up.
+// Whether `stride` is the move's span over the counts, rounded up.
 pub spec fn is_stride_of(move: Move, stride: Int, counts: Int) -> Bool {
   is_covered(move, stride, counts) and not is_covered(move, stride - 1, counts)
 }

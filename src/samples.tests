@@ -9,6 +9,14 @@ pub fn march(from: (Coordinate, Coordinate), to: (Coordinate, Coordinate)) -> Mo
   Move { from: point(from.0, from.1), to: point(to.0, to.1) }
 }
 
+pub fn bent(
+  from: (Coordinate, Coordinate),
+  via: (Coordinate, Coordinate),
+  to: (Coordinate, Coordinate),
+) -> Move {
+  Move { ..march(from, to), via: point(via.0, via.1) }
+}
+
 // On a grid this small, generated moves often tie, touch and share a spot.
 pub type Near = Int where -4 <= it <= 4
 pub data SmallMove { from: (Near, Near), to: (Near, Near) }

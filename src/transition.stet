@@ -1,6 +1,6 @@
 // The band's change from one picture to the next: where the players stand, and the spots to fill.
 // Players and spots are known by their positions in a Transition's lists.
-import ./geometry { Counts, Length, Move, Point, SquaredDistance }
+import ./geometry { Counts, Length, Move, Point, SquaredSpan }
 import ./rules { can_reach, fills_the_spots, route, squared_span }
 
 pub data Section { name: Text, stride_limit: Length }
@@ -20,7 +20,7 @@ pub fn Transition.move(self, player: Size, spot: Size) -> Move {
   Move { from: @players[player].at, to: @spots[spot].at }
 }
 
-pub fn Transition.squared_distance(self, player: Size, spot: Size) -> SquaredDistance {
+pub fn Transition.squared_distance(self, player: Size, spot: Size) -> SquaredSpan {
   claim result == squared_span(route(self, player, spot))
 
   @move(player, spot).squared_length()

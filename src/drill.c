@@ -49,14 +49,74 @@ static IntList drill_squared_distances(PointList starts, PointList spots) {
   return table;
 }
 
+// A march with a bend is measured in two halves, in which nobody turns. A straight move's halfway point
+// can fall between two thousandths, so lengths are doubled. The old module isn't made for numbers that
+// large, and it rounds a gap, which would hide which half has the closer pass.
+static dr_point doubled(Point point) { return (dr_point){2 * point.x, 2 * point.y}; }
+
+static dr_point doubled_halfway(const Move *move) {
+  if (move->via.is_some) return doubled(move->via.value);
+  return (dr_point){move->from.x + move->to.x, move->from.y + move->to.y};
+}
+
+static dr_point minus(dr_point a, dr_point b) { return (dr_point){a.x - b.x, a.y - b.y}; }
+static int64_t dot(dr_point a, dr_point b) { return a.x * b.x + a.y * b.y; }
+
+// Two players are first at their closest `elapsed / whole` of the way through a half. The square of their
+// doubled gap is then `squared_gap / whole`.
+typedef struct {
+  __int128 squared_gap;
+  int64_t elapsed, whole;
+} Approach;
+
+// Half 0 is the first, and half 1 the second.
+static Approach closest_in_half(const Move *a, const Move *b, int half) {
+  dr_point halfway = minus(doubled_halfway(a), doubled_halfway(b));
+  dr_point start = half ? halfway : minus(doubled(a->from), doubled(b->from));
+  dr_point end = half ? minus(doubled(a->to), doubled(b->to)) : halfway;
+  dr_point drift = minus(end, start);
+  if (dot(start, drift) >= 0) return (Approach){dot(start, start), 0, 1};
+  if (dot(end, drift) <= 0) return (Approach){dot(end, end), 1, 1};
+
+  int64_t cross = start.x * drift.y - start.y * drift.x;
+  return (Approach){(__int128)cross * cross, -dot(start, drift), dot(drift, drift)};
+}
+
+static bool is_within(Approach approach, int64_t clearance) {
+  return approach.squared_gap < (__int128)(4 * clearance * clearance) * approach.whole;
+}
+
+// Multiplying the two fractions out could overflow, so their whole parts are compared first.
+static bool is_closer(Approach a, Approach b) {
+  __int128 difference = a.squared_gap / a.whole - b.squared_gap / b.whole;
+  if (difference != 0) return difference < 0;
+  return a.squared_gap % a.whole * b.whole < b.squared_gap % b.whole * a.whole;
+}
+
+static bool are_straight(const Move *a, const Move *b) { return !a->via.is_some && !b->via.is_some; }
+
+static inline bool too_close(const Move *a, const Move *b, int64_t clearance) {
+  if (are_straight(a, b)) return dr_too_close(to_dr_move(*a), to_dr_move(*b), clearance);
+  return is_within(closest_in_half(a, b, 0), clearance) || is_within(closest_in_half(a, b, 1), clearance);
+}
+
+static dr_approach closest_approach(const Move *a, const Move *b) {
+  if (are_straight(a, b)) return dr_closest_approach(to_dr_move(*a), to_dr_move(*b));
+
+  int half = is_closer(closest_in_half(a, b, 1), closest_in_half(a, b, 0));
+  Approach closest = closest_in_half(a, b, half);
+  int64_t gap = floor_sqrt((int64_t)(closest.squared_gap / closest.whole)) / 2;
+  return (dr_approach){gap, (half + (double)closest.elapsed / closest.whole) / 2};
+}
+
 static ClosePassList drill_close_passes(MoveList moves, int64_t clearance, int64_t counts) {
   ClosePassList passes = {0};
   for (size_t first = 0; first < moves.size; first++) {
     for (size_t second = first + 1; second < moves.size; second++) {
-      dr_move a = to_dr_move(moves.data[first]), b = to_dr_move(moves.data[second]);
-      if (!dr_too_close(a, b, clearance)) continue;
+      const Move *a = &moves.data[first], *b = &moves.data[second];
+      if (!too_close(a, b, clearance)) continue;
 
-      dr_approach closest = dr_closest_approach(a, b);
+      dr_approach closest = closest_approach(a, b);
       stet_push(&passes, (ClosePass){first, second, closest.gap, llround(closest.when * counts * 10)});
     }
   }
@@ -75,19 +135,19 @@ static void add_pass(Tally *tally, int64_t gap) {
 // closest that either is in now. `passes` has those that each player is in now.
 static bool exchange_helps(MoveList moves, const Tally *passes, Exchange exchange, int64_t clearance) {
   size_t first = exchange.first, second = exchange.second;
-  dr_move old_a = to_dr_move(moves.data[first]), old_b = to_dr_move(moves.data[second]);
-  int64_t before = passes[first].count + passes[second].count - dr_too_close(old_a, old_b, clearance);
+  const Move *old_a = &moves.data[first], *old_b = &moves.data[second];
+  int64_t before = passes[first].count + passes[second].count - too_close(old_a, old_b, clearance);
   int64_t gap = smaller(passes[first].gap, passes[second].gap);
 
-  dr_move a = {old_a.from, old_b.to}, b = {old_b.from, old_a.to};
-  if (dr_too_close(a, b, gap)) return false;
+  Move a = {old_a->from, old_b->to, old_b->via}, b = {old_b->from, old_a->to, old_a->via};
+  if (too_close(&a, &b, gap)) return false;
 
-  int64_t after = dr_too_close(a, b, clearance);
+  int64_t after = too_close(&a, &b, clearance);
   for (size_t other = 0; other < moves.size && after < before; other++) {
     if (other == first || other == second) continue;
-    dr_move move = to_dr_move(moves.data[other]);
-    int64_t close = dr_too_close(a, move, clearance) + dr_too_close(b, move, clearance);
-    if (close && (dr_too_close(a, move, gap) || dr_too_close(b, move, gap))) return false;
+    const Move *move = &moves.data[other];
+    int64_t close = too_close(&a, move, clearance) + too_close(&b, move, clearance);
+    if (close && (too_close(&a, move, gap) || too_close(&b, move, gap))) return false;
     after += close;
   }
   return after < before;
@@ -98,10 +158,10 @@ static IntOrNone drill_first_helpful_exchange(MoveList moves, ExchangeList excha
   for (size_t i = 0; i < moves.size; i++) passes[i] = (Tally){0, clearance};
   for (size_t first = 0; first < moves.size; first++) {
     for (size_t second = first + 1; second < moves.size; second++) {
-      dr_move a = to_dr_move(moves.data[first]), b = to_dr_move(moves.data[second]);
-      if (!dr_too_close(a, b, clearance)) continue;
+      const Move *a = &moves.data[first], *b = &moves.data[second];
+      if (!too_close(a, b, clearance)) continue;
 
-      int64_t gap = dr_closest_approach(a, b).gap;
+      int64_t gap = closest_approach(a, b).gap;
       add_pass(&passes[first], gap);
       add_pass(&passes[second], gap);
     }

@@ -58,6 +58,31 @@ test "the longest possible moves don't overflow" {
     == [ClosePass { first: 0, second: 1, gap: 0, tenths_of_counts: 10 }]
 }
 
+test "near collisions follow a bent path" {
+  standing = [march((2000, 0), (2000, 0)), march((1000, 2000), (1000, 2000))]
+  expect Drill.close_passes([bent((0, 0), (2000, 4000), (4000, 0))] + standing, 500, 8)
+    == [ClosePass { first: 0, second: 2, gap: 0, tenths_of_counts: 20 }]
+}
+
+test "a pair who meet in both halves are listed once, at the first of their closest passes" {
+  there_and_back = bent((0, 0), (2000, 0), (0, 0))
+  expect Drill.close_passes([there_and_back, march((1500, 500), (1500, 500))], 750, 8)
+    == [ClosePass { first: 0, second: 1, gap: 500, tenths_of_counts: 30 }]
+
+  // Both of these gaps round down to 500, but the second is smaller.
+  expect Drill.close_passes([there_and_back, march((1500, 501), (1500, 500))], 750, 8)
+    == [ClosePass { first: 0, second: 1, gap: 500, tenths_of_counts: 50 }]
+}
+
+test "a straight move's halfway point isn't rounded" {
+  side = each(1, -1)
+  moves = [march((0, 0), (side, 0)), bent((9000, 0), (501, 0), (9000, 0))]
+  gap = if side == 1 { 500 } else { 501 }
+  expect Drill.close_passes(moves, gap, 7).is_empty()
+  expect Drill.close_passes(moves, gap + 1, 7)
+    == [ClosePass { first: 0, second: 1, gap, tenths_of_counts: 35 }]
+}
+
 // Of the passes that the first or the last player is in.
 fn smallest_gap(passes: [ClosePass], last: Size) -> Int? {
   passes.filter(pass => pass.first == 0 or pass.second == last).map(pass => Int(pass.gap)).min()
@@ -71,8 +96,8 @@ test "whether an exchange helps agrees with measuring again" (
   before = [a.full()] + others.map(move => move.full()) + [b.full()]
   last = before.size - 1
   var after = copy before
-  after[0].to = before[last].to
-  after[last].to = before[0].to
+  after[0] = Move { ..before[last], from: before[0].from }
+  after[last] = Move { ..before[0], from: before[last].from }
   old_passes = Drill.close_passes(before, 2, 1)
   new_passes = Drill.close_passes(after, 2, 1)
   helps = new_passes.size < old_passes.size

@@ -62,15 +62,32 @@ pub fn Move.has_stride(self, stride: Size, counts: Counts) -> Bool {
 // The moment that's `elapsed / whole` of the way through a move.
 spec data Instant { elapsed: Int, whole: Int }
 
-// Where one coordinate is at that moment, multiplied by `whole` to keep it exact.
-spec fn position(from: Int, to: Int, now: Instant) -> Int {
-  from * (now.whole - now.elapsed) + to * now.elapsed
+// Where someone is at that moment of a straight walk, multiplied by `whole` to keep it exact.
+spec fn along(from: Point, to: Point, now: Instant) -> (Int, Int) {
+  left = now.whole - now.elapsed
+  (from.x * left + to.x * now.elapsed, from.y * left + to.y * now.elapsed)
+}
+
+// The same for any move. Each leg of a bent one takes half the time.
+spec fn position(move: Move, now: Instant) -> (Int, Int) {
+  via = move.via else return along(move.from, move.to, now)
+  if 2 * now.elapsed <= now.whole {
+    along(move.from, via, Instant { elapsed: 2 * now.elapsed, whole: now.whole })
+  } else {
+    along(via, move.to, Instant { elapsed: 2 * now.elapsed - now.whole, whole: now.whole })
+  }
+}
+
+// The square of the gap at that moment, multiplied by the square of `whole`.
+spec fn squared_gap_at(a: Move, b: Move, now: Instant) -> Int {
+  x = position(a, now).0 - position(b, now).0
+  y = position(a, now).1 - position(b, now).1
+  x * x + y * y
 }
 
 spec fn are_close_at(a: Move, b: Move, clearance: Int, now: Instant) -> Bool {
-  x = position(a.from.x, a.to.x, now) - position(b.from.x, b.to.x, now)
-  y = position(a.from.y, a.to.y, now) - position(b.from.y, b.to.y, now)
-  0 <= now.elapsed <= now.whole and x * x + y * y < clearance * clearance * now.whole * now.whole
+  0 <= now.elapsed <= now.whole
+    and squared_gap_at(a, b, now) < clearance * clearance * now.whole * now.whole
 }
 
 // Whether two players are less than `clearance` apart at any moment, even between two counts.
@@ -87,37 +104,68 @@ pub proof fn closeness_grows(a: Move, b: Move, near: Int, far: Int) {
   claim if 0 <= near <= far and are_ever_close(a, b, near) { are_ever_close(a, b, far) }
 }
 
+// A straight move's halfway point can fall between two thousandths, so these are in
+// half-thousandths.
+type Doubled = Int where -2 * max_length <= it <= 2 * max_length
+type Offset = Int where -4 * max_length <= it <= 4 * max_length
+
+fn Move.doubled_halfway(self) -> (Doubled, Doubled) {
+  via = @via else return (@from.x + @to.x, @from.y + @to.y)
+  (2 * via.x, 2 * via.y)
+}
+
+// Half of a march, as one player sees another. Neither of them turns, so the other starts at (x, y)
+// and drifts in a straight line.
+data Half { x: Offset, y: Offset, end_x: Offset, end_y: Offset }
+
+fn halves(a: Move, b: Move) -> (Half, Half) {
+  x = a.doubled_halfway().0 - b.doubled_halfway().0
+  y = a.doubled_halfway().1 - b.doubled_halfway().1
+  (
+    Half { x: 2 * (a.from.x - b.from.x), y: 2 * (a.from.y - b.from.y), end_x: x, end_y: y },
+    Half { x, y, end_x: 2 * (a.to.x - b.to.x), end_y: 2 * (a.to.y - b.to.y) },
+  )
+}
+
+// Two players are first at their closest `elapsed / whole` of the way through a half. The square of
+// their gap is then `squared_gap / whole`.
+data Approach { elapsed: i128, whole: i128, squared_gap: i128 }
+
+fn Half.closest(self) -> Approach {
+  claim @is_closest(result)
+
+  // After a fraction t of the half, the squared gap is start - 2 * closing * t + drift * t * t.
+  // That's least at the start, at the end, or in between where t is closing / drift.
+  drift_x = @end_x - @x
+  drift_y = @end_y - @y
+  start = i128(@x * @x + @y * @y)
+  closing = i128(-(@x * drift_x + @y * drift_y))
+  drift = i128(drift_x * drift_x + drift_y * drift_y)
+  if closing <= 0 { return Approach { elapsed: 0, whole: 1, squared_gap: start } }
+  if closing >= drift {
+    return Approach { elapsed: 1, whole: 1, squared_gap: start - 2 * closing + drift }
+  }
+
+  Approach { elapsed: closing, whole: drift, squared_gap: start * drift - closing * closing }
+}
+
+fn Half.comes_within(self, distance: Doubled) -> Bool {
+  claim result == @is_ever_within(distance)
+
+  closest = @closest()
+  closest.squared_gap < i128(distance * distance) * closest.whole
+}
+
 pub fn pass_too_close(a: Move, b: Move, clearance: Length) -> Bool {
   claim result == are_ever_close(a, b, clearance)
 
-  // As `b` sees it, `a` starts at (x, y) and drifts in a straight line.
-  x = i128(a.from.x - b.from.x)
-  y = i128(a.from.y - b.from.y)
-  drift_x = i128(a.to.x - b.to.x) - x
-  drift_y = i128(a.to.y - b.to.y) - y
-
-  // After a fraction t of the move, the squared gap less the squared clearance is
-  // room - 2 * closing * t + drift * t * t. That's least at the start, at the end, or in between
-  // where t is closing / drift.
-  room = x * x + y * y - i128(clearance * clearance)
-  closing = -(x * drift_x + y * drift_y)
-  drift = drift_x * drift_x + drift_y * drift_y
-  proof closest_moment_decides(a, b, clearance, x, y, drift_x, drift_y)
-  if closing <= 0 { return room < 0 }
-  if closing >= drift { return room - 2 * closing + drift < 0 }
-  room * drift < closing * closing
+  (first, second) = halves(a, b)
+  first.comes_within(2 * clearance) or second.comes_within(2 * clearance)
 }
 
 // Whether this is how far apart two players are at their closest, rounded down.
 pub spec fn is_closest_gap(a: Move, b: Move, gap: Int) -> Bool {
   not are_ever_close(a, b, gap) and are_ever_close(a, b, gap + 1)
-}
-
-// The square of the gap at that moment, multiplied by the square of `whole`.
-spec fn squared_gap_at(a: Move, b: Move, now: Instant) -> Int {
-  x = position(a.from.x, a.to.x, now) - position(b.from.x, b.to.x, now)
-  y = position(a.from.y, a.to.y, now) - position(b.from.y, b.to.y, now)
-  x * x + y * y
 }
 
 spec fn is_during_move(now: Instant) -> Bool { now.whole > 0 and 0 <= now.elapsed <= now.whole }
@@ -160,15 +208,18 @@ pub fn are_closest_at(a: Move, b: Move, tenths: Size, counts: Counts) -> Bool {
 fn closest_moment(a: Move, b: Move) -> (i128, i128) {
   claim is_first_closest(a, b, Instant { elapsed: result.0, whole: result.1 })
 
-  // These mean the same as in `pass_too_close`.
-  x = i128(a.from.x - b.from.x)
-  y = i128(a.from.y - b.from.y)
-  drift_x = i128(a.to.x - b.to.x) - x
-  drift_y = i128(a.to.y - b.to.y) - y
-  closing = -(x * drift_x + y * drift_y)
-  drift = drift_x * drift_x + drift_y * drift_y
-  proof lowest_point_is_closest(a, b, x, y, drift_x, drift_y)
-  if closing <= 0 { return (0, 1) }
-  if closing >= drift { return (1, 1) }
-  (closing, drift)
+  (first, second) = halves(a, b)
+  early = first.closest()
+  late = second.closest()
+  if late.is_closer_than(early) { return (late.whole + late.elapsed, 2 * late.whole) }
+  (early.elapsed, 2 * early.whole)
+}
+
+fn Approach.is_closer_than(self, other: Approach) -> Bool {
+  require @whole > 0, @squared_gap >= 0, other.whole > 0, other.squared_gap >= 0
+  claim result == (@squared_gap * other.whole < other.squared_gap * @whole)
+
+  // Those products can overflow, so the whole parts are compared first, and then what's left over.
+  (@squared_gap / @whole, (@squared_gap % @whole) * other.whole)
+    < (other.squared_gap / other.whole, (other.squared_gap % other.whole) * @whole)
 }

@@ -65,3 +65,21 @@ test "the C module measures the same at any size" (
 test "the C module breaks ties the same way" (a: SmallMove, b: SmallMove) {
   for limit in 0..6 { expect_c_agrees(a.full(), b.full(), limit, 2) }
 }
+
+test "the longest possible bent moves don't overflow" {
+  far = max_length
+  a = bent((-far, -far), (far, far), (-far, each(-far, 1 - far, 0)))
+  b = bent((far, each(far, far - 1, 0)), (-far, -far), (far, far))
+  expect pass_too_close(a, b, far)
+  expect_c_agrees(a, b, far, max_counts)
+}
+
+test "a halfway point in the middle of a path changes nothing" (a: SmallMove, b: SmallMove) {
+  straight = march((2 * a.from.0, 2 * a.from.1), (2 * a.to.0, 2 * a.to.1))
+  through_middle = Move { ..straight, via: Point { x: a.from.0 + a.to.0, y: a.from.1 + a.to.1 } }
+  expect Drill.strides([through_middle], 3) == Drill.strides([straight], 3)
+
+  pass = Drill.close_passes([through_middle, b.full()], 20, 101)[0]
+  expect Drill.close_passes([straight, b.full()], 20, 101)[0].gap == pass.gap
+  expect are_closest_at(straight, b.full(), pass.tenths_of_counts, 101)
+}

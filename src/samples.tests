@@ -19,9 +19,11 @@ pub fn bent(
 
 // On a grid this small, generated moves often tie, touch and share a spot.
 pub type Near = Int where -4 <= it <= 4
-pub data SmallMove { from: (Near, Near), to: (Near, Near) }
+pub data SmallMove { from: (Near, Near), to: (Near, Near), via: (Near, Near)? }
 
-pub fn SmallMove.full(self) -> Move { march((@from.0, @from.1), (@to.0, @to.1)) }
+pub fn SmallMove.full(self) -> Move {
+  Move { ..march((@from.0, @from.1), (@to.0, @to.1)), via: @via.map(via => point(via.0, via.1)) }
+}
 
 // One player, and one spot in the same section, which is theirs if it's pinned.
 pub data Entry { section: Text = "trumpet", move: Move, is_pinned: Bool = false }

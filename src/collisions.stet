@@ -1,6 +1,6 @@
 // Works out what an exchange does to the number of near collisions, and to how close they are. It
 // only looks at the pairs that the two players are in, which is far quicker than counting again.
-import ./geometry { Length, Move, Point, are_ever_close, closeness_is_mutual, pass_too_close }
+import ./geometry { Length, Move, are_ever_close, closeness_is_mutual, pass_too_close }
 import ./rules { collision_count, collisions_with, comes_within }
 
 part proofs/collisions
@@ -8,8 +8,8 @@ part proofs/collisions
 // The moves after two players have traded the spots that they march to.
 pub spec fn traded(moves: [Move], first: Int, second: Int) -> [Move] {
   moves
-    .with_item_at(first, Move { from: moves[first].from, to: moves[second].to })
-    .with_item_at(second, Move { from: moves[second].from, to: moves[first].to })
+    .with_item_at(first, Move { ..moves[second], from: moves[first].from })
+    .with_item_at(second, Move { ..moves[first], from: moves[second].from })
 }
 
 // Whether the closest near collision that either player is in would be no closer if they traded
@@ -30,9 +30,10 @@ pub fn saved_by_exchange(moves: [Move], first: Size, second: Size, clearance: Le
   claim result
     == collision_count(moves, clearance) - collision_count(traded(moves, first, second), clearance)
 
+  after = with_traded_spots(moves, first, second)
   var changed = copy moves
-  by_first = redirect(edit changed, first, moves[second].to, clearance)
-  by_second = redirect(edit changed, second, moves[first].to, clearance)
+  by_first = redirect(edit changed, first, after[first], clearance)
+  by_second = redirect(edit changed, second, after[second], clearance)
   by_first + by_second
 }
 
@@ -78,8 +79,8 @@ fn with_traded_spots(moves: [Move], first: Size, second: Size) -> List<Move> {
   claim result == traded(moves, first, second)
 
   var changed = copy moves
-  changed[first].to = moves[second].to
-  changed[second].to = moves[first].to
+  changed[first] = Move { ..moves[second], from: moves[first].from }
+  changed[second] = Move { ..moves[first], from: moves[second].from }
   changed
 }
 
@@ -112,14 +113,14 @@ fn passes_within(moves: [Move], player: Size, distance: Length) -> Bool {
   }
 }
 
-// Sends one player somewhere else, and returns how many fewer near collisions that leaves.
-fn redirect(edit moves: List<Move>, player: Size, to: Point, clearance: Length) -> Int {
+// Gives one player another move, and returns how many fewer near collisions that leaves.
+fn redirect(edit moves: List<Move>, player: Size, move: Move, clearance: Length) -> Int {
   require player < moves.size
-  claim moves == (old moves).with_item_at(player, Move { from: old moves[player].from, to })
+  claim moves == (old moves).with_item_at(player, move)
   claim result == collision_count(old moves, clearance) - collision_count(moves, clearance)
 
   before = collisions_of(moves, player, clearance)
-  moves[player].to = to
+  moves[player] = move
   before - collisions_of(moves, player, clearance)
 }
 

@@ -1,7 +1,9 @@
 import ./geometry { Length, pass_too_close }
 import ./matching
 import ./old_rule
-import ./samples { Entry, crowded_band, longest_free_move, march, small_band, transition_of }
+import ./samples {
+  Entry, band_with_vias, bent, crowded_band, longest_free_move, march, small_band, transition_of,
+}
 import ./transition { Transition }
 
 // A tuba stands in the way of the first of two trumpets, whose stride grows from 120 to 130 if they
@@ -29,6 +31,16 @@ test "it isn't made if it's past the stride limit" {
 test "it isn't made with a pinned player" {
   var plan = blocked(stride_limit: 130, is_pinned: true)
   expect repair(edit plan).is_empty() and plan.spot_of == [0, 1, 2]
+}
+
+test "an exchange takes a player round someone else's halfway point" {
+  entries = [
+    Entry { move: march((0, 0), (120, 0)) },
+    Entry { move: march((20, 50), (120, 50)) },
+    Entry { move: bent((60, -40), (60, 0), (60, -40)), section: "tuba", is_pinned: true },
+  ]
+  var plan = matching.shortest_strides(transition_of(entries, stride_limit: 130, clearance: 3))
+  expect repair(edit plan) == [Exchange { first: 0, second: 1 }]
 }
 
 test "an exchange that leaves no fewer close passes is refused, whatever the C module says" {
@@ -204,6 +216,10 @@ test "small bands are repaired by the rules" (seed: u64) { expect_good_repairs(s
 
 test "crowded bands are repaired by the rules" {
   for seed in 0..100 { expect_good_repairs(crowded_band(u64(seed))) }
+}
+
+test "bands with halfway points are repaired by the rules" {
+  for seed in 0..100 { expect_good_repairs(band_with_vias(u64(seed))) }
 }
 
 // Whatever the repairs did, no section is left with a long stride for nothing.

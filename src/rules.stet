@@ -5,7 +5,8 @@ import ./transition { Transition }
 
 // The way from where the player stands to the spot.
 pub spec fn route(transition: Transition, player: Int, spot: Int) -> Move {
-  Move { from: transition.players[player].at, to: transition.spots[spot].at }
+  end = transition.spots[spot]
+  Move { from: transition.players[player].at, to: end.at, via: end.via }
 }
 
 spec fn squared_leg(from: Point, to: Point) -> Int {

@@ -39,7 +39,7 @@ pub fn transition_of(
     section = Section { name: entry.section, stride_limit }
     pinned_player: Size? = if entry.is_pinned { index } else { none }
     players.push(Player { name: "P{index}", section, at: entry.move.from })
-    spots.push(Spot { section, at: entry.move.to, pinned_player })
+    spots.push(Spot { section, at: entry.move.to, pinned_player, via: entry.move.via })
   }
 
   Transition { players, spots, counts: 1, clearance }
@@ -78,6 +78,16 @@ pub fn crowded_band(seed: u64) -> Transition {
   var rng = random.new(seed)
   entries = random_entries(edit rng, 18, width: 100)
   transition_of(entries, stride_limit: 50 + rng.below(80), clearance: 10)
+}
+
+// The same, but each pinned player has a halfway point.
+pub fn band_with_vias(seed: u64) -> Transition {
+  var rng = random.new(seed), band = crowded_band(seed)
+  for edit spot in band.spots {
+    if spot.pinned_player is not none { spot.via = point(rng.below(100), rng.below(100)) }
+  }
+
+  band
 }
 
 // The longest move of a section's unpinned players, so that a long pinned move can't hide a bad

@@ -5,7 +5,13 @@ import ./rules { can_reach, fills_the_spots, route, squared_span }
 
 pub data Section { name: Text, stride_limit: Length }
 pub data Player { name: Text, section: Section, at: Point }
-pub data Spot { section: Section, at: Point, pinned_player: Size? = none }
+
+pub data Spot {
+  section: Section,
+  at: Point,
+  pinned_player: Size? = none,
+  via: Point? = none,  // the halfway point of the player who takes it
+}
 
 pub data Transition {
   players: List<Player>,
@@ -17,7 +23,7 @@ pub data Transition {
 pub fn Transition.move(self, player: Size, spot: Size) -> Move {
   claim result == route(self, player, spot)
 
-  Move { from: @players[player].at, to: @spots[spot].at }
+  Move { from: @players[player].at, to: @spots[spot].at, via: @spots[spot].via }
 }
 
 pub fn Transition.squared_distance(self, player: Size, spot: Size) -> SquaredSpan {

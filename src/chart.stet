@@ -60,9 +60,12 @@ type Reader {
   player_indexes: Map<Text, Size> = Map(),
   pictures: List<Picture> = [],
   picture_line: Size = 1,  // where the last of `pictures` began
+  vias: List<Via> = [],    // in that picture. They wait for its end, since a pin may come later.
 }
 
-const keywords: List<Text> = ["clearance", "section", "start", "march"]
+data Via { player: Size, at: Point, line: Size }
+
+const keywords: List<Text> = ["clearance", "section", "start", "march", "via"]
 
 fn Reader.invalid(self, take message: Text) -> InvalidChart {
   InvalidChart { line: @line, message }
@@ -76,6 +79,7 @@ fn Reader.read_line(edit self, words: [Str]) {
     "section" => @read_section(words)
     "start" => @read_start(words)
     "march" => @read_march(words)
+    "via" => @read_via(words)
     else => @read_place(words)
   }
 }
@@ -113,12 +117,25 @@ fn Reader.read_march(edit self, words: [Str]) {
     fail @invalid("expected `start TITLE` and its players first")
   }
 
-  @check_last_picture()
+  @finish_last_picture()
 
   counts = parse_counts(words[1])
     else fail @invalid("{words[1]} isn't a whole number of counts from 1 to {max_counts}")
   @pictures.push(Picture { title: words[3..].join(" "), counts })
   @picture_line = @line
+}
+
+fn Reader.read_via(edit self, words: [Str]) {
+  if words.size < 4 { fail @invalid("expected `via X Y NAME`") }
+  if @pictures.is_empty() { fail @invalid("expected `march COUNTS to TITLE` first") }
+
+  at = Point { x: @coordinate(words[1]), y: @coordinate(words[2]) }
+  player = @player_named(words[3..].join(" "))
+  if @vias.any(via => via.player == player) {
+    fail @invalid("{@players[player].name} already has a halfway point in this picture")
+  }
+
+  @vias.push(Via { player, at, line: @line })
 }
 
 // Reads a player in the starting picture, or a spot in a later one.
@@ -157,8 +174,12 @@ fn Reader.add_player(edit self, take player: Player) {
   @players.push(player)
 }
 
+fn Reader.player_named(self, name: Str) -> Size {
+  @player_indexes.get(key_of(name)) else fail @invalid("there's no player named {name}")
+}
+
 fn Reader.player_to_pin(self, name: Str, section: Section) -> Size {
-  index = @player_indexes.get(key_of(name)) else fail @invalid("there's no player named {name}")
+  index = @player_named(name)
   player = @players[index]
   if player.section != section {
     fail @invalid("{player.name} plays {player.section.name}, not {section.name}")
@@ -187,8 +208,25 @@ fn Reader.check_last_picture(self) {
   }
 }
 
-fn Reader.finish(self) -> Chart {
+// Checks the picture, and gives each of its halfway points to the spot that its player is pinned
+// to.
+fn Reader.finish_last_picture(edit self) {
   @check_last_picture()
+  for via in @vias {
+    edit spots = @pictures[@pictures.size - 1].spots
+    spot = spots.find_where(each => each.pinned_player == via.player) else fail InvalidChart {
+      line: via.line,
+      message: "{@players[via.player].name} has a halfway point, but isn't pinned in this picture",
+    }
+
+    spots[spot].via = via.at
+  }
+
+  @vias.clear()
+}
+
+fn Reader.finish(edit self) -> Chart {
+  @finish_last_picture()
   clearance = @clearance else fail @invalid("the chart ends without a `clearance DISTANCE`")
   start_title = @start_title else fail @invalid("the chart ends without a `start TITLE`")
   if @pictures.is_empty() {

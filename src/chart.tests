@@ -65,6 +65,49 @@ test "a pin names a player of that section, once" {
   expect complaint("2 8", "2 8 zoë") == "13: Zoë is already pinned in this picture"
 }
 
+// The halfway point of each spot in each picture, after one edit to the valid chart.
+fn vias(before: Str, after: Str) -> List<List<Point?>> {
+  parse(valid.replace(before, after)).pictures.map(picture => picture.spots.map(spot => spot.via))
+}
+
+test "a halfway point may come before or after its pin" {
+  line = each("The arrow", "8 Zoë", "trumpet 2 8")
+  expect vias(line, "{line}\nVIA -1 0.5 ZOË") == [[none, point(-1000, 500), none]]
+  expect vias("2 8", "2 8 Ann Lee\nvia 3 4 ann  lee") == [[none, none, point(3000, 4000)]]
+}
+
+test "a halfway point holds for one march" {
+  next = "march 8 to Next\ntrumpet 1 9 Zoë\ntrumpet 2 9\ntuba 4 9"
+  expect vias("2 8", "2 8\nvia 1 2 Zoë\n{next}\n{next}\nvia 3 4 Zoë")
+    == [[none, point(1000, 2000), none], [none, none, none], [point(3000, 4000), none, none]]
+}
+
+// The complaint about these lines, if they follow the valid chart's thirteen.
+fn complaint_about(lines: Str) -> Text { complaint("2 8", "2 8\n{lines}") }
+
+test complaint_about {
+  "via"                      => "14: expected `via X Y NAME`"
+  "via 1 2"                  => "14: expected `via X Y NAME`"
+  "via 1 2 Max"              => "14: there's no player named Max"
+  "via 1 2 Zoë\nvia 1 2 zoë" => "15: Zoë already has a halfway point in this picture"
+  "section Via 1"            => "14: a section can't be named Via"
+}
+
+test "a halfway point has the same range as any other" {
+  word = each("0.0001", "-100000.001", "Zoë")
+  expect complaint_about(each("via {word} 1 Zoë", "via 1 {word} Zoë"))
+    == "14: {word} isn't a number from -100000 to 100000 with at most 3 decimal places"
+}
+
+test "a halfway point needs a march, and a pin in the same picture" {
+  expect complaint("Cy", "Cy\nvia 1 2 Cy") == "9: expected `march COUNTS to TITLE` first"
+
+  next = "march 8 to Next\ntrumpet 1 9\ntrumpet 2 9\ntuba 4 9 Cy"
+  unpinned = "has a halfway point, but isn't pinned in this picture"
+  expect complaint_about("via 1 2 Cy\n{next}") == "14: Cy {unpinned}"
+  expect complaint_about("{next}\nvia 1 2 Zoë\n# The end") == "18: Zoë {unpinned}"
+}
+
 test "names have to be there, and be different" {
   expect complaint(" Cy", "") == "8: a player in the starting picture needs a name"
   expect complaint("Cy", "ann lee") == "8: there's already a player named ann lee"

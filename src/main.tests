@@ -116,6 +116,123 @@ test "three near misses aren't repaired into a collision" with scenarios {
   })
 }
 
+const sidestep = """
+  clearance 0.75
+  section flute 0.9
+  section tuba 0.65
+  start Opener
+  flute 0 0 Ann
+  tuba 4 0 Bob
+  march 7 to Second
+  Via 2 -1.5 bob
+  flute 4 0 Ann
+  tuba 0 0 Bob
+  march 8 to Closer
+  flute 0 0
+  tuba 0 2
+  """
+
+const sidestep_sheet = """
+  Opener -> Second, 7 counts
+
+  Player  Section  From    To      Stride  Notes
+  Ann     flute    (0, 0)  (4, 0)   0.572  pinned
+  Bob     tuba     (4, 0)  (0, 0)   0.715  pinned, via (2, -1.5), OVER THE LIMIT of 0.650
+
+                            Nearest free spot  Matched  After 0 exchanges
+  Longest stride                        0.715    0.715              0.715
+    flute (limit 0.900)                 0.572    0.572              0.572
+    tuba (limit 0.650)                  0.715    0.715              0.715
+  Players over their limit                  1        1                  1
+  Near collisions                           0        0                  0
+
+  Nobody passes closer than 0.750.
+
+
+  Second -> Closer, 8 counts
+
+  Player  Section  From    To      Stride  Notes
+  Ann     flute    (4, 0)  (0, 0)   0.500
+  Bob     tuba     (0, 0)  (0, 2)   0.250
+
+                            Nearest free spot  Matched  After 0 exchanges
+  Longest stride                        0.500    0.500              0.500
+    flute (limit 0.900)                 0.500    0.500              0.500
+    tuba (limit 0.650)                  0.250    0.250              0.250
+  Players over their limit                  0        0                  0
+  Near collisions                           0        0                  0
+
+  Nobody passes closer than 0.750.
+
+  """
+
+test "a halfway point is kept even past the limit, and holds for one march" with scenarios {
+  with_tool(() => {
+    expect run_command("", input: sidestep)
+      == CommandResult { exit_code: 1, stdout: sidestep_sheet }
+  })
+}
+
+const in_the_way = """
+  clearance 0.75
+  section flute 0.9
+  start Opener
+  flute 4 1 Ann
+  flute 0 1 Bob
+  flute 1 5 Cy
+  march 8 to Second
+  flute 0 0
+  flute 0 3 Bob
+  flute 3 5
+  via 2 1 Bob
+  """
+
+const in_the_way_sheet = """
+  Opener -> Second, 8 counts
+
+  Player  Section  From    To      Stride  Notes
+  Ann     flute    (4, 1)  (3, 5)   0.516  exchanged
+  Bob     flute    (0, 1)  (0, 3)   0.708  pinned, via (2, 1)
+  Cy      flute    (1, 5)  (0, 0)   0.638  exchanged
+
+                            Nearest free spot  Matched  After 1 exchange
+  Longest stride                        0.708    0.708             0.708
+    flute (limit 0.900)                 0.708    0.708             0.708
+  Players over their limit                  0        0                 0
+  Near collisions                           1        1                 0
+
+  Nobody passes closer than 0.750.
+
+  """
+
+test "exchanges go by the chart's halfway points" with scenarios {
+  with_tool(() => {
+    expect run_command("", input: in_the_way) == CommandResult { stdout: in_the_way_sheet }
+  })
+}
+
+const pinned_earlier = """
+  clearance 0.75
+  section flute 0.9
+  start Opener
+  flute 0 0 Ann
+  flute 4 0 Bob
+  march 8 to Second
+  flute 0 4 Ann
+  flute 4 4
+  march 8 to Closer
+  via 1 6 Ann
+  flute 0 8
+  flute 4 8 Bob
+  """
+
+test "a halfway point without a pin is refused, with its own line" with scenarios {
+  with_tool(() => {
+    stderr = "march: line 10: Ann has a halfway point, but isn't pinned in this picture\n"
+    expect run_command("", input: pinned_earlier) == CommandResult { exit_code: 2, stderr }
+  })
+}
+
 test "control characters in a chart don't reach the terminal" with scenarios {
   with_tool(() => {
     input = head_on.replace("Ann", "A\x1b").replace("Halt", "H\x1b").replace("flute", "f\x1b")

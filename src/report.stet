@@ -46,6 +46,7 @@ fn notes(outcome: Outcome, player: Size) -> Text {
   var found = List<Text>()
   if plan.transition.spots[spot].pinned_player is not none { found.push("pinned") }
   if spot != outcome.matched.plan.spot_of[player] { found.push("exchanged") }
+  if plan.transition.spots[spot].via is some(via) { found.push("via {place(via)}") }
   if not plan.is_within_limit(player) {
     found.push("OVER THE LIMIT of {length(plan.transition.players[player].section.stride_limit)}")
   }

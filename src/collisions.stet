@@ -86,7 +86,7 @@ fn with_traded_spots(moves: [Move], first: Size, second: Size) -> List<Move> {
 
 // Returns the smallest gap of the player's near collisions, rounded down, or the clearance if there
 // are none. It's a binary search.
-fn smallest_gap(moves: [Move], player: Size, clearance: Length) -> Length {
+pub fn smallest_gap(moves: [Move], player: Size, clearance: Length) -> Length {
   require player < moves.size
   claim result <= clearance and not comes_within(moves, player, result)
   claim result == clearance or comes_within(moves, player, result + 1)
@@ -104,7 +104,7 @@ fn smallest_gap(moves: [Move], player: Size, clearance: Length) -> Length {
   low
 }
 
-fn passes_within(moves: [Move], player: Size, distance: Length) -> Bool {
+pub fn passes_within(moves: [Move], player: Size, distance: Length) -> Bool {
   require player < moves.size
   claim result == comes_within(moves, player, distance)
 
@@ -124,7 +124,8 @@ fn redirect(edit moves: List<Move>, player: Size, move: Move, clearance: Length)
   before - collisions_of(moves, player, clearance)
 }
 
-fn collisions_of(moves: [Move], player: Size, clearance: Length) -> Int {
+// Returns how many near collisions the player is in.
+pub fn collisions_of(moves: [Move], player: Size, clearance: Length) -> Int {
   require player < moves.size
   claim result
     == collision_count(moves, clearance) - collision_count(moves.without(player), clearance)

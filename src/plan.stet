@@ -1,8 +1,8 @@
 // Who goes where. Only this module can make or change a Plan, so every one keeps the rules below,
 // whichever code proposed it.
-import ./geometry { Move }
+import ./geometry { Move, Point }
 import ./rules { can_reach, fills_the_spots, route }
-import ./transition { Group, Transition }
+import ./transition { Group, Spot, Transition }
 
 pub type Plan { pub readonly transition: Transition, pub readonly spot_of: List<Size> }
   claim fills_the_spots(@transition, @spot_of)
@@ -97,7 +97,7 @@ pub fn Plan.may_exchange(self, first: Size, second: Size) -> Bool {
     and @transition.is_within_limit(second, @spot_of[first])
 }
 
-// This is the only way to change a plan.
+// This is the only way to change who goes where.
 pub fn Plan.exchange(edit self, first: Size, second: Size) {
   require first < @spot_of.size, second < @spot_of.size, @may_exchange(first, second)
   claim @transition == old @transition
@@ -108,4 +108,27 @@ pub fn Plan.exchange(edit self, first: Size, second: Size) {
   claim can_reach(@transition, second, @spot_of[second])
 
   @spot_of.swap(first, second)
+}
+
+// Whether the plans are the same, apart from halfway points that `after` has where `before` had
+// none.
+pub spec fn only_adds_vias(before: Plan, after: Plan) -> Bool {
+  after.spot_of == before.spot_of
+    and after.transition.players == before.transition.players
+    and after.transition.counts == before.transition.counts
+    and after.transition.clearance == before.transition.clearance
+    and every index, spot in before.transition.spots {
+      now = after.transition.spots[index]
+      now == spot or (spot.via is none and now == Spot { ..spot, via: now.via })
+    }
+}
+
+// Gives a halfway point to a player who has none.
+pub fn Plan.bend(edit self, player: Size, via: Point) {
+  require player < @spot_of.size, @move_of(player).via is none
+  claim only_adds_vias(old self, self)
+  claim routes(self)
+    == routes(old self).with_item_at(player, Move { ..routes(old self)[player], via })
+
+  @transition.spots[@spot_of[player]].via = via
 }

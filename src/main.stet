@@ -1,4 +1,4 @@
-// march [CHART]
+// march [--bend] [CHART]
 //
 // Reads a chart of formations, and prints who goes where in each march from one to the next.
 import cli
@@ -13,6 +13,7 @@ import ./show
 // Exits with 1 if anyone still passes too close or is over their stride limit.
 data Options {
   chart: cli.File?,  // the sections and pictures, or standard input if it's left out
+  bend: Bool,        // bend paths around the near collisions that exchanges leave
 }
 
 Options is cli.Cli { chart as "CHART" }
@@ -28,7 +29,7 @@ fn report_error(exit_code: u8, message: Str) -> u8 {
 }
 
 fn main() -> u8 {
-  claim before show.plan_show(planned) {
+  claim before show.plan_show(planned, _) {
     any chart.parse(_) returned parsed { parsed == planned }
   }
 
@@ -37,20 +38,20 @@ fn main() -> u8 {
   claim if chart.parse failed _ { result == 2 and io.printed() == "".bytes }
 
   // Once a show is planned, the exit code says whether every march is safe, unless output was lost.
-  claim every show.plan_show(_) returned marches {
-    is_safe = marches.all(march => show.is_safe(march.outcome.repaired.plan))
+  claim every show.plan_show(_, _) returned marches {
+    is_safe = marches.all(march => show.is_safe(march.outcome.marched.plan))
     result == if io.with_stdout failed _ { 3 } else if is_safe { 0 } else { 1 }
   }
 
   // The sheets for that show are all that's printed. If a check failed, nothing is.
-  claim every show.plan_show(_) returned marches {
+  claim every show.plan_show(_, _) returned marches {
     if result != 3 { io.printed() == report.sheets(marches).bytes }
   }
 
   claim if show.plan_show failed _ { result == 4 and io.printed() == "".bytes }
 
   options = cli.read<Options>("march") catch e { return cli.report(e) }
-  marches = show.plan_show(read_chart(options.chart)) catch e {
+  marches = show.plan_show(read_chart(options.chart), options.bend) catch e {
     return match e {
       io.Error(error) => report_error(2, "{error}")
       chart.InvalidChart(invalid) => report_error(2, "line {invalid.line}: {invalid.message}")

@@ -10,23 +10,23 @@ pub fn sheets(marches: [March]) -> Text { marches.map(march => sheet(march)).joi
 
 pub fn sheet(march: March) -> Text {
   outcome = march.outcome
-  counts = outcome.repaired.plan.transition.counts.with_noun("count", "counts")
+  counts = outcome.marched.plan.transition.counts.with_noun("count", "counts")
   title = printf.replace_control_chars("{march.from_title} -> {march.to_title}, {counts}")
   parts: List<Text> = [
     "{title}\n",
     moves(outcome),
     comparison(outcome),
-    near_collisions(outcome.repaired),
+    near_collisions(outcome.marched),
   ]
   parts.join("\n")
 }
 
 fn moves(outcome: Outcome) -> Text {
-  plan = outcome.repaired.plan
+  plan = outcome.marched.plan
   var rows: List<List<Text>> = [["Player", "Section", "From", "To", "Stride", "Notes"]]
   for index, player in plan.transition.players {
     move = plan.move_of(index)
-    stride = length(outcome.repaired.strides[index])
+    stride = length(outcome.marched.strides[index])
     rows.push([
       player.name,
       player.section.name,
@@ -41,12 +41,16 @@ fn moves(outcome: Outcome) -> Text {
 }
 
 fn notes(outcome: Outcome, player: Size) -> Text {
-  plan = outcome.repaired.plan
+  plan = outcome.marched.plan
   spot = plan.spot_of[player]
   var found = List<Text>()
   if plan.transition.spots[spot].pinned_player is not none { found.push("pinned") }
   if spot != outcome.matched.plan.spot_of[player] { found.push("exchanged") }
-  if plan.transition.spots[spot].via is some(via) { found.push("via {place(via)}") }
+  if plan.transition.spots[spot].via is some(via) {
+    is_from_chart = outcome.repaired.plan.transition.spots[spot].via is not none
+    found.push(if is_from_chart { "via {place(via)}" } else { "bent via {place(via)}" })
+  }
+
   if not plan.is_within_limit(player) {
     found.push("OVER THE LIMIT of {length(plan.transition.players[player].section.stride_limit)}")
   }
@@ -56,11 +60,16 @@ fn notes(outcome: Outcome, player: Size) -> Text {
 
 fn comparison(outcome: Outcome) -> Text {
   exchanges = outcome.exchanges.size.with_noun("exchange", "exchanges")
-  var rows: List<List<Text>> = [["", "Nearest free spot", "Matched", "After {exchanges}"]]
+  var headings: List<Text> = ["", "Nearest free spot", "Matched", "After {exchanges}"]
+  if outcome.bent_players is some(players) {
+    headings.push("After {players.size.with_noun("bend", "bends")}")
+  }
+
+  var rows: List<List<Text>> = [headings]
   rows.push(compared("Longest stride", outcome, measured => longest_stride(measured, _ => true)))
 
   var sections = List<Section>()
-  for player in outcome.repaired.plan.transition.players { sections.push_unique(player.section) }
+  for player in outcome.marched.plan.transition.players { sections.push_unique(player.section) }
   for section in sections {
     label = "  {section.name} (limit {length(section.stride_limit)})"
     rows.push(
@@ -76,11 +85,18 @@ fn comparison(outcome: Outcome) -> Text {
     )
   )
   rows.push(compared("Near collisions", outcome, measured => "{measured.close_passes.size}"))
-  unicode.format_table(rows, [:left, :right, :right, :right])
+  unicode.format_table(rows, [:left, :right, :right, :right, :right])
 }
 
 fn compared(label: Str, outcome: Outcome, figure: fn(Measured) -> Text) -> List<Text> {
-  [label, figure(outcome.by_old_rule), figure(outcome.matched), figure(outcome.repaired)]
+  var row: List<Text> = [
+    label,
+    figure(outcome.by_old_rule),
+    figure(outcome.matched),
+    figure(outcome.repaired),
+  ]
+  if outcome.bent_players is not none { row.push(figure(outcome.marched)) }
+  row
 }
 
 fn longest_stride(measured: Measured, includes: fn(Section) -> Bool) -> Text {

@@ -1,4 +1,5 @@
 // Plans a whole show, one picture after another.
+import ./bends
 import ./chart { Chart }
 import ./drill { ClosePass, Exchange }
 import ./geometry { are_ever_close, closeness_grows, closeness_is_mutual }
@@ -12,12 +13,14 @@ import ./transition { Player, Section, Transition }
 
 part proofs/show
 
-// Three plans for the same transition. The band marches the last, and the others are to compare.
+// The plans for one transition. The band marches the last, and the others are to compare.
 pub type Outcome {
   pub readonly by_old_rule: Measured,
   pub readonly matched: Measured,
   pub readonly repaired: Measured,
   pub readonly exchanges: List<Exchange>,
+  pub readonly marched: Measured,
+  pub readonly bent_players: List<Size>?,  // in order, or none if bends weren't asked for
 }
   claim @by_old_rule.plan.transition == @repaired.plan.transition
     and @matched.plan.transition == @repaired.plan.transition
@@ -36,6 +39,10 @@ pub type Outcome {
   claim every pass in @repaired.close_passes {
     any earlier in @matched.close_passes { earlier.gap <= pass.gap }
   }
+
+  // The band marches the repaired plan, apart from the listed bends. Each saved a near collision,
+  // kept its player within their limit, and made their closest pass no closer.
+  claim bends.leads_soundly(@repaired.plan, @bent_players else [], @marched.plan)
 
 spec fn keeps_every_limit(transition: Transition, spot_of: [Size]) -> Bool {
   every player, spot in spot_of { can_reach(transition, player, spot) }
@@ -59,8 +66,9 @@ pub proof fn no_section_is_needlessly_over(outcome: Outcome, rival: [Size], sect
   claim spares_section(plan.transition, plan.spot_of, section)
 }
 
-pub fn plan_transition(transition: Transition) -> Outcome {
+pub fn plan_transition(transition: Transition, may_bend: Bool) -> Outcome {
   claim if succeeds { result.repaired.plan.transition == transition }
+  claim if succeeds { (result.bent_players is not none) == may_bend }
 
   // Nobody is sent past their limit if there was a way to fill the spots that avoids it.
   claim if succeeds {
@@ -78,7 +86,14 @@ pub fn plan_transition(transition: Transition) -> Outcome {
   before = Measured.of(matched)
   after = Measured.of(repaired)
   proof listed_gaps_are_no_closer(before, exchanges, after)
-  Outcome { by_old_rule, matched: before, repaired: after, exchanges }
+  (marched, bent_players) = if may_bend { with_bends(after) } else { (after, none) }
+  Outcome { by_old_rule, matched: before, repaired: after, exchanges, marched, bent_players }
+}
+
+fn with_bends(repaired: Measured) -> (Measured, List<Size>?) {
+  var plan = copy repaired.plan
+  players = bends.bend_paths(edit plan)
+  (Measured.of(plan), players)
 }
 
 // Whether nobody is over their limit, and no two players are ever closer than the clearance.
@@ -93,16 +108,16 @@ pub spec fn is_safe(plan: Plan) -> Bool {
 
 // Whether the band can march it as it is.
 pub fn Outcome.is_clean(self) -> Bool {
-  claim result == is_safe(@repaired.plan)
+  claim result == is_safe(@marched.plan)
 
   // The first pair on the list is what makes it unsafe.
-  prove if @repaired.close_passes.first() is some(pass) {
-    moves = routes(@repaired.plan)
+  prove if @marched.close_passes.first() is some(pass) {
+    moves = routes(@marched.plan)
     pass.first < pass.second < moves.size
-      and are_ever_close(moves[pass.first], moves[pass.second], @repaired.plan.transition.clearance)
+      and are_ever_close(moves[pass.first], moves[pass.second], @marched.plan.transition.clearance)
   }
 
-  @repaired.close_passes.is_empty() and players_over_limit(@repaired.plan).is_empty()
+  @marched.close_passes.is_empty() and players_over_limit(@marched.plan).is_empty()
 }
 
 pub fn players_over_limit(plan: Plan) -> List<Size> {
@@ -157,9 +172,13 @@ spec fn follows_chart(chart: Chart, marches: [March]) -> Bool {
   }
 }
 
-pub fn plan_show(chart: Chart) -> List<March> {
+pub fn plan_show(chart: Chart, may_bend: Bool = false) -> List<March> {
   claim if succeeds {
     result.size == chart.pictures.size and follows_chart(chart, result)
+  }
+
+  claim if succeeds {
+    every march in result { (march.outcome.bent_players is not none) == may_bend }
   }
 
   var marches = List<March>(), players = copy chart.players, from_title = copy chart.start_title
@@ -167,13 +186,14 @@ pub fn plan_show(chart: Chart) -> List<March> {
     invariant marches.size == done and follows_chart(chart, marches)
     invariant is_reached(chart, marches, done, from_title, players)
 
-    outcome = plan_transition(Transition {
+    transition = Transition {
       players,
       spots: picture.spots,
       counts: picture.counts,
       clearance: chart.clearance,
-    })
+    }
 
+    outcome = plan_transition(transition, may_bend)
     players = players_after(outcome.repaired.plan)
     marches.push(March { from_title, to_title: picture.title, outcome })
     from_title = picture.title

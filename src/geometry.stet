@@ -152,8 +152,16 @@ fn Half.closest(self) -> Approach {
 fn Half.comes_within(self, distance: Doubled) -> Bool {
   claim result == @is_ever_within(distance)
 
+  // Most pairs are far apart throughout, which takes no multiplying to see.
+  if stays_clear(@x, @end_x, distance) or stays_clear(@y, @end_y, distance) { return false }
+
   closest = @closest()
   closest.squared_gap < i128(distance * distance) * closest.whole
+}
+
+// Whether an offset along one axis is at least `distance`, on the same side, from start to end.
+fn stays_clear(start: Offset, end: Offset, distance: Doubled) -> Bool {
+  max(min(start, end), -max(start, end)) >= distance
 }
 
 pub fn pass_too_close(a: Move, b: Move, clearance: Length) -> Bool {

@@ -1,5 +1,5 @@
 #!/usr/bin/env python3
-"""Runs $PROGRAM on a show for 400 players, and checks the printed sheets against the spec.
+"""Runs $PROGRAM on a show for 400 players, with and without bends, and checks the printed sheets.
 
 It uses exact fractions, and shares nothing with the program or its C module.
 """
@@ -25,7 +25,7 @@ def rings():
     return [(round(r * math.cos(angle)), 10_000 + round(r * math.sin(angle))) for r, angle in polar]
 
 
-def write_chart(pictures, pins):
+def write_chart(pictures, pins, vias):
     lines = [f"clearance {CLEARANCE / 1000}"]
     lines += [f"section {name} {limit / 1000}" for name, limit in LIMITS.items()]
     for number, picture in enumerate(pictures):
@@ -33,6 +33,8 @@ def write_chart(pictures, pins):
         for i, (x, y) in enumerate(picture):
             name = f"P{i}" if number == 0 or i in pins else ""
             lines.append(f"{SECTIONS[i]} {x / 1000} {y / 1000} {name}")
+        if number:
+            lines += [f"via {x / 1000} {y / 1000} P{i}" for i, (x, y) in vias.items()]
     return "\n".join(lines)
 
 
@@ -40,14 +42,32 @@ def thousandths(text):
     return int(Fraction(text) * 1000)
 
 
-def pass_too_close(a, b):
-    x, y, end_x, end_y = (p - q for p, q in zip(a, b))
+def comes_within(start, end, distance):
+    (x, y), (end_x, end_y) = start, end
     dx, dy = end_x - x, end_y - y
+    if min(x, end_x) >= distance or max(x, end_x) <= -distance:
+        return False
     t = min(max(Fraction(-(x * dx + y * dy), dx * dx + dy * dy), 0), 1) if dx or dy else 0
-    return (x + t * dx) ** 2 + (y + t * dy) ** 2 < CLEARANCE**2
+    return (x + t * dx) ** 2 + (y + t * dy) ** 2 < distance**2
 
 
-def check_sheet(sheet, starts, spots, pins):
+def doubled_path(move, via):
+    """Twice where the player is at the start, halfway and at the end."""
+    x, y, end_x, end_y = move
+    return (2 * x, 2 * y), (2 * via[0], 2 * via[1]) if via else (x + end_x, y + end_y), (2 * end_x, 2 * end_y)
+
+
+def pass_too_close(a, b):
+    start, halfway, end = ((p[0] - q[0], p[1] - q[1]) for p, q in zip(a, b))
+    return comes_within(start, halfway, 2 * CLEARANCE) or comes_within(halfway, end, 2 * CLEARANCE)
+
+
+def noted_points(rows, pattern):
+    found = {int(row[0]): re.search(pattern + r" \((.+?), (.+?)\)", row[7]) for row in rows}
+    return {i: tuple(map(thousandths, match.groups())) for i, match in found.items() if match}
+
+
+def check_sheet(sheet, starts, spots, pins, vias):
     """Returns where the players end up."""
     rows = re.findall(r"^P(\d+) +(\w+) +\((.+?), (.+?)\) +\((.+?), (.+?)\) +(\S+)(.*)$", sheet, re.M)
     assert [(int(row[0]), row[1]) for row in rows] == list(enumerate(SECTIONS))
@@ -57,34 +77,51 @@ def check_sheet(sheet, starts, spots, pins):
     assert sorted(zip(SECTIONS, ends)) == sorted(zip(SECTIONS, spots))
     assert all(ends[i] == spots[i] for i in pins)
 
-    for (x, y, end_x, end_y), (_, section, *_, stride, notes) in zip(moves, rows):
-        squared = Fraction((end_x - x) ** 2 + (end_y - y) ** 2, COUNTS**2)
+    bends = noted_points(rows, "bent via")
+    assert noted_points(rows, "pinned, via") == vias and not bends.keys() & vias.keys()
+    paths = [doubled_path(move, vias.get(i) or bends.get(i)) for i, move in enumerate(moves)]
+    for path, (_, section, *_, stride, notes) in zip(paths, rows):
+        squared = Fraction(max((q[0] - p[0]) ** 2 + (q[1] - p[1]) ** 2 for p, q in zip(path, path[1:])), COUNTS**2)
         printed = thousandths(stride)
         assert squared <= printed**2 and (printed == 0 or (printed - 1) ** 2 < squared)
         is_over = squared > LIMITS[section] ** 2
         assert ("OVER THE LIMIT" in notes) == is_over
-        assert not (is_over and "exchanged" in notes)
+        assert not (is_over and ("exchanged" in notes or "bent" in notes))
 
     pairs = itertools.combinations(range(PLAYERS), 2)
-    close = [(a, b) for a, b in pairs if pass_too_close(moves[a], moves[b])]
+    close = [(a, b) for a, b in pairs if pass_too_close(paths[a], paths[b])]
     assert [(int(a), int(b)) for a, b in re.findall(r"P(\d+) and P(\d+)", sheet)] == close
 
-    _, matched, repaired = map(int, re.search(r"Near collisions(.*)", sheet)[1].split())
-    assert repaired == len(close) < matched
-    old, shortest, final = map(thousandths, re.search(r"Longest stride(.*)", sheet)[1].split())
+    _, matched, repaired, *bent = map(int, re.search(r"Near collisions(.*)", sheet)[1].split())
+    assert repaired < matched
+    if bent:
+        assert bends and f"After {len(bends)} bends" in sheet and bent[0] == len(close) <= repaired - len(bends)
+    else:
+        assert not bends and repaired == len(close)
+    old, shortest, *_, final = map(thousandths, re.search(r"Longest stride(.*)", sheet)[1].split())
     assert shortest <= old and shortest <= final == max(thousandths(row[6]) for row in rows)
     return ends
+
+
+def check_show(pictures, pins, vias, options):
+    """Returns where the players stand in each picture."""
+    chart = write_chart(pictures, pins, vias)
+    run = subprocess.run([os.environ["PROGRAM"], *options], input=chart, text=True, capture_output=True)
+    assert (run.returncode, run.stderr) == (1, ""), run.stderr
+    assert "OVER THE LIMIT" in run.stdout and "exchanged" in run.stdout
+
+    sheets = run.stdout.split("\n\n\n")
+    assert len(sheets) == len(pictures) - 1
+    places = [pictures[0]]
+    for sheet, spots in zip(sheets, pictures[1:]):
+        places.append(check_sheet(sheet, places[-1], spots, pins, vias))
+    return places
 
 
 random.seed(1)
 pictures = [block(25, 1250), rings(), block(40, 1500)]
 pins = set(random.sample(range(PLAYERS), 12))
-run = subprocess.run([os.environ["PROGRAM"]], input=write_chart(pictures, pins), text=True, capture_output=True)
-assert (run.returncode, run.stderr) == (1, ""), run.stderr
-assert "OVER THE LIMIT" in run.stdout and "exchanged" in run.stdout
+check_show(pictures, pins, {}, [])
 
-sheets = run.stdout.split("\n\n\n")
-assert len(sheets) == len(pictures) - 1
-starts = pictures[0]
-for sheet, spots in zip(sheets, pictures[1:]):
-    starts = check_sheet(sheet, starts, spots, pins)
+vias = {i: random.choice(pictures[0]) for i in sorted(pins)[::2]}
+assert check_show(pictures, pins, vias, []) == check_show(pictures, pins, vias, ["--bend"])

@@ -22,6 +22,9 @@ examples=$(dirname "$0")/../examples
 expect_exit 0 "$PROGRAM" "$examples/wedge.chart"
 diff "$examples/wedge.txt" out
 
+expect_exit 0 "$PROGRAM" --bend "$examples/crossing.chart"
+diff "$examples/crossing.txt" out
+
 sed 's/^march 8/march 4/' "$examples/wedge.chart" > hurried
 expect_exit 1 "$PROGRAM" < hurried
 expect_text out 'OVER THE LIMIT'

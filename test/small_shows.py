@@ -4,6 +4,7 @@
 The proofs stop before the sheet's text is written, and begin after the chart is read, so this covers
 both ends. It uses exact fractions, and shares nothing with the program or its C module.
 """
+import functools
 import itertools
 import math
 import os
@@ -14,7 +15,7 @@ from collections import Counter, namedtuple
 from fractions import Fraction
 
 # Lengths are in thousandths. A plan is a tuple with each player's place in the list of spots.
-Spot = namedtuple("Spot", "section at pin")
+Spot = namedtuple("Spot", "section at pin via")
 March = namedtuple("March", "sections limits clearance starts spots counts")
 MAX_LENGTH = 100_000_000
 seen = Counter()
@@ -32,8 +33,17 @@ def squared(start, end):
     return (end[0] - start[0]) ** 2 + (end[1] - start[1]) ** 2
 
 
+def path(march, plan, player):
+    """Where the player is at the start, halfway and at the end, in half-thousandths."""
+    start, spot = march.starts[player], march.spots[plan[player]]
+    ends = [(start, start), (spot.via, spot.via) if spot.via else (start, spot.at), (spot.at, spot.at)]
+    return tuple((p[0] + q[0], p[1] + q[1]) for p, q in ends)
+
+
 def squared_move(march, plan, player):
-    return squared(march.starts[player], march.spots[plan[player]].at)
+    """The square of the true stride times the counts."""
+    start, spot = march.starts[player], march.spots[plan[player]]
+    return 4 * max(squared(start, spot.via), squared(spot.via, spot.at)) if spot.via else squared(start, spot.at)
 
 
 def stride(march, plan, player):
@@ -45,14 +55,23 @@ def is_over(march, plan, player):
     return stride(march, plan, player) > march.limits[march.sections[player]]
 
 
-def close_passes(march, plan):
-    """Yields each pair that's too close, with their gap and the count at which they're closest."""
-    for a, b in itertools.combinations(range(len(plan)), 2):
-        x, y = (p - q for p, q in zip(march.starts[a], march.starts[b]))
-        end_x, end_y = (p - q for p, q in zip(march.spots[plan[a]].at, march.spots[plan[b]].at))
+@functools.cache
+def closest(path_a, path_b):
+    """The least squared gap between two paths, and the first fraction of the march at which it's so."""
+    offsets = [(p[0] - q[0], p[1] - q[1]) for p, q in zip(path_a, path_b)]
+    found = []
+    for half, ((x, y), (end_x, end_y)) in enumerate(zip(offsets, offsets[1:])):
         dx, dy = end_x - x, end_y - y
         t = min(max(Fraction(-(x * dx + y * dy), dx * dx + dy * dy), 0), 1) if dx or dy else 0
-        squared_gap = (x + t * dx) ** 2 + (y + t * dy) ** 2
+        found.append((Fraction((x + t * dx) ** 2 + (y + t * dy) ** 2, 4), Fraction(half + t, 2)))
+    return min(found)
+
+
+def close_passes(march, plan):
+    """Yields each pair that's too close, with their gap and the count at which they're closest."""
+    paths = [path(march, plan, i) for i in range(len(plan))]
+    for a, b in itertools.combinations(range(len(plan)), 2):
+        squared_gap, t = closest(paths[a], paths[b])
         if squared_gap < march.clearance**2:
             yield a, b, math.isqrt(math.floor(squared_gap)), t * march.counts
 
@@ -102,9 +121,11 @@ def figures(march, plan):
     return column
 
 
-def player_row(march, matched, plan, player):
+def player_row(charted, march, matched, plan, player):
     spot, section = march.spots[plan[player]], march.sections[player]
     notes = ["pinned"] * (spot.pin is not None) + ["exchanged"] * (plan[player] != matched[player])
+    if spot.via:
+        notes.append(f"{'via' if charted.spots[plan[player]].via else 'bent via'} {place(spot.via)}")
     notes += [f"OVER THE LIMIT of {length(march.limits[section])}"] * is_over(march, plan, player)
     row = [f"P{player}", section, place(march.starts[player]), place(spot.at)]
     return row + [length(stride(march, plan, player))] + [", ".join(notes)] * bool(notes)
@@ -138,6 +159,40 @@ def reachable(march, plans, start, exchanges):
     return reached
 
 
+def with_via(march, plan, player, via):
+    return march._replace(spots=[spot._replace(via=via) if at == plan[player] else spot for at, spot in enumerate(march.spots)])
+
+
+def gaps_of(march, plan, player):
+    return [gap for a, b, gap, _ in close_passes(march, plan) if player in (a, b)]
+
+
+def allowed_bends(march, plan, player):
+    """Yields each allowed halfway point, after the figures that rank it."""
+    start, halfway, end = path(march, plan, player)
+    before = gaps_of(march, plan, player)
+    if not before or march.spots[plan[player]].via or start == end:
+        return
+    step = math.ceil(march.clearance / 2)
+    for via in itertools.product(*([n // 2 + i * step for i in range(-8, 9)] for n in halfway)):
+        bent = with_via(march, plan, player, via)
+        if max(map(abs, via)) <= MAX_LENGTH and not is_over(bent, plan, player):
+            after = gaps_of(bent, plan, player)
+            if len(after) < len(before) and all(gap >= min(before) for gap in after):
+                yield len(after), squared_move(bent, plan, player), via
+
+
+def with_bends(march, plan):
+    """The march with the halfway points that --bend should find."""
+    before = None
+    while march != before:
+        before = march
+        for player in range(len(plan)):
+            if best := min(allowed_bends(march, plan, player), default=None):
+                march = with_via(march, plan, player, best[-1])
+    return march
+
+
 def cells(table):
     return [re.split("  +", line.strip()) for line in table.splitlines()]
 
@@ -154,7 +209,7 @@ def check_trouble(march, plan, text):
         assert abs(Fraction(printed) - count) <= Fraction(1, 20)
 
 
-def check_sheet(march, number, sheet):
+def check_sheet(march, number, sheet, may_bend):
     """Returns where the players end up, and whether the march is safe."""
     title, moves, comparison, trouble = sheet.split("\n\n")
     assert title == f"Set {number} -> Set {number + 1}, {march.counts:,} count{'s' * (march.counts > 1)}"
@@ -165,29 +220,37 @@ def check_sheet(march, number, sheet):
     # Matchings can tie and spots can coincide, so any pair of plans that explains the sheet will do.
     plans = every_plan(march)
     explained = [
-        (matched, plan)
+        (matched, plan, bent)
         for plan in plans if [place(march.spots[at].at) for at in plan] == [row[3] for row in rows]
+        for bent in [with_bends(march, plan) if may_bend else march]
         for matched in best_matchings(march, plans)
-        if rows == [player_row(march, matched, plan, i) for i in range(len(plan))]
+        if rows == [player_row(march, bent, matched, plan, i) for i in range(len(plan))]
         and middle == figures(march, matched)
     ]
     assert explained
-    matched, plan = explained[0]
+    matched, plan, bent = explained[0]
     assert last == figures(march, plan)
-    check_trouble(march, plan, trouble)
+    check_trouble(bent, plan, trouble)
+
+    bends = sum(before != after for before, after in zip(march.spots, bent.spots))
+    marched = figures(bent, plan)
+    assert heading[3:] == [f"After {bends} bend{'s' * (bends != 1)}"] * may_bend
+    assert {row[0]: row[4:] for row in compared} == {label: [n] * may_bend for label, n in marched.items()}
+    seen["bends"] += bends
+    seen["vias"] += sum(spot.via is not None for spot in march.spots)
 
     exchanges = int(heading[2].split()[1])
     moved = [i for i in range(len(plan)) if plan[i] != matched[i]]
     saved = int(middle["Near collisions"]) - int(last["Near collisions"])
     assert len(moved) / 2 <= exchanges and (saved > 0 if exchanges else saved == 0)
-    assert any(after in reachable(march, plans, before, exchanges) for before, after in explained)
+    assert any(after in reachable(march, plans, before, exchanges) for before, after, _ in explained)
     assert not any(is_over(march, plan, i) for i in moved)
     assert smallest_gap(march, plan, range(len(plan))) >= smallest_gap(march, matched, range(len(plan)))
     seen["exchanges"] += exchanges
-    return [march.spots[at].at for at in plan], last["Near collisions"] == last["Players over their limit"] == "0"
+    return [march.spots[at].at for at in plan], marched["Near collisions"] == marched["Players over their limit"] == "0"
 
 
-def check_show(rng):
+def check_show(rng, has_vias=False, may_bend=False):
     # A coarse grid makes ties and shared spots common. The widest reaches the largest coordinates.
     step, reach = rng.choice([(1, 3), (250, 4), (1, 4000), (MAX_LENGTH // 4, 4)])
     longest = step * reach
@@ -202,20 +265,26 @@ def check_show(rng):
     lines += ["start Set 0", *(f"{sections[i]} {length(x)} {length(y)} P{i}" for i, (x, y) in enumerate(starts))]
     pictures = []
     for number in range(rng.randint(1, 3)):
-        spots = [Spot(section, point(), i if rng.random() < 0.2 else None) for i, section in enumerate(sections)]
+        spots = [Spot(section, point(), i if rng.random() < 0.2 else None, None) for i, section in enumerate(sections)]
+        if has_vias:
+            spots = [spot._replace(pin=i, via=point()) if rng.random() < 0.3 else spot for i, spot in enumerate(spots)]
         rng.shuffle(spots)
         counts = rng.choice([1, 2, 3, 8, 100_000])
         pictures.append((spots, counts))
         lines.append(f"march {counts} to Set {number + 1}")
-        lines += [f"{section} {length(x)} {length(y)} {'' if pin is None else f'P{pin}'}" for section, (x, y), pin in spots]
+        body = [f"{section} {length(x)} {length(y)} {'' if pin is None else f'P{pin}'}" for section, (x, y), pin, _ in spots]
+        for _, _, pin, via in spots:
+            if via:
+                body.insert(rng.randint(0, len(body)), f"via {length(via[0])} {length(via[1])} P{pin}")
+        lines += body
 
     chart = "\n".join(lines)
-    run = subprocess.run([os.environ["PROGRAM"]], input=chart, text=True, capture_output=True, timeout=60)
+    run = subprocess.run([os.environ["PROGRAM"]] + ["--bend"] * may_bend, input=chart, text=True, capture_output=True, timeout=60)
     try:
         sheets, exit_code = run.stdout.split("\n\n\n"), 0
         assert run.stderr == "" and len(sheets) == len(pictures)
         for number, (sheet, picture) in enumerate(zip(sheets, pictures)):
-            starts, is_safe = check_sheet(March(sections, limits, clearance, starts, *picture), number, sheet)
+            starts, is_safe = check_sheet(March(sections, limits, clearance, starts, *picture), number, sheet, may_bend)
             exit_code |= not is_safe
         assert run.returncode == exit_code
         seen[f"exit code {exit_code}"] += 1
@@ -226,4 +295,6 @@ def check_show(rng):
 
 for seed in range(600):
     check_show(random.Random(seed))
-assert all(seen[case] >= 50 for case in ("exchanges", "exit code 0", "exit code 1")), seen
+for seed in range(600, 900):
+    check_show(random.Random(seed), has_vias=seed % 3 != 0, may_bend=seed % 3 != 1)
+assert all(seen[case] >= 50 for case in ("exchanges", "vias", "bends", "exit code 0", "exit code 1")), seen

@@ -1,9 +1,11 @@
 // Bends a player's path around a near collision, by giving it a halfway point.
-import ./collisions { collisions_of, passes_within, smallest_gap }
+import ./collisions { collisions_of, coming_within_grows, passes_within, smallest_gap }
 import ./geometry { Coordinate, Length, Move, Point }
 import ./plan { Plan, only_adds_vias, routes }
 import ./rules { collision_count, comes_within, is_covered }
 import ./transition { Transition }
+
+part proofs/bends
 
 // How many steps from a path's midpoint the search goes, each way in x and in y.
 const max_steps = 8
@@ -41,16 +43,28 @@ pub spec fn leads_soundly(before: Plan, bent: [Size], after: Plan) -> Bool {
     and is_sound_run(before.transition, routes(before), bent, routes(after))
 }
 
+spec fn is_allowed(plan: Plan, player: Int, via: Point) -> Bool {
+  move = routes(plan)[player]
+  move.via is none
+    and is_sound(plan.transition, routes(plan).with_item_at(player, Move { ..move, via }), player)
+}
+
 // Bends paths until a whole round bends nobody, and returns their players in order.
 pub fn bend_paths(edit plan: Plan) -> List<Size> {
   claim leads_soundly(old plan, result, plan)
 
   var bent = List<Size>()
   loop {
+    invariant leads_soundly(old plan, bent, plan)
+
     earlier = bent.size
     for player in 0..plan.spot_of.size {
+      invariant leads_soundly(old plan, bent, plan)
+
       via = best_via(plan, player) else continue
+      spec before = plan
       plan.bend(player, via)
+      proof run_goes_on(old plan, bent, before, player, via, plan)
       bent.push(player)
     }
 
@@ -62,6 +76,7 @@ pub fn bend_paths(edit plan: Plan) -> List<Size> {
 // bent.
 fn best_via(plan: Plan, player: Size) -> Point? {
   require player < plan.spot_of.size
+  claim if result is some(via) { is_allowed(plan, player, via) }
 
   straight = plan.move_of(player)
   if straight.via is not none or straight.from == straight.to { return none }
@@ -71,13 +86,19 @@ fn best_via(plan: Plan, player: Size) -> Point? {
   var fewest = collisions_of(moves, player, clearance), best: Point? = none
   if fewest == 0 { return none }
 
+  spec at_first = fewest
   gap = smallest_gap(moves, player, clearance)
   limit = plan.transition.players[player].section.stride_limit
   for via in points_to_try(straight, clearance) {
+    invariant straightened(moves, player) == routes(plan)
+    invariant fewest <= at_first
+    invariant if best is some(point) { is_allowed(plan, player, point) }
+
     moves[player].via = via
     if not moves[player].fits(limit, plan.transition.counts) { continue }
     left = collisions_of(moves, player, clearance)
     if left < fewest and not passes_within(moves, player, gap) {
+      proof point_is_allowed(plan, player, via, moves, gap)
       fewest = left
       best = via
       if fewest == 0 { break }

@@ -119,6 +119,8 @@ fn Move.doubled_halfway(self) -> (Doubled, Doubled) {
 data Half { x: Offset, y: Offset, end_x: Offset, end_y: Offset }
 
 fn halves(a: Move, b: Move) -> (Half, Half) {
+  claim are_halves(a, b, result.0, result.1)
+
   x = a.doubled_halfway().0 - b.doubled_halfway().0
   y = a.doubled_halfway().1 - b.doubled_halfway().1
   (
@@ -132,7 +134,7 @@ fn halves(a: Move, b: Move) -> (Half, Half) {
 data Approach { elapsed: i128, whole: i128, squared_gap: i128 }
 
 fn Half.closest(self) -> Approach {
-  claim @is_closest(result)
+  claim @is_closest(result.squared_gap, result.moment())
 
   // After a fraction t of the half, the squared gap is start - 2 * closing * t + drift * t * t.
   // That's least at the start, at the end, or in between where t is closing / drift.
@@ -141,6 +143,7 @@ fn Half.closest(self) -> Approach {
   start = i128(@x * @x + @y * @y)
   closing = i128(-(@x * drift_x + @y * drift_y))
   drift = i128(drift_x * drift_x + drift_y * drift_y)
+  proof lowest_point_is_closest(self, start, closing, drift)
   if closing <= 0 { return Approach { elapsed: 0, whole: 1, squared_gap: start } }
   if closing >= drift {
     return Approach { elapsed: 1, whole: 1, squared_gap: start - 2 * closing + drift }
@@ -150,12 +153,15 @@ fn Half.closest(self) -> Approach {
 }
 
 fn Half.comes_within(self, distance: Doubled) -> Bool {
+  require distance >= 0
   claim result == @is_ever_within(distance)
 
   // Most pairs are far apart throughout, which takes no multiplying to see.
+  proof one_axis_is_enough(self, distance)
   if stays_clear(@x, @end_x, distance) or stays_clear(@y, @end_y, distance) { return false }
 
   closest = @closest()
+  proof closest_moment_decides(self, closest, distance)
   closest.squared_gap < i128(distance * distance) * closest.whole
 }
 
@@ -168,6 +174,7 @@ pub fn pass_too_close(a: Move, b: Move, clearance: Length) -> Bool {
   claim result == are_ever_close(a, b, clearance)
 
   (first, second) = halves(a, b)
+  proof halves_decide(a, b, first, second, clearance)
   first.comes_within(2 * clearance) or second.comes_within(2 * clearance)
 }
 
@@ -219,6 +226,7 @@ fn closest_moment(a: Move, b: Move) -> (i128, i128) {
   (first, second) = halves(a, b)
   early = first.closest()
   late = second.closest()
+  proof closer_half_is_closest(a, b, first, second, early, late)
   if late.is_closer_than(early) { return (late.whole + late.elapsed, 2 * late.whole) }
   (early.elapsed, 2 * early.whole)
 }
@@ -228,6 +236,7 @@ fn Approach.is_closer_than(self, other: Approach) -> Bool {
   claim result == (@squared_gap * other.whole < other.squared_gap * @whole)
 
   // Those products can overflow, so the whole parts are compared first, and then what's left over.
+  proof fractions_compare(@squared_gap, @whole, other.squared_gap, other.whole)
   (@squared_gap / @whole, (@squared_gap % @whole) * other.whole)
     < (other.squared_gap / other.whole, (other.squared_gap % other.whole) * @whole)
 }

@@ -4,20 +4,15 @@ import ./collisions
 import ./drill { Drill, Exchange }
 import ./geometry { Move, SquaredSpan, are_ever_close, closeness_is_mutual }
 import ./plan { FailedCheck, Plan, routes }
-import ./rules { collision_count, comes_within, has_pass_within, squared_span }
+import ./rules { can_reach, collision_count, comes_within, has_pass_within, squared_span }
 import ./transition { Section }
 
 part proofs/repair
 
 // Whether everyone who has been sent to a different spot can reach it within their stride limit.
-// This is written from the coordinates, so that it shares nothing with the code's own test.
 pub spec fn pushes_nobody_too_far(before: Plan, after: Plan) -> Bool {
-  every index, player in after.transition.players {
-    to = after.transition.spots[after.spot_of[index]].at
-    reach = player.section.stride_limit * after.transition.counts
-    after.spot_of[index] == before.spot_of[index]
-      or (to.x - player.at.x) * (to.x - player.at.x) + (to.y - player.at.y) * (to.y - player.at.y)
-        <= reach * reach
+  every player, spot in after.spot_of {
+    spot == before.spot_of[player] or can_reach(after.transition, player, spot)
   }
 }
 

@@ -43,7 +43,7 @@ proof fn two_players_account_for(moves: [Move], first: Int, second: Int, clearan
     <= collisions_with(moves[first], moves[first + 1..], clearance)
 }
 
-proof fn coming_within_grows(moves: [Move], player: Int, near: Int, far: Int) {
+pub proof fn coming_within_grows(moves: [Move], player: Int, near: Int, far: Int) {
   require 0 <= player < moves.size
   claim if 0 <= near <= far and comes_within(moves, player, near) {
     comes_within(moves, player, far)

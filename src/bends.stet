@@ -1,8 +1,10 @@
 // Bends a player's path around a near collision, by giving it a halfway point.
 import ./collisions { collisions_of, coming_within_grows, passes_within, smallest_gap }
-import ./geometry { Coordinate, Length, Move, Point }
+import ./geometry { Coordinate, Length, Move, Point, are_ever_close, closeness_is_mutual }
 import ./plan { Plan, only_adds_vias, routes }
-import ./rules { collision_count, comes_within, is_covered }
+import ./rules {
+  can_reach, collision_count, comes_within, has_pass_within, is_covered, is_nowhere_closer,
+}
 import ./transition { Transition }
 
 part proofs/bends
@@ -41,6 +43,24 @@ spec fn is_sound_run(transition: Transition, before: [Move], bent: [Size], after
 pub spec fn leads_soundly(before: Plan, bent: [Size], after: Plan) -> Bool {
   only_adds_vias(before, after)
     and is_sound_run(before.transition, routes(before), bent, routes(after))
+}
+
+// So nobody is newly over their limit, no pass is closer than the closest was, and each bend leaves
+// fewer near collisions in all.
+pub proof fn bends_do_no_harm(before: Plan, bent: [Size], after: Plan) {
+  spec clearance = before.transition.clearance
+
+  require leads_soundly(before, bent, after)
+
+  claim every player, spot in after.spot_of {
+    if can_reach(before.transition, player, spot) { can_reach(after.transition, player, spot) }
+  }
+
+  claim is_nowhere_closer(routes(before), routes(after), clearance)
+  claim collision_count(routes(after), clearance) + bent.size
+    <= collision_count(routes(before), clearance)
+
+  run_does_no_harm(before.transition, routes(before), bent, routes(after))
 }
 
 spec fn is_allowed(plan: Plan, player: Int, via: Point) -> Bool {

@@ -77,3 +77,11 @@ pub spec fn comes_within(moves: [Move], player: Int, distance: Int) -> Bool {
 pub spec fn has_pass_within(moves: [Move], distance: Int) -> Bool {
   any player in 0..moves.size { comes_within(moves, player, distance) }
 }
+
+// Whether the closest near collision of all is no closer `after` than `before`, as gaps are
+// printed.
+pub spec fn is_nowhere_closer(before: [Move], after: [Move], clearance: Int) -> Bool {
+  every distance in 0..=clearance {
+    if has_pass_within(after, distance) { has_pass_within(before, distance) }
+  }
+}

@@ -8,7 +8,9 @@ import ./measured { Measured }
 import ./old_rule
 import ./plan { Plan, routes }
 import ./repair
-import ./rules { can_reach, comes_within, fills_the_spots, has_pass_within, has_pin }
+import ./rules {
+  can_reach, comes_within, fills_the_spots, has_pass_within, has_pin, is_nowhere_closer,
+}
 import ./transition { Player, Section, Transition }
 
 part proofs/show
@@ -43,6 +45,20 @@ pub type Outcome {
   // The band marches the repaired plan, apart from the listed bends. Each saved a near collision,
   // kept its player within their limit, and made their closest pass no closer.
   claim bends.leads_soundly(@repaired.plan, @bent_players else [], @marched.plan)
+
+  // Whatever the bends are, nobody changes spots or goes over their limit for them, and the list of
+  // near collisions gets no longer and no closer.
+  claim @marched.plan.spot_of == @repaired.plan.spot_of
+  claim every player, spot in @marched.plan.spot_of {
+    if can_reach(@repaired.plan.transition, player, spot) {
+      can_reach(@marched.plan.transition, player, spot)
+    }
+  }
+
+  claim @marched.close_passes.size + (@bent_players else []).size <= @repaired.close_passes.size
+  claim every pass in @marched.close_passes {
+    any earlier in @repaired.close_passes { earlier.gap <= pass.gap }
+  }
 
 spec fn keeps_every_limit(transition: Transition, spot_of: [Size]) -> Bool {
   every player, spot in spot_of { can_reach(transition, player, spot) }
@@ -85,8 +101,11 @@ pub fn plan_transition(transition: Transition, may_bend: Bool) -> Outcome {
   by_old_rule = Measured.of(old_rule.nearest_free_spots(transition))
   before = Measured.of(matched)
   after = Measured.of(repaired)
-  proof listed_gaps_are_no_closer(before, exchanges, after)
+  proof repairs_bring_nobody_closer(before.plan, exchanges, after.plan)
+  proof listed_gaps_are_no_closer(before, after)
   (marched, bent_players) = if may_bend { with_bends(after) } else { (after, none) }
+  proof bends.bends_do_no_harm(after.plan, bent_players else [], marched.plan)
+  proof listed_gaps_are_no_closer(after, marched)
   Outcome { by_old_rule, matched: before, repaired: after, exchanges, marched, bent_players }
 }
 

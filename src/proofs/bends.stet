@@ -48,3 +48,42 @@ proof fn run_goes_on(
   prove is_sound(start.transition, routes(after), player)
   prove only_adds_vias(start, after)
 }
+
+// A pass either involves the player, or is as it was.
+proof fn bend_brings_nobody_closer(transition: Transition, moves: [Move], player: Int) {
+  require 0 <= player < min(moves.size, transition.players.size),
+    is_sound(transition, moves, player)
+
+  spec straight = straightened(moves, player)
+  claim every distance in 0..=transition.clearance {
+    if has_pass_within(moves, distance) { has_pass_within(straight, distance) }
+  } by {
+    prove every a in 0..moves.size {
+      every b in 0..moves.size {
+        if a != b and are_ever_close(moves[a], moves[b], distance) {
+          has_pass_within(straight, distance)
+        }
+      }
+    } by {
+      closeness_is_mutual(moves[a], moves[b], distance)
+    }
+  }
+}
+
+proof fn run_does_no_harm(transition: Transition, before: [Move], bent: [Size], after: [Move]) {
+  require is_sound_run(transition, before, bent, after), after.size == transition.players.size
+
+  spec clearance = transition.clearance
+  claim before.size == after.size and every player, move in after {
+    move == before[player]
+      or is_covered(move, transition.players[player].section.stride_limit, transition.counts)
+  }
+
+  claim is_nowhere_closer(before, after, clearance)
+  claim collision_count(after, clearance) + bent.size <= collision_count(before, clearance)
+
+  if bent.last() is some(player) {
+    bend_brings_nobody_closer(transition, after, player)
+    run_does_no_harm(transition, before, bent[..bent.size - 1], straightened(after, player))
+  }
+}

@@ -1,21 +1,30 @@
-// Why the gaps that are listed after the repairs are no smaller than the smallest before them.
+// Why the gaps that are listed after the repairs or the bends are no smaller than the smallest
+// before.
 part of show
 
-proof fn listed_gaps_are_no_closer(before: Measured, exchanges: [Exchange], after: Measured) {
-  require repair.leads_soundly(before.plan, exchanges, after.plan)
-  require before.plan.transition == after.plan.transition
+proof fn repairs_bring_nobody_closer(before: Plan, exchanges: [Exchange], after: Plan) {
+  require repair.leads_soundly(before, exchanges, after)
+
+  spec clearance = before.transition.clearance
+  claim is_nowhere_closer(routes(before), routes(after), clearance)
+
+  prove every distance in 0..=clearance {
+    if has_pass_within(routes(after), distance) { has_pass_within(routes(before), distance) }
+  } by {
+    repair.run_brings_nobody_closer(routes(before), exchanges, routes(after), distance, clearance)
+  }
+}
+
+proof fn listed_gaps_are_no_closer(before: Measured, after: Measured) {
+  spec clearance = before.plan.transition.clearance
+
+  require is_nowhere_closer(routes(before.plan), routes(after.plan), clearance)
+  require after.plan.transition.clearance == clearance
+
   claim every pass in after.close_passes {
     any earlier in before.close_passes { earlier.gap <= pass.gap }
   } by {
-    spec clearance = before.plan.transition.clearance
     listed_pass_is_real(after, pass)
-    repair.run_brings_nobody_closer(
-      routes(before.plan),
-      exchanges,
-      routes(after.plan),
-      pass.gap + 1,
-      clearance,
-    )
     real_pass_is_listed(before, pass.gap + 1)
   }
 }

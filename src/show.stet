@@ -80,6 +80,8 @@ pub proof fn no_section_is_needlessly_over(outcome: Outcome, rival: [Size], sect
   require fills_the_spots(plan.transition, rival), spares_section(plan.transition, rival, section)
 
   claim spares_section(plan.transition, plan.spot_of, section)
+
+  matching_spares_section(outcome.matched.plan, rival, section)
 }
 
 pub fn plan_transition(transition: Transition, may_bend: Bool) -> Outcome {

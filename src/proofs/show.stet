@@ -1,6 +1,23 @@
-// Why the gaps that are listed after the repairs or the bends are no smaller than the smallest
-// before.
+// Why no section is needlessly over its limit, and why the gaps that are listed after the repairs
+// or the bends are no smaller than the smallest before them.
 part of show
+
+proof fn matching_spares_section(plan: Plan, rival: [Size], section: Section) {
+  spec transition = plan.transition
+
+  require matching.is_shortest(plan), fills_the_spots(transition, rival)
+  require spares_section(transition, rival, section)
+
+  claim spares_section(transition, plan.spot_of, section)
+
+  prove every player, spot in plan.spot_of {
+    if transition.players[player].section == section and not has_pin(transition, player) {
+      can_reach(transition, player, spot)
+    }
+  } by {
+    prove matching.is_no_shorter(rival, plan, player)
+  }
+}
 
 proof fn repairs_bring_nobody_closer(before: Plan, exchanges: [Exchange], after: Plan) {
   require repair.leads_soundly(before, exchanges, after)

@@ -75,12 +75,8 @@ pub fn bend_paths(edit plan: Plan) -> List<Size> {
 
   var bent = List<Size>()
   loop {
-    invariant leads_soundly(old plan, bent, plan)
-
     earlier = bent.size
     for player in 0..plan.spot_of.size {
-      invariant leads_soundly(old plan, bent, plan)
-
       via = best_via(plan, player) else continue
       spec before = plan
       plan.bend(player, via)
@@ -110,9 +106,8 @@ fn best_via(plan: Plan, player: Size) -> Point? {
   gap = smallest_gap(moves, player, clearance)
   limit = plan.transition.players[player].section.stride_limit
   for via in points_to_try(straight, clearance) {
-    invariant straightened(moves, player) == routes(plan)
+    // So a point that beats the best so far also beats the straight path.
     invariant fewest <= at_first
-    invariant if best is some(point) { is_allowed(plan, player, point) }
 
     moves[player].via = via
     if not moves[player].fits(limit, plan.transition.counts) { continue }

@@ -252,8 +252,6 @@ fn shorten_moves(edit plan: Plan, unrepaired: Plan) -> List<Exchange> {
 
   var made = List<Exchange>()
   while first_shortening(plan, unrepaired) is some(exchange) {
-    invariant collisions_in(plan) <= collisions_in(old plan)
-
     spec before = plan
     plan.exchange(exchange.first, exchange.second)
     prove routes(plan) == collisions.traded(routes(before), exchange.first, exchange.second)

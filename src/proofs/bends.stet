@@ -21,10 +21,10 @@ proof fn point_is_allowed(plan: Plan, player: Int, via: Point, moves: [Move], ga
 
   // The pairs among everyone else are as they were.
   prove moves.without(player) == before.without(player)
-  prove moves == before.with_item_at(player, Move { ..before[player], via })
   prove every distance in 0..=clearance {
     if comes_within(moves, player, distance) { comes_within(before, player, distance) }
   } by {
+    // The bent path comes within no distance up to the gap, and the straight one within any other.
     coming_within_grows(moves, player, distance, gap)
     coming_within_grows(before, player, gap + 1, distance)
   }
@@ -43,10 +43,6 @@ proof fn run_goes_on(
   require routes(after)
     == routes(before).with_item_at(player, Move { ..routes(before)[player], via })
   claim leads_soundly(start, bent + [player], after)
-
-  prove straightened(routes(after), player) == routes(before)
-  prove is_sound(start.transition, routes(after), player)
-  prove only_adds_vias(start, after)
 }
 
 // A pass either involves the player, or is as it was.

@@ -65,7 +65,6 @@ proof fn lowest_point_comes_first(start: Int, closing: Int, drift: Int, moment: 
   spec rise = gap * now.whole - lowest_value(start, closing, drift) * whole * whole
   if closing <= 0 {
     prove rise == elapsed * (drift * elapsed - 2 * closing * whole)
-    prove drift * elapsed - 2 * closing * whole >= 0
   } else if closing >= drift {
     prove rise == (whole - elapsed) * (2 * closing * whole - drift * (whole + elapsed))
     prove if elapsed < whole { 2 * closing * whole - drift * (whole + elapsed) > 0 }
@@ -94,7 +93,6 @@ proof fn lowest_point_is_closest(half: Half, start: Int, closing: Int, drift: In
   prove every other: Instant {
     if is_during_move(other) { comes_first(lowest, now, half.squared_gap_at(other), other) }
   } by {
-    prove half.squared_gap_at(other) == parabola(start, closing, drift, other.elapsed, other.whole)
     lowest_point_comes_first(start, closing, drift, other)
   }
 }
@@ -103,21 +101,16 @@ proof fn lowest_point_is_closest(half: Half, start: Int, closing: Int, drift: In
 proof fn less_through(a: Int, b: Int, c: Int, d: Int, e: Int) {
   require b > 0, d > 0, a * d <= c * b, c < e * d
   claim a < e * b
-
-  prove c * b < e * d * b
 }
 
 proof fn closest_moment_decides(half: Half, closest: Approach, distance: Int) {
   require half.is_closest(closest.squared_gap, closest.moment())
   claim half.is_ever_within(distance) == (closest.squared_gap < distance * distance * closest.whole)
 
-  if closest.squared_gap < distance * distance * closest.whole {
-    prove half.is_within_at(distance, closest.moment())
-  } else {
+  if closest.squared_gap >= distance * distance * closest.whole {
     prove every now: Instant { not half.is_within_at(distance, now) } by {
       if half.is_within_at(distance, now) {
         spec gap = half.squared_gap_at(now)
-        prove comes_first(closest.squared_gap, closest.moment(), gap, now)
         less_through(
           closest.squared_gap,
           closest.whole,
@@ -142,7 +135,6 @@ proof fn axis_stays_clear(start: Int, end: Int, distance: Int, now: Instant) {
   claim offset * offset >= distance * distance * now.whole * now.whole
 
   spec least = distance * now.whole
-  prove least >= 0 and (offset >= least or -offset >= least)
   squares_grow(least, max(offset, -offset))
 }
 
@@ -237,12 +229,7 @@ proof fn halves_decide(a: Move, b: Move, first: Half, second: Half, clearance: I
   prove every now: Instant {
     if are_close_at(a, b, clearance, now) { in_a_half }
   } by {
-    if are_close_at(a, b, clearance, now) {
-      gap_in_halves(a, b, first, second, now)
-      prove now.whole > 0
-      prove first.is_within_at(2 * clearance, in_first(now))
-        or second.is_within_at(2 * clearance, in_second(now))
-    }
+    if are_close_at(a, b, clearance, now) { gap_in_halves(a, b, first, second, now) }
   }
 
   prove every now: Instant {
@@ -262,8 +249,8 @@ proof fn fractions_compare(a: Int, b: Int, c: Int, d: Int) {
   require a >= 0, b > 0, c >= 0, d > 0
   claim (a * d < c * b) == (a / b < c / d or (a / b == c / d and (a % b) * d < (c % d) * b))
 
+  // A difference between the whole parts outweighs any between the remainders.
   prove c * b - a * d == (c / d - a / b) * (b * d) + (c % d) * b - (a % b) * d
-  prove 0 <= (a % b) * d < b * d and 0 <= (c % d) * b < b * d
 }
 
 // If a / b <= c / d <= e / f, then a / b <= e / f, and they're only equal if all three are.
@@ -271,10 +258,6 @@ proof fn fractions_chain(a: Int, b: Int, c: Int, d: Int, e: Int, f: Int) {
   require b > 0, d > 0, f > 0, a * d <= c * b, c * f <= e * d
   claim a * f <= e * b
   claim if a * d < c * b { a * f < e * b }
-
-  prove d * (e * b - a * f) == f * (c * b - a * d) + b * (e * d - c * f)
-  prove b * (e * d - c * f) >= 0 and f * (c * b - a * d) >= 0
-  prove if a * d < c * b { f * (c * b - a * d) > 0 }
 }
 
 // `comes_first` compares the same things as `beats`, but with the factor that they share left out.
@@ -308,17 +291,14 @@ proof fn closer_half_is_closest(
   spec lowest = if is_late { late.squared_gap } else { early.squared_gap }
   gap_from_halves(a, b, first, second, early.moment())
   gap_from_halves(a, b, first, second, late.moment())
-  prove 2 * squared_gap_at(a, b, now) == lowest * now.whole
   prove every other: Instant {
     if is_during_move(other) { beats(a, b, now, other) }
   } by {
     gap_in_halves(a, b, first, second, other)
     spec gap = squared_gap_at(a, b, other)
     if 2 * other.elapsed <= other.whole {
-      prove comes_first(early.squared_gap, early.moment(), 4 * gap, in_first(other))
       first_half_is_beaten(early, late, gap, other)
     } else {
-      prove comes_first(late.squared_gap, late.moment(), 4 * gap, in_second(other))
       second_half_is_beaten(early, late, gap, other)
     }
 
@@ -354,8 +334,5 @@ proof fn second_half_is_beaten(early: Approach, late: Approach, gap: Int, other:
   if late.squared_gap * early.whole >= early.squared_gap * late.whole {
     spec scale = other.whole * other.whole
     fractions_chain(early.squared_gap, early.whole, late.squared_gap, late.whole, 4 * gap, scale)
-    prove early.elapsed * other.whole
-      <= early.whole * other.whole
-      <= 2 * other.elapsed * early.whole
   }
 }

@@ -9,14 +9,6 @@ proof fn matching_spares_section(plan: Plan, rival: [Size], section: Section) {
   require spares_section(transition, rival, section)
 
   claim spares_section(transition, plan.spot_of, section)
-
-  prove every player, spot in plan.spot_of {
-    if transition.players[player].section == section and not has_pin(transition, player) {
-      can_reach(transition, player, spot)
-    }
-  } by {
-    prove matching.is_no_shorter(rival, plan, player)
-  }
 }
 
 proof fn repairs_bring_nobody_closer(before: Plan, exchanges: [Exchange], after: Plan) {
@@ -54,7 +46,6 @@ proof fn listed_pass_is_real(measured: Measured, pass: ClosePass) {
   claim pass.gap < clearance and has_pass_within(moves, pass.gap + 1)
 
   prove pass.first < pass.second < moves.size
-  prove are_ever_close(moves[pass.first], moves[pass.second], clearance)
   closeness_grows(moves[pass.first], moves[pass.second], clearance, pass.gap)
   prove comes_within(moves, pass.first, pass.gap + 1)
 }
@@ -78,8 +69,6 @@ proof fn real_pass_is_listed(measured: Measured, distance: Int) {
       spec first = min(a, b)
       spec second = max(a, b)
       closeness_is_mutual(moves[a], moves[b], distance)
-      closeness_grows(moves[first], moves[second], distance, clearance)
-      prove measured.close_passes.any(pass => pass.first == first and pass.second == second)
       prove every pass in measured.close_passes {
         if pass.first == first and pass.second == second { pass.gap < distance }
       } by {

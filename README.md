@@ -3,9 +3,9 @@
 `march` reads a marching band's successive formations and says who goes where. Within each
 instrument section it makes the longest stride as short as possible, and then it repairs close
 passes by having players trade spots, but never in a way that makes their closest pass closer. If that
-lengthens a stride, further exchanges shorten it again where they safely can. The band's old C module
-(legacy/) still measures the strides and near collisions, and its nearest-free-spot rule is run for
-comparison.
+lengthens a stride, further exchanges shorten it again where they safely can. A path can also be bent
+around a near collision, by the chart or by `--bend`. The band's old C module (legacy/) still measures
+the strides and near collisions of straight paths, and its nearest-free-spot rule is run for comparison.
 
 ## Running it
 Building needs a C compiler. Keep the folder out/march.foreign beside the program.
@@ -61,7 +61,7 @@ Near collisions                           4        1                 0
 Nobody passes closer than 0.750.
 ```
 
-The moves are those of the last column, after the exchanges.
+The moves are those of the last column. So are the list of near collisions and the exit code.
 
 | Exit code | Meaning |
 |-|-|
@@ -79,35 +79,97 @@ The moves are those of the last column, after the exchanges.
 | `section NAME LIMIT` | A section, with a one-word name, and its instrument's longest stride. It comes before any use of the name. |
 | `start TITLE` | Begins the first picture. Each line of it is a player: `SECTION X Y NAME`. |
 | `march COUNTS to TITLE` | Begins the next picture. Each line of it is a spot: `SECTION X Y`. Add a player's name to pin them to it. |
+| `via X Y NAME` | Anywhere in a picture after the first, gives that player's halfway point on the march to it. They have to be pinned in that picture. |
 
 There can be any number of marches. Each picture needs as many spots for a section as the section has
 players. Use one unit for every length, up to 100,000 and with at most three decimal places. Blank
 lines, and lines that begin with `#`, are skipped.
 
-Everyone marches in a straight line at a steady pace, one stride to a count, so a stride is the
-distance divided by the counts. For 500 players, most marches take a second or two to plan. One in
-which whole sections cross each other can take 12 seconds, or up to a few minutes for 1,000 players.
+Unless their path is bent, a player marches in a straight line at a steady pace, one stride to a count,
+so a stride is the distance divided by the counts. For 500 players, most marches take a second or two to
+plan. One in which whole sections cross each other can take 12 seconds, or up to a few minutes for 1,000
+players. `--bend` adds up to two seconds or so for 500 players.
+
+## Bent paths
+A bent path goes straight to its halfway point, arrives after exactly half the counts, and goes straight
+on to the spot. Its stride is the longer leg over half the counts, and the limit applies to that.
+
+In examples/crossing.chart, Ann and Bob would meet at (2, 2), and no exchange can help:
+
+```text
+clearance 0.75
+section flute 0.9
+section tuba 0.65
+start Opener
+flute 0 2 Ann
+tuba 2 0 Bob
+march 8 to Second
+flute 4 2
+tuba 2 4
+```
+
+### Giving a halfway point
+Pin the player, and add a `via` line to the same picture:
+
+```text
+march 8 to Second
+flute 4 2 Ann
+via 1.5 0.5 Ann
+tuba 2 4
+```
+
+Ann's notes then say `pinned, via (1.5, 0.5)`, and every column of the comparison uses that path. Like a
+pin, it's kept even if it puts her over her limit or in someone's way.
+
+### Having them found
+    out/march --bend examples/crossing.chart
+
+```text
+Opener -> Second, 8 counts
+
+Player  Section  From    To      Stride  Notes
+Ann     flute    (0, 2)  (4, 2)   0.657  bent via (1.625, 0.875)
+Bob     tuba     (2, 0)  (2, 4)   0.500
+
+                          Nearest free spot  Matched  After 0 exchanges  After 1 bend
+Longest stride                        0.500    0.500              0.500         0.657
+  flute (limit 0.900)                 0.500    0.500              0.500         0.657
+  tuba (limit 0.650)                  0.500    0.500              0.500         0.500
+Players over their limit                  0        0                  0             0
+Near collisions                           1        1                  1             0
+
+Nobody passes closer than 0.750.
+```
+
+Once a march's exchanges are done, `--bend` tries a grid of points around the middle of the path of each
+player who is still in a near collision. It takes the one that leaves them in the fewest, with the
+shortest stride, so long as they're within their limit and their closest pass is no closer. It doesn't
+bend a player who stays on their spot or already has a halfway point. NOTES.md has the exact rules.
 
 ## Limits
 - Exchanges are tried one at a time, so a near collision can be left that a trade among three players
   would clear. It's still listed.
+- The search for bends can miss a way through. It only tries points on a grid, up to about four
+  clearances from a path's middle in x and in y, and it bends one player at a time, once. A near collision
+  that's left is still listed, and a `via` of your own may clear it.
 - A march doesn't look ahead to later pins. A player may be sent one way when the other was as near,
   and then go over their limit to reach a pin in the next picture. To avoid that, pin them in the
   earlier picture too.
 
 ## What's proved
-Nothing is proved about the C code or the searches. Their answers are checked on every run, in exact
-arithmetic, and it's proved that whatever passes those checks keeps the rules below. If a check fails,
-it's proved that no moves are printed and the exit code is 4. The proofs begin with the chart as it was
-read, and end with the figures that are handed to src/report.stet to be laid out. Their terms, such as
-a distance or a stride, are defined apart from the code that works them out.
+Nothing is proved about the C code or the searches for a matching and for exchanges. Their answers are
+checked on every run, in exact arithmetic, and it's proved that whatever passes those checks keeps the
+rules below. If a check fails, it's proved that no moves are printed and the exit code is 4. The proofs
+begin with the chart as it was read, and end with the figures that are handed to src/report.stet to be
+laid out. Their terms, such as a distance or a stride, are defined apart from the code that works them
+out.
 
 It's also proved that a chart that's accepted goes on to be planned, and that one that's refused
 prints no moves and gives exit code 2.
 
 Checked on every run, with a proof that the check is enough:
 - Every spot receives exactly one player from its section, and a pinned spot receives its pinned
-  player. That goes for all three plans in the comparison.
+  player. That goes for every plan in the comparison.
 - Before the exchanges, no other way to fill the spots gives any section a shorter longest stride.
   That's still so if the pinned players are left out, so a long pinned move hides nothing.
 - Both players in an exchange end up within their stride limit. So if a march's spots can be filled
@@ -122,17 +184,23 @@ Checked on every run, with a proof that the check is enough:
 - No exchange adds to the number of near collisions, and if any are made, fewer are left. The C module
   can't keep the repairs going forever by its answers.
 - A pair is on the list of near collisions exactly when they're closer than the clearance at some
-  moment, even between two counts, and the list's length is the number of such pairs.
+  moment, even between two counts, on straight paths or bent ones. The list's length is the number of
+  such pairs.
 - Each player's stride is the true one, rounded up. Each near collision's gap is the true one, rounded
   down, and its count is when the two are first that close, to the nearest tenth. A count that's
   within 0.0001 of halfway may go either way.
 
 Proved of a show that has passed those checks:
-- There's one march for each picture after the first, in order, with that picture's spots, pins and
-  counts. It begins where the repaired plan before it left the players.
+- There's one march for each picture after the first, in order, with that picture's spots, pins,
+  halfway points and counts. It begins where the repaired plan before it left the players.
+- Every bend that's found saves a near collision, leaves its player within their limit, and makes their
+  closest near collision no closer, with gaps compared as they're printed. So the march's closest one
+  gets no closer either, and nobody is newly over their limit.
+- Bends only give halfway points to players who had none and aren't staying on their spot. They never
+  change who goes to which spot, or a halfway point that the chart gives.
 - The players who are counted as over their limit are exactly those who are.
 - Unless the output couldn't be written, the exit code is 0 if nobody in any march passes too close or
-  is over their limit, and otherwise 1.
+  is over their limit, after any bends, and otherwise 1.
 
 ## What's only tested
 - That the checks pass, so that a valid chart gets its moves and not exit code 4, and that the program
@@ -142,11 +210,14 @@ Proved of a show that has passed those checks:
   made first.
 - That no single exchange is left that would shorten a section's longest stride and leave its two
   players clear of everyone.
+- That `--bend` turns the search on, that it finds a bend wherever its grid has an allowed one, and that
+  it takes the players and the points in the right order. It's compared with ranking every point.
 - That the old rule's plan really gives each player the nearest free spot.
 - Reading the chart and finding its mistakes, and exit code 2 for any other reason.
 - Laying out the sheets. That includes giving each march its sheet and each near collision its line,
-  the notes beside each player, the number of exchanges, and picking the longest strides for the
-  comparison.
+  the notes beside each player, the number of exchanges and bends, and picking the longest strides for
+  the comparison.
 
 Two scripts in test/ run the built program with arithmetic of their own. One checks every printed
-figure of 600 small shows, and the other checks the moves and near collisions for 400 players.
+figure of 900 small shows, and the other checks the moves and near collisions for 400 players. Both
+include halfway points and `--bend`.

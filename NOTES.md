@@ -1,15 +1,23 @@
 # Notes
 
 ## Open questions
-None.
+- What should a `limit` do that's higher than a section's own, such as `limit 0.8` with tubas at 0.65?
+  It's meant to be the limit for every player, exchanges included, but SPEC.md says that an exchange
+  never pushes anyone past their instrument's limit (rule 5). For now, an exchange has to keep both
+  limits, and everything else goes by the `limit`. So a tuba's stride of 0.7 isn't marked on that march,
+  and `--bend` may give them one, but an exchange won't. Should a `limit` only ever lower a section's, or
+  may exchanges use a higher one too?
 
 ## Rules that must always hold
+A player's limit on a march is its `limit` line's, or their instrument's if it has none. Their
+instrument's limit is always the one on their `section` line.
+
 1. Every spot receives exactly one player, from the right section.
 2. A pinned player keeps their spot.
 3. Before any repairs, each section's longest stride is as short as it can be, with or without its
    pinned players.
 4. Any pair who pass closer than the allowed distance, on straight paths or bent ones, is reported.
-5. An exchange never pushes anyone past their instrument's stride limit.
+5. An exchange never pushes anyone past their instrument's stride limit, or past their march's `limit`.
 6. Repairs never leave more near collisions than they found.
 7. Each march begins where the repaired plan before it left the players.
 8. The exit code for a planned show is 0 only if nobody passes too close or is over their limit. With
@@ -21,6 +29,9 @@ None.
 11. A bend that the program finds always saves a near collision, never makes its player's closest pass
     closer, and never puts them over their limit.
 12. `--bend` never changes who goes to which spot, or a halfway point that the chart gives.
+13. A `limit` line sets the limit for its own march, and for no other.
+14. A player whose stride is longer than their march's `limit` is always marked, and the exit code is
+    then 1.
 
 ## Other rules
 - The C module in legacy/ is the band's module. There's no other.
@@ -32,8 +43,8 @@ None.
   the exit code is 1.
 - Among matchings with the same longest stride, one with the least total of squared distances is
   chosen, give or take rounding. The same chart always gives the same moves.
-- An exchange is between two unpinned players of one section. Both have to end up within the limit,
-  even one who was over it before.
+- An exchange is between two unpinned players of one section. Both have to end up within their limit
+  and their instrument's, even one who was over before.
 - An exchange's closest pass is the smallest gap among the near collisions that either of its players is
   in, with each other or with anyone else. A closer pass between two others excuses nothing, and a pass
   at the clearance or beyond doesn't count.
@@ -43,7 +54,7 @@ None.
   allowed exchange is left.
 - Exchanges are tried one at a time, so a near collision can be left that a trade among three would
   clear.
-- As a last resort, a repair may lengthen a section's longest stride up to the instrument's limit, even
+- As a last resort, a repair may lengthen a section's longest stride as far as those limits allow, even
   past the old rule's figure. The exchange that's made is the one with the shortest new stride.
 - Once no exchange saves a near collision, one is also made if it shortens a stride that's longer than
   its section's unpinned players needed before the repairs. Both players have to end up with shorter
@@ -74,7 +85,7 @@ None.
 - The old rule takes players in the chart's order, and gives a tie to the earlier spot. It's given the
   same pins and starting places as the new one.
 - Case doesn't matter in names or keywords. Two players can't share a name, and a section can't be
-  named after a keyword, which includes `via`.
+  named after a keyword, which includes `via` and `limit`.
 - A chart's lines may end with LF, CR LF or CR, in any mix.
 - Any Unicode space is a space, and invisible characters never tell two names apart. They're dropped,
   apart from the joiners and variation selectors that shape a name's letters.

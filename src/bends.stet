@@ -4,6 +4,7 @@ import ./geometry { Coordinate, Length, Move, Point, are_ever_close, closeness_i
 import ./plan { Plan, only_adds_vias, routes }
 import ./rules {
   can_reach, collision_count, comes_within, has_pass_within, is_covered, is_nowhere_closer,
+  limit_of,
 }
 import ./transition { Transition }
 
@@ -20,11 +21,10 @@ spec fn straightened(moves: [Move], player: Int) -> [Move] {
 // keeps the player within their limit, and makes their closest pass no closer, as gaps are printed.
 spec fn is_sound(transition: Transition, moves: [Move], player: Int) -> Bool {
   straight = straightened(moves, player)
-  limit = transition.players[player].section.stride_limit
   moves[player].from != moves[player].to
     and collision_count(moves, transition.clearance)
       < collision_count(straight, transition.clearance)
-    and is_covered(moves[player], limit, transition.counts)
+    and is_covered(moves[player], limit_of(transition, player), transition.counts)
     and every distance in 0..=transition.clearance {
       if comes_within(moves, player, distance) { comes_within(straight, player, distance) }
     }
@@ -104,7 +104,7 @@ fn best_via(plan: Plan, player: Size) -> Point? {
 
   spec at_first = fewest
   gap = smallest_gap(moves, player, clearance)
-  limit = plan.transition.players[player].section.stride_limit
+  limit = plan.transition.limit_for(plan.transition.players[player].section)
   for via in points_to_try(straight, clearance) {
     // So a point that beats the best so far also beats the straight path.
     invariant fewest <= at_first

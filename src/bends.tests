@@ -1,13 +1,22 @@
 import ./geometry { max_length, pass_too_close }
 import ./matching
 import ./samples {
-  Entry, band_with_vias, bent, crowded_band, march, point, small_band, transition_of,
+  Entry, band_with_vias, bent, crowded_band, march, point, small_band, transition_of, with_limit,
 }
 
 // The halfway point that each of these pinned moves has after the search.
-fn vias_for(moves: [Move], stride_limit: Length, clearance: Length) -> List<Point?> {
+fn vias_for(
+  moves: [Move],
+  stride_limit: Length,
+  clearance: Length,
+  limit: Length? = none,
+) -> List<Point?> {
   entries = moves.map(move => Entry { move, is_pinned: true })
-  var plan = matching.shortest_strides(transition_of(entries, stride_limit, clearance))
+  var plan = matching.shortest_strides(Transition {
+    ..transition_of(entries, stride_limit, clearance),
+    limit,
+  })
+
   _ = bend_paths(edit plan)
   plan.moves().map(move => move.via)
 }
@@ -18,6 +27,12 @@ fn blocked() -> List<Move> { [march((40, 0), (40, 0)), march((0, 0), (80, 0))] }
 test "a bend may take a player to exactly their limit, and no further" {
   expect vias_for(blocked(), stride_limit: 100, clearance: 20) == [none, point(40, -30)]
   expect vias_for(blocked(), stride_limit: 99, clearance: 20) == [none, none]
+}
+
+test "a march's own limit takes the place of the instrument's, whether it's lower or higher" {
+  stride_limit = each(90, 200)
+  expect vias_for(blocked(), stride_limit, clearance: 20, limit: 100) == [none, point(40, -30)]
+  expect vias_for(blocked(), stride_limit, clearance: 20, limit: 99) == [none, none]
 }
 
 test "a step is rounded up" {
@@ -94,7 +109,7 @@ fn expect_model_agrees(transition: Transition) -> Int {
   loop {
     var round = List<Size>()
     for index, player in transition.players {
-      limit = player.section.stride_limit
+      limit = transition.limit else player.section.stride_limit
       moves[index].via = model_via(moves, index, limit, transition.clearance) else continue
       round.push(index)
     }
@@ -118,4 +133,10 @@ test "crowded bands are bent by the rules, and some need another round" {
   }
 
   expect most_rounds > 1
+}
+
+test "marches with a limit of their own are bent by the rules" {
+  for seed in 0..40 {
+    _ = expect_model_agrees(with_limit(band_with_vias(u64(seed)), u64(seed)))
+  }
 }

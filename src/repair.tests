@@ -3,19 +3,23 @@ import ./matching
 import ./old_rule
 import ./samples {
   Entry, band_with_vias, bent, crowded_band, longest_free_move, march, small_band, transition_of,
+  with_limit,
 }
 import ./transition { Transition }
 
 // A tuba stands in the way of the first of two trumpets, whose stride grows from 120 to 130 if they
 // trade spots.
-fn blocked(stride_limit: Length, is_pinned: Bool = false) -> Plan {
+fn blocked(stride_limit: Length, is_pinned: Bool = false, limit: Length? = none) -> Plan {
   entries = [
     Entry { move: march((0, 0), (120, 0)) },
     Entry { move: march((20, 50), (120, 50)), is_pinned },
     Entry { move: march((60, 0), (60, 0)), section: "tuba" },
   ]
 
-  matching.shortest_strides(transition_of(entries, stride_limit, clearance: 3))
+  matching.shortest_strides(Transition {
+    ..transition_of(entries, stride_limit, clearance: 3),
+    limit,
+  })
 }
 
 test "an exchange takes a player round someone who's in the way" {
@@ -26,6 +30,18 @@ test "an exchange takes a player round someone who's in the way" {
 test "it isn't made if it's past the stride limit" {
   var plan = blocked(stride_limit: 129)
   expect repair(edit plan).is_empty() and plan.spot_of == [0, 1, 2]
+}
+
+test "it may go up to the march's own limit, and no further" {
+  var at_limit = blocked(stride_limit: 200, limit: 130)
+  var past_limit = blocked(stride_limit: 200, limit: 129)
+  expect repair(edit at_limit).size == 1 and repair(edit past_limit).is_empty()
+}
+
+test "a higher limit for the march doesn't let it go past the instrument's" {
+  var at_limit = blocked(stride_limit: 130, limit: 200)
+  var past_limit = blocked(stride_limit: 129, limit: 200)
+  expect repair(edit at_limit).size == 1 and repair(edit past_limit).is_empty()
 }
 
 test "it isn't made with a pinned player" {
@@ -121,6 +137,14 @@ fn smallest_gap(transition: Transition, spot_of: [Size], exchange: Exchange) -> 
   gap
 }
 
+// Whether an exchange may send the player this far. These bands march for one count.
+fn is_short_enough(transition: Transition, player: Size, spot: Size) -> Bool {
+  limits: List<Length?> = [transition.players[player].section.stride_limit, transition.limit]
+  limits
+    .filter_map(limit => limit)
+    .all(limit => transition.squared_distance(player, spot) <= limit * limit)
+}
+
 // Every exchange that keeps the rules and leaves fewer close passes, found by trying them all.
 fn helpful_exchanges(transition: Transition, spot_of: [Size]) -> List<Exchange> {
   var helpful = List<Exchange>()
@@ -129,7 +153,7 @@ fn helpful_exchanges(transition: Transition, spot_of: [Size]) -> List<Exchange> 
       exchange = Exchange { first, second }
       after = traded(spot_of, exchange)
       if transition.allows(after)
-          and [first, second].all(player => transition.is_within_limit(player, after[player]))
+          and [first, second].all(player => is_short_enough(transition, player, after[player]))
           and count_passes(transition, after) < count_passes(transition, spot_of)
           and smallest_gap(transition, after, exchange)
             >= smallest_gap(transition, spot_of, exchange) {
@@ -168,7 +192,7 @@ fn passes_nobody(transition: Transition, spot_of: [Size], player: Size) -> Bool 
 // everyone.
 fn is_harmless(transition: Transition, after: [Size], exchange: Exchange) -> Bool {
   transition.allows(after) and [exchange.first, exchange.second].all(player => {
-    transition.is_within_limit(player, after[player]) and passes_nobody(transition, after, player)
+    is_short_enough(transition, player, after[player]) and passes_nobody(transition, after, player)
   })
 }
 
@@ -220,6 +244,12 @@ test "crowded bands are repaired by the rules" {
 
 test "bands with halfway points are repaired by the rules" {
   for seed in 0..100 { expect_good_repairs(band_with_vias(u64(seed))) }
+}
+
+test "marches with a limit of their own are repaired by the rules" {
+  for seed in 0..100 {
+    expect_good_repairs(with_limit(crowded_band(u64(seed)), u64(seed)))
+  }
 }
 
 // Whatever the repairs did, no section is left with a long stride for nothing.

@@ -52,7 +52,8 @@ fn notes(outcome: Outcome, player: Size) -> Text {
   }
 
   if not plan.is_within_limit(player) {
-    found.push("OVER THE LIMIT of {length(plan.transition.players[player].section.stride_limit)}")
+    limit = plan.transition.limit_for(plan.transition.players[player].section)
+    found.push("OVER THE LIMIT of {length(limit)}")
   }
 
   found.join(", ")
@@ -68,10 +69,11 @@ fn comparison(outcome: Outcome) -> Text {
   var rows: List<List<Text>> = [headings]
   rows.push(compared("Longest stride", outcome, measured => longest_stride(measured, _ => true)))
 
+  transition = outcome.marched.plan.transition
   var sections = List<Section>()
-  for player in outcome.marched.plan.transition.players { sections.push_unique(player.section) }
+  for player in transition.players { sections.push_unique(player.section) }
   for section in sections {
-    label = "  {section.name} (limit {length(section.stride_limit)})"
+    label = "  {section.name} (limit {length(transition.limit_for(section))})"
     rows.push(
       compared(label, outcome, measured => longest_stride(measured, other => other == section))
     )

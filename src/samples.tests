@@ -90,6 +90,13 @@ pub fn band_with_vias(seed: u64) -> Transition {
   band
 }
 
+// The same band, on a march whose own limit is from half to one and a half times its instruments'.
+pub fn with_limit(band: Transition, seed: u64) -> Transition {
+  var rng = random.new(seed)
+  usual = band.players[0].section.stride_limit
+  Transition { ..band, limit: usual / 2 + rng.below(usual + 1) }
+}
+
 // The longest move of a section's unpinned players, so that a long pinned move can't hide a bad
 // one.
 pub fn longest_free_move(transition: Transition, spot_of: [Size], section: Str) -> Int {

@@ -7,11 +7,7 @@ proof fn point_is_allowed(plan: Plan, player: Int, via: Point, moves: [Move], ga
 
   require 0 <= player < moves.size, straightened(moves, player) == before
   require moves[player].via == via, moves[player].from != moves[player].to
-  require is_covered(
-    moves[player],
-    plan.transition.players[player].section.stride_limit,
-    plan.transition.counts,
-  )
+  require is_covered(moves[player], limit_of(plan.transition, player), plan.transition.counts)
   require collision_count(moves, clearance) - collision_count(moves.without(player), clearance)
     < collision_count(before, clearance) - collision_count(before.without(player), clearance)
   require gap >= 0, not comes_within(moves, player, gap)
@@ -71,8 +67,7 @@ proof fn run_does_no_harm(transition: Transition, before: [Move], bent: [Size], 
 
   spec clearance = transition.clearance
   claim before.size == after.size and every player, move in after {
-    move == before[player]
-      or is_covered(move, transition.players[player].section.stride_limit, transition.counts)
+    move == before[player] or is_covered(move, limit_of(transition, player), transition.counts)
   }
 
   claim is_nowhere_closer(before, after, clearance)

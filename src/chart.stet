@@ -5,7 +5,12 @@ import ./geometry { Coordinate, Counts, Length, Point, Units, max_counts, max_le
 import ./transition { Player, Section, Spot }
 
 // A picture after the first. It has as many spots for each section as that section has players.
-pub data Picture { title: Text, counts: Counts, spots: List<Spot> = [] }
+pub data Picture {
+  title: Text,
+  counts: Counts,
+  spots: List<Spot> = [],
+  limit: Length? = none,  // everyone's stride limit on the march to it
+}
 
 pub data Chart {
   clearance: Length,
@@ -65,7 +70,7 @@ type Reader {
 
 data Via { player: Size, at: Point, line: Size }
 
-const keywords: List<Text> = ["clearance", "section", "start", "march", "via"]
+const keywords: List<Text> = ["clearance", "section", "start", "march", "via", "limit"]
 
 fn Reader.invalid(self, take message: Text) -> InvalidChart {
   InvalidChart { line: @line, message }
@@ -80,6 +85,7 @@ fn Reader.read_line(edit self, words: [Str]) {
     "start" => @read_start(words)
     "march" => @read_march(words)
     "via" => @read_via(words)
+    "limit" => @read_limit(words)
     else => @read_place(words)
   }
 }
@@ -136,6 +142,13 @@ fn Reader.read_via(edit self, words: [Str]) {
   }
 
   @vias.push(Via { player, at, line: @line })
+}
+
+fn Reader.read_limit(edit self, words: [Str]) {
+  [_, limit] = words else fail @invalid("expected `limit LENGTH`")
+  picture = @pictures.last() else fail @invalid("expected `march COUNTS to TITLE` first")
+  if picture.limit is not none { fail @invalid("there's already a limit in this picture") }
+  @pictures[@pictures.size - 1].limit = @length(limit)
 }
 
 // Reads a player in the starting picture, or a spot in a later one.

@@ -91,6 +91,10 @@ test complaint_about {
   "via 1 2 Max"              => "14: there's no player named Max"
   "via 1 2 Zoë\nvia 1 2 zoë" => "15: Zoë already has a halfway point in this picture"
   "section Via 1"            => "14: a section can't be named Via"
+  "limit"                    => "14: expected `limit LENGTH`"
+  "limit 0.5 tuba"           => "14: expected `limit LENGTH`"
+  "limit 0\nLimit 0"         => "15: there's already a limit in this picture"
+  "section Limit 1"          => "14: a section can't be named Limit"
 }
 
 test "a halfway point has the same range as any other" {
@@ -106,6 +110,35 @@ test "a halfway point needs a march, and a pin in the same picture" {
   unpinned = "has a halfway point, but isn't pinned in this picture"
   expect complaint_about("via 1 2 Cy\n{next}") == "14: Cy {unpinned}"
   expect complaint_about("{next}\nvia 1 2 Zoë\n# The end") == "18: Zoë {unpinned}"
+}
+
+// The limit of each picture, after one edit to the valid chart.
+fn limits(before: Str, after: Str) -> List<Length?> {
+  parse(valid.replace(before, after)).pictures.map(picture => picture.limit)
+}
+
+test "a limit may come anywhere in its picture, in either case" {
+  line = each("The arrow", "8 Zoë", "trumpet 2 8")
+  expect limits(line, "{line}\n{each("limit", "LIMIT")} 0.5") == [500]
+}
+
+test "a limit holds for one march" {
+  next = "march 8 to Next\ntrumpet 1 9\ntrumpet 2 9\ntuba 4 9"
+  expect limits("2 8", "2 8\nlimit 0.5\n{next}\n{next}\nlimit 2") == [500, none, 2000]
+}
+
+test "a limit has the same range as a section's" {
+  expect limits("2 8", "2 8\nlimit 0") == [0]
+  expect limits("2 8", "2 8\nlimit 100000") == [100_000_000]
+  word = each("-0.001", "0.0001", "100000.001", "fast")
+  expect complaint_about("limit {word}")
+    == "14: {word} isn't a number from 0 to 100000 with at most 3 decimal places"
+}
+
+test "a limit needs a march" {
+  expect complaint("# Two trumpets and a tuba", "limit 1")
+    == "1: expected `march COUNTS to TITLE` first"
+  expect complaint("Cy", "Cy\nlimit 1") == "9: expected `march COUNTS to TITLE` first"
 }
 
 test "names have to be there, and be different" {

@@ -180,14 +180,15 @@ spec fn is_reached(
   title == last.to_title and stand_where_sent(players, last.outcome.repaired.plan)
 }
 
-// Whether each march goes to its own picture, with that picture's spots, pins and counts, from
-// where the repaired plan before it left the players.
+// Whether each march goes to its own picture, with that picture's spots, pins, counts and limit,
+// from where the repaired plan before it left the players.
 spec fn follows_chart(chart: Chart, marches: [March]) -> Bool {
   marches.size <= chart.pictures.size and every index, march in marches {
     transition = march.outcome.repaired.plan.transition
     march.to_title == chart.pictures[index].title
       and transition.spots == chart.pictures[index].spots
       and transition.counts == chart.pictures[index].counts
+      and transition.limit == chart.pictures[index].limit
       and transition.clearance == chart.clearance
       and is_reached(chart, marches, index, march.from_title, transition.players)
   }
@@ -212,6 +213,7 @@ pub fn plan_show(chart: Chart, may_bend: Bool = false) -> List<March> {
       spots: picture.spots,
       counts: picture.counts,
       clearance: chart.clearance,
+      limit: picture.limit,
     }
 
     outcome = plan_transition(transition, may_bend)

@@ -1,5 +1,5 @@
 #!/usr/bin/env python3
-"""Runs $PROGRAM on a show for 400 players, with and without bends, and checks the printed sheets.
+"""Runs $PROGRAM on a show for 400 players, with and without bends and a limit, and checks the printed sheets.
 
 It uses exact fractions, and shares nothing with the program or its C module.
 """
@@ -25,7 +25,7 @@ def rings():
     return [(round(r * math.cos(angle)), 10_000 + round(r * math.sin(angle))) for r, angle in polar]
 
 
-def write_chart(pictures, pins, vias):
+def write_chart(pictures, pins, vias, first_limit):
     lines = [f"clearance {CLEARANCE / 1000}"]
     lines += [f"section {name} {limit / 1000}" for name, limit in LIMITS.items()]
     for number, picture in enumerate(pictures):
@@ -35,6 +35,8 @@ def write_chart(pictures, pins, vias):
             lines.append(f"{SECTIONS[i]} {x / 1000} {y / 1000} {name}")
         if number:
             lines += [f"via {x / 1000} {y / 1000} P{i}" for i, (x, y) in vias.items()]
+        if number == 1 and first_limit:
+            lines.append(f"limit {first_limit / 1000}")
     return "\n".join(lines)
 
 
@@ -67,7 +69,7 @@ def noted_points(rows, pattern):
     return {i: tuple(map(thousandths, match.groups())) for i, match in found.items() if match}
 
 
-def check_sheet(sheet, starts, spots, pins, vias):
+def check_sheet(sheet, starts, spots, pins, vias, limit):
     """Returns where the players end up."""
     rows = re.findall(r"^P(\d+) +(\w+) +\((.+?), (.+?)\) +\((.+?), (.+?)\) +(\S+)(.*)$", sheet, re.M)
     assert [(int(row[0]), row[1]) for row in rows] == list(enumerate(SECTIONS))
@@ -84,9 +86,14 @@ def check_sheet(sheet, starts, spots, pins, vias):
         squared = Fraction(max((q[0] - p[0]) ** 2 + (q[1] - p[1]) ** 2 for p, q in zip(path, path[1:])), COUNTS**2)
         printed = thousandths(stride)
         assert squared <= printed**2 and (printed == 0 or (printed - 1) ** 2 < squared)
-        is_over = squared > LIMITS[section] ** 2
+        is_over = squared > (limit or LIMITS[section]) ** 2
         assert ("OVER THE LIMIT" in notes) == is_over
         assert not (is_over and ("exchanged" in notes or "bent" in notes))
+
+    # An exchange keeps the instrument's limit too, even if a bend then goes by a higher one.
+    for (x, y, end_x, end_y), (_, section, *_, notes) in zip(moves, rows):
+        if "exchanged" in notes:
+            assert (end_x - x) ** 2 + (end_y - y) ** 2 <= (LIMITS[section] * COUNTS) ** 2
 
     pairs = itertools.combinations(range(PLAYERS), 2)
     close = [(a, b) for a, b in pairs if pass_too_close(paths[a], paths[b])]
@@ -103,9 +110,9 @@ def check_sheet(sheet, starts, spots, pins, vias):
     return ends
 
 
-def check_show(pictures, pins, vias, options):
+def check_show(pictures, pins, vias, options, first_limit=None):
     """Returns where the players stand in each picture."""
-    chart = write_chart(pictures, pins, vias)
+    chart = write_chart(pictures, pins, vias, first_limit)
     run = subprocess.run([os.environ["PROGRAM"], *options], input=chart, text=True, capture_output=True)
     assert (run.returncode, run.stderr) == (1, ""), run.stderr
     assert "OVER THE LIMIT" in run.stdout and "exchanged" in run.stdout
@@ -113,8 +120,8 @@ def check_show(pictures, pins, vias, options):
     sheets = run.stdout.split("\n\n\n")
     assert len(sheets) == len(pictures) - 1
     places = [pictures[0]]
-    for sheet, spots in zip(sheets, pictures[1:]):
-        places.append(check_sheet(sheet, places[-1], spots, pins, vias))
+    for sheet, spots, limit in itertools.zip_longest(sheets, pictures[1:], [first_limit]):
+        places.append(check_sheet(sheet, places[-1], spots, pins, vias, limit))
     return places
 
 
@@ -125,3 +132,6 @@ check_show(pictures, pins, {}, [])
 
 vias = {i: random.choice(pictures[0]) for i in sorted(pins)[::2]}
 assert check_show(pictures, pins, vias, []) == check_show(pictures, pins, vias, ["--bend"])
+
+# This is below some sections' limits, and above others'.
+check_show(pictures, pins, vias, ["--bend"], first_limit=750)

@@ -16,7 +16,7 @@ from fractions import Fraction
 
 # Lengths are in thousandths. A plan is a tuple with each player's place in the list of spots.
 Spot = namedtuple("Spot", "section at pin via")
-March = namedtuple("March", "sections limits clearance starts spots counts")
+March = namedtuple("March", "sections limits clearance starts spots counts limit")
 MAX_LENGTH = 100_000_000
 seen = Counter()
 
@@ -51,8 +51,16 @@ def stride(march, plan, player):
     return math.isqrt(move - 1) // march.counts + 1 if move else 0
 
 
+def limit_for(march, section):
+    return march.limits[section] if march.limit is None else march.limit
+
+
 def is_over(march, plan, player):
-    return stride(march, plan, player) > march.limits[march.sections[player]]
+    return stride(march, plan, player) > limit_for(march, march.sections[player])
+
+
+def is_too_far_to_exchange(march, plan, player):
+    return is_over(march, plan, player) or stride(march, plan, player) > march.limits[march.sections[player]]
 
 
 @functools.cache
@@ -115,7 +123,7 @@ def figures(march, plan):
     column = {"Longest stride": length(max(stride(march, plan, i) for i in players))}
     for section in march.sections:
         longest = max(stride(march, plan, i) for i in players if march.sections[i] == section)
-        column[f"{section} (limit {length(march.limits[section])})"] = length(longest)
+        column[f"{section} (limit {length(limit_for(march, section))})"] = length(longest)
     column["Players over their limit"] = str(sum(is_over(march, plan, i) for i in players))
     column["Near collisions"] = str(len(list(close_passes(march, plan))))
     return column
@@ -126,7 +134,7 @@ def player_row(charted, march, matched, plan, player):
     notes = ["pinned"] * (spot.pin is not None) + ["exchanged"] * (plan[player] != matched[player])
     if spot.via:
         notes.append(f"{'via' if charted.spots[plan[player]].via else 'bent via'} {place(spot.via)}")
-    notes += [f"OVER THE LIMIT of {length(march.limits[section])}"] * is_over(march, plan, player)
+    notes += [f"OVER THE LIMIT of {length(limit_for(march, section))}"] * is_over(march, plan, player)
     row = [f"P{player}", section, place(march.starts[player]), place(spot.at)]
     return row + [length(stride(march, plan, player))] + [", ".join(notes)] * bool(notes)
 
@@ -142,7 +150,7 @@ def allowed_exchanges(march, plans, plan):
     for pair in itertools.combinations(range(len(plan)), 2):
         traded = dict(zip(pair, reversed(pair)))
         after = tuple(plan[traded.get(i, i)] for i in range(len(plan)))
-        if after not in plans or any(is_over(march, after, i) for i in pair):
+        if after not in plans or any(is_too_far_to_exchange(march, after, i) for i in pair):
             continue
         old_gap, new_gap = (smallest_gap(march, each, pair) for each in (plan, after))
         old_count, new_count = (len(list(close_passes(march, each))) for each in (plan, after))
@@ -238,19 +246,24 @@ def check_sheet(march, number, sheet, may_bend):
     assert {row[0]: row[4:] for row in compared} == {label: [n] * may_bend for label, n in marched.items()}
     seen["bends"] += bends
     seen["vias"] += sum(spot.via is not None for spot in march.spots)
+    if march.limit is not None:
+        for i in range(len(plan)):
+            was_over = is_over(bent._replace(limit=None), plan, i)
+            seen["newly over"] += is_over(bent, plan, i) and not was_over
+            seen["no longer over"] += was_over and not is_over(bent, plan, i)
 
     exchanges = int(heading[2].split()[1])
     moved = [i for i in range(len(plan)) if plan[i] != matched[i]]
     saved = int(middle["Near collisions"]) - int(last["Near collisions"])
     assert len(moved) / 2 <= exchanges and (saved > 0 if exchanges else saved == 0)
     assert any(after in reachable(march, plans, before, exchanges) for before, after, _ in explained)
-    assert not any(is_over(march, plan, i) for i in moved)
+    assert not any(is_too_far_to_exchange(march, plan, i) for i in moved)
     assert smallest_gap(march, plan, range(len(plan))) >= smallest_gap(march, matched, range(len(plan)))
     seen["exchanges"] += exchanges
     return [march.spots[at].at for at in plan], marched["Near collisions"] == marched["Players over their limit"] == "0"
 
 
-def check_show(rng, has_vias=False, may_bend=False):
+def check_show(rng, has_vias=False, may_bend=False, has_limits=False):
     # A coarse grid makes ties and shared spots common. The widest reaches the largest coordinates.
     step, reach = rng.choice([(1, 3), (250, 4), (1, 4000), (MAX_LENGTH // 4, 4)])
     longest = step * reach
@@ -270,12 +283,15 @@ def check_show(rng, has_vias=False, may_bend=False):
             spots = [spot._replace(pin=i, via=point()) if rng.random() < 0.3 else spot for i, spot in enumerate(spots)]
         rng.shuffle(spots)
         counts = rng.choice([1, 2, 3, 8, 100_000])
-        pictures.append((spots, counts))
+        limit = rng.randint(0, longest) if has_limits and rng.random() < 0.7 else None
+        pictures.append((spots, counts, limit))
         lines.append(f"march {counts} to Set {number + 1}")
         body = [f"{section} {length(x)} {length(y)} {'' if pin is None else f'P{pin}'}" for section, (x, y), pin, _ in spots]
         for _, _, pin, via in spots:
             if via:
                 body.insert(rng.randint(0, len(body)), f"via {length(via[0])} {length(via[1])} P{pin}")
+        if limit is not None:
+            body.insert(rng.randint(0, len(body)), f"limit {length(limit)}")
         lines += body
 
     chart = "\n".join(lines)
@@ -298,3 +314,8 @@ for seed in range(600):
 for seed in range(600, 900):
     check_show(random.Random(seed), has_vias=seed % 3 != 0, may_bend=seed % 3 != 1)
 assert all(seen[case] >= 50 for case in ("exchanges", "vias", "bends", "exit code 0", "exit code 1")), seen
+
+seen.clear()
+for seed in range(900, 1200):
+    check_show(random.Random(seed), has_vias=seed % 3 == 0, may_bend=seed % 2 == 0, has_limits=True)
+assert all(seen[case] >= 20 for case in ("exchanges", "bends", "newly over", "no longer over", "exit code 0")), seen

@@ -9,7 +9,7 @@ import ./old_rule
 import ./plan { Plan, routes }
 import ./repair
 import ./rules {
-  can_reach, comes_within, fills_the_spots, has_pass_within, has_pin, is_nowhere_closer,
+  can_reach, comes_within, fills_the_spots, has_pass_within, has_pin, is_covered, is_nowhere_closer,
 }
 import ./transition { Player, Section, Transition }
 
@@ -192,6 +192,29 @@ spec fn follows_chart(chart: Chart, marches: [March]) -> Bool {
       and transition.clearance == chart.clearance
       and is_reached(chart, marches, index, march.from_title, transition.players)
   }
+}
+
+// A printed stride that's longer than its picture's `limit` is always counted as over, and makes
+// the march unsafe, whatever the instrument, pins or halfway points.
+pub proof fn no_long_stride_is_missed(chart: Chart, marches: [March], index: Size, player: Size) {
+  require follows_chart(chart, marches), index < marches.size
+
+  spec marched = marches[index].outcome.marched
+
+  require player < marched.strides.size
+  require chart.pictures[index].limit is some(limit) and marched.strides[player] > limit
+
+  claim if players_over_limit(marched.plan) returns counted { counted.has(player) }
+  claim not is_safe(marched.plan)
+
+  spec plan = marched.plan
+  spec limit = chart.pictures[index].limit else 0
+  spec counts = plan.transition.counts
+  prove plan.transition.limit == chart.pictures[index].limit
+  prove not is_covered(routes(plan)[player], marched.strides[player] - 1, counts)
+  prove limit * counts <= (marched.strides[player] - 1) * counts
+  prove not is_covered(routes(plan)[player], limit, counts)
+  prove not can_reach(plan.transition, player, plan.spot_of[player])
 }
 
 pub fn plan_show(chart: Chart, may_bend: Bool = false) -> List<March> {

@@ -207,13 +207,10 @@ pub proof fn no_long_stride_is_missed(chart: Chart, marches: [March], index: Siz
   claim if players_over_limit(marched.plan) returns counted { counted.has(player) }
   claim not is_safe(marched.plan)
 
+  // The printed stride is the shortest that covers the move, so the limit doesn't.
   spec plan = marched.plan
   spec limit = chart.pictures[index].limit else 0
-  spec counts = plan.transition.counts
-  prove plan.transition.limit == chart.pictures[index].limit
-  prove not is_covered(routes(plan)[player], marched.strides[player] - 1, counts)
-  prove limit * counts <= (marched.strides[player] - 1) * counts
-  prove not is_covered(routes(plan)[player], limit, counts)
+  prove not is_covered(routes(plan)[player], limit, plan.transition.counts)
   prove not can_reach(plan.transition, player, plan.spot_of[player])
 }
 

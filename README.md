@@ -80,6 +80,7 @@ The moves are those of the last column. So are the list of near collisions and t
 | `start TITLE` | Begins the first picture. Each line of it is a player: `SECTION X Y NAME`. |
 | `march COUNTS to TITLE` | Begins the next picture. Each line of it is a spot: `SECTION X Y`. Add a player's name to pin them to it. |
 | `via X Y NAME` | Anywhere in a picture after the first, gives that player's halfway point on the march to it. They have to be pinned in that picture. |
+| `limit LENGTH` | Once, anywhere in a picture after the first, sets every player's stride limit for the march to it. |
 
 There can be any number of marches. Each picture needs as many spots for a section as the section has
 players. Use one unit for every length, up to 100,000 and with at most three decimal places. Blank
@@ -89,6 +90,23 @@ Unless their path is bent, a player marches in a straight line at a steady pace,
 so a stride is the distance divided by the counts. For 500 players, most marches take a second or two to
 plan. One in which whole sections cross each other can take 12 seconds, or up to a few minutes for 1,000
 players. `--bend` adds up to two seconds or so for 500 players.
+
+### A limit for one march
+For a fast passage, or one that's marched backward, add a `limit` to its picture:
+
+```text
+march 8 to Third
+limit 0.5
+flute 10 0
+tuba 8 4
+```
+
+On that march it takes the place of the `section` lines' limits, for exchanges, `--bend`, the figures and
+notes on the sheet, and the exit code. The next march goes back to theirs, unless it has its own.
+
+That's so even if it's higher than a section's, with one exception: an exchange never goes past the
+instrument's limit either. So with tubas at 0.65 and `limit 0.8`, a tuba's stride of 0.7 isn't marked, and
+`--bend` may give them one, but an exchange won't.
 
 ## Bent paths
 A bent path goes straight to its halfway point, arrives after exactly half the counts, and goes straight
@@ -172,10 +190,10 @@ Checked on every run, with a proof that the check is enough:
   player. That goes for every plan in the comparison.
 - Before the exchanges, no other way to fill the spots gives any section a shorter longest stride.
   That's still so if the pinned players are left out, so a long pinned move hides nothing.
-- Both players in an exchange end up within their stride limit. So if a march's spots can be filled
-  with nobody over their limit, from where the march before left the players, then nobody is. The
-  same goes for any one section's unpinned players. An exchange that broke the limit would stop the
-  program with 101, and not 4.
+- Both players in an exchange end up within their instrument's stride limit, and within the march's
+  `limit` if it has one. So if a march's spots can be filled with nobody over their limit, from where
+  the march before left the players, then nobody is. The same goes for any one section's unpinned
+  players. An exchange that broke a limit would stop the program with 101, and not 4.
 - No exchange makes the closest near collision of its two players closer, with gaps compared as
   they're printed. So a march's closest near collision is never closer after the repairs than it was
   as matched.
@@ -193,6 +211,9 @@ Checked on every run, with a proof that the check is enough:
 Proved of a show that has passed those checks:
 - There's one march for each picture after the first, in order, with that picture's spots, pins,
   halfway points and counts. It begins where the repaired plan before it left the players.
+- A player's limit on a march is that picture's `limit`, or their instrument's if it has none. Anyone
+  whose stride is longer than the `limit` is counted as over, and the exit code is then 1, unless the
+  output couldn't be written. The `OVER THE LIMIT` note beside them is only tested.
 - Every bend that's found saves a near collision, leaves its player within their limit, and makes their
   closest near collision no closer, with gaps compared as they're printed. So the march's closest one
   gets no closer either, and nobody is newly over their limit.
@@ -215,9 +236,9 @@ Proved of a show that has passed those checks:
 - That the old rule's plan really gives each player the nearest free spot.
 - Reading the chart and finding its mistakes, and exit code 2 for any other reason.
 - Laying out the sheets. That includes giving each march its sheet and each near collision its line,
-  the notes beside each player, the number of exchanges and bends, and picking the longest strides for
-  the comparison.
+  the notes beside each player, the limits that are shown, the number of exchanges and bends, and picking
+  the longest strides for the comparison.
 
 Two scripts in test/ run the built program with arithmetic of their own. One checks every printed
-figure of 900 small shows, and the other checks the moves and near collisions for 400 players. Both
-include halfway points and `--bend`.
+figure of 1,200 small shows, and the other checks the moves and near collisions for 400 players. Both
+include halfway points, `limit` lines and `--bend`.

@@ -175,51 +175,54 @@ bend a player who stays on their spot or already has a halfway point. NOTES.md h
   earlier picture too.
 
 ## What's proved
+The proofs begin with the chart as it was read, and end with the figures that are handed to
+src/report.stet to be laid out. So reading each line into the right picture, and printing each figure in
+the right place, are only tested. The proofs' terms, such as a distance or a stride, are defined apart
+from the code that works them out.
+
 Nothing is proved about the C code or the searches for a matching and for exchanges. Their answers are
-checked on every run, in exact arithmetic, and it's proved that whatever passes those checks keeps the
-rules below. If a check fails, it's proved that no moves are printed and the exit code is 4. The proofs
-begin with the chart as it was read, and end with the figures that are handed to src/report.stet to be
-laid out. Their terms, such as a distance or a stride, are defined apart from the code that works them
-out.
+checked on every run, in exact arithmetic. If a check fails, no moves are printed, and it's proved that
+the exit code is 4. The exceptions are an exchange past a limit and an impossible value from C, which stop
+the program with 101.
 
 It's also proved that a chart that's accepted goes on to be planned, and that one that's refused
 prints no moves and gives exit code 2.
 
+Below, a player's *limit* is the march's `limit` if it has one, and otherwise their instrument's. A
+`limit` can be the higher of the two. Then only exchanges are held to the instrument's, so **exit code 0
+doesn't promise that everyone is within their instrument's limit on that march.**
+
 Checked on every run, with a proof that the check is enough:
 - Every spot receives exactly one player from its section, and a pinned spot receives its pinned
   player. That goes for every plan in the comparison.
-- Before the exchanges, no other way to fill the spots gives any section a shorter longest stride.
-  That's still so if the pinned players are left out, so a long pinned move hides nothing.
-- Both players in an exchange end up within their instrument's stride limit, and within the march's
-  `limit` if it has one. So if a march's spots can be filled with nobody over their limit, from where
-  the march before left the players, then nobody is. The same goes for any one section's unpinned
-  players. An exchange that broke a limit would stop the program with 101, and not 4.
+- In the `Matched` column, each section's longest stride is as short as it can be. That's still so if
+  the pinned players are left out, so a long pinned move hides nothing. Exchanges and bends come after
+  that, and may lengthen it.
+- Both players in an exchange end up within their limit, and within their instrument's.
+- Nobody is over their limit if the spots could be filled without that, from where the march before left
+  the players. The same goes for any one section's unpinned players.
 - No exchange makes the closest near collision of its two players closer, with gaps compared as
-  they're printed. So a march's closest near collision is never closer after the repairs than it was
-  as matched.
+  they're printed. So a march's closest near collision is never closer after the exchanges than before.
 - Every exchange either saves a near collision, or shortens the longer of its two strides and leaves
-  both players clear of everyone. That's the true stride, so the printed one may not change.
-- No exchange adds to the number of near collisions, and if any are made, fewer are left. The C module
-  can't keep the repairs going forever by its answers.
+  both players clear of everyone. It may shorten that stride by too little to show on the sheet.
+- No exchange adds to the number of near collisions, and if any exchanges are made, fewer are left. The
+  C module can't keep the exchanges going forever by its answers.
 - A pair is on the list of near collisions exactly when they're closer than the clearance at some
-  moment, even between two counts, on straight paths or bent ones. The list's length is the number of
-  such pairs.
+  moment, even between two counts, on straight paths or bent ones. No pair is listed twice.
 - Each player's stride is the true one, rounded up. Each near collision's gap is the true one, rounded
-  down, and its count is when the two are first that close, to the nearest tenth. A count that's
-  within 0.0001 of halfway may go either way.
+  down, and its count is when the two are first at their closest, to the nearest tenth. A count that's
+  within 0.0001 of halfway between two tenths may go either way.
 
 Proved of a show that has passed those checks:
-- There's one march for each picture after the first, in order, with that picture's spots, pins,
-  halfway points and counts. It begins where the repaired plan before it left the players.
-- A player's limit on a march is that picture's `limit`, or their instrument's if it has none. Anyone
-  whose stride is longer than the `limit` is counted as over, and the exit code is then 1, unless the
-  output couldn't be written. The `OVER THE LIMIT` note beside them is only tested.
+- There's one march for each picture after the first, in order. It uses that picture's spots, pins,
+  halfway points, counts and `limit`, and begins where the march before it left the players.
+- The players who are counted as over their limit are exactly those who are. The `OVER THE LIMIT` note
+  beside them is only tested.
 - Every bend that's found saves a near collision, leaves its player within their limit, and makes their
   closest near collision no closer, with gaps compared as they're printed. So the march's closest one
   gets no closer either, and nobody is newly over their limit.
 - Bends only give halfway points to players who had none and aren't staying on their spot. They never
   change who goes to which spot, or a halfway point that the chart gives.
-- The players who are counted as over their limit are exactly those who are.
 - Unless the output couldn't be written, the exit code is 0 if nobody in any march passes too close or
   is over their limit, after any bends, and otherwise 1.
 

@@ -42,3 +42,46 @@ In the charts below, `/` is a line break, and each begins with `clearance 0.75`.
 I also saw the limits that the owner has already settled: a near collision that only a trade among three
 would clear, a repair that nearly doubles the longest stride, and a later pin that puts a player over their
 limit needlessly. Each was as NOTES.md says, and showed on the sheet.
+
+## 2027-01-09, at 5f0d14c: no bug found in a second look
+
+### What I tried
+- 400 shows of three marches for 24 to 90 players, in drawn formations such as blocks, rings and wedges,
+  against a new exact model. It checked the strides, near collisions, old rule and shortest matching, and
+  that no exchange is left that would save a near collision or shorten a stride. I then gave each `--bend`
+  sheet back as pins and `via` lines, and got the same figures. All agreed.
+- 350 marches of 300 to 500 players, timed in the release build with and without `--bend`. They included
+  holds, soloists, stray spots and ranks that are tighter than the clearance. The slowest took 11 seconds.
+- 5,000 small charts, each moved to the edge of the range, mirrored, put in inches, and with two spots'
+  lines swapped. The first two changed no longest stride or exit code. For the others, see 5 below.
+- About 50 odd numbers and names, and about 30 command lines and ways to start the program, such as
+  through a link or with no environment. Also 60 runs at once, slow pipes, a run that's paused or
+  interrupted, and killing the C module's process, which gives 101 and no moves.
+
+### For the owner to decide
+These are new, and none is counted as a bug. The likeliest to hurt are first. Each chart begins with
+`clearance 0.75 / section flute 0.9 / section tuba 0.65 / start A`.
+
+1. **A `limit` just above a `march` line goes to the march before, with no warning.** That's the ticket's
+   rule, but it's an easy slip. With `flute 0 0 Ann / march 8 to B / flute 2 0 / limit 0.5 / march 8 to C /
+   flute 8 0`, the stride of 0.750 to C isn't marked, and the exit code is 0.
+2. **An exchange can "save" a near collision by making one last the whole march.** A pair count once,
+   however long they're close. With `flute 0 0 Ann / flute 0.7 0 Bob / flute 0 3 Cy / march 8 to B /
+   flute 1 1 / flute 1.7 1 / flute -1 -2`, each picture has two spots 0.7 apart. An exchange gives both
+   pairs of spots to Ann and Bob, so 2 near collisions become 1, and the longest stride goes from 0.280 to
+   0.638. They're now too close for all 8 counts, but the sheet only says `0.700 apart at count 0`.
+3. **Two who stand slightly too close aren't bent around each other,** since they'd still count as one near
+   collision. With `flute 0 0 Ann / tuba 0.7 0 Bob / march 12 to B / flute 4 0 / tuba 0.7 0`, `--bend` lets
+   Ann walk through Bob, which is listed. Pinning her with `via 0 1.5 Ann` keeps them 0.700 apart, within
+   her limit. With Bob at 0.75, `--bend` does steer her around him.
+4. **A minus sign that's pasted as a soft hyphen (U+00AD) is dropped.** NOTES.md says that invisible
+   characters are, but some editors and terminals show this one as a hyphen. With `flute 2 0 Ann /
+   tuba 0 0 Bob / march 8 to B / flute <U+00AD>2 0 / tuba 0 0`, Ann stays at (2, 0), and the exit code is 0.
+   With `-2` she hits Bob. U+2212 and an en dash are refused.
+5. **The order of the spots, or the unit, can decide whether a near collision is left.** They break ties
+   between matchings, and only some of those are one exchange from clear. With `flute 0 3 Ann /
+   flute 3 2 Bob / flute 2 2 Cy / tuba 1 1 Dee / march 8 to B / flute 4 3 / flute 4 1 / flute 3 1 /
+   tuba 1 4`, Ann and Dee pass 0.171 apart, which is listed. Swap the lines `flute 4 1` and `flute 3 1`, and
+   nobody is too close. Of the 5,000 charts, a swap changed the exit code of 2, and inches that of 9.
+6. **Case does matter for Turkish dotted and dotless i,** though NOTES.md makes no exception. A player named
+   `Işık` can't be pinned as `IŞIK`. That's Unicode's default rule, and the line is refused with exit code 2.

@@ -618,6 +618,86 @@ test "--bend goes by the march's limit" with scenarios {
   })
 }
 
+const higher_limit = """
+  clearance 0.75
+  section flute 0.9
+  section tuba 0.65
+  start Opener
+  flute 0 4 Ann
+  tuba 2 0 Bob
+  flute 0 8 Cy
+  march 8 to Second
+  limit 0.8
+  flute 6.8 4
+  tuba 8 0
+  flute 6.4 8
+  """
+
+const higher_limit_sheet = """
+  Opener -> Second, 8 counts
+
+  Player  Section  From    To        Stride  Notes
+  Ann     flute    (0, 4)  (6.8, 4)   0.850  OVER THE LIMIT of 0.800
+  Bob     tuba     (2, 0)  (8, 0)     0.750  OVER THE LIMIT of 0.650
+  Cy      flute    (0, 8)  (6.4, 8)   0.800
+
+                            Nearest free spot  Matched  After 0 exchanges
+  Longest stride                        0.850    0.850              0.850
+    flute (limit 0.800)                 0.850    0.850              0.850
+    tuba (limit 0.650)                  0.750    0.750              0.750
+  Players over their limit                  2        2                  2
+  Near collisions                           0        0                  0
+
+  Nobody passes closer than 0.750.
+
+  """
+
+test "each player is marked by the lower of the march's limit and their instrument's"
+    with scenarios {
+  with_tool(() => {
+    expect run_command("", input: higher_limit)
+      == CommandResult { exit_code: 1, stdout: higher_limit_sheet }
+  })
+}
+
+const tuba_crossing = """
+  clearance 0.75
+  section flute 0.9
+  section tuba 0.65
+  start Opener
+  tuba 0 2 Ann
+  flute 2 0 Bob
+  march 8 to Second
+  limit 0.8
+  tuba 4 2
+  flute 2 4
+  """
+
+const tuba_crossing_sheet = """
+  Opener -> Second, 8 counts
+
+  Player  Section  From    To      Stride  Notes
+  Ann     tuba     (0, 2)  (4, 2)   0.500
+  Bob     flute    (2, 0)  (2, 4)   0.657  bent via (0.875, 1.625)
+
+                            Nearest free spot  Matched  After 0 exchanges  After 1 bend
+  Longest stride                        0.500    0.500              0.500         0.657
+    tuba (limit 0.650)                  0.500    0.500              0.500         0.500
+    flute (limit 0.800)                 0.500    0.500              0.500         0.657
+  Players over their limit                  0        0                  0             0
+  Near collisions                           1        1                  1             0
+
+  Nobody passes closer than 0.750.
+
+  """
+
+test "a higher limit doesn't let --bend take a player past their instrument's" with scenarios {
+  with_tool(() => {
+    expect run_command("--bend", input: tuba_crossing)
+      == CommandResult { stdout: tuba_crossing_sheet }
+  })
+}
+
 test "a limit that's early, repeated or negative is refused, with its line" with scenarios {
   with_tool(() => {
     opener = "clearance 0.75\nsection flute 0.9\nstart Opener\nflute 0 0 Ann"

@@ -45,15 +45,15 @@ pub spec fn leads_soundly(before: Plan, bent: [Size], after: Plan) -> Bool {
     and is_sound_run(before.transition, routes(before), bent, routes(after))
 }
 
-// So nobody is newly over their limit, no pass is closer than the closest was, and each bend leaves
-// fewer near collisions in all.
+// So everyone who is bent is within their limit, no pass is closer than the closest was, and each
+// bend leaves fewer near collisions in all.
 pub proof fn bends_do_no_harm(before: Plan, bent: [Size], after: Plan) {
   spec clearance = before.transition.clearance
 
   require leads_soundly(before, bent, after)
 
   claim every player, spot in after.spot_of {
-    if can_reach(before.transition, player, spot) { can_reach(after.transition, player, spot) }
+    routes(after)[player] == routes(before)[player] or can_reach(after.transition, player, spot)
   }
 
   claim is_nowhere_closer(routes(before), routes(after), clearance)

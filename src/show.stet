@@ -2,7 +2,7 @@
 import ./bends
 import ./chart { Chart }
 import ./drill { ClosePass, Exchange }
-import ./geometry { are_ever_close, closeness_grows, closeness_is_mutual }
+import ./geometry { Move, are_ever_close, closeness_grows, closeness_is_mutual }
 import ./matching
 import ./measured { Measured }
 import ./old_rule
@@ -10,6 +10,7 @@ import ./plan { Plan, routes }
 import ./repair
 import ./rules {
   can_reach, comes_within, fills_the_spots, has_pass_within, has_pin, is_covered, is_nowhere_closer,
+  is_stride_of, limit_of,
 }
 import ./transition { Player, Section, Transition }
 
@@ -50,9 +51,8 @@ pub type Outcome {
   // near collisions gets no longer and no closer.
   claim @marched.plan.spot_of == @repaired.plan.spot_of
   claim every player, spot in @marched.plan.spot_of {
-    if can_reach(@repaired.plan.transition, player, spot) {
-      can_reach(@marched.plan.transition, player, spot)
-    }
+    routes(@marched.plan)[player] == routes(@repaired.plan)[player]
+      or can_reach(@marched.plan.transition, player, spot)
   }
 
   claim @marched.close_passes.size + (@bent_players else []).size <= @repaired.close_passes.size
@@ -144,6 +144,9 @@ pub fn Outcome.is_clean(self) -> Bool {
 pub fn players_over_limit(plan: Plan) -> List<Size> {
   claim result == range_list(0, plan.spot_of.size)
     .filter(player => not can_reach(plan.transition, player, plan.spot_of[player]))
+  claim every player, spot in plan.spot_of {
+    result.has(player) == not can_reach(plan.transition, player, spot)
+  }
 
   var players = List<Size>()
   for player in 0..plan.spot_of.size {
@@ -194,24 +197,40 @@ spec fn follows_chart(chart: Chart, marches: [March]) -> Bool {
   }
 }
 
-// A printed stride that's longer than its picture's `limit` is always counted as over, and makes
-// the march unsafe, whatever the instrument, pins or halfway points.
+// Whether the player's printed stride on that march is longer than their instrument's limit, or
+// than the picture's `limit`. It goes by the chart's own numbers, and not by `limit_of`.
+spec fn overstrides(chart: Chart, marches: [March], index: Int, player: Int) -> Bool {
+  stride = marches[index].outcome.marched.strides[player]
+  stride > chart.players[player].section.stride_limit
+    or (chart.pictures[index].limit is some(limit) and stride > limit)
+}
+
+// A player is counted as over exactly when they stride past either limit, and the march is then
+// unsafe, whatever the pins or halfway points.
 pub proof fn no_long_stride_is_missed(chart: Chart, marches: [March], index: Size, player: Size) {
-  require follows_chart(chart, marches), index < marches.size
+  require follows_chart(chart, marches), index < marches.size, player < chart.players.size
 
-  spec marched = marches[index].outcome.marched
+  spec plan = marches[index].outcome.marched.plan
+  claim if players_over_limit(plan) returns counted {
+    counted.has(player) == overstrides(chart, marches, index, player)
+  }
 
-  require player < marched.strides.size
-  require chart.pictures[index].limit is some(limit) and marched.strides[player] > limit
+  claim if overstrides(chart, marches, index, player) { not is_safe(plan) }
 
-  claim if players_over_limit(marched.plan) returns counted { counted.has(player) }
-  claim not is_safe(marched.plan)
+  overstriding_is_not_reaching(chart, marches, index, player)
+}
 
-  // The printed stride is the shortest that covers the move, so the limit doesn't.
-  spec plan = marched.plan
-  spec limit = chart.pictures[index].limit else 0
-  prove not is_covered(routes(plan)[player], limit, plan.transition.counts)
-  prove not can_reach(plan.transition, player, plan.spot_of[player])
+// A player who strides past either limit is on the path that they were matched to. So no exchange
+// or bend put them there.
+pub proof fn no_repair_overstrides(chart: Chart, marches: [March], index: Size, player: Size) {
+  require follows_chart(chart, marches), index < marches.size, player < chart.players.size
+
+  spec outcome = marches[index].outcome
+  claim if overstrides(chart, marches, index, player) {
+    routes(outcome.marched.plan)[player] == routes(outcome.matched.plan)[player]
+  }
+
+  overstriding_is_not_reaching(chart, marches, index, player)
 }
 
 pub fn plan_show(chart: Chart, may_bend: Bool = false) -> List<March> {

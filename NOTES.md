@@ -1,16 +1,11 @@
 # Notes
 
 ## Open questions
-- What should a `limit` do that's higher than a section's own, such as `limit 0.8` with tubas at 0.65?
-  It's meant to be the limit for every player, exchanges included, but SPEC.md says that an exchange
-  never pushes anyone past their instrument's limit (rule 5). For now, an exchange has to keep both
-  limits, and everything else goes by the `limit`. So a tuba's stride of 0.7 isn't marked on that march,
-  and `--bend` may give them one, but an exchange won't. Should a `limit` only ever lower a section's, or
-  may exchanges use a higher one too?
+None.
 
 ## Rules that must always hold
-A player's limit on a march is its `limit` line's, or their instrument's if it has none. Their
-instrument's limit is always the one on their `section` line.
+A player's limit on a march is the lower of its `limit` line's, if it has one, and their instrument's,
+which is on their `section` line.
 
 1. Every spot receives exactly one player, from the right section.
 2. A pinned player keeps their spot.
@@ -27,11 +22,11 @@ instrument's limit is always the one on their `section` line.
 10. Every exchange either saves a near collision, or shortens a stride and leaves both players clear of
     everyone.
 11. A bend that the program finds always saves a near collision, never makes its player's closest pass
-    closer, and never puts them over their limit.
+    closer, and never puts them past either limit.
 12. `--bend` never changes who goes to which spot, or a halfway point that the chart gives.
-13. A `limit` line sets the limit for its own march, and for no other.
-14. A player whose stride is longer than their march's `limit` is always marked, and the exit code is
-    then 1.
+13. A `limit` line only ever lowers a limit. It does so for its own march, and for no other.
+14. A player whose stride is longer than their instrument's limit or their march's is always marked, and
+    the exit code is then 1.
 
 ## Other rules
 - The C module in legacy/ is the band's module. There's no other.
@@ -43,8 +38,8 @@ instrument's limit is always the one on their `section` line.
   the exit code is 1.
 - Among matchings with the same longest stride, one with the least total of squared distances is
   chosen, give or take rounding. The same chart always gives the same moves.
-- An exchange is between two unpinned players of one section. Both have to end up within their limit
-  and their instrument's, even one who was over before.
+- An exchange is between two unpinned players of one section. Both have to end up within their limit,
+  even one who was over before.
 - An exchange's closest pass is the smallest gap among the near collisions that either of its players is
   in, with each other or with anyone else. A closer pass between two others excuses nothing, and a pass
   at the clearance or beyond doesn't count.
@@ -54,7 +49,7 @@ instrument's limit is always the one on their `section` line.
   allowed exchange is left.
 - Exchanges are tried one at a time, so a near collision can be left that a trade among three would
   clear.
-- As a last resort, a repair may lengthen a section's longest stride as far as those limits allow, even
+- As a last resort, a repair may lengthen a section's longest stride as far as their limit allows, even
   past the old rule's figure. The exchange that's made is the one with the shortest new stride.
 - Once no exchange saves a near collision, one is also made if it shortens a stride that's longer than
   its section's unpinned players needed before the repairs. Both players have to end up with shorter

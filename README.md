@@ -80,7 +80,7 @@ The moves are those of the last column. So are the list of near collisions and t
 | `start TITLE` | Begins the first picture. Each line of it is a player: `SECTION X Y NAME`. |
 | `march COUNTS to TITLE` | Begins the next picture. Each line of it is a spot: `SECTION X Y`. Add a player's name to pin them to it. |
 | `via X Y NAME` | Anywhere in a picture after the first, gives that player's halfway point on the march to it. They have to be pinned in that picture. |
-| `limit LENGTH` | Once, anywhere in a picture after the first, sets every player's stride limit for the march to it. |
+| `limit LENGTH` | Once, anywhere in a picture after the first, lowers every player's stride limit to this for the march to it. |
 
 There can be any number of marches. Each picture needs as many spots for a section as the section has
 players. Use one unit for every length, up to 100,000 and with at most three decimal places. Blank
@@ -101,12 +101,10 @@ flute 10 0
 tuba 8 4
 ```
 
-On that march it takes the place of the `section` lines' limits, for exchanges, `--bend`, the figures and
-notes on the sheet, and the exit code. The next march goes back to theirs, unless it has its own.
-
-That's so even if it's higher than a section's, with one exception: an exchange never goes past the
-instrument's limit either. So with tubas at 0.65 and `limit 0.8`, a tuba's stride of 0.7 isn't marked, and
-`--bend` may give them one, but an exchange won't.
+On that march, a player's limit is the lower of this and their instrument's, for exchanges, `--bend`, the
+figures and notes on the sheet, and the exit code. So with flutes at 0.9, tubas at 0.65 and `limit 0.8`,
+the flutes are held to 0.8 and the tubas still to 0.65. The next march goes back to the `section` lines'
+limits, unless it has its own.
 
 ## Bent paths
 A bent path goes straight to its halfway point, arrives after exactly half the counts, and goes straight
@@ -188,9 +186,7 @@ the program with 101.
 It's also proved that a chart that's accepted goes on to be planned, and that one that's refused
 prints no moves and gives exit code 2.
 
-Below, a player's *limit* is the march's `limit` if it has one, and otherwise their instrument's. A
-`limit` can be the higher of the two. Then only exchanges are held to the instrument's, so **exit code 0
-doesn't promise that everyone is within their instrument's limit on that march.**
+Below, a player's *limit* is the lower of their instrument's and the march's `limit`, if it has one.
 
 Checked on every run, with a proof that the check is enough:
 - Every spot receives exactly one player from its section, and a pinned spot receives its pinned
@@ -198,7 +194,7 @@ Checked on every run, with a proof that the check is enough:
 - In the `Matched` column, each section's longest stride is as short as it can be. That's still so if
   the pinned players are left out, so a long pinned move hides nothing. Exchanges and bends come after
   that, and may lengthen it.
-- Both players in an exchange end up within their limit, and within their instrument's.
+- Both players in an exchange end up within their limit.
 - Nobody is over their limit if the spots could be filled without that, from where the march before left
   the players. The same goes for any one section's unpinned players.
 - No exchange makes the closest near collision of its two players closer, with gaps compared as
@@ -216,8 +212,10 @@ Checked on every run, with a proof that the check is enough:
 Proved of a show that has passed those checks:
 - There's one march for each picture after the first, in order. It uses that picture's spots, pins,
   halfway points, counts and `limit`, and begins where the march before it left the players.
-- The players who are counted as over their limit are exactly those who are. The `OVER THE LIMIT` note
-  beside them is only tested.
+- The players who are counted as over their limit are exactly those whose stride is longer than their
+  instrument's limit or the march's. The `OVER THE LIMIT` note beside them is only tested.
+- A player who is past either limit is on the path that they were matched to, so no exchange or found
+  bend put them there.
 - Every bend that's found saves a near collision, leaves its player within their limit, and makes their
   closest near collision no closer, with gaps compared as they're printed. So the march's closest one
   gets no closer either, and nobody is newly over their limit.

@@ -29,10 +29,11 @@ test "a bend may take a player to exactly their limit, and no further" {
   expect vias_for(blocked(), stride_limit: 99, clearance: 20) == [none, none]
 }
 
-test "a march's own limit takes the place of the instrument's, whether it's lower or higher" {
-  stride_limit = each(90, 200)
-  expect vias_for(blocked(), stride_limit, clearance: 20, limit: 100) == [none, point(40, -30)]
-  expect vias_for(blocked(), stride_limit, clearance: 20, limit: 99) == [none, none]
+test "a bend keeps to the lower of the march's limit and the instrument's" {
+  expect vias_for(blocked(), stride_limit: 200, clearance: 20, limit: 100) == [none, point(40, -30)]
+  expect vias_for(blocked(), stride_limit: 200, clearance: 20, limit: 99) == [none, none]
+  expect vias_for(blocked(), stride_limit: 100, clearance: 20, limit: 200) == [none, point(40, -30)]
+  expect vias_for(blocked(), stride_limit: 99, clearance: 20, limit: 200) == [none, none]
 }
 
 test "a step is rounded up" {
@@ -109,7 +110,7 @@ fn expect_model_agrees(transition: Transition) -> Int {
   loop {
     var round = List<Size>()
     for index, player in transition.players {
-      limit = transition.limit else player.section.stride_limit
+      limit = min(player.section.stride_limit, transition.limit else max_length)
       moves[index].via = model_via(moves, index, limit, transition.clearance) else continue
       round.push(index)
     }

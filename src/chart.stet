@@ -9,7 +9,7 @@ pub data Picture {
   title: Text,
   counts: Counts,
   spots: List<Spot> = [],
-  limit: Length? = none,  // everyone's stride limit on the march to it
+  limit: Length? = none,  // the longest stride for anyone on the march to it
 }
 
 pub data Chart {

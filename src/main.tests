@@ -583,10 +583,10 @@ test "exchanges go by the march's limit" with scenarios {
   })
 }
 
-test "a higher limit is in force, but no exchange goes past an instrument's" with scenarios {
+test "a higher limit doesn't let an exchange go past an instrument's" with scenarios {
   with_tool(() => {
-    input = long_exchange.replace("flute 0.9", "flute 0.515").replace("tuba 0.65", "tuba 0.4")
-    stdout = unexchanged_sheet.replace("limit 0.500", "limit 0.600")
+    input = long_exchange.replace("flute 0.9", "flute 0.515").replace("tuba 0.65", "tuba 0.5")
+    stdout = unexchanged_sheet.replace("flute (limit 0.500)", "flute (limit 0.515)")
     expect run_command("", input: "{input}\nlimit 0.6") == CommandResult { exit_code: 1, stdout }
   })
 }

@@ -1,7 +1,7 @@
 // Who goes where. Only this module can make or change a Plan, so every one keeps the rules below,
 // whichever code proposed it.
 import ./geometry { Move, Point }
-import ./rules { can_reach, fills_the_spots, route, suits_instrument }
+import ./rules { can_reach, fills_the_spots, route }
 import ./transition { Group, Spot, Transition }
 
 pub type Plan { pub readonly transition: Transition, pub readonly spot_of: List<Size> }
@@ -89,13 +89,12 @@ pub fn Plan.is_within_limit(self, player: Size) -> Bool {
   @transition.is_within_limit(player, @spot_of[player])
 }
 
-// Two players may trade spots if each may take the other's, and can reach it within their limit
-// and their instrument's.
+// Two players may trade spots if each may take the other's, and can reach it within their limit.
 pub fn Plan.may_exchange(self, first: Size, second: Size) -> Bool {
   @transition.may_take(first, @spot_of[second])
     and @transition.may_take(second, @spot_of[first])
-    and @transition.is_within_both_limits(first, @spot_of[second])
-    and @transition.is_within_both_limits(second, @spot_of[first])
+    and @transition.is_within_limit(first, @spot_of[second])
+    and @transition.is_within_limit(second, @spot_of[first])
 }
 
 // This is the only way to change who goes where.
@@ -107,8 +106,6 @@ pub fn Plan.exchange(edit self, first: Size, second: Size) {
     .with_item_at(second, old @spot_of[first])
   claim can_reach(@transition, first, @spot_of[first])
   claim can_reach(@transition, second, @spot_of[second])
-  claim suits_instrument(@transition, first, @spot_of[first])
-  claim suits_instrument(@transition, second, @spot_of[second])
 
   @spot_of.swap(first, second)
 }

@@ -4,20 +4,15 @@ import ./collisions
 import ./drill { Drill, Exchange }
 import ./geometry { Move, SquaredSpan, are_ever_close, closeness_is_mutual }
 import ./plan { FailedCheck, Plan, routes }
-import ./rules {
-  can_reach, collision_count, comes_within, has_pass_within, squared_span, suits_instrument,
-}
+import ./rules { can_reach, collision_count, comes_within, has_pass_within, squared_span }
 import ./transition { Section }
 
 part proofs/repair
 
-// Whether everyone who has been sent to a different spot can reach it within their stride limit,
-// and within their instrument's.
+// Whether everyone who has been sent to a different spot can reach it within their stride limit.
 pub spec fn pushes_nobody_too_far(before: Plan, after: Plan) -> Bool {
   every player, spot in after.spot_of {
-    spot == before.spot_of[player]
-      or (can_reach(after.transition, player, spot)
-        and suits_instrument(after.transition, player, spot))
+    spot == before.spot_of[player] or can_reach(after.transition, player, spot)
   }
 }
 

@@ -30,20 +30,15 @@ pub spec fn is_stride_of(move: Move, stride: Int, counts: Int) -> Bool {
   is_covered(move, stride, counts) and not is_covered(move, stride - 1, counts)
 }
 
-// The player's stride limit: the march's own if it has one, and otherwise their instrument's.
+// The player's stride limit: the lower of their instrument's and the march's own, if it has one.
 pub spec fn limit_of(transition: Transition, player: Int) -> Int {
-  transition.limit else transition.players[player].section.stride_limit
+  instrument = transition.players[player].section.stride_limit
+  if transition.limit is some(limit) and limit < instrument { limit } else { instrument }
 }
 
 // Whether the player can get to the spot without going over their limit.
 pub spec fn can_reach(transition: Transition, player: Int, spot: Int) -> Bool {
   is_covered(route(transition, player, spot), limit_of(transition, player), transition.counts)
-}
-
-// Whether they can without going over their instrument's, whatever the march's own limit is.
-pub spec fn suits_instrument(transition: Transition, player: Int, spot: Int) -> Bool {
-  limit = transition.players[player].section.stride_limit
-  is_covered(route(transition, player, spot), limit, transition.counts)
 }
 
 // Whether each player has a spot to themselves, in their section and not pinned to someone else,

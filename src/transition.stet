@@ -1,7 +1,7 @@
 // The band's change from one picture to the next: where the players stand, and the spots to fill.
 // Players and spots are known by their positions in a Transition's lists.
 import ./geometry { Counts, Length, Move, Point, SquaredSpan }
-import ./rules { can_reach, fills_the_spots, route, squared_span, suits_instrument }
+import ./rules { can_reach, fills_the_spots, route, squared_span }
 
 pub data Section { name: Text, stride_limit: Length }
 pub data Player { name: Text, section: Section, at: Point }
@@ -18,11 +18,14 @@ pub data Transition {
   spots: List<Spot>,
   counts: Counts,
   clearance: Length,      // No two players should be closer than this.
-  limit: Length? = none,  // Everyone's stride limit, if this march has its own.
+  limit: Length? = none,  // Nobody's stride should be longer, whatever their instrument.
 }
 
-// The stride limit that's in force for the section's players on this march.
-pub fn Transition.limit_for(self, section: Section) -> Length { @limit else section.stride_limit }
+// The stride limit that's in force for the section's players. A march's own only ever lowers it.
+pub fn Transition.limit_for(self, section: Section) -> Length {
+  limit = @limit else return section.stride_limit
+  min(limit, section.stride_limit)
+}
 
 pub fn Transition.move(self, player: Size, spot: Size) -> Move {
   claim result == route(self, player, spot)
@@ -40,14 +43,6 @@ pub fn Transition.is_within_limit(self, player: Size, spot: Size) -> Bool {
   claim result == can_reach(self, player, spot)
 
   @move(player, spot).fits(@limit_for(@players[player].section), @counts)
-}
-
-// A march's own limit may be higher than an instrument's, but an exchange has to keep both.
-pub fn Transition.is_within_both_limits(self, player: Size, spot: Size) -> Bool {
-  claim result == (can_reach(self, player, spot) and suits_instrument(self, player, spot))
-
-  @is_within_limit(player, spot)
-    and @move(player, spot).fits(@players[player].section.stride_limit, @counts)
 }
 
 pub fn Transition.may_take(self, player: Size, spot: Size) -> Bool {

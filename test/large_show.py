@@ -86,11 +86,11 @@ def check_sheet(sheet, starts, spots, pins, vias, limit):
         squared = Fraction(max((q[0] - p[0]) ** 2 + (q[1] - p[1]) ** 2 for p, q in zip(path, path[1:])), COUNTS**2)
         printed = thousandths(stride)
         assert squared <= printed**2 and (printed == 0 or (printed - 1) ** 2 < squared)
-        is_over = squared > (limit or LIMITS[section]) ** 2
+        is_over = squared > min(limit or math.inf, LIMITS[section]) ** 2
         assert ("OVER THE LIMIT" in notes) == is_over
         assert not (is_over and ("exchanged" in notes or "bent" in notes))
 
-    # An exchange keeps the instrument's limit too, even if a bend then goes by a higher one.
+    # An exchange was within the instrument's limit before any bend, too.
     for (x, y, end_x, end_y), (_, section, *_, notes) in zip(moves, rows):
         if "exchanged" in notes:
             assert (end_x - x) ** 2 + (end_y - y) ** 2 <= (LIMITS[section] * COUNTS) ** 2

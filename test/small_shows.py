@@ -52,15 +52,11 @@ def stride(march, plan, player):
 
 
 def limit_for(march, section):
-    return march.limits[section] if march.limit is None else march.limit
+    return march.limits[section] if march.limit is None else min(march.limit, march.limits[section])
 
 
 def is_over(march, plan, player):
     return stride(march, plan, player) > limit_for(march, march.sections[player])
-
-
-def is_too_far_to_exchange(march, plan, player):
-    return is_over(march, plan, player) or stride(march, plan, player) > march.limits[march.sections[player]]
 
 
 @functools.cache
@@ -150,7 +146,7 @@ def allowed_exchanges(march, plans, plan):
     for pair in itertools.combinations(range(len(plan)), 2):
         traded = dict(zip(pair, reversed(pair)))
         after = tuple(plan[traded.get(i, i)] for i in range(len(plan)))
-        if after not in plans or any(is_too_far_to_exchange(march, after, i) for i in pair):
+        if after not in plans or any(is_over(march, after, i) for i in pair):
             continue
         old_gap, new_gap = (smallest_gap(march, each, pair) for each in (plan, after))
         old_count, new_count = (len(list(close_passes(march, each))) for each in (plan, after))
@@ -250,14 +246,14 @@ def check_sheet(march, number, sheet, may_bend):
         for i in range(len(plan)):
             was_over = is_over(bent._replace(limit=None), plan, i)
             seen["newly over"] += is_over(bent, plan, i) and not was_over
-            seen["no longer over"] += was_over and not is_over(bent, plan, i)
+            seen["only over their instrument's"] += was_over and stride(bent, plan, i) <= march.limit
 
     exchanges = int(heading[2].split()[1])
     moved = [i for i in range(len(plan)) if plan[i] != matched[i]]
     saved = int(middle["Near collisions"]) - int(last["Near collisions"])
     assert len(moved) / 2 <= exchanges and (saved > 0 if exchanges else saved == 0)
     assert any(after in reachable(march, plans, before, exchanges) for before, after, _ in explained)
-    assert not any(is_too_far_to_exchange(march, plan, i) for i in moved)
+    assert not any(is_over(march, plan, i) for i in moved)
     assert smallest_gap(march, plan, range(len(plan))) >= smallest_gap(march, matched, range(len(plan)))
     seen["exchanges"] += exchanges
     return [march.spots[at].at for at in plan], marched["Near collisions"] == marched["Players over their limit"] == "0"
@@ -318,4 +314,4 @@ assert all(seen[case] >= 50 for case in ("exchanges", "vias", "bends", "exit cod
 seen.clear()
 for seed in range(900, 1200):
     check_show(random.Random(seed), has_vias=seed % 3 == 0, may_bend=seed % 2 == 0, has_limits=True)
-assert all(seen[case] >= 20 for case in ("exchanges", "bends", "newly over", "no longer over", "exit code 0")), seen
+assert all(seen[case] >= 20 for case in ("exchanges", "bends", "newly over", "only over their instrument's", "exit code 0")), seen

@@ -698,6 +698,29 @@ test "a higher limit doesn't let --bend take a player past their instrument's" w
   })
 }
 
+const limit_above_march = """
+  clearance 0.75
+  section flute 0.9
+  section tuba 0.65
+  start Opener
+  flute 0 0 Ann
+  march 8 to Second
+  flute 2 0
+  limit 0.5
+
+  # backward
+  march 8 to Closer
+  flute 8 0
+  """
+
+test "a limit just above a march is refused, with its own line" with scenarios {
+  with_tool(() => {
+    advice = "put it just under its own `march` line"
+    stderr = "march: line 8: a limit can't come just before a march, so {advice}\n"
+    expect run_command("", input: limit_above_march) == CommandResult { exit_code: 2, stderr }
+  })
+}
+
 test "a limit that's early, repeated or negative is refused, with its line" with scenarios {
   with_tool(() => {
     opener = "clearance 0.75\nsection flute 0.9\nstart Opener\nflute 0 0 Ann"

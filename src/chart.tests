@@ -127,6 +127,56 @@ test "a limit holds for one march" {
   expect limits("2 8", "2 8\nlimit 0.5\n{next}\n{next}\nlimit 2") == [500, none, 2000]
 }
 
+const three_marches = """
+  clearance 1
+  section flute 1
+  start First
+  flute 0 0 Ann
+  march 8 to Second
+  flute 1 0 Ann
+  via 1 1 Ann
+  MARCH 8 to Third
+  flute 2 0
+  section marchers 1
+  march 8 to Fourth
+  flute 3 0
+  """
+
+// For a limit that's put after each number of that chart's lines, the one march that it can mean.
+const march_meant: List<Size?> = [none, none, none, none, none, 0, 0, none, 1, 1, none, 2, 2]
+
+table SkippedLine | typed: Str {
+  empty           | ""
+  spaces          | " \t\u{a0}"
+  invisible       | "\u{200e}"
+  comment         | " # backward"
+  cut_march       | "#march 8 to Encore"
+  cut_spot        | "# flute 0 0"
+}
+
+test "a limit goes to the one march that it can mean, or else is refused" (
+  above: List<SkippedLine>,
+  below: List<SkippedLine>,
+) {
+  lines = three_marches.lines()
+  for at, meant in march_meant {
+    before = lines[..at] + above.map(line => line.typed)
+    typed = (before + ["limit 0.5"] + below.map(line => line.typed) + lines[at..]).join("\n")
+    if meant is some(march) {
+      var expected = parse(three_marches)
+      expected.pictures[march].limit = 500
+      expect parse(typed) == expected
+    } else {
+      expect refused_line(typed) == before.size + 1
+    }
+  }
+}
+
+fn refused_line(typed: Str) -> Size? {
+  _ = parse(typed) catch e { return e.line }
+  none
+}
+
 test "a limit has the same range as a section's" {
   expect limits("2 8", "2 8\nlimit 0") == [0]
   expect limits("2 8", "2 8\nlimit 100000") == [100_000_000]

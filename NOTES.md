@@ -60,6 +60,8 @@ which is on their `section` line.
   such a player's stride can be their section's longest, which an exchange then doesn't lengthen.
 - A `via` may come before its player's pin. So one without a pin is only refused when its picture ends,
   after any other mistake in that picture.
+- A `limit` just above a `march` is told where to go before anything else about its line is checked. That
+  includes one above the first `march`, and a picture's second `limit`.
 - With `--bend`, a march is bent once its exchanges are done, and no exchange is tried after that.
   Players are taken in the chart's order, round after round, until a whole round bends nobody.
 - A player, pinned or not, can be bent if they're in a near collision, have no halfway point yet, and

@@ -80,7 +80,7 @@ The moves are those of the last column. So are the list of near collisions and t
 | `start TITLE` | Begins the first picture. Each line of it is a player: `SECTION X Y NAME`. |
 | `march COUNTS to TITLE` | Begins the next picture. Each line of it is a spot: `SECTION X Y`. Add a player's name to pin them to it. |
 | `via X Y NAME` | Anywhere in a picture after the first, gives that player's halfway point on the march to it. They have to be pinned in that picture. |
-| `limit LENGTH` | Once, anywhere in a picture after the first, lowers every player's stride limit to this for the march to it. |
+| `limit LENGTH` | Once in a picture after the first, lowers every player's stride limit to this for the march to it. It can go anywhere in the picture but just above the next `march`. |
 
 There can be any number of marches. Each picture needs as many spots for a section as the section has
 players. Use one unit for every length, up to 100,000 and with at most three decimal places. Blank
@@ -105,6 +105,9 @@ On that march, a player's limit is the lower of this and their instrument's, for
 figures and notes on the sheet, and the exit code. So with flutes at 0.9, tubas at 0.65 and `limit 0.8`,
 the flutes are held to 0.8 and the tubas still to 0.65. The next march goes back to the `section` lines'
 limits, unless it has its own.
+
+A `limit` is refused if its next line, skipping blank lines and comments, is a `march`, since it could mean
+either march. Put it just under its own `march` line.
 
 ## Bent paths
 A bent path goes straight to its halfway point, arrives after exactly half the counts, and goes straight

@@ -24,13 +24,30 @@ pub data InvalidChart { line: Size, message: Text }
 pub fn parse(bytes: [u8]) -> Chart {
   var reader = Reader {}
   unified = bytes.replace("\r\n", "\n").replace("\r", "\n")
-  for index, raw_line in unified.split('\n').list() {
+  lines = unified.split('\n').list()
+  for index, raw_line in lines {
     reader.line = index + 1
     line = raw_line.utf8() else fail reader.invalid("the line isn't UTF-8")
-    reader.read_line(unicode.words(without(line, c => is_stray(c))))
+    reader.read_line(unicode.words(without(line, c => is_stray(c))), later: lines[index + 1..])
   }
 
   reader.finish()
+}
+
+// Returns the line's first word in lower case, or none if the line is blank or a comment.
+fn keyword_of(words: [Str]) -> Text? {
+  first = try words.first()
+  if first.starts_with("#") { none } else { first.lower_ascii() }
+}
+
+// The keyword of the first of these lines that isn't skipped.
+fn first_keyword(lines: [[u8]]) -> Text? {
+  for line in lines {
+    visible = without(line.utf8_lossy(), c => is_stray(c))
+    if keyword_of(unicode.words(visible)) is some(keyword) { return keyword }
+  }
+
+  none
 }
 
 // Whether it's an invisible character that pasted text often has, such as a direction mark or a
@@ -76,16 +93,15 @@ fn Reader.invalid(self, take message: Text) -> InvalidChart {
   InvalidChart { line: @line, message }
 }
 
-fn Reader.read_line(edit self, words: [Str]) {
-  keyword = words.first() else return
-  if keyword.starts_with("#") { return }
-  match keyword.lower_ascii() {
+fn Reader.read_line(edit self, words: [Str], later: [[u8]]) {
+  keyword = keyword_of(words) else return
+  match keyword {
     "clearance" => @read_clearance(words)
     "section" => @read_section(words)
     "start" => @read_start(words)
     "march" => @read_march(words)
     "via" => @read_via(words)
-    "limit" => @read_limit(words)
+    "limit" => @read_limit(words, next_keyword: first_keyword(later))
     else => @read_place(words)
   }
 }
@@ -144,7 +160,14 @@ fn Reader.read_via(edit self, words: [Str]) {
   @vias.push(Via { player, at, line: @line })
 }
 
-fn Reader.read_limit(edit self, words: [Str]) {
+fn Reader.read_limit(edit self, words: [Str], next_keyword: Str?) {
+  // It could mean the march before it or the one after.
+  if next_keyword == "march" {
+    fail @invalid(
+      "a limit can't come just before a march, so put it just under its own `march` line"
+    )
+  }
+
   [_, limit] = words else fail @invalid("expected `limit LENGTH`")
   picture = @pictures.last() else fail @invalid("expected `march COUNTS to TITLE` first")
   if picture.limit is not none { fail @invalid("there's already a limit in this picture") }

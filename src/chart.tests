@@ -124,7 +124,8 @@ test "a limit may come anywhere in its picture, in either case" {
 
 test "a limit holds for one march" {
   next = "march 8 to Next\ntrumpet 1 9\ntrumpet 2 9\ntuba 4 9"
-  expect limits("2 8", "2 8\nlimit 0.5\n{next}\n{next}\nlimit 2") == [500, none, 2000]
+  expect limits("trumpet 2 8", "limit 0.5\ntrumpet 2 8\n{next}\n{next}\nlimit 2")
+    == [500, none, 2000]
 }
 
 const three_marches = """
@@ -188,7 +189,13 @@ test "a limit has the same range as a section's" {
 test "a limit needs a march" {
   expect complaint("# Two trumpets and a tuba", "limit 1")
     == "1: expected `march COUNTS to TITLE` first"
-  expect complaint("Cy", "Cy\nlimit 1") == "9: expected `march COUNTS to TITLE` first"
+  expect complaint("Zoë\ntuba", "Zoë\nlimit 1\ntuba") == "8: expected `march COUNTS to TITLE` first"
+}
+
+test "a limit above a march is told where to go, even if it's early or a picture's second" {
+  advice = "a limit can't come just before a march, so put it just under its own `march` line"
+  expect complaint("Cy", "Cy\nlimit 1") == "9: {advice}"
+  expect complaint_about("limit 1\nlimit 2\nmarch 8 to Next") == "15: {advice}"
 }
 
 test "names have to be there, and be different" {

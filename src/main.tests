@@ -725,7 +725,10 @@ test "a limit that's early, repeated or negative is refused, with its line" with
   with_tool(() => {
     opener = "clearance 0.75\nsection flute 0.9\nstart Opener\nflute 0 0 Ann"
     (rest, message) = each(
-      ("limit 0.5\nmarch 8 to Second\nflute 4 0", "line 5: expected `march COUNTS to TITLE` first"),
+      (
+        "limit 0.5\nmarch 8 to Second\nflute 4 0",
+        "line 5: a limit can't come just before a march, so put it just under its own `march` line",
+      ),
       (
         "march 8 to Second\nlimit 0.5\nflute 4 0\nlimit 0.5",
         "line 8: there's already a limit in this picture",

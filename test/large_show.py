@@ -30,13 +30,13 @@ def write_chart(pictures, pins, vias, first_limit):
     lines += [f"section {name} {limit / 1000}" for name, limit in LIMITS.items()]
     for number, picture in enumerate(pictures):
         lines.append(f"march {COUNTS} to Picture {number}" if number else "start Picture 0")
+        if number == 1 and first_limit:
+            lines.append(f"limit {first_limit / 1000}")
         for i, (x, y) in enumerate(picture):
             name = f"P{i}" if number == 0 or i in pins else ""
             lines.append(f"{SECTIONS[i]} {x / 1000} {y / 1000} {name}")
         if number:
             lines += [f"via {x / 1000} {y / 1000} P{i}" for i, (x, y) in vias.items()]
-        if number == 1 and first_limit:
-            lines.append(f"limit {first_limit / 1000}")
     return "\n".join(lines)
 
 

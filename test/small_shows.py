@@ -272,8 +272,8 @@ def check_show(rng, has_vias=False, may_bend=False, has_limits=False):
     clearance, starts = rng.randint(0, longest // 2), [point() for _ in sections]
     lines = [f"clearance {length(clearance)}", *(f"section {name} {length(n)}" for name, n in limits.items())]
     lines += ["start Set 0", *(f"{sections[i]} {length(x)} {length(y)} P{i}" for i, (x, y) in enumerate(starts))]
-    pictures = []
-    for number in range(rng.randint(1, 3)):
+    pictures, marches = [], rng.randint(1, 3)
+    for number in range(marches):
         spots = [Spot(section, point(), i if rng.random() < 0.2 else None, None) for i, section in enumerate(sections)]
         if has_vias:
             spots = [spot._replace(pin=i, via=point()) if rng.random() < 0.3 else spot for i, spot in enumerate(spots)]
@@ -287,7 +287,8 @@ def check_show(rng, has_vias=False, may_bend=False, has_limits=False):
             if via:
                 body.insert(rng.randint(0, len(body)), f"via {length(via[0])} {length(via[1])} P{pin}")
         if limit is not None:
-            body.insert(rng.randint(0, len(body)), f"limit {length(limit)}")
+            # It can only be a picture's last line if no march follows.
+            body.insert(rng.randint(0, len(body) - (number < marches - 1)), f"limit {length(limit)}")
         lines += body
 
     chart = "\n".join(lines)

@@ -721,6 +721,56 @@ test "a limit just above a march is refused, with its own line" with scenarios {
   })
 }
 
+const soft_breaks = """
+  clearance 0.75
+  section flute 0.9
+  section tuba 0.65
+  start Opener
+  flute 0 0 Ann
+  march 8 to The Limit
+  # fast\u{2028}limit 0.5
+  flute 6 0
+  march 8 to Limit 55 Ahead
+  flute 11 0\u{b}limit 0.6
+  """
+
+const soft_breaks_sheets = """
+  Opener -> The Limit, 8 counts
+
+  Player  Section  From    To      Stride  Notes
+  Ann     flute    (0, 0)  (6, 0)   0.750  OVER THE LIMIT of 0.500
+
+                            Nearest free spot  Matched  After 0 exchanges
+  Longest stride                        0.750    0.750              0.750
+    flute (limit 0.500)                 0.750    0.750              0.750
+  Players over their limit                  1        1                  1
+  Near collisions                           0        0                  0
+
+  Nobody passes closer than 0.750.
+
+
+  The Limit -> Limit 55 Ahead, 8 counts
+
+  Player  Section  From    To       Stride  Notes
+  Ann     flute    (6, 0)  (11, 0)   0.625  OVER THE LIMIT of 0.600
+
+                            Nearest free spot  Matched  After 0 exchanges
+  Longest stride                        0.625    0.625              0.625
+    flute (limit 0.600)                 0.625    0.625              0.625
+  Players over their limit                  1        1                  1
+  Near collisions                           0        0                  0
+
+  Nobody passes closer than 0.750.
+
+  """
+
+test "a limit after a soft line break is kept" with scenarios {
+  with_tool(() => {
+    expect run_command("", input: soft_breaks)
+      == CommandResult { exit_code: 1, stdout: soft_breaks_sheets }
+  })
+}
+
 test "a limit that's early, repeated or negative is refused, with its line" with scenarios {
   with_tool(() => {
     opener = "clearance 0.75\nsection flute 0.9\nstart Opener\nflute 0 0 Ann"

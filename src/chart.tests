@@ -275,7 +275,7 @@ fn every_char_where(is_wanted: fn(Char) -> Bool) -> List<Char> {
 }
 
 test "every kind of space reads as a plain one" {
-  for space in every_char_where(c => c.is_space() and c is not '\n' | '\r') {
+  for space in every_char_where(c => c.is_space() and not is_line_ending(c)) {
     spaced = valid.replace(" ", "{space}").replace("\n", "{space}\n{space}")
     expect parse(spaced) == parse(valid)
   }
@@ -310,7 +310,28 @@ test "a comment that ends with a lone CR doesn't swallow the march after it" {
   expect parse(valid + closer).pictures.map(picture => picture.title) == ["The arrow", "Exit"]
 }
 
-type LineEnding = lf | cr_lf | cr
+// All that Unicode says must end a line.
+table LineEnding      | typed: Str {
+  lf                  | "\n"
+  cr_lf               | "\r\n"
+  cr                  | "\r"
+  vertical_tab        | "\u{b}"
+  form_feed           | "\u{c}"
+  next_line           | "\u{85}"
+  line_separator      | "\u{2028}"
+  paragraph_separator | "\u{2029}"
+}
+
+fn is_line_ending(c: Char) -> Bool { LineEnding.all.any(ending => ending.typed == "{c}") }
+
+test "a comment is ended by every line ending, and by no other space or unseen character" {
+  for c in every_char_where(c => {
+    c.is_space() or unicode.category(c) is :control or unicode.is_default_ignorable(c)
+  }) {
+    expected: Length? = if is_line_ending(c) { 500 } else { none }
+    expect limits("tuba 4 8", "# fast{c}limit 0.5\ntuba 4 8") == [expected]
+  }
+}
 
 // Ends each line of the text in the next of these ways, and with LF once they run out.
 fn with_endings(text: Str, endings: [LineEnding]) -> Text {
@@ -318,11 +339,7 @@ fn with_endings(text: Str, endings: [LineEnding]) -> Text {
   for index, line in text.lines() {
     // The space keeps a CR and the LF of an empty line from being one line ending.
     ended.add(" {line}")
-    ended.add(match endings.get(index) else :lf {
-      :lf => "\n"
-      :cr_lf => "\r\n"
-      :cr => "\r"
-    })
+    ended.add((endings.get(index) else :lf).typed)
   }
 
   ended

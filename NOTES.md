@@ -83,8 +83,9 @@ which is on their `section` line.
   same pins and starting places as the new one.
 - Case doesn't matter in names or keywords. Two players can't share a name, and a section can't be
   named after a keyword, which includes `via` and `limit`.
-- A chart's lines may end with LF, CR LF or CR, in any mix.
-- Any Unicode space is a space, and invisible characters never tell two names apart. They're dropped,
+- A chart's lines may end with LF, CR LF, CR, U+000B, U+000C, U+0085, U+2028 or U+2029, in any mix. Each
+  counts once in line numbers, and CR LF is the only pair that counts as one.
+- Any other Unicode space is a space, and invisible characters never tell two names apart. They're dropped,
   apart from the joiners and variation selectors that shape a name's letters.
 - A march has from 1 to 100,000 counts. A number that's out of range or too fine is refused, and never
   rounded.

@@ -84,7 +84,8 @@ The moves are those of the last column. So are the list of near collisions and t
 
 There can be any number of marches. Each picture needs as many spots for a section as the section has
 players. Use one unit for every length, up to 100,000 and with at most three decimal places. Blank
-lines, and lines that begin with `#`, are skipped.
+lines, and lines that begin with `#`, are skipped. A word processor's soft line break or page break ends
+a line like any other.
 
 Unless their path is bent, a player marches in a straight line at a steady pace, one stride to a count,
 so a stride is the distance divided by the counts. For 500 players, most marches take a second or two to

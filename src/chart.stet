@@ -21,9 +21,21 @@ pub data Chart {
 
 pub data InvalidChart { line: Size, message: Text }
 
+// What ends a line, besides LF. CR LF has to come first, so that it counts as one.
+const other_line_endings: List<Text> = [
+  "\r\n",
+  "\r",
+  "\u{b}",
+  "\u{c}",
+  "\u{85}",
+  "\u{2028}",
+  "\u{2029}",
+]
+
 pub fn parse(bytes: [u8]) -> Chart {
   var reader = Reader {}
-  unified = bytes.replace("\r\n", "\n").replace("\r", "\n")
+  var unified = copy bytes
+  for ending in other_line_endings { unified = unified.replace(ending, "\n") }
   lines = unified.split('\n').list()
   for index, raw_line in lines {
     reader.line = index + 1

@@ -771,6 +771,25 @@ test "a limit after a soft line break is kept" with scenarios {
   })
 }
 
+const limit_in_title = """
+  clearance 0.75
+  section flute 0.9
+  section tuba 0.65
+  start Opener
+  flute 0 0 Ann
+  # fast\u{2029}# and backward
+  march 8 to Second LIMIT 0.5
+  flute 6 0
+  """
+
+test "a limit at the end of a march's title is refused, with its line" with scenarios {
+  with_tool(() => {
+    advice = "put it on its own line, just under this one"
+    stderr = "march: line 8: a title can't end with a limit, so {advice}\n"
+    expect run_command("", input: limit_in_title) == CommandResult { exit_code: 2, stderr }
+  })
+}
+
 test "a limit that's early, repeated or negative is refused, with its line" with scenarios {
   with_tool(() => {
     opener = "clearance 0.75\nsection flute 0.9\nstart Opener\nflute 0 0 Ann"

@@ -178,6 +178,21 @@ fn refused_line(typed: Str) -> Size? {
   none
 }
 
+test "a march's title is refused exactly when its end would set a limit on a line of its own" {
+  start = each("", "Second ", "limit 1 ")
+  word = each("limit", "LIMIT", "Li\u{200b}mit", "Speedlimit", "The Limit")
+  rest = each("", "0", "0.5", "+.5e1", "100000", "100000.001", "-1", "0.0001", "55 Ahead", "1 2")
+  title = unicode.words("{start}{word} {rest}")
+  sets_limit = refused_line("{valid}\n{title.last_items(2).join(" ")}") is none
+
+  typed = valid.replace("The arrow", title.join(" "))
+  if sets_limit {
+    expect refused_line(typed) == 10
+  } else {
+    expect parse(typed).pictures[0].title == title.join(" ").replace("\u{200b}", "")
+  }
+}
+
 test "a limit has the same range as a section's" {
   expect limits("2 8", "2 8\nlimit 0") == [0]
   expect limits("2 8", "2 8\nlimit 100000") == [100_000_000]

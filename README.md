@@ -108,7 +108,9 @@ the flutes are held to 0.8 and the tubas still to 0.65. The next march goes back
 limits, unless it has its own.
 
 A `limit` is refused if its next line, skipping blank lines and comments, is a `march`, since it could mean
-either march. Put it just under its own `march` line.
+either march. Put it just under its own `march` line. A `march` line is refused too if its title ends with
+the word `limit` and a valid length, as in `march 8 to Second limit 0.5`. Titles such as `The Limit` and
+`Limit 55 Ahead` are fine.
 
 ## Bent paths
 A bent path goes straight to its halfway point, arrives after exactly half the counts, and goes straight

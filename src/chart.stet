@@ -155,8 +155,18 @@ fn Reader.read_march(edit self, words: [Str]) {
 
   counts = parse_counts(words[1])
     else fail @invalid("{words[1]} isn't a whole number of counts from 1 to {max_counts}")
+  if ends_with_limit(words[3..]) {
+    fail @invalid("a title can't end with a limit, so put it on its own line, just under this one")
+  }
+
   @pictures.push(Picture { title: words[3..].join(" "), counts })
   @picture_line = @line
+}
+
+fn ends_with_limit(title: [Str]) -> Bool {
+  title.last_items(2) is [keyword, length]
+    and keyword.equals_no_case_ascii("limit")
+    and parse_thousandths(length, lowest: 0) is not none
 }
 
 fn Reader.read_via(edit self, words: [Str]) {
@@ -286,14 +296,17 @@ fn Reader.finish(edit self) -> Chart {
 
 fn parse_counts(word: Str) -> Counts? { Counts.of(try word.to_int()) }
 
+fn parse_thousandths(word: Str, lowest: Coordinate) -> Coordinate? {
+  number = try Units.read(word)
+  if lowest <= number.units <= max_length { number.units } else { none }
+}
+
 fn Reader.length(self, word: Str) -> Length { Length(@thousandths(word, lowest: 0)) }
 
 fn Reader.coordinate(self, word: Str) -> Coordinate { @thousandths(word, lowest: -max_length) }
 
 fn Reader.thousandths(self, word: Str, lowest: Coordinate) -> Coordinate {
-  if Units.read(word) is some(number) and lowest <= number.units <= max_length {
-    return number.units
-  }
+  if parse_thousandths(word, lowest) is some(number) { return number }
 
   range = "from {lowest / 1000} to {max_length / 1000}"
   fail @invalid("{word} isn't a number {range} with at most 3 decimal places")

@@ -812,6 +812,26 @@ test "a limit that's early, repeated or negative is refused, with its line" with
   })
 }
 
+const pasted_minus = """
+  clearance 0.75
+  section flute 0.9
+  section tuba 0.65
+  start Opener
+  flute 2 0 An\u{ad}na
+  tuba 0 0 Bob
+  march 8 to Second
+  flute \u{ad}2 0
+  tuba 0 0
+  """
+
+test "a soft hyphen for a minus sign is refused, with its line" with scenarios {
+  with_tool(() => {
+    advice = "delete it or type a minus sign in its place"
+    stderr = "march: line 8: there's a soft hyphen (U+00AD) in or beside 2, so {advice}\n"
+    expect run_command("", input: pasted_minus) == CommandResult { exit_code: 2, stderr }
+  })
+}
+
 test "control characters in a chart don't reach the terminal" with scenarios {
   with_tool(() => {
     input = head_on.replace("Ann", "A\x1b").replace("Halt", "H\x1b").replace("flute", "f\x1b")

@@ -308,6 +308,49 @@ test "nothing invisible makes a name, or tells two names apart" {
   }
 }
 
+// Every kind of line, with `=` before each word that's read as a number.
+const marked_numbers = """
+  # Set 1 -2
+  clearance =0.75
+  section 2nd =0.9
+
+  start Set 1
+  2nd =-10 =2.5 Ann 1
+  2nd =3 =4 Bob
+  march =16 to Set 2
+  limit =0.5
+  via =1e1 =-2 Ann 1
+  2nd =5 =6 Ann 1
+  2nd =7 =8
+  """
+
+test "a soft hyphen is refused in a number or its place, and dropped anywhere else" {
+  hyphen = each("\u{ad}", "\u{ad}\u{ad}", "\u{200e}\u{ad}\u{200b}")
+  plain = marked_numbers.replace("=", "")
+  for index, line in marked_numbers.lines() {
+    // The empty word is the place after the line's last.
+    words = unicode.words(line) + [""]
+    for at, marked in words {
+      is_number = marked.starts_with("=")
+      word = marked.trim_prefix("=")
+      var pasted: List<Text> = ["{hyphen} {word}", "{hyphen} \u{200e} {word}"]
+      for cut in 0..=word.size { pasted.push("{word[..cut]}{hyphen}{word[cut..]}") }
+      if is_number { pasted.push(hyphen) }
+
+      for spelling in pasted {
+        var lines = marked_numbers.lines().map(other => "{other}")
+        lines[index] = "{words[..at].join(" ")} {spelling} {words[at + 1..].join(" ")}"
+        typed = lines.join("\n").replace("=", "")
+        if is_number {
+          expect refused_line(typed) == index + 1
+        } else {
+          expect parse(typed) == parse(plain)
+        }
+      }
+    }
+  }
+}
+
 test "control characters all print alike, so they don't tell two names apart" {
   for c in every_char_where(c => unicode.category(c) is :control and not c.is_space()) {
     expect complaint("Ann Lee", "A\x01\ntrumpet 1 1 A{c}")

@@ -86,7 +86,10 @@ which is on their `section` line.
 - A chart's lines may end with LF, CR LF, CR, U+000B, U+000C, U+0085, U+2028 or U+2029, in any mix. Each
   counts once in line numbers, and CR LF is the only pair that counts as one.
 - Any other Unicode space is a space, and invisible characters never tell two names apart. They're dropped,
-  apart from the joiners and variation selectors that shape a name's letters.
+  apart from the joiners and variation selectors that shape a name's letters, and a soft hyphen in a
+  number or its place, which is refused.
+- A soft hyphen that stands alone is in a number's place if the next word is read as a number. After a
+  line's last number it's dropped, and so is one by a digit in a name or a title.
 - A march has from 1 to 100,000 counts. A number that's out of range or too fine is refused, and never
   rounded.
 - An impossible value from C, or an exchange past a limit, stops the program with exit code 101, not 4.

@@ -87,6 +87,9 @@ players. Use one unit for every length, up to 100,000 and with at most three dec
 lines, and lines that begin with `#`, are skipped. A word processor's soft line break or page break ends
 a line like any other.
 
+Some editors show a soft hyphen (U+00AD) as a minus sign. So a line is refused if it has one in a number,
+at either end of one, or alone in a number's place. Anywhere else, such as in a name, it's dropped.
+
 Unless their path is bent, a player marches in a straight line at a steady pace, one stride to a count,
 so a stride is the distance divided by the counts. For 500 players, most marches take a second or two to
 plan. One in which whole sections cross each other can take 12 seconds, or up to a few minutes for 1,000

@@ -40,23 +40,44 @@ pub fn parse(bytes: [u8]) -> Chart {
   for index, raw_line in lines {
     reader.line = index + 1
     line = raw_line.utf8() else fail reader.invalid("the line isn't UTF-8")
-    reader.read_line(unicode.words(without(line, c => is_stray(c))), later: lines[index + 1..])
+    reader.read_line(words_of(line), later: lines[index + 1..])
   }
 
   reader.finish()
 }
 
+// A word without its stray characters. Some editors show one of those, the soft hyphen, as a minus
+// sign, so it can't just be dropped from a number.
+data Word {
+  text: Text,
+  had_soft_hyphen: Bool,  // in it, at either end, or alone before it
+}
+
+fn words_of(line: Str) -> List<Word> {
+  var words = List<Word>(), had_soft_hyphen = false
+  for typed in unicode.words(line) {
+    if typed.contains("\u{ad}") { had_soft_hyphen = true }
+    text = without(typed, c => is_stray(c))
+    if text.is_empty() { continue }
+    words.push(Word { text, had_soft_hyphen })
+    had_soft_hyphen = false
+  }
+
+  words
+}
+
+fn joined(words: [Word]) -> Text { words.map(word => word.text).join(" ") }
+
 // Returns the line's first word in lower case, or none if the line is blank or a comment.
-fn keyword_of(words: [Str]) -> Text? {
-  first = try words.first()
+fn keyword_of(words: [Word]) -> Text? {
+  first = try words.first()?.text
   if first.starts_with("#") { none } else { first.lower_ascii() }
 }
 
 // The keyword of the first of these lines that isn't skipped.
 fn first_keyword(lines: [[u8]]) -> Text? {
   for line in lines {
-    visible = without(line.utf8_lossy(), c => is_stray(c))
-    if keyword_of(unicode.words(visible)) is some(keyword) { return keyword }
+    if keyword_of(words_of(line.utf8_lossy())) is some(keyword) { return keyword }
   }
 
   none
@@ -105,7 +126,7 @@ fn Reader.invalid(self, take message: Text) -> InvalidChart {
   InvalidChart { line: @line, message }
 }
 
-fn Reader.read_line(edit self, words: [Str], later: [[u8]]) {
+fn Reader.read_line(edit self, words: [Word], later: [[u8]]) {
   keyword = keyword_of(words) else return
   match keyword {
     "clearance" => @read_clearance(words)
@@ -118,14 +139,14 @@ fn Reader.read_line(edit self, words: [Str], later: [[u8]]) {
   }
 }
 
-fn Reader.read_clearance(edit self, words: [Str]) {
+fn Reader.read_clearance(edit self, words: [Word]) {
   [_, distance] = words else fail @invalid("expected `clearance DISTANCE`")
   if @clearance is not none { fail @invalid("there's already a clearance") }
   @clearance = @length(distance)
 }
 
-fn Reader.read_section(edit self, words: [Str]) {
-  [_, name, limit] =
+fn Reader.read_section(edit self, words: [Word]) {
+  [_, Word { text: name, .. }, limit] =
     words else fail @invalid("expected `section NAME STRIDE-LIMIT`, with a name of one word")
   key = key_of(name)
   if keywords.has(key) or key.is_empty() or key.starts_with("#") {
@@ -136,14 +157,14 @@ fn Reader.read_section(edit self, words: [Str]) {
   @sections[key] = Section { name, stride_limit: @length(limit) }
 }
 
-fn Reader.read_start(edit self, words: [Str]) {
+fn Reader.read_start(edit self, words: [Word]) {
   if words.size < 2 { fail @invalid("expected `start TITLE`") }
   if @start_title is not none { fail @invalid("there's already a start") }
-  @start_title = words[1..].join(" ")
+  @start_title = joined(words[1..])
 }
 
-fn Reader.read_march(edit self, words: [Str]) {
-  if words.size < 4 or not words[2].equals_no_case_ascii("to") {
+fn Reader.read_march(edit self, words: [Word]) {
+  if words.size < 4 or not words[2].text.equals_no_case_ascii("to") {
     fail @invalid("expected `march COUNTS to TITLE`")
   }
 
@@ -153,28 +174,27 @@ fn Reader.read_march(edit self, words: [Str]) {
 
   @finish_last_picture()
 
-  counts = parse_counts(words[1])
-    else fail @invalid("{words[1]} isn't a whole number of counts from 1 to {max_counts}")
+  counts = @counts(words[1])
   if ends_with_limit(words[3..]) {
     fail @invalid("a title can't end with a limit, so put it on its own line, just under this one")
   }
 
-  @pictures.push(Picture { title: words[3..].join(" "), counts })
+  @pictures.push(Picture { title: joined(words[3..]), counts })
   @picture_line = @line
 }
 
-fn ends_with_limit(title: [Str]) -> Bool {
+fn ends_with_limit(title: [Word]) -> Bool {
   title.last_items(2) is [keyword, length]
-    and keyword.equals_no_case_ascii("limit")
-    and parse_thousandths(length, lowest: 0) is not none
+    and keyword.text.equals_no_case_ascii("limit")
+    and parse_thousandths(length.text, lowest: 0) is not none
 }
 
-fn Reader.read_via(edit self, words: [Str]) {
+fn Reader.read_via(edit self, words: [Word]) {
   if words.size < 4 { fail @invalid("expected `via X Y NAME`") }
   if @pictures.is_empty() { fail @invalid("expected `march COUNTS to TITLE` first") }
 
   at = Point { x: @coordinate(words[1]), y: @coordinate(words[2]) }
-  player = @player_named(words[3..].join(" "))
+  player = @player_named(joined(words[3..]))
   if @vias.any(via => via.player == player) {
     fail @invalid("{@players[player].name} already has a halfway point in this picture")
   }
@@ -182,7 +202,7 @@ fn Reader.read_via(edit self, words: [Str]) {
   @vias.push(Via { player, at, line: @line })
 }
 
-fn Reader.read_limit(edit self, words: [Str], next_keyword: Str?) {
+fn Reader.read_limit(edit self, words: [Word], next_keyword: Str?) {
   // It could mean the march before it or the one after.
   if next_keyword == "march" {
     fail @invalid(
@@ -197,14 +217,14 @@ fn Reader.read_limit(edit self, words: [Str], next_keyword: Str?) {
 }
 
 // Reads a player in the starting picture, or a spot in a later one.
-fn Reader.read_place(edit self, words: [Str]) {
-  section =
-    @sections.get(key_of(words[0])) else fail @invalid("there's no section named {words[0]}")
+fn Reader.read_place(edit self, words: [Word]) {
+  section = @sections.get(key_of(words[0].text))
+    else fail @invalid("there's no section named {words[0].text}")
   if @start_title is none { fail @invalid("expected `start TITLE` first") }
   if words.size < 3 { fail @invalid("expected an x and a y after the section") }
 
   at = Point { x: @coordinate(words[1]), y: @coordinate(words[2]) }
-  name = words[3..].join(" ")
+  name = joined(words[3..])
   if @pictures.is_empty() {
     @add_player(Player { name, section, at })
   } else {
@@ -301,13 +321,30 @@ fn parse_thousandths(word: Str, lowest: Coordinate) -> Coordinate? {
   if lowest <= number.units <= max_length { number.units } else { none }
 }
 
-fn Reader.length(self, word: Str) -> Length { Length(@thousandths(word, lowest: 0)) }
+fn Reader.counts(self, word: Word) -> Counts {
+  text = @number_text(word)
+  parse_counts(text)
+    else fail @invalid("{text} isn't a whole number of counts from 1 to {max_counts}")
+}
 
-fn Reader.coordinate(self, word: Str) -> Coordinate { @thousandths(word, lowest: -max_length) }
+fn Reader.length(self, word: Word) -> Length { Length(@thousandths(word, lowest: 0)) }
 
-fn Reader.thousandths(self, word: Str, lowest: Coordinate) -> Coordinate {
-  if parse_thousandths(word, lowest) is some(number) { return number }
+fn Reader.coordinate(self, word: Word) -> Coordinate { @thousandths(word, lowest: -max_length) }
+
+fn Reader.thousandths(self, word: Word, lowest: Coordinate) -> Coordinate {
+  text = @number_text(word)
+  if parse_thousandths(text, lowest) is some(number) { return number }
 
   range = "from {lowest / 1000} to {max_length / 1000}"
-  fail @invalid("{word} isn't a number {range} with at most 3 decimal places")
+  fail @invalid("{text} isn't a number {range} with at most 3 decimal places")
+}
+
+// The text of a word that's in a number's place.
+fn Reader.number_text(self, word: Word) -> Text {
+  if word.had_soft_hyphen {
+    advice = "delete it or type a minus sign in its place"
+    fail @invalid("there's a soft hyphen (U+00AD) in or beside {word.text}, so {advice}")
+  }
+
+  word.text
 }

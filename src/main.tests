@@ -832,6 +832,101 @@ test "a soft hyphen for a minus sign is refused, with its line" with scenarios {
   })
 }
 
+const tight_opener = """
+  clearance 0.75
+  section flute 0.9
+  section tuba 0.65
+  start Opener
+  flute 0 0 Ann
+  tuba 0.7 0 Bob
+  march 12 to Second
+  flute 4 0
+  tuba 0.7 0
+  """
+
+const tight_opener_sheet = """
+  Opener -> Second, 12 counts
+
+  Player  Section  From      To        Stride  Notes
+  Ann     flute    (0, 0)    (4, 0)     0.334
+  Bob     tuba     (0.7, 0)  (0.7, 0)   0.000
+
+                            Nearest free spot  Matched  After 0 exchanges  After 0 bends
+  Longest stride                        0.334    0.334              0.334          0.334
+    flute (limit 0.900)                 0.334    0.334              0.334          0.334
+    tuba (limit 0.650)                  0.000    0.000              0.000          0.000
+  Players over their limit                  0        0                  0              0
+  Near collisions                           1        1                  1              1
+
+  Still passing closer than 0.750:
+    Ann and Bob, 0.000 apart at count 2.1, standing too close in Opener
+
+  """
+
+test "a pair who start too close can't be bent clear, and their line says why" with scenarios {
+  with_tool(() => {
+    expect run_command("--bend", input: tight_opener)
+      == CommandResult { exit_code: 1, stdout: tight_opener_sheet }
+  })
+}
+
+const tight_pictures = """
+  clearance 0.75
+  section flute 0.9
+  section tuba 0.65
+  start Opener
+  flute 0 0 Ann
+  flute 0.7 0 Bob
+  flute 0 3 Cy
+  tuba 10 0 Dee
+  tuba 10.75 0 Eve
+  march 8 to Second
+  flute 1 1
+  flute 1.7 1
+  flute -1 -2
+  tuba 10 3
+  tuba 10.749 3
+  """
+
+const tight_pictures_sheet = """
+  Opener -> Second, 8 counts
+
+  Player  Section  From        To           Stride  Notes
+  Ann     flute    (0, 0)      (1, 1)        0.177  exchanged
+  Bob     flute    (0.7, 0)    (1.7, 1)      0.177
+  Cy      flute    (0, 3)      (-1, -2)      0.638  exchanged
+  Dee     tuba     (10, 0)     (10, 3)       0.375
+  Eve     tuba     (10.75, 0)  (10.749, 3)   0.376
+
+                            Nearest free spot  Matched  After 1 exchange
+  Longest stride                        0.638    0.376             0.638
+    flute (limit 0.900)                 0.638    0.280             0.638
+    tuba (limit 0.650)                  0.376    0.376             0.376
+  Players over their limit                  0        0                 0
+  Near collisions                           2        3                 2
+
+  Still passing closer than 0.750:
+    Ann and Bob, 0.700 apart at count 0, standing too close in Opener and Second
+    Dee and Eve, 0.749 apart at count 8, standing too close in Second
+
+  """
+
+test "standing too close goes by the final moves, and the clearance itself isn't" with scenarios {
+  with_tool(() => {
+    expect run_command("", input: tight_pictures)
+      == CommandResult { exit_code: 1, stdout: tight_pictures_sheet }
+  })
+}
+
+test "a picture that's too tight is named as the heading prints it" with scenarios {
+  with_tool(() => {
+    input = tight_pictures.replace("Opener", "Set\x1b  1").replace("Second", "Set\x1b 1")
+    stdout =
+      tight_pictures_sheet.replace("Opener", "Set\u{fffd} 1").replace("Second", "Set\u{fffd} 1")
+    expect run_command("", input: input) == CommandResult { exit_code: 1, stdout }
+  })
+}
+
 test "control characters in a chart don't reach the terminal" with scenarios {
   with_tool(() => {
     input = head_on.replace("Ann", "A\x1b").replace("Halt", "H\x1b").replace("flute", "f\x1b")

@@ -201,14 +201,24 @@ def cells(table):
     return [re.split("  +", line.strip()) for line in table.splitlines()]
 
 
-def check_trouble(march, plan, text):
+def tight_pictures(march, number, plan, a, b):
+    """The titles of the pictures in which the two stand too close."""
+    places = {f"Set {number}": march.starts, f"Set {number + 1}": [march.spots[at].at for at in plan]}
+    return [title for title, at in places.items() if squared(at[a], at[b]) < march.clearance**2]
+
+
+def check_trouble(march, number, plan, text):
     heading, *lines = text.splitlines()
     passes = list(close_passes(march, plan))
     clearance = length(march.clearance)
     assert heading == (f"Still passing closer than {clearance}:" if passes else f"Nobody passes closer than {clearance}.")
     assert len(lines) == len(passes)
     for line, (a, b, gap, count) in zip(lines, passes):
-        words, printed = line.rsplit(" ", 1)
+        titles = tight_pictures(march, number, plan, a, b)
+        ending = f", standing too close in {' and '.join(titles)}" if titles else ""
+        assert line.endswith(ending)
+        seen[f"too close in {len(titles)}"] += 1
+        words, printed = line.removesuffix(ending).rsplit(" ", 1)
         assert words == f"  P{a} and P{b}, {length(gap)} apart at count"
         assert abs(Fraction(printed) - count) <= Fraction(1, 20)
 
@@ -234,7 +244,7 @@ def check_sheet(march, number, sheet, may_bend):
     assert explained
     matched, plan, bent = explained[0]
     assert last == figures(march, plan)
-    check_trouble(bent, plan, trouble)
+    check_trouble(bent, number, plan, trouble)
 
     bends = sum(before != after for before, after in zip(march.spots, bent.spots))
     marched = figures(bent, plan)
@@ -311,6 +321,7 @@ for seed in range(600):
 for seed in range(600, 900):
     check_show(random.Random(seed), has_vias=seed % 3 != 0, may_bend=seed % 3 != 1)
 assert all(seen[case] >= 50 for case in ("exchanges", "vias", "bends", "exit code 0", "exit code 1")), seen
+assert all(seen[f"too close in {count}"] >= 5 for count in (0, 1, 2)), seen
 
 seen.clear()
 for seed in range(900, 1200):

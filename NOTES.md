@@ -27,6 +27,7 @@ which is on their `section` line.
 13. A `limit` line only ever lowers a limit. It does so for its own march, and for no other.
 14. A player whose stride is longer than their instrument's limit or their march's is always marked, and
     the exit code is then 1.
+15. A near collision's line names a picture exactly when the pair stand too close in it.
 
 ## Other rules
 - The C module in legacy/ is the band's module. There's no other.
@@ -75,7 +76,9 @@ which is on their `section` line.
 - A pair who come close in both halves of a march are one near collision. Its gap and count are those of
   the truly closer pass, even if both gaps would print alike, or of the first if they're exactly equal.
 - Passing at exactly the clearance is allowed, and so is a stride of exactly the limit.
-- Standing too close in either picture is a near collision, and that includes sharing a spot.
+- Standing too close in either picture is a near collision, and that includes sharing a spot. It goes by
+  the true distance, and exactly the clearance isn't too close. If a pair do so in both pictures, both are
+  named, even if their titles are the same.
 - Strides are printed rounded up and gaps rounded down, so trouble never looks like none. A near
   collision's count is when the two are first at their closest, to the nearest tenth. One that's
   within 0.0001 of halfway between two tenths may round either way.

@@ -63,6 +63,17 @@ Nobody passes closer than 0.750.
 
 The moves are those of the last column. So are the list of near collisions and the exit code.
 
+If a listed pair stand closer than the clearance at the march's start, its end or both, their line ends
+with those pictures' titles:
+
+```text
+Still passing closer than 0.750:
+  Ann and Bob, 0.700 apart at count 0, standing too close in Opener and Second
+  Dee and Eve, 0.749 apart at count 8, standing too close in Second
+```
+
+No path can clear such a pair, so move one of the two spots in each picture that's named.
+
 | Exit code | Meaning |
 |-|-|
 | 0 | Nobody passes too close or is over their limit. |
@@ -177,6 +188,8 @@ bend a player who stays on their spot or already has a halfway point. NOTES.md h
 - The search for bends can miss a way through. It only tries points on a grid, up to about four
   clearances from a path's middle in x and in y, and it bends one player at a time, once. A near collision
   that's left is still listed, and a `via` of your own may clear it.
+- A bend can't clear a pair who stand too close in a picture, and neither can a `via`. They're one near
+  collision on any path, so `--bend` doesn't try to widen their gap, even if one walks through the other.
 - A march doesn't look ahead to later pins. A player may be sent one way when the other was as near,
   and then go over their limit to reach a pin in the next picture. To avoid that, pin them in the
   earlier picture too.
@@ -230,6 +243,9 @@ Proved of a show that has passed those checks:
   gets no closer either, and nobody is newly over their limit.
 - Bends only give halfway points to players who had none and aren't staying on their spot. They never
   change who goes to which spot, or a halfway point that the chart gives.
+- The pictures that are picked for a near collision's line are exactly those in which the pair stand too
+  close, on their final moves. Printing those titles on the line is only tested.
+- Two players who stand too close in either picture are a near collision, however their paths are bent.
 - Unless the output couldn't be written, the exit code is 0 if nobody in any march passes too close or
   is over their limit, after any bends, and otherwise 1.
 

@@ -1,6 +1,6 @@
 // Places and moves on the field. Every length is a whole number of thousandths of the chart's unit,
 // so comparisons are exact, and a tie comes out the same way in C as it does here.
-import ./rules { is_stride_of, squared_span }
+import ./rules { is_stride_of, squared_span, stand_too_close }
 
 part proofs/geometry
 
@@ -25,6 +25,12 @@ fn Point.squared_distance(self, other: Point) -> SquaredDistance {
   x = other.x - @x
   y = other.y - @y
   x * x + y * y
+}
+
+pub fn Point.is_too_close(self, other: Point, clearance: Length) -> Bool {
+  claim result == stand_too_close(self, other, clearance)
+
+  @squared_distance(other) < clearance * clearance
 }
 
 // One player's march. The whole band sets off together and arrives together. A move is straight, at
@@ -102,6 +108,18 @@ pub proof fn closeness_is_mutual(a: Move, b: Move, clearance: Int) {
 // Two players who come within one distance come within any greater one.
 pub proof fn closeness_grows(a: Move, b: Move, near: Int, far: Int) {
   claim if 0 <= near <= far and are_ever_close(a, b, near) { are_ever_close(a, b, far) }
+}
+
+// Two players who stand too close in either picture are a near collision, however they're bent.
+pub proof fn no_path_clears_a_tight_picture(a: Move, b: Move, clearance: Int) {
+  claim if stand_too_close(a.from, b.from, clearance) or stand_too_close(a.to, b.to, clearance) {
+    are_ever_close(a, b, clearance)
+  }
+
+  prove stand_too_close(a.from, b.from, clearance)
+    == are_close_at(a, b, clearance, Instant { elapsed: 0, whole: 1 })
+  prove stand_too_close(a.to, b.to, clearance)
+    == are_close_at(a, b, clearance, Instant { elapsed: 1, whole: 1 })
 }
 
 // A straight move's halfway point can fall between two thousandths, so these are in

@@ -12,12 +12,7 @@ pub fn sheet(march: March) -> Text {
   outcome = march.outcome
   counts = outcome.marched.plan.transition.counts.with_noun("count", "counts")
   title = printf.replace_control_chars("{march.from_title} -> {march.to_title}, {counts}")
-  parts: List<Text> = [
-    "{title}\n",
-    moves(outcome),
-    comparison(outcome),
-    near_collisions(outcome.marched),
-  ]
+  parts: List<Text> = ["{title}\n", moves(outcome), comparison(outcome), near_collisions(march)]
   parts.join("\n")
 }
 
@@ -110,18 +105,20 @@ fn longest_stride(measured: Measured, includes: fn(Section) -> Bool) -> Text {
   length(longest)
 }
 
-fn near_collisions(measured: Measured) -> Text {
+fn near_collisions(march: March) -> Text {
+  measured = march.outcome.marched
   transition = measured.plan.transition
   clearance = length(transition.clearance)
   if measured.close_passes.is_empty() { return "Nobody passes closer than {clearance}.\n" }
 
   var text = "Still passing closer than {clearance}:\n"
   for pass in measured.close_passes {
-    pair = printf.replace_control_chars(
-      "{transition.players[pass.first].name} and {transition.players[pass.second].name}"
-    )
+    pair = "{transition.players[pass.first].name} and {transition.players[pass.second].name}"
     count = Tenths.units(pass.tenths_of_counts).text().without_trailing_zeros()
-    text.add("  {pair}, {length(pass.gap)} apart at count {count}\n")
+    var line = "{pair}, {length(pass.gap)} apart at count {count}"
+    titles = march.tight_pictures(pass)
+    if not titles.is_empty() { line.add(", standing too close in {titles.join(" and ")}") }
+    text.add("  {printf.replace_control_chars(line)}\n")
   }
 
   text

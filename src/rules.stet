@@ -13,6 +13,10 @@ spec fn squared_leg(from: Point, to: Point) -> Int {
   (to.x - from.x) * (to.x - from.x) + (to.y - from.y) * (to.y - from.y)
 }
 
+pub spec fn stand_too_close(a: Point, b: Point, clearance: Int) -> Bool {
+  squared_leg(a, b) < clearance * clearance
+}
+
 // The square of the move's stride times its counts. A bent move's stride is its longer leg over
 // half the counts, which is the same as twice that leg over all of them.
 pub spec fn squared_span(move: Move) -> Int {

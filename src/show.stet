@@ -10,7 +10,7 @@ import ./plan { Plan, routes }
 import ./repair
 import ./rules {
   can_reach, comes_within, fills_the_spots, has_pass_within, has_pin, is_covered, is_nowhere_closer,
-  is_stride_of, limit_of,
+  is_stride_of, limit_of, stand_too_close,
 }
 import ./transition { Player, Section, Transition }
 
@@ -157,6 +157,29 @@ pub fn players_over_limit(plan: Plan) -> List<Size> {
 }
 
 pub data March { from_title: Text, to_title: Text, outcome: Outcome }
+
+// Returns the titles of the pictures in which the pass's two players stand too close.
+pub fn March.tight_pictures(self, pass: ClosePass) -> List<Text> {
+  require pass.first < pass.second < @outcome.marched.plan.spot_of.size
+
+  spec moves = routes(@outcome.marched.plan)
+  spec clearance = @outcome.marched.plan.transition.clearance
+  spec at_start = stand_too_close(moves[pass.first].from, moves[pass.second].from, clearance)
+  spec at_end = stand_too_close(moves[pass.first].to, moves[pass.second].to, clearance)
+  claim match (at_start, at_end) {
+    (false, false) => result == []
+    (true, false) => result == [@from_title]
+    (false, true) => result == [@to_title]
+    (true, true) => result == [@from_title, @to_title]
+  }
+
+  plan = @outcome.marched.plan
+  (a, b) = (plan.move_of(pass.first), plan.move_of(pass.second))
+  var titles = List<Text>()
+  if a.from.is_too_close(b.from, plan.transition.clearance) { titles.push(@from_title) }
+  if a.to.is_too_close(b.to, plan.transition.clearance) { titles.push(@to_title) }
+  titles
+}
 
 // Whether these are the same players, standing on the spots that the plan sent them to.
 spec fn stand_where_sent(players: [Player], plan: Plan) -> Bool {

@@ -1,7 +1,8 @@
 # Notes
 
 ## Open questions
-None.
+- Should `start Opener limit 0.5` be refused, as a `march` line with such a title is? For now it's a plain
+  title. It sets no limit, though the first march's heading then reads `Opener limit 0.5 -> Second`.
 
 ## Rules that must always hold
 A player's limit on a march is the lower of its `limit` line's, if it has one, and their instrument's,
@@ -50,7 +51,7 @@ which is on their `section` line.
   allowed exchange is left.
 - Exchanges are tried one at a time, so a near collision can be left that a trade among three would
   clear.
-- As a last resort, a repair may lengthen a section's longest stride as far as their limit allows, even
+- As a last resort, a repair may lengthen a section's longest stride as far as its limit allows, even
   past the old rule's figure. The exchange that's made is the one with the shortest new stride.
 - Once no exchange saves a near collision, one is also made if it shortens a stride that's longer than
   its section's unpinned players needed before the repairs. Both players have to end up with shorter

@@ -101,6 +101,9 @@ a line like any other.
 Some editors show a soft hyphen (U+00AD) as a minus sign. So a line is refused if it has one in a number,
 at either end of one, or alone in a number's place. Anywhere else, such as in a name, it's dropped.
 
+A pin or a halfway point holds for one march. A pin is kept even if it puts the player over their limit or
+in someone's way. To have a player stand still, pin them to the spot that they're on.
+
 Unless their path is bent, a player marches in a straight line at a steady pace, one stride to a count,
 so a stride is the distance divided by the counts. For 500 players, most marches take a second or two to
 plan. One in which whole sections cross each other can take 12 seconds, or up to a few minutes for 1,000
@@ -124,7 +127,8 @@ limits, unless it has its own.
 A `limit` is refused if its next line, skipping blank lines and comments, is a `march`, since it could mean
 either march. Put it just under its own `march` line. A `march` line is refused too if its title ends with
 the word `limit` and a valid length, as in `march 8 to Second limit 0.5`. Titles such as `The Limit` and
-`Limit 55 Ahead` are fine.
+`Limit 55 Ahead` are fine. A `start` line's title can be anything, so `start Opener limit 0.5` is a plain
+title, and sets no limit.
 
 ## Bent paths
 A bent path goes straight to its halfway point, arrives after exactly half the counts, and goes straight

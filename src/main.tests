@@ -1,5 +1,6 @@
 // These tests run the real main, with the real C module, on a simulated machine.
 import server/scenarios { CommandResult, run_command, start_command }
+import ./charts { three_brushes }
 import ./drill { ClosePass, Drill }
 
 const wedge_chart: [u8] = embed "../examples/wedge.chart"
@@ -72,21 +73,6 @@ test "trouble in any march is printed, and the exit code is 1" with scenarios {
   })
 }
 
-// Exchanging Ann and Bob would leave two near collisions, but send Bob straight through Cy.
-const three_brushes = """
-  clearance 0.75
-  section flute 0.9
-  section tuba 0.65
-  start Opener
-  flute 1 2 Ann
-  flute 1 1 Bob
-  tuba 0 1 Cy
-  march 8 to Second
-  flute 3 1
-  flute 1 0
-  tuba 3 0
-  """
-
 const three_brushes_sheet = """
   Opener -> Second, 8 counts
 
@@ -111,7 +97,7 @@ const three_brushes_sheet = """
 
 test "three near misses aren't repaired into a collision" with scenarios {
   with_tool(() => {
-    expect run_command("", input: three_brushes)
+    expect run_command("", input: three_brushes())
       == CommandResult { exit_code: 1, stdout: three_brushes_sheet }
   })
 }

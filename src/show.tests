@@ -1,71 +1,43 @@
+import ./charts { long_way_round, march_to, opener, three_brushes }
 import ./samples { march }
 
-const two_marches = """
-  clearance 1
-  section flute 1
-  start Pair
-  flute 0 0 Ann
-  flute 4 0 Bob
-  march 8 to Forward
-  flute 4 8
-  flute 0 8
-  march 8 to Crossed
-  flute 4 16 Ann
-  flute 0 16
-  """
+fn plan_chart(text: Str) -> List<March> { plan_show(chart.parse(text)) }
+
+// Ann's pin makes the two cross, and takes both past their limit.
+fn two_marches(clearance: Str = "1", flute_limit: Str = "1") -> Text {
+  opener(["flute 0 0 Ann", "flute 4 0 Bob"], clearance, sections: ["flute {flute_limit}"])
+    + march_to("Forward", ["flute 4 8", "flute 0 8"])
+    + march_to("Crossed", ["flute 4 16 Ann", "flute 0 16"])
+}
 
 test "each march begins where the last one ended" {
-  marches = plan_show(chart.parse(two_marches))
+  marches = plan_chart(two_marches())
   expect marches.map(each => (each.from_title, each.to_title))
-    == [("Pair", "Forward"), ("Forward", "Crossed")]
+    == [("Opener", "Forward"), ("Forward", "Crossed")]
   expect marches[0].outcome.repaired.plan.move_of(0) == march((0, 0), (0, 8000))
   expect marches[1].outcome.repaired.plan.move_of(0) == march((0, 8000), (4000, 16_000))
 }
 
 test "a pin is kept even if it causes trouble, and then the march isn't clean" {
-  marches = plan_show(chart.parse(two_marches))
+  marches = plan_chart(two_marches())
   expect marches.map(each => each.outcome.is_clean()) == [true, false]
   expect marches[1].outcome.repaired.close_passes.size == 1
   expect players_over_limit(marches[1].outcome.repaired.plan) == [0, 1]
 }
 
 test "either kind of trouble is enough" {
-  (before, after) = each(("clearance 1", "clearance 0"), ("flute 1", "flute 2"))
-  marches = plan_show(chart.parse(two_marches.replace(before, after)))
+  marches = plan_chart(each(two_marches(clearance: "0"), two_marches(flute_limit: "2")))
   expect not marches[1].outcome.is_clean()
 }
 
-// The gentlest repair sends Ann a long way. Only then can she trade with Bob, who has little to do.
-const long_way_round = """
-  clearance 1
-  section flute 1
-  start Before
-  flute 2 7 Ann
-  flute 7 6 Bob
-  flute 1 2 Cy
-  flute 1 1 Dee
-  march 8 to After
-  flute 5 2
-  flute 3 4
-  flute 4 2
-  flute 6 6
-  """
-
 test "a stride that a repair lengthened is shortened again if there's a clear way" {
-  outcome = plan_show(chart.parse(long_way_round))[0].outcome
+  outcome = plan_chart(long_way_round())[0].outcome
   expect outcome.is_clean() and outcome.repaired.strides == [516, 560, 354, 396]
   expect outcome.exchanges.size == 2
 }
 
-// A chart of one march, from the lines of its two pictures.
-fn one_march(clearance: Str, players: [Str], spots: [Str]) -> Text {
-  sections = "section flute 0.9\nsection tuba 0.65\nsection drum 0.625"
-  pictures = "start Opener\n{players.join("\n")}\nmarch 8 to Second\n{spots.join("\n")}"
-  "clearance {clearance}\n{sections}\n{pictures}\n"
-}
-
 fn plan_march(clearance: Str, players: [Str], spots: [Str]) -> March {
-  plan_show(chart.parse(one_march(clearance, players, spots)))[0]
+  plan_chart(opener(players, clearance) + march_to("Second", spots))[0]
 }
 
 // Each pass is two players, their gap, and when it is in tenths of a count.
@@ -78,11 +50,8 @@ fn expect_repaired(march: March, exchanges: Size, spot_of: [Size], passes: [(Int
 }
 
 test "a closer pass between two other players excuses nothing" {
-  planned = plan_march(
-    "0.75",
-    ["flute 1 2 Ann", "flute 1 1 Bob", "tuba 0 1 Cy", "drum 20 0 Gus", "drum 24 0 Hal"],
-    ["flute 3 1", "flute 1 0", "tuba 3 0", "drum 24 0 Gus", "drum 20 0 Hal"],
-  )
+  head_on = three_brushes(["drum 20 0 Gus", "drum 24 0 Hal"], ["drum 24 0 Gus", "drum 20 0 Hal"])
+  planned = plan_chart(head_on)[0]
   passes = [(0, 1, 707, 20), (0, 2, 632, 32), (1, 2, 707, 40), (3, 4, 0, 40)]
   expect_repaired(planned, exchanges: 0, spot_of: [1, 0, 2, 3, 4], passes: passes)
 }
@@ -154,12 +123,7 @@ test "gaps are compared as they're printed" {
 }
 
 test "the march after a ruled-out exchange begins where the players were matched" {
-  first = one_march(
-    "0.75",
-    ["flute 1 2 Ann", "flute 1 1 Bob", "tuba 0 1 Cy"],
-    ["flute 3 1", "flute 1 0", "tuba 3 0"],
-  )
-  marches = plan_show(chart.parse("{first}march 8 to Third\nflute 3 5\nflute 1 4\ntuba 3 4"))
+  marches = plan_chart(three_brushes() + march_to("Third", ["flute 3 5", "flute 1 4", "tuba 3 4"]))
   expect_repaired(marches[1], exchanges: 0, spot_of: [1, 0, 2], passes: [])
   expect marches[1].outcome.repaired.plan.move_of(0) == march((1000, 0), (1000, 4000))
 }

@@ -1,22 +1,80 @@
-// These tests run the real main, with the real C module, on a simulated machine.
+// These tests run the real main, with the real C module, on a simulated machine. The ways that a
+// run can end come first.
 import server/scenarios { CommandResult, run_command, start_command }
 import ./charts { three_brushes }
 import ./drill { ClosePass, Drill }
 
+with scenarios
+
 const wedge_chart: [u8] = embed "../examples/wedge.chart"
 const wedge_sheet: [u8] = embed "../examples/wedge.txt"
 
-const wedge = wedge_chart.utf8_lossy()
-
 fn with_tool(scene: fn()) {
-  scenarios.run(main, autostart: false, files: [("wedge.chart", wedge)], scene)
+  scenarios.run(main, autostart: false, files: [("wedge.chart", wedge_chart)], scene)
 }
 
-test "the example prints its sheet, from a file or from standard input" with scenarios {
+pub fn run_march(args: Str = "", input: [u8] = []) -> CommandResult {
+  var ended = CommandResult {}
+  with_tool(() => { ended = run_command(args, input: input) })
+  ended
+}
+
+// Expects no moves, just this message, and exit code 2.
+pub fn expect_refused(input: [u8], message: Str, args: Str = "") {
+  expect run_march(args, input) == CommandResult { exit_code: 2, stderr: "march: {message}\n" }
+}
+
+test "the example prints its sheet, from a file or from standard input" {
+  expected = CommandResult { stdout: wedge_sheet.utf8_lossy() }
+  expect run_march("wedge.chart") == expected
+  expect run_march(input: wedge_chart) == expected
+}
+
+test "a chart that's missing or wrong prints no moves, and the exit code is 2" {
+  expect_refused("", "\"x\": no such file or folder", args: "x")
+  expect_refused("\noboe 1 2", "line 2: there's no section named oboe")
   with_tool(() => {
-    expected = CommandResult { stdout: wedge_sheet.utf8_lossy() }
-    expect run_command("wedge.chart") == expected
-    expect run_command("", input: wedge) == expected
+    scenarios.write_file("latin-1", concat(["\n# ", [0xe9]]))
+    expect run_command("latin-1")
+      == CommandResult { exit_code: 2, stderr: "march: line 2: the line isn't UTF-8\n" }
+  })
+}
+
+// Changes one byte of a valid chart, or cuts the chart off there.
+test "a damaged chart is either refused or planned" (position: u16, new_byte: u8?) {
+  var input = copy wedge_chart
+  index = Int(position) % input.size
+  if new_byte is some(byte) { input[index] = byte } else { input.truncate(index) }
+  damaged = chart.parse(input) catch _ { return }
+  for march in show.plan_show(damaged) { expect report.sheet(march).contains("Near collisions") }
+}
+
+fn expect_internal_error(message: Str) {
+  stderr = "march: internal error: {message}\n"
+  expect run_march("wedge.chart") == CommandResult { exit_code: 4, stderr }
+}
+
+test "a wrong answer from the C module prints no moves, and the exit code is 4" {
+  Drill.nearest_free_spots.answer_next([0, 0, 0, 0])
+  expect_internal_error("a plan didn't give every spot one player who may take it")
+}
+
+test "a table of distances of the wrong size is a failed check, and no crash" {
+  Drill.squared_distances.answer_next(List.filled(each(0, 15, 17), 1))
+  expect_internal_error("the C module's table of distances wasn't the right size")
+}
+
+test "a close pass with a player who doesn't exist is a failed check, and no crash" {
+  (first, second) = each((0, 6), (6, 0))
+  Drill.close_passes.answer_next([ClosePass { first, second, gap: 0, tenths_of_counts: 0 }])
+  expect_internal_error("the C module's near collisions weren't the real ones")
+}
+
+test "a reader that goes away ends the tool with 141" {
+  with_tool(() => {
+    process = start_command("wedge.chart")
+    process.close_output()
+    expect process.wait_for_exit(1m) == 141
   })
 }
 
@@ -67,7 +125,7 @@ const head_on_sheets = """
 
   """
 
-test "trouble in any march is printed, and the exit code is 1" with scenarios {
+test "trouble in any march is printed, and the exit code is 1" {
   with_tool(() => {
     expect run_command("", input: head_on) == CommandResult { exit_code: 1, stdout: head_on_sheets }
   })
@@ -95,7 +153,7 @@ const three_brushes_sheet = """
 
   """
 
-test "three near misses aren't repaired into a collision" with scenarios {
+test "three near misses aren't repaired into a collision" {
   with_tool(() => {
     expect run_command("", input: three_brushes())
       == CommandResult { exit_code: 1, stdout: three_brushes_sheet }
@@ -152,7 +210,7 @@ const sidestep_sheet = """
 
   """
 
-test "a halfway point is kept even past the limit, and holds for one march" with scenarios {
+test "a halfway point is kept even past the limit, and holds for one march" {
   with_tool(() => {
     expect run_command("", input: sidestep)
       == CommandResult { exit_code: 1, stdout: sidestep_sheet }
@@ -191,7 +249,7 @@ const in_the_way_sheet = """
 
   """
 
-test "exchanges go by the chart's halfway points" with scenarios {
+test "exchanges go by the chart's halfway points" {
   with_tool(() => {
     expect run_command("", input: in_the_way) == CommandResult { stdout: in_the_way_sheet }
   })
@@ -212,7 +270,7 @@ const pinned_earlier = """
   flute 4 8 Bob
   """
 
-test "a halfway point without a pin is refused, with its own line" with scenarios {
+test "a halfway point without a pin is refused, with its own line" {
   with_tool(() => {
     stderr = "march: line 10: Ann has a halfway point, but isn't pinned in this picture\n"
     expect run_command("", input: pinned_earlier) == CommandResult { exit_code: 2, stderr }
@@ -222,7 +280,7 @@ test "a halfway point without a pin is refused, with its own line" with scenario
 const crossing_chart: [u8] = embed "../examples/crossing.chart"
 const crossing_sheet: [u8] = embed "../examples/crossing.txt"
 
-test "--bend takes a player round a crossing that no exchange clears" with scenarios {
+test "--bend takes a player round a crossing that no exchange clears" {
   with_tool(() => {
     input = crossing_chart.utf8_lossy()
     expect run_command("--bend", input: input)
@@ -270,7 +328,7 @@ const two_blocked_sheet = """
 
   """
 
-test "nobody is bent off their spot, or past their limit" with scenarios {
+test "nobody is bent off their spot, or past their limit" {
   with_tool(() => {
     expect run_command("--bend", input: two_blocked)
       == CommandResult { exit_code: 1, stdout: two_blocked_sheet }
@@ -319,7 +377,7 @@ const given_detours_sheet = """
 
   """
 
-test "the chart's halfway points aren't changed, or counted as bends" with scenarios {
+test "the chart's halfway points aren't changed, or counted as bends" {
   with_tool(() => {
     expect run_command("--bend", input: given_detours)
       == CommandResult { exit_code: 1, stdout: given_detours_sheet }
@@ -362,7 +420,7 @@ const two_bends_sheet = """
 
   """
 
-test "exchanged and pinned players can both be bent" with scenarios {
+test "exchanged and pinned players can both be bent" {
   with_tool(() => {
     expect run_command("--bend", input: two_bends) == CommandResult { stdout: two_bends_sheet }
   })
@@ -381,7 +439,7 @@ const two_vias = """
   via -1 2 Ann
   """
 
-test "a second halfway point for a player is refused" with scenarios {
+test "a second halfway point for a player is refused" {
   with_tool(() => {
     stderr = "march: line 10: Ann already has a halfway point in this picture\n"
     expect run_command("--bend", input: two_vias) == CommandResult { exit_code: 2, stderr }
@@ -457,7 +515,7 @@ const fast_passage_sheets = """
 
   """
 
-test "a limit holds for its own march, and a stride of exactly that is allowed" with scenarios {
+test "a limit holds for its own march, and a stride of exactly that is allowed" {
   with_tool(() => {
     expect run_command("", input: fast_passage) == CommandResult { stdout: fast_passage_sheets }
   })
@@ -498,8 +556,7 @@ const too_fast_sheet = """
 
   """
 
-test "everyone over a march's limit is marked, and pins and halfway points are kept"
-    with scenarios {
+test "everyone over a march's limit is marked, and pins and halfway points are kept" {
   with_tool(() => {
     expect run_command("", input: too_fast)
       == CommandResult { exit_code: 1, stdout: too_fast_sheet }
@@ -560,7 +617,7 @@ const exchanged_sheet = """
 
   """
 
-test "exchanges go by the march's limit" with scenarios {
+test "exchanges go by the march's limit" {
   with_tool(() => {
     expect run_command("", input: "{long_exchange}\nlimit 0.5")
       == CommandResult { exit_code: 1, stdout: unexchanged_sheet }
@@ -569,7 +626,7 @@ test "exchanges go by the march's limit" with scenarios {
   })
 }
 
-test "a higher limit doesn't let an exchange go past an instrument's" with scenarios {
+test "a higher limit doesn't let an exchange go past an instrument's" {
   with_tool(() => {
     input = long_exchange.replace("flute 0.9", "flute 0.515").replace("tuba 0.65", "tuba 0.5")
     stdout = unexchanged_sheet.replace("flute (limit 0.500)", "flute (limit 0.515)")
@@ -596,7 +653,7 @@ const unbent_sheet = """
 
   """
 
-test "--bend goes by the march's limit" with scenarios {
+test "--bend goes by the march's limit" {
   with_tool(() => {
     input = "{crossing_chart.utf8_lossy()}limit 0.6\n"
     expect run_command("--bend", input: input)
@@ -638,8 +695,7 @@ const higher_limit_sheet = """
 
   """
 
-test "each player is marked by the lower of the march's limit and their instrument's"
-    with scenarios {
+test "each player is marked by the lower of the march's limit and their instrument's" {
   with_tool(() => {
     expect run_command("", input: higher_limit)
       == CommandResult { exit_code: 1, stdout: higher_limit_sheet }
@@ -677,7 +733,7 @@ const tuba_crossing_sheet = """
 
   """
 
-test "a higher limit doesn't let --bend take a player past their instrument's" with scenarios {
+test "a higher limit doesn't let --bend take a player past their instrument's" {
   with_tool(() => {
     expect run_command("--bend", input: tuba_crossing)
       == CommandResult { stdout: tuba_crossing_sheet }
@@ -699,7 +755,7 @@ const limit_above_march = """
   flute 8 0
   """
 
-test "a limit just above a march is refused, with its own line" with scenarios {
+test "a limit just above a march is refused, with its own line" {
   with_tool(() => {
     advice = "put it just under its own `march` line"
     stderr = "march: line 8: a limit can't come just before a march, so {advice}\n"
@@ -750,7 +806,7 @@ const soft_breaks_sheets = """
 
   """
 
-test "a limit after a soft line break is kept" with scenarios {
+test "a limit after a soft line break is kept" {
   with_tool(() => {
     expect run_command("", input: soft_breaks)
       == CommandResult { exit_code: 1, stdout: soft_breaks_sheets }
@@ -768,7 +824,7 @@ const limit_in_title = """
   flute 6 0
   """
 
-test "a limit at the end of a march's title is refused, with its line" with scenarios {
+test "a limit at the end of a march's title is refused, with its line" {
   with_tool(() => {
     advice = "put it on its own line, just under this one"
     stderr = "march: line 8: a title can't end with a limit, so {advice}\n"
@@ -776,7 +832,7 @@ test "a limit at the end of a march's title is refused, with its line" with scen
   })
 }
 
-test "a limit that's early, repeated or negative is refused, with its line" with scenarios {
+test "a limit that's early, repeated or negative is refused, with its line" {
   with_tool(() => {
     opener = "clearance 0.75\nsection flute 0.9\nstart Opener\nflute 0 0 Ann"
     (rest, message) = each(
@@ -810,7 +866,7 @@ const pasted_minus = """
   tuba 0 0
   """
 
-test "a soft hyphen for a minus sign is refused, with its line" with scenarios {
+test "a soft hyphen for a minus sign is refused, with its line" {
   with_tool(() => {
     advice = "delete it or type a minus sign in its place"
     stderr = "march: line 8: there's a soft hyphen (U+00AD) in or beside 2, so {advice}\n"
@@ -849,7 +905,7 @@ const tight_opener_sheet = """
 
   """
 
-test "a pair who start too close can't be bent clear, and their line says why" with scenarios {
+test "a pair who start too close can't be bent clear, and their line says why" {
   with_tool(() => {
     expect run_command("--bend", input: tight_opener)
       == CommandResult { exit_code: 1, stdout: tight_opener_sheet }
@@ -897,14 +953,14 @@ const tight_pictures_sheet = """
 
   """
 
-test "standing too close goes by the final moves, and the clearance itself isn't" with scenarios {
+test "standing too close goes by the final moves, and the clearance itself isn't" {
   with_tool(() => {
     expect run_command("", input: tight_pictures)
       == CommandResult { exit_code: 1, stdout: tight_pictures_sheet }
   })
 }
 
-test "a picture that's too tight is named as the heading prints it" with scenarios {
+test "a picture that's too tight is named as the heading prints it" {
   with_tool(() => {
     input = tight_pictures.replace("Opener", "Set\x1b  1").replace("Second", "Set\x1b 1")
     stdout =
@@ -913,67 +969,10 @@ test "a picture that's too tight is named as the heading prints it" with scenari
   })
 }
 
-test "control characters in a chart don't reach the terminal" with scenarios {
+test "control characters in a chart don't reach the terminal" {
   with_tool(() => {
     input = head_on.replace("Ann", "A\x1b").replace("Halt", "H\x1b").replace("flute", "f\x1b")
     result = run_command("", input: input)
     expect result.exit_code == 1 and not result.stdout.contains("\x1b")
-  })
-}
-
-test "a chart that's missing or wrong prints no moves, and the exit code is 2" with scenarios {
-  with_tool(() => {
-    expect run_command("x")
-      == CommandResult { exit_code: 2, stderr: "march: \"x\": no such file or folder\n" }
-    expect run_command("", input: "\noboe 1 2")
-      == CommandResult { exit_code: 2, stderr: "march: line 2: there's no section named oboe\n" }
-    scenarios.write_file("latin-1", concat(["\n# ", [0xe9]]))
-    expect run_command("latin-1")
-      == CommandResult { exit_code: 2, stderr: "march: line 2: the line isn't UTF-8\n" }
-  })
-}
-
-test "a wrong answer from the C module prints no moves, and the exit code is 4" with scenarios {
-  with_tool(() => {
-    Drill.nearest_free_spots.answer_next([0, 0, 0, 0])
-    stderr = "march: internal error: a plan didn't give every spot one player who may take it\n"
-    expect run_command("wedge.chart") == CommandResult { exit_code: 4, stderr }
-  })
-}
-
-fn expect_internal_error(check: plan.FailedCheck) {
-  stderr = "march: internal error: {check.message}\n"
-  expect run_command("wedge.chart") == CommandResult { exit_code: 4, stderr }
-}
-
-test "a table of distances of the wrong size is a failed check, and no crash" with scenarios {
-  with_tool(() => {
-    Drill.squared_distances.answer_next(List.filled(each(0, 15, 17), 1))
-    expect_internal_error(:wrong_distances)
-  })
-}
-
-test "a close pass with a player who doesn't exist is a failed check, and no crash" with scenarios {
-  with_tool(() => {
-    (first, second) = each((0, 6), (6, 0))
-    Drill.close_passes.answer_next([ClosePass { first, second, gap: 0, tenths_of_counts: 0 }])
-    expect_internal_error(:wrong_passes)
-  })
-}
-
-// Changes one byte of a valid chart, or cuts the chart off there.
-test "a damaged chart is either refused or planned" (position: u16, new_byte: u8?) {
-  var input = copy wedge_chart
-  index = Int(position) % input.size
-  if new_byte is some(byte) { input[index] = byte } else { input.truncate(index) }
-  damaged = chart.parse(input) catch _ { return }
-  for march in show.plan_show(damaged) { expect report.sheet(march).contains("Near collisions") }
-}
-
-test "a reader that goes away ends the tool with 141" with scenarios {
-  with_tool(() => {
-    process = start_command("wedge.chart")
-    process.close_output()
-    expect process.wait_for_exit(1m) == 141
   })
 }

@@ -1,7 +1,6 @@
-// These tests run the real main, with the real C module, on a simulated machine. The ways that a
-// run can end come first.
+// These tests run the real main, with the real C module, on a simulated machine. This file has the
+// ways that a run can end, and command/ has a file for each group of rules.
 import server/scenarios { CommandResult, run_command, start_command }
-import ./charts { three_brushes }
 import ./drill { ClosePass, Drill }
 
 with scenarios
@@ -75,88 +74,6 @@ test "a reader that goes away ends the tool with 141" {
     process = start_command("wedge.chart")
     process.close_output()
     expect process.wait_for_exit(1m) == 141
-  })
-}
-
-const head_on = """
-  clearance 1
-  section flute 0.5
-  start Facing
-  flute 0 0 Ann
-  flute 4 -0.25 Bob
-  march 4 to Crossed
-  flute 4 0 Ann
-  flute 2 -0.25
-  march 1 to Halt
-  flute 2 -0.25
-  flute 4 0
-  """
-
-const head_on_sheets = """
-  Facing -> Crossed, 4 counts
-
-  Player  Section  From        To          Stride  Notes
-  Ann     flute    (0, 0)      (4, 0)       1.000  pinned, OVER THE LIMIT of 0.500
-  Bob     flute    (4, -0.25)  (2, -0.25)   0.500
-
-                            Nearest free spot  Matched  After 0 exchanges
-  Longest stride                        1.000    1.000              1.000
-    flute (limit 0.500)                 1.000    1.000              1.000
-  Players over their limit                  1        1                  1
-  Near collisions                           1        1                  1
-
-  Still passing closer than 1.000:
-    Ann and Bob, 0.250 apart at count 2.7
-
-
-  Crossed -> Halt, 1 count
-
-  Player  Section  From        To          Stride  Notes
-  Ann     flute    (4, 0)      (4, 0)       0.000
-  Bob     flute    (2, -0.25)  (2, -0.25)   0.000
-
-                            Nearest free spot  Matched  After 0 exchanges
-  Longest stride                        0.000    0.000              0.000
-    flute (limit 0.500)                 0.000    0.000              0.000
-  Players over their limit                  0        0                  0
-  Near collisions                           0        0                  0
-
-  Nobody passes closer than 1.000.
-
-  """
-
-test "trouble in any march is printed, and the exit code is 1" {
-  with_tool(() => {
-    expect run_command("", input: head_on) == CommandResult { exit_code: 1, stdout: head_on_sheets }
-  })
-}
-
-const three_brushes_sheet = """
-  Opener -> Second, 8 counts
-
-  Player  Section  From    To      Stride  Notes
-  Ann     flute    (1, 2)  (1, 0)   0.250
-  Bob     flute    (1, 1)  (3, 1)   0.250
-  Cy      tuba     (0, 1)  (3, 0)   0.396
-
-                            Nearest free spot  Matched  After 0 exchanges
-  Longest stride                        0.396    0.396              0.396
-    flute (limit 0.900)                 0.250    0.250              0.250
-    tuba (limit 0.650)                  0.396    0.396              0.396
-  Players over their limit                  0        0                  0
-  Near collisions                           3        3                  3
-
-  Still passing closer than 0.750:
-    Ann and Bob, 0.707 apart at count 2
-    Ann and Cy, 0.632 apart at count 3.2
-    Bob and Cy, 0.707 apart at count 4
-
-  """
-
-test "three near misses aren't repaired into a collision" {
-  with_tool(() => {
-    expect run_command("", input: three_brushes())
-      == CommandResult { exit_code: 1, stdout: three_brushes_sheet }
   })
 }
 
@@ -871,108 +788,5 @@ test "a soft hyphen for a minus sign is refused, with its line" {
     advice = "delete it or type a minus sign in its place"
     stderr = "march: line 8: there's a soft hyphen (U+00AD) in or beside 2, so {advice}\n"
     expect run_command("", input: pasted_minus) == CommandResult { exit_code: 2, stderr }
-  })
-}
-
-const tight_opener = """
-  clearance 0.75
-  section flute 0.9
-  section tuba 0.65
-  start Opener
-  flute 0 0 Ann
-  tuba 0.7 0 Bob
-  march 12 to Second
-  flute 4 0
-  tuba 0.7 0
-  """
-
-const tight_opener_sheet = """
-  Opener -> Second, 12 counts
-
-  Player  Section  From      To        Stride  Notes
-  Ann     flute    (0, 0)    (4, 0)     0.334
-  Bob     tuba     (0.7, 0)  (0.7, 0)   0.000
-
-                            Nearest free spot  Matched  After 0 exchanges  After 0 bends
-  Longest stride                        0.334    0.334              0.334          0.334
-    flute (limit 0.900)                 0.334    0.334              0.334          0.334
-    tuba (limit 0.650)                  0.000    0.000              0.000          0.000
-  Players over their limit                  0        0                  0              0
-  Near collisions                           1        1                  1              1
-
-  Still passing closer than 0.750:
-    Ann and Bob, 0.000 apart at count 2.1, standing too close in Opener
-
-  """
-
-test "a pair who start too close can't be bent clear, and their line says why" {
-  with_tool(() => {
-    expect run_command("--bend", input: tight_opener)
-      == CommandResult { exit_code: 1, stdout: tight_opener_sheet }
-  })
-}
-
-const tight_pictures = """
-  clearance 0.75
-  section flute 0.9
-  section tuba 0.65
-  start Opener
-  flute 0 0 Ann
-  flute 0.7 0 Bob
-  flute 0 3 Cy
-  tuba 10 0 Dee
-  tuba 10.75 0 Eve
-  march 8 to Second
-  flute 1 1
-  flute 1.7 1
-  flute -1 -2
-  tuba 10 3
-  tuba 10.749 3
-  """
-
-const tight_pictures_sheet = """
-  Opener -> Second, 8 counts
-
-  Player  Section  From        To           Stride  Notes
-  Ann     flute    (0, 0)      (1, 1)        0.177  exchanged
-  Bob     flute    (0.7, 0)    (1.7, 1)      0.177
-  Cy      flute    (0, 3)      (-1, -2)      0.638  exchanged
-  Dee     tuba     (10, 0)     (10, 3)       0.375
-  Eve     tuba     (10.75, 0)  (10.749, 3)   0.376
-
-                            Nearest free spot  Matched  After 1 exchange
-  Longest stride                        0.638    0.376             0.638
-    flute (limit 0.900)                 0.638    0.280             0.638
-    tuba (limit 0.650)                  0.376    0.376             0.376
-  Players over their limit                  0        0                 0
-  Near collisions                           2        3                 2
-
-  Still passing closer than 0.750:
-    Ann and Bob, 0.700 apart at count 0, standing too close in Opener and Second
-    Dee and Eve, 0.749 apart at count 8, standing too close in Second
-
-  """
-
-test "standing too close goes by the final moves, and the clearance itself isn't" {
-  with_tool(() => {
-    expect run_command("", input: tight_pictures)
-      == CommandResult { exit_code: 1, stdout: tight_pictures_sheet }
-  })
-}
-
-test "a picture that's too tight is named as the heading prints it" {
-  with_tool(() => {
-    input = tight_pictures.replace("Opener", "Set\x1b  1").replace("Second", "Set\x1b 1")
-    stdout =
-      tight_pictures_sheet.replace("Opener", "Set\u{fffd} 1").replace("Second", "Set\u{fffd} 1")
-    expect run_command("", input: input) == CommandResult { exit_code: 1, stdout }
-  })
-}
-
-test "control characters in a chart don't reach the terminal" {
-  with_tool(() => {
-    input = head_on.replace("Ann", "A\x1b").replace("Halt", "H\x1b").replace("flute", "f\x1b")
-    result = run_command("", input: input)
-    expect result.exit_code == 1 and not result.stdout.contains("\x1b")
   })
 }

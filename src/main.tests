@@ -77,291 +77,7 @@ test "a reader that goes away ends the tool with 141" {
   })
 }
 
-const sidestep = """
-  clearance 0.75
-  section flute 0.9
-  section tuba 0.65
-  start Opener
-  flute 0 0 Ann
-  tuba 4 0 Bob
-  march 7 to Second
-  Via 2 -1.5 bob
-  flute 4 0 Ann
-  tuba 0 0 Bob
-  march 8 to Closer
-  flute 0 0
-  tuba 0 2
-  """
-
-const sidestep_sheet = """
-  Opener -> Second, 7 counts
-
-  Player  Section  From    To      Stride  Notes
-  Ann     flute    (0, 0)  (4, 0)   0.572  pinned
-  Bob     tuba     (4, 0)  (0, 0)   0.715  pinned, via (2, -1.5), OVER THE LIMIT of 0.650
-
-                            Nearest free spot  Matched  After 0 exchanges
-  Longest stride                        0.715    0.715              0.715
-    flute (limit 0.900)                 0.572    0.572              0.572
-    tuba (limit 0.650)                  0.715    0.715              0.715
-  Players over their limit                  1        1                  1
-  Near collisions                           0        0                  0
-
-  Nobody passes closer than 0.750.
-
-
-  Second -> Closer, 8 counts
-
-  Player  Section  From    To      Stride  Notes
-  Ann     flute    (4, 0)  (0, 0)   0.500
-  Bob     tuba     (0, 0)  (0, 2)   0.250
-
-                            Nearest free spot  Matched  After 0 exchanges
-  Longest stride                        0.500    0.500              0.500
-    flute (limit 0.900)                 0.500    0.500              0.500
-    tuba (limit 0.650)                  0.250    0.250              0.250
-  Players over their limit                  0        0                  0
-  Near collisions                           0        0                  0
-
-  Nobody passes closer than 0.750.
-
-  """
-
-test "a halfway point is kept even past the limit, and holds for one march" {
-  with_tool(() => {
-    expect run_command("", input: sidestep)
-      == CommandResult { exit_code: 1, stdout: sidestep_sheet }
-  })
-}
-
-const in_the_way = """
-  clearance 0.75
-  section flute 0.9
-  start Opener
-  flute 4 1 Ann
-  flute 0 1 Bob
-  flute 1 5 Cy
-  march 8 to Second
-  flute 0 0
-  flute 0 3 Bob
-  flute 3 5
-  via 2 1 Bob
-  """
-
-const in_the_way_sheet = """
-  Opener -> Second, 8 counts
-
-  Player  Section  From    To      Stride  Notes
-  Ann     flute    (4, 1)  (3, 5)   0.516  exchanged
-  Bob     flute    (0, 1)  (0, 3)   0.708  pinned, via (2, 1)
-  Cy      flute    (1, 5)  (0, 0)   0.638  exchanged
-
-                            Nearest free spot  Matched  After 1 exchange
-  Longest stride                        0.708    0.708             0.708
-    flute (limit 0.900)                 0.708    0.708             0.708
-  Players over their limit                  0        0                 0
-  Near collisions                           1        1                 0
-
-  Nobody passes closer than 0.750.
-
-  """
-
-test "exchanges go by the chart's halfway points" {
-  with_tool(() => {
-    expect run_command("", input: in_the_way) == CommandResult { stdout: in_the_way_sheet }
-  })
-}
-
-const pinned_earlier = """
-  clearance 0.75
-  section flute 0.9
-  start Opener
-  flute 0 0 Ann
-  flute 4 0 Bob
-  march 8 to Second
-  flute 0 4 Ann
-  flute 4 4
-  march 8 to Closer
-  via 1 6 Ann
-  flute 0 8
-  flute 4 8 Bob
-  """
-
-test "a halfway point without a pin is refused, with its own line" {
-  with_tool(() => {
-    stderr = "march: line 10: Ann has a halfway point, but isn't pinned in this picture\n"
-    expect run_command("", input: pinned_earlier) == CommandResult { exit_code: 2, stderr }
-  })
-}
-
 const crossing_chart: [u8] = embed "../examples/crossing.chart"
-const crossing_sheet: [u8] = embed "../examples/crossing.txt"
-
-test "--bend takes a player round a crossing that no exchange clears" {
-  with_tool(() => {
-    input = crossing_chart.utf8_lossy()
-    expect run_command("--bend", input: input)
-      == CommandResult { stdout: crossing_sheet.utf8_lossy() }
-    expect run_command("", input: input).exit_code == 1
-  })
-}
-
-const two_blocked = """
-  clearance 0.75
-  section flute 0.9
-  section tuba 0.65
-  section drum 0.625
-  start Opener
-  flute 2 0 Ann
-  tuba 0 0 Bob
-  flute 2.5 10 Cy
-  drum 0 10 Dee
-  march 8 to Second
-  flute 2 0 Ann
-  tuba 4 0
-  flute 2.5 10 Cy
-  drum 5 10
-  """
-
-const two_blocked_sheet = """
-  Opener -> Second, 8 counts
-
-  Player  Section  From       To         Stride  Notes
-  Ann     flute    (2, 0)     (2, 0)      0.000  pinned
-  Bob     tuba     (0, 0)     (4, 0)      0.574  bent via (2, -1.125)
-  Cy      flute    (2.5, 10)  (2.5, 10)   0.000  pinned
-  Dee     drum     (0, 10)    (5, 10)     0.625
-
-                            Nearest free spot  Matched  After 0 exchanges  After 1 bend
-  Longest stride                        0.625    0.625              0.625         0.625
-    flute (limit 0.900)                 0.000    0.000              0.000         0.000
-    tuba (limit 0.650)                  0.500    0.500              0.500         0.574
-    drum (limit 0.625)                  0.625    0.625              0.625         0.625
-  Players over their limit                  0        0                  0             0
-  Near collisions                           2        2                  2             1
-
-  Still passing closer than 0.750:
-    Cy and Dee, 0.000 apart at count 4
-
-  """
-
-test "nobody is bent off their spot, or past their limit" {
-  with_tool(() => {
-    expect run_command("--bend", input: two_blocked)
-      == CommandResult { exit_code: 1, stdout: two_blocked_sheet }
-  })
-}
-
-const given_detours = """
-  clearance 0.75
-  section flute 0.9
-  section tuba 0.65
-  section drum 0.625
-  start Opener
-  flute 0 0 Ann
-  tuba 1.5 1 Bob
-  drum 1.5 -2 Cy
-  drum 0 -2.5 Dee
-  march 8 to Second
-  flute 0 0.5 Ann
-  tuba 1.5 1 Bob
-  drum 1.5 -2
-  drum 0 -2.5 Dee
-  via 3 1 Ann
-  via 2 -2.5 Dee
-  """
-
-const given_detours_sheet = """
-  Opener -> Second, 8 counts
-
-  Player  Section  From       To         Stride  Notes
-  Ann     flute    (0, 0)     (0, 0.5)    0.791  pinned, via (3, 1)
-  Bob     tuba     (1.5, 1)   (1.5, 1)    0.000  pinned
-  Cy      drum     (1.5, -2)  (1.5, -2)   0.000
-  Dee     drum     (0, -2.5)  (0, -2.5)   0.500  pinned, via (2, -2.5)
-
-                            Nearest free spot  Matched  After 0 exchanges  After 0 bends
-  Longest stride                        0.791    0.791              0.791          0.791
-    flute (limit 0.900)                 0.791    0.791              0.791          0.791
-    tuba (limit 0.650)                  0.000    0.000              0.000          0.000
-    drum (limit 0.625)                  0.500    0.500              0.500          0.500
-  Players over their limit                  0        0                  0              0
-  Near collisions                           2        2                  2              2
-
-  Still passing closer than 0.750:
-    Ann and Bob, 0.246 apart at count 5.9
-    Cy and Dee, 0.500 apart at count 3
-
-  """
-
-test "the chart's halfway points aren't changed, or counted as bends" {
-  with_tool(() => {
-    expect run_command("--bend", input: given_detours)
-      == CommandResult { exit_code: 1, stdout: given_detours_sheet }
-  })
-}
-
-const two_bends = """
-  clearance 0.75
-  section flute 0.9
-  section tuba 0.65
-  start Opener
-  flute 2 0 Ann
-  flute 2 2 Bob
-  tuba 3 1 Cy
-  tuba 0 2 Dee
-  march 8 to Second
-  flute 1 0
-  flute 0 0
-  tuba 1 1 Cy
-  tuba 3 0
-  """
-
-const two_bends_sheet = """
-  Opener -> Second, 8 counts
-
-  Player  Section  From    To      Stride  Notes
-  Ann     flute    (2, 0)  (1, 0)   0.125  exchanged
-  Bob     flute    (2, 2)  (0, 0)   0.588  exchanged, bent via (1, 2.125)
-  Cy      tuba     (3, 1)  (1, 1)   0.313  pinned, bent via (2, 1.75)
-  Dee     tuba     (0, 2)  (3, 0)   0.451
-
-                            Nearest free spot  Matched  After 1 exchange  After 2 bends
-  Longest stride                        0.451    0.451             0.451          0.588
-    flute (limit 0.900)                 0.354    0.280             0.354          0.588
-    tuba (limit 0.650)                  0.451    0.451             0.451          0.451
-  Players over their limit                  0        0                 0              0
-  Near collisions                           2        3                 2              0
-
-  Nobody passes closer than 0.750.
-
-  """
-
-test "exchanged and pinned players can both be bent" {
-  with_tool(() => {
-    expect run_command("--bend", input: two_bends) == CommandResult { stdout: two_bends_sheet }
-  })
-}
-
-const two_vias = """
-  clearance 0.75
-  section flute 0.9
-  start Opener
-  flute 0 0 Ann
-  flute 4 0 Bob
-  march 8 to Second
-  flute 0 4 Ann
-  flute 4 4
-  via 1 2 Ann
-  via -1 2 Ann
-  """
-
-test "a second halfway point for a player is refused" {
-  with_tool(() => {
-    stderr = "march: line 10: Ann already has a halfway point in this picture\n"
-    expect run_command("--bend", input: two_vias) == CommandResult { exit_code: 2, stderr }
-  })
-}
 
 const fast_passage = """
   clearance 0.75

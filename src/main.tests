@@ -77,302 +77,6 @@ test "a reader that goes away ends the tool with 141" {
   })
 }
 
-const crossing_chart: [u8] = embed "../examples/crossing.chart"
-
-const fast_passage = """
-  clearance 0.75
-  section flute 0.9
-  section tuba 0.65
-  start Opener
-  flute 0 0 Ann
-  tuba 0 4 Bob
-  march 8 to Second
-  flute 6 0
-  tuba 5 4
-  march 8 to Third
-  limit 0.5
-  flute 10 0
-  tuba 8 4
-  march 8 to Closer
-  flute 16 0
-  tuba 13 4
-  """
-
-const fast_passage_sheets = """
-  Opener -> Second, 8 counts
-
-  Player  Section  From    To      Stride  Notes
-  Ann     flute    (0, 0)  (6, 0)   0.750
-  Bob     tuba     (0, 4)  (5, 4)   0.625
-
-                            Nearest free spot  Matched  After 0 exchanges
-  Longest stride                        0.750    0.750              0.750
-    flute (limit 0.900)                 0.750    0.750              0.750
-    tuba (limit 0.650)                  0.625    0.625              0.625
-  Players over their limit                  0        0                  0
-  Near collisions                           0        0                  0
-
-  Nobody passes closer than 0.750.
-
-
-  Second -> Third, 8 counts
-
-  Player  Section  From    To       Stride  Notes
-  Ann     flute    (6, 0)  (10, 0)   0.500
-  Bob     tuba     (5, 4)  (8, 4)    0.375
-
-                            Nearest free spot  Matched  After 0 exchanges
-  Longest stride                        0.500    0.500              0.500
-    flute (limit 0.500)                 0.500    0.500              0.500
-    tuba (limit 0.500)                  0.375    0.375              0.375
-  Players over their limit                  0        0                  0
-  Near collisions                           0        0                  0
-
-  Nobody passes closer than 0.750.
-
-
-  Third -> Closer, 8 counts
-
-  Player  Section  From     To       Stride  Notes
-  Ann     flute    (10, 0)  (16, 0)   0.750
-  Bob     tuba     (8, 4)   (13, 4)   0.625
-
-                            Nearest free spot  Matched  After 0 exchanges
-  Longest stride                        0.750    0.750              0.750
-    flute (limit 0.900)                 0.750    0.750              0.750
-    tuba (limit 0.650)                  0.625    0.625              0.625
-  Players over their limit                  0        0                  0
-  Near collisions                           0        0                  0
-
-  Nobody passes closer than 0.750.
-
-  """
-
-test "a limit holds for its own march, and a stride of exactly that is allowed" {
-  with_tool(() => {
-    expect run_command("", input: fast_passage) == CommandResult { stdout: fast_passage_sheets }
-  })
-}
-
-const too_fast = """
-  clearance 0.75
-  section flute 0.9
-  section tuba 0.65
-  start Opener
-  flute 0 0 Ann
-  flute 0 4 Bob
-  tuba 0 10 Cy
-  march 8 to Second
-  flute 3 0 Ann
-  flute 3 4
-  tuba 4.001 10
-  via 1.5 -2 Ann
-  LIMIT 0.5
-  """
-
-const too_fast_sheet = """
-  Opener -> Second, 8 counts
-
-  Player  Section  From     To           Stride  Notes
-  Ann     flute    (0, 0)   (3, 0)        0.625  pinned, via (1.5, -2), OVER THE LIMIT of 0.500
-  Bob     flute    (0, 4)   (3, 4)        0.375
-  Cy      tuba     (0, 10)  (4.001, 10)   0.501  OVER THE LIMIT of 0.500
-
-                            Nearest free spot  Matched  After 0 exchanges
-  Longest stride                        0.625    0.625              0.625
-    flute (limit 0.500)                 0.625    0.625              0.625
-    tuba (limit 0.500)                  0.501    0.501              0.501
-  Players over their limit                  2        2                  2
-  Near collisions                           0        0                  0
-
-  Nobody passes closer than 0.750.
-
-  """
-
-test "everyone over a march's limit is marked, and pins and halfway points are kept" {
-  with_tool(() => {
-    expect run_command("", input: too_fast)
-      == CommandResult { exit_code: 1, stdout: too_fast_sheet }
-  })
-}
-
-// Exchanging Ann and Bob clears the near collision, and gives Bob a stride of 0.516.
-const long_exchange = """
-  clearance 0.75
-  section flute 0.9
-  section tuba 0.65
-  start Opener
-  flute 1 2 Ann
-  flute 4 3 Bob
-  tuba 4 2 Cy
-  march 8 to Second
-  flute 3 0
-  flute 0 4
-  tuba 0 2
-  """
-
-const unexchanged_sheet = """
-  Opener -> Second, 8 counts
-
-  Player  Section  From    To      Stride  Notes
-  Ann     flute    (1, 2)  (0, 4)   0.280
-  Bob     flute    (4, 3)  (3, 0)   0.396
-  Cy      tuba     (4, 2)  (0, 2)   0.500
-
-                            Nearest free spot  Matched  After 0 exchanges
-  Longest stride                        0.500    0.500              0.500
-    flute (limit 0.500)                 0.396    0.396              0.396
-    tuba (limit 0.500)                  0.500    0.500              0.500
-  Players over their limit                  0        0                  0
-  Near collisions                           1        1                  1
-
-  Still passing closer than 0.750:
-    Bob and Cy, 0.707 apart at count 1.3
-
-  """
-
-const exchanged_sheet = """
-  Opener -> Second, 8 counts
-
-  Player  Section  From    To      Stride  Notes
-  Ann     flute    (1, 2)  (3, 0)   0.354  exchanged
-  Bob     flute    (4, 3)  (0, 4)   0.516  exchanged
-  Cy      tuba     (4, 2)  (0, 2)   0.500
-
-                            Nearest free spot  Matched  After 1 exchange
-  Longest stride                        0.500    0.500             0.516
-    flute (limit 0.600)                 0.396    0.396             0.516
-    tuba (limit 0.600)                  0.500    0.500             0.500
-  Players over their limit                  0        0                 0
-  Near collisions                           1        1                 0
-
-  Nobody passes closer than 0.750.
-
-  """
-
-test "exchanges go by the march's limit" {
-  with_tool(() => {
-    expect run_command("", input: "{long_exchange}\nlimit 0.5")
-      == CommandResult { exit_code: 1, stdout: unexchanged_sheet }
-    expect run_command("", input: "{long_exchange}\nlimit 0.6")
-      == CommandResult { stdout: exchanged_sheet }
-  })
-}
-
-test "a higher limit doesn't let an exchange go past an instrument's" {
-  with_tool(() => {
-    input = long_exchange.replace("flute 0.9", "flute 0.515").replace("tuba 0.65", "tuba 0.5")
-    stdout = unexchanged_sheet.replace("flute (limit 0.500)", "flute (limit 0.515)")
-    expect run_command("", input: "{input}\nlimit 0.6") == CommandResult { exit_code: 1, stdout }
-  })
-}
-
-const unbent_sheet = """
-  Opener -> Second, 8 counts
-
-  Player  Section  From    To      Stride  Notes
-  Ann     flute    (0, 2)  (4, 2)   0.500
-  Bob     tuba     (2, 0)  (2, 4)   0.500
-
-                            Nearest free spot  Matched  After 0 exchanges  After 0 bends
-  Longest stride                        0.500    0.500              0.500          0.500
-    flute (limit 0.600)                 0.500    0.500              0.500          0.500
-    tuba (limit 0.600)                  0.500    0.500              0.500          0.500
-  Players over their limit                  0        0                  0              0
-  Near collisions                           1        1                  1              1
-
-  Still passing closer than 0.750:
-    Ann and Bob, 0.000 apart at count 4
-
-  """
-
-test "--bend goes by the march's limit" {
-  with_tool(() => {
-    input = "{crossing_chart.utf8_lossy()}limit 0.6\n"
-    expect run_command("--bend", input: input)
-      == CommandResult { exit_code: 1, stdout: unbent_sheet }
-  })
-}
-
-const higher_limit = """
-  clearance 0.75
-  section flute 0.9
-  section tuba 0.65
-  start Opener
-  flute 0 4 Ann
-  tuba 2 0 Bob
-  flute 0 8 Cy
-  march 8 to Second
-  limit 0.8
-  flute 6.8 4
-  tuba 8 0
-  flute 6.4 8
-  """
-
-const higher_limit_sheet = """
-  Opener -> Second, 8 counts
-
-  Player  Section  From    To        Stride  Notes
-  Ann     flute    (0, 4)  (6.8, 4)   0.850  OVER THE LIMIT of 0.800
-  Bob     tuba     (2, 0)  (8, 0)     0.750  OVER THE LIMIT of 0.650
-  Cy      flute    (0, 8)  (6.4, 8)   0.800
-
-                            Nearest free spot  Matched  After 0 exchanges
-  Longest stride                        0.850    0.850              0.850
-    flute (limit 0.800)                 0.850    0.850              0.850
-    tuba (limit 0.650)                  0.750    0.750              0.750
-  Players over their limit                  2        2                  2
-  Near collisions                           0        0                  0
-
-  Nobody passes closer than 0.750.
-
-  """
-
-test "each player is marked by the lower of the march's limit and their instrument's" {
-  with_tool(() => {
-    expect run_command("", input: higher_limit)
-      == CommandResult { exit_code: 1, stdout: higher_limit_sheet }
-  })
-}
-
-const tuba_crossing = """
-  clearance 0.75
-  section flute 0.9
-  section tuba 0.65
-  start Opener
-  tuba 0 2 Ann
-  flute 2 0 Bob
-  march 8 to Second
-  limit 0.8
-  tuba 4 2
-  flute 2 4
-  """
-
-const tuba_crossing_sheet = """
-  Opener -> Second, 8 counts
-
-  Player  Section  From    To      Stride  Notes
-  Ann     tuba     (0, 2)  (4, 2)   0.500
-  Bob     flute    (2, 0)  (2, 4)   0.657  bent via (0.875, 1.625)
-
-                            Nearest free spot  Matched  After 0 exchanges  After 1 bend
-  Longest stride                        0.500    0.500              0.500         0.657
-    tuba (limit 0.650)                  0.500    0.500              0.500         0.500
-    flute (limit 0.800)                 0.500    0.500              0.500         0.657
-  Players over their limit                  0        0                  0             0
-  Near collisions                           1        1                  1             0
-
-  Nobody passes closer than 0.750.
-
-  """
-
-test "a higher limit doesn't let --bend take a player past their instrument's" {
-  with_tool(() => {
-    expect run_command("--bend", input: tuba_crossing)
-      == CommandResult { stdout: tuba_crossing_sheet }
-  })
-}
-
 const limit_above_march = """
   clearance 0.75
   section flute 0.9

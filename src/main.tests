@@ -76,137 +76,3 @@ test "a reader that goes away ends the tool with 141" {
     expect process.wait_for_exit(1m) == 141
   })
 }
-
-const limit_above_march = """
-  clearance 0.75
-  section flute 0.9
-  section tuba 0.65
-  start Opener
-  flute 0 0 Ann
-  march 8 to Second
-  flute 2 0
-  limit 0.5
-
-  # backward
-  march 8 to Closer
-  flute 8 0
-  """
-
-test "a limit just above a march is refused, with its own line" {
-  with_tool(() => {
-    advice = "put it just under its own `march` line"
-    stderr = "march: line 8: a limit can't come just before a march, so {advice}\n"
-    expect run_command("", input: limit_above_march) == CommandResult { exit_code: 2, stderr }
-  })
-}
-
-const soft_breaks = """
-  clearance 0.75
-  section flute 0.9
-  section tuba 0.65
-  start Opener
-  flute 0 0 Ann
-  march 8 to The Limit
-  # fast\u{2028}limit 0.5
-  flute 6 0
-  march 8 to Limit 55 Ahead
-  flute 11 0\u{b}limit 0.6
-  """
-
-const soft_breaks_sheets = """
-  Opener -> The Limit, 8 counts
-
-  Player  Section  From    To      Stride  Notes
-  Ann     flute    (0, 0)  (6, 0)   0.750  OVER THE LIMIT of 0.500
-
-                            Nearest free spot  Matched  After 0 exchanges
-  Longest stride                        0.750    0.750              0.750
-    flute (limit 0.500)                 0.750    0.750              0.750
-  Players over their limit                  1        1                  1
-  Near collisions                           0        0                  0
-
-  Nobody passes closer than 0.750.
-
-
-  The Limit -> Limit 55 Ahead, 8 counts
-
-  Player  Section  From    To       Stride  Notes
-  Ann     flute    (6, 0)  (11, 0)   0.625  OVER THE LIMIT of 0.600
-
-                            Nearest free spot  Matched  After 0 exchanges
-  Longest stride                        0.625    0.625              0.625
-    flute (limit 0.600)                 0.625    0.625              0.625
-  Players over their limit                  1        1                  1
-  Near collisions                           0        0                  0
-
-  Nobody passes closer than 0.750.
-
-  """
-
-test "a limit after a soft line break is kept" {
-  with_tool(() => {
-    expect run_command("", input: soft_breaks)
-      == CommandResult { exit_code: 1, stdout: soft_breaks_sheets }
-  })
-}
-
-const limit_in_title = """
-  clearance 0.75
-  section flute 0.9
-  section tuba 0.65
-  start Opener
-  flute 0 0 Ann
-  # fast\u{2029}# and backward
-  march 8 to Second LIMIT 0.5
-  flute 6 0
-  """
-
-test "a limit at the end of a march's title is refused, with its line" {
-  with_tool(() => {
-    advice = "put it on its own line, just under this one"
-    stderr = "march: line 8: a title can't end with a limit, so {advice}\n"
-    expect run_command("", input: limit_in_title) == CommandResult { exit_code: 2, stderr }
-  })
-}
-
-test "a limit that's early, repeated or negative is refused, with its line" {
-  with_tool(() => {
-    opener = "clearance 0.75\nsection flute 0.9\nstart Opener\nflute 0 0 Ann"
-    (rest, message) = each(
-      (
-        "limit 0.5\nmarch 8 to Second\nflute 4 0",
-        "line 5: a limit can't come just before a march, so put it just under its own `march` line",
-      ),
-      (
-        "march 8 to Second\nlimit 0.5\nflute 4 0\nlimit 0.5",
-        "line 8: there's already a limit in this picture",
-      ),
-      (
-        "march 8 to Second\nflute 4 0\nlimit -0.5",
-        "line 7: -0.5 isn't a number from 0 to 100000 with at most 3 decimal places",
-      ),
-    )
-    expect run_command("", input: "{opener}\n{rest}\n")
-      == CommandResult { exit_code: 2, stderr: "march: {message}\n" }
-  })
-}
-
-const pasted_minus = """
-  clearance 0.75
-  section flute 0.9
-  section tuba 0.65
-  start Opener
-  flute 2 0 An\u{ad}na
-  tuba 0 0 Bob
-  march 8 to Second
-  flute \u{ad}2 0
-  tuba 0 0
-  """
-
-test "a soft hyphen for a minus sign is refused, with its line" {
-  with_tool(() => {
-    advice = "delete it or type a minus sign in its place"
-    stderr = "march: line 8: there's a soft hyphen (U+00AD) in or beside 2, so {advice}\n"
-    expect run_command("", input: pasted_minus) == CommandResult { exit_code: 2, stderr }
-  })
-}

@@ -213,6 +213,22 @@ test "a limit above a march is told where to go, even if it's early or a picture
   expect complaint_about("limit 1\nlimit 2\nmarch 8 to Next") == "15: {advice}"
 }
 
+test "the earlier of a misplaced limit and a line that isn't UTF-8 is the one that's refused" {
+  latin_1: List<u8> = [0xe9]
+  expect parse(concat([
+    valid,
+    "\nlimit 1\n# ",
+    latin_1,
+    "\nmarch 8 to ",
+    latin_1,
+  ])) fails InvalidChart { line: 14, .. }
+  expect parse(concat([valid, "\nlimit 1\n# ", latin_1])) fails InvalidChart { line: 15, .. }
+  expect parse(concat([valid, "\nlimit ", latin_1, "\nmarch 8 to Next"])) fails InvalidChart {
+    line: 14,
+    message: "the line isn't UTF-8",
+  }
+}
+
 test "names have to be there, and be different" {
   expect complaint(" Cy", "") == "8: a player in the starting picture needs a name"
   expect complaint("Cy", "ann lee") == "8: there's already a player named ann lee"
@@ -262,6 +278,14 @@ test "a line with the wrong words says what was expected" {
 test "two players can't have names that look the same" {
   twin = each("Ann\u{a0}Lee", "Ann Lee\u{200e}", "Ann\u{200b} Lee", "Ann Lee\u{200d}")
   expect complaint("Cy", twin).starts_with("8: there's already a player named Ann")
+}
+
+test "Turkish dotted and dotless i don't match across case" {
+  expect complaint("Zoë", "Işık") == "no complaint"
+  expect parse(valid.replace("0 Zoë", "0 Işık").replace("8 Zoë", "8 IŞIK")) fails InvalidChart {
+    line: 12,
+    message: "there's no player named IŞIK",
+  }
 }
 
 test "a name that can't be seen is no name" {

@@ -8,13 +8,12 @@ with scenarios
 const wedge_chart: [u8] = embed "../examples/wedge.chart"
 const wedge_sheet: [u8] = embed "../examples/wedge.txt"
 
-fn with_tool(scene: fn()) {
-  scenarios.run(main, autostart: false, files: [("wedge.chart", wedge_chart)], scene)
-}
-
-pub fn run_march(args: Str = "", input: [u8] = []) -> CommandResult {
+pub fn run_march(args: Str = "", input: [u8] = [], files: [(Str, [u8])] = []) -> CommandResult {
   var ended = CommandResult {}
-  with_tool(() => { ended = run_command(args, input: input) })
+  scenarios.run(main, autostart: false, files: files, () => {
+    ended = run_command(args, input: input)
+  })
+
   ended
 }
 
@@ -25,18 +24,15 @@ pub fn expect_refused(input: [u8], message: Str, args: Str = "") {
 
 test "the example prints its sheet, from a file or from standard input" {
   expected = CommandResult { stdout: wedge_sheet.utf8_lossy() }
-  expect run_march("wedge.chart") == expected
+  expect run_march("wedge.chart", files: [("wedge.chart", wedge_chart)]) == expected
   expect run_march(input: wedge_chart) == expected
 }
 
 test "a chart that's missing or wrong prints no moves, and the exit code is 2" {
   expect_refused("", "\"x\": no such file or folder", args: "x")
   expect_refused("\noboe 1 2", "line 2: there's no section named oboe")
-  with_tool(() => {
-    scenarios.write_file("latin-1", concat(["\n# ", [0xe9]]))
-    expect run_command("latin-1")
-      == CommandResult { exit_code: 2, stderr: "march: line 2: the line isn't UTF-8\n" }
-  })
+  expect run_march("latin-1", files: [("latin-1", concat(["\n# ", [0xe9]]))])
+    == CommandResult { exit_code: 2, stderr: "march: line 2: the line isn't UTF-8\n" }
 }
 
 // Changes one byte of a valid chart, or cuts the chart off there.
@@ -50,7 +46,7 @@ test "a damaged chart is either refused or planned" (position: u16, new_byte: u8
 
 fn expect_internal_error(message: Str) {
   stderr = "march: internal error: {message}\n"
-  expect run_march("wedge.chart") == CommandResult { exit_code: 4, stderr }
+  expect run_march(input: wedge_chart) == CommandResult { exit_code: 4, stderr }
 }
 
 test "a wrong answer from the C module prints no moves, and the exit code is 4" {
@@ -70,7 +66,7 @@ test "a close pass with a player who doesn't exist is a failed check, and no cra
 }
 
 test "a reader that goes away ends the tool with 141" {
-  with_tool(() => {
+  scenarios.run(main, autostart: false, files: [("wedge.chart", wedge_chart)], () => {
     process = start_command("wedge.chart")
     process.close_output()
     expect process.wait_for_exit(1m) == 141

@@ -71,3 +71,12 @@ test "exchanged and pinned players can both be bent" {
   expect sheet.notes("Bob") == "exchanged, bent via (1, 2.125)"
   expect sheet.notes("Cy") == "pinned, bent via (2, 1.75)"
 }
+
+test "a given and a found halfway point are told apart, and neither is in the next march" {
+  chart = opener(["flute 0 2 Ann", "tuba 2 0 Bob", "flute 10 0 Cy"])
+    + march_to("Second", ["flute 4 2", "tuba 2 4", "flute 10 4 Cy", "via 11.5 2 Cy"])
+    + march_to("Closer", ["flute 4 6", "tuba 2 8", "flute 10 8"])
+  sheets = printed_sheets(chart, "both_kinds.txt", exit_code: 0, args: "--bend")
+  expect sheets.map(sheet => sheet.notes("Ann")) == ["bent via (1.625, 0.875)", ""]
+  expect sheets.map(sheet => sheet.notes("Cy")) == ["pinned, via (11.5, 2)", ""]
+}

@@ -1,9 +1,9 @@
 // Bends a player's path around a near collision, by giving it a halfway point.
-import ./collisions { collisions_of, coming_within_grows, passes_within, smallest_gap }
+import ./near_collisions { near_collisions_of, coming_within_grows, passes_within, smallest_gap }
 import ./geometry { Coordinate, Length, Move, Point, are_ever_close, closeness_is_mutual }
 import ./plan { Plan, only_adds_vias, routes }
 import ./rules {
-  can_reach, collision_count, comes_within, has_pass_within, is_covered, is_nowhere_closer,
+  can_reach, near_collision_count, comes_within, anyone_comes_within, is_covered, is_nowhere_closer,
   limit_of,
 }
 import ./transition { Transition }
@@ -18,12 +18,13 @@ spec fn straightened(moves: [Move], player: Int) -> [Move] {
 }
 
 // What has to be true of every bend, given the moves just after it. It saves a near collision,
-// keeps the player within their limit, and makes their closest pass no closer, as gaps are printed.
+// keeps the player within their limit, and makes their closest near collision no closer, as gaps
+// are printed.
 spec fn is_sound(transition: Transition, moves: [Move], player: Int) -> Bool {
   straight = straightened(moves, player)
   moves[player].from != moves[player].to
-    and collision_count(moves, transition.clearance)
-      < collision_count(straight, transition.clearance)
+    and near_collision_count(moves, transition.clearance)
+      < near_collision_count(straight, transition.clearance)
     and is_covered(moves[player], limit_of(transition, player), transition.counts)
     and every distance in 0..=transition.clearance {
       if comes_within(moves, player, distance) { comes_within(straight, player, distance) }
@@ -45,8 +46,8 @@ pub spec fn leads_soundly(before: Plan, bent: [Size], after: Plan) -> Bool {
     and is_sound_run(before.transition, routes(before), bent, routes(after))
 }
 
-// So everyone who is bent is within their limit, no pass is closer than the closest was, and each
-// bend leaves fewer near collisions in all.
+// So everyone who is bent is within their limit, no near collision is closer than the closest was,
+// and each bend leaves fewer near collisions in all.
 pub proof fn bends_do_no_harm(before: Plan, bent: [Size], after: Plan) {
   spec clearance = before.transition.clearance
 
@@ -57,8 +58,8 @@ pub proof fn bends_do_no_harm(before: Plan, bent: [Size], after: Plan) {
   }
 
   claim is_nowhere_closer(routes(before), routes(after), clearance)
-  claim collision_count(routes(after), clearance) + bent.size
-    <= collision_count(routes(before), clearance)
+  claim near_collision_count(routes(after), clearance) + bent.size
+    <= near_collision_count(routes(before), clearance)
 
   run_does_no_harm(before.transition, routes(before), bent, routes(after))
 }
@@ -99,7 +100,7 @@ fn best_via(plan: Plan, player: Size) -> Point? {
 
   clearance = plan.transition.clearance
   var moves = plan.moves()
-  var fewest = collisions_of(moves, player, clearance), best: Point? = none
+  var fewest = near_collisions_of(moves, player, clearance), best: Point? = none
   if fewest == 0 { return none }
 
   spec at_first = fewest
@@ -111,7 +112,7 @@ fn best_via(plan: Plan, player: Size) -> Point? {
 
     moves[player].via = via
     if not moves[player].fits(limit, plan.transition.counts) { continue }
-    left = collisions_of(moves, player, clearance)
+    left = near_collisions_of(moves, player, clearance)
     if left < fewest and not passes_within(moves, player, gap) {
       proof point_is_allowed(plan, player, via, moves, gap)
       fewest = left

@@ -51,7 +51,7 @@ static IntList drill_squared_distances(PointList starts, PointList spots) {
 
 // A march with a bend is measured in two halves, in which nobody turns. A straight move's halfway point
 // can fall between two thousandths, so lengths are doubled. The old module isn't made for numbers that
-// large, and it rounds a gap, which would hide which half has the closer pass.
+// large, and it rounds a gap, which would hide in which half two players are closer.
 static dr_point doubled(Point point) { return (dr_point){2 * point.x, 2 * point.y}; }
 
 static dr_point doubled_halfway(const Move *move) {
@@ -109,35 +109,35 @@ static dr_approach closest_approach(const Move *a, const Move *b) {
   return (dr_approach){gap, (half + (double)closest.elapsed / closest.whole) / 2};
 }
 
-static ClosePassList drill_close_passes(MoveList moves, int64_t clearance, int64_t counts) {
-  ClosePassList passes = {0};
+static NearCollisionList drill_near_collisions(MoveList moves, int64_t clearance, int64_t counts) {
+  NearCollisionList collisions = {0};
   for (size_t first = 0; first < moves.size; first++) {
     for (size_t second = first + 1; second < moves.size; second++) {
       const Move *a = &moves.data[first], *b = &moves.data[second];
       if (!too_close(a, b, clearance)) continue;
 
       dr_approach closest = closest_approach(a, b);
-      stet_push(&passes, (ClosePass){first, second, closest.gap, llround(closest.when * counts * 10)});
+      stet_push(&collisions, (NearCollision){first, second, closest.gap, llround(closest.when * counts * 10)});
     }
   }
-  return passes;
+  return collisions;
 }
 
-// Some close passes: how many, and their smallest gap, which is the clearance if there are none.
+// Some near collisions: how many, and their smallest gap, which is the clearance if there are none.
 typedef struct { int64_t count, gap; } Tally;
 
-static void add_pass(Tally *tally, int64_t gap) {
+static void add_near_collision(Tally *tally, int64_t gap) {
   tally->count++;
   tally->gap = smaller(tally->gap, gap);
 }
 
-// Whether two players would be in fewer close passes if they traded spots, with none closer than the
-// closest that either is in now. `passes` has those that each player is in now.
-static bool exchange_helps(MoveList moves, const Tally *passes, Exchange exchange, int64_t clearance) {
+// Whether two players would be in fewer near collisions if they traded spots, with none closer than the
+// closest that either is in now. `tallies` has those that each player is in now.
+static bool exchange_helps(MoveList moves, const Tally *tallies, Exchange exchange, int64_t clearance) {
   size_t first = exchange.first, second = exchange.second;
   const Move *old_a = &moves.data[first], *old_b = &moves.data[second];
-  int64_t before = passes[first].count + passes[second].count - too_close(old_a, old_b, clearance);
-  int64_t gap = smaller(passes[first].gap, passes[second].gap);
+  int64_t before = tallies[first].count + tallies[second].count - too_close(old_a, old_b, clearance);
+  int64_t gap = smaller(tallies[first].gap, tallies[second].gap);
 
   Move a = {old_a->from, old_b->to, old_b->via}, b = {old_b->from, old_a->to, old_a->via};
   if (too_close(&a, &b, gap)) return false;
@@ -154,21 +154,21 @@ static bool exchange_helps(MoveList moves, const Tally *passes, Exchange exchang
 }
 
 static IntOrNone drill_first_helpful_exchange(MoveList moves, ExchangeList exchanges, int64_t clearance) {
-  Tally *passes = stet_allocate(moves.size * sizeof *passes);
-  for (size_t i = 0; i < moves.size; i++) passes[i] = (Tally){0, clearance};
+  Tally *tallies = stet_allocate(moves.size * sizeof *tallies);
+  for (size_t i = 0; i < moves.size; i++) tallies[i] = (Tally){0, clearance};
   for (size_t first = 0; first < moves.size; first++) {
     for (size_t second = first + 1; second < moves.size; second++) {
       const Move *a = &moves.data[first], *b = &moves.data[second];
       if (!too_close(a, b, clearance)) continue;
 
       int64_t gap = closest_approach(a, b).gap;
-      add_pass(&passes[first], gap);
-      add_pass(&passes[second], gap);
+      add_near_collision(&tallies[first], gap);
+      add_near_collision(&tallies[second], gap);
     }
   }
 
   for (size_t i = 0; i < exchanges.size; i++) {
-    if (exchange_helps(moves, passes, exchanges.data[i], clearance)) return (IntOrNone){.is_some = true, .value = i};
+    if (exchange_helps(moves, tallies, exchanges.data[i], clearance)) return (IntOrNone){.is_some = true, .value = i};
   }
   return (IntOrNone){0};
 }

@@ -3,7 +3,7 @@
 import ./geometry { Counts, Length, Move, Point, SquaredDistance }
 
 // Two players who come too close. They are positions in a list of moves, and `first` is the lower.
-pub data ClosePass {
+pub data NearCollision {
   first: Size,
   second: Size,
   gap: Length,             // at their closest, rounded down
@@ -21,10 +21,10 @@ pub port Drill {
   squared_distances(starts: [Point], spots: [Point]) readonly -> List<SquaredDistance>
 
   // Returns the pairs that come closer than the clearance, in order of `first` and then `second`.
-  close_passes(moves: [Move], clearance: Length, counts: Counts) readonly -> List<ClosePass>
+  near_collisions(moves: [Move], clearance: Length, counts: Counts) readonly -> List<NearCollision>
 
-  // Returns the position of the first of these exchanges that would leave fewer close passes, and
-  // wouldn't make the closest one of its two players closer. Gaps are compared rounded down.
+  // Returns the position of the first of these exchanges that would leave fewer near collisions,
+  // and wouldn't make the closest one of its two players closer. Gaps are compared rounded down.
   first_helpful_exchange(moves: [Move], exchanges: [Exchange], clearance: Length) readonly -> Size?
     require exchanges.all(exchange => exchange.first < exchange.second < moves.size)
 

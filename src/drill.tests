@@ -26,27 +26,27 @@ test "the table of distances has a row for each start" {
 
 test "two players whose paths cross at the same moment collide" {
   moves = [march((0, 0), (8000, 8000)), march((0, 2000), (8000, 2000))]
-  expect Drill.close_passes(moves, 500, 16)
-    == [ClosePass { first: 0, second: 1, gap: 0, tenths_of_counts: 40 }]
+  expect Drill.near_collisions(moves, 500, 16)
+    == [NearCollision { first: 0, second: 1, gap: 0, tenths_of_counts: 40 }]
 }
 
 test "two players whose paths cross at different moments don't" {
   moves = [march((0, 0), (8000, 0)), march((7000, -1000), (7000, 7000))]
-  expect Drill.close_passes(moves, 500, 16).is_empty()
+  expect Drill.near_collisions(moves, 500, 16).is_empty()
 }
 
 test "passing at exactly the clearance is allowed" {
   moves = [march((0, 0), (8000, 0)), march((8000, 500), (0, 500))]
-  expect Drill.close_passes(moves, 500, 8).is_empty()
-  expect Drill.close_passes(moves, 501, 8)
-    == [ClosePass { first: 0, second: 1, gap: 500, tenths_of_counts: 40 }]
+  expect Drill.near_collisions(moves, 500, 8).is_empty()
+  expect Drill.near_collisions(moves, 501, 8)
+    == [NearCollision { first: 0, second: 1, gap: 500, tenths_of_counts: 40 }]
 }
 
 test "standing too close at the start or the end counts" {
   moves = [march((0, 0), (0, 0)), march((300, 0), (9000, 0)), march((-9000, 0), (-400, 0))]
-  expect Drill.close_passes(moves, 500, 8) == [
-    ClosePass { first: 0, second: 1, gap: 300, tenths_of_counts: 0 },
-    ClosePass { first: 0, second: 2, gap: 400, tenths_of_counts: 80 },
+  expect Drill.near_collisions(moves, 500, 8) == [
+    NearCollision { first: 0, second: 1, gap: 300, tenths_of_counts: 0 },
+    NearCollision { first: 0, second: 2, gap: 400, tenths_of_counts: 80 },
   ]
 }
 
@@ -54,38 +54,41 @@ test "the longest possible moves don't overflow" {
   far = max_length
   moves = [march((-far, -far), (far, far)), march((far, far), (-far, -far))]
   expect Drill.strides(moves, 1) == [282_842_713, 282_842_713]
-  expect Drill.close_passes(moves, far, 2)
-    == [ClosePass { first: 0, second: 1, gap: 0, tenths_of_counts: 10 }]
+  expect Drill.near_collisions(moves, far, 2)
+    == [NearCollision { first: 0, second: 1, gap: 0, tenths_of_counts: 10 }]
 }
 
 test "near collisions follow a bent path" {
   standing = [march((2000, 0), (2000, 0)), march((1000, 2000), (1000, 2000))]
-  expect Drill.close_passes([bent((0, 0), (2000, 4000), (4000, 0))] + standing, 500, 8)
-    == [ClosePass { first: 0, second: 2, gap: 0, tenths_of_counts: 20 }]
+  expect Drill.near_collisions([bent((0, 0), (2000, 4000), (4000, 0))] + standing, 500, 8)
+    == [NearCollision { first: 0, second: 2, gap: 0, tenths_of_counts: 20 }]
 }
 
-test "a pair who meet in both halves are listed once, at the first of their closest passes" {
+test "a pair who meet in both halves are listed once, when they're first at their closest" {
   there_and_back = bent((0, 0), (2000, 0), (0, 0))
-  expect Drill.close_passes([there_and_back, march((1500, 500), (1500, 500))], 750, 8)
-    == [ClosePass { first: 0, second: 1, gap: 500, tenths_of_counts: 30 }]
+  expect Drill.near_collisions([there_and_back, march((1500, 500), (1500, 500))], 750, 8)
+    == [NearCollision { first: 0, second: 1, gap: 500, tenths_of_counts: 30 }]
 
   // Both of these gaps round down to 500, but the second is smaller.
-  expect Drill.close_passes([there_and_back, march((1500, 501), (1500, 500))], 750, 8)
-    == [ClosePass { first: 0, second: 1, gap: 500, tenths_of_counts: 50 }]
+  expect Drill.near_collisions([there_and_back, march((1500, 501), (1500, 500))], 750, 8)
+    == [NearCollision { first: 0, second: 1, gap: 500, tenths_of_counts: 50 }]
 }
 
 test "a straight move's halfway point isn't rounded" {
   side = each(1, -1)
   moves = [march((0, 0), (side, 0)), bent((9000, 0), (501, 0), (9000, 0))]
   gap = if side == 1 { 500 } else { 501 }
-  expect Drill.close_passes(moves, gap, 7).is_empty()
-  expect Drill.close_passes(moves, gap + 1, 7)
-    == [ClosePass { first: 0, second: 1, gap, tenths_of_counts: 35 }]
+  expect Drill.near_collisions(moves, gap, 7).is_empty()
+  expect Drill.near_collisions(moves, gap + 1, 7)
+    == [NearCollision { first: 0, second: 1, gap, tenths_of_counts: 35 }]
 }
 
-// Of the passes that the first or the last player is in.
-fn smallest_gap(passes: [ClosePass], last: Size) -> Int? {
-  passes.filter(pass => pass.first == 0 or pass.second == last).map(pass => Int(pass.gap)).min()
+// Of the near collisions that the first or the last player is in.
+fn smallest_gap(collisions: [NearCollision], last: Size) -> Int? {
+  collisions
+    .filter(collision => collision.first == 0 or collision.second == last)
+    .map(collision => Int(collision.gap))
+    .min()
 }
 
 test "whether an exchange helps agrees with measuring again" (
@@ -98,10 +101,10 @@ test "whether an exchange helps agrees with measuring again" (
   var after = copy before
   after[0] = Move { ..before[last], from: before[0].from }
   after[last] = Move { ..before[0], from: before[last].from }
-  old_passes = Drill.close_passes(before, 2, 1)
-  new_passes = Drill.close_passes(after, 2, 1)
-  helps = new_passes.size < old_passes.size
-    and (smallest_gap(new_passes, last) else 2) >= (smallest_gap(old_passes, last) else 2)
+  old_collisions = Drill.near_collisions(before, 2, 1)
+  new_collisions = Drill.near_collisions(after, 2, 1)
+  helps = new_collisions.size < old_collisions.size
+    and (smallest_gap(new_collisions, last) else 2) >= (smallest_gap(old_collisions, last) else 2)
   found = Drill.first_helpful_exchange(before, [Exchange { first: 0, second: last }], 2)
   expect found == if helps { 0 } else { none }
 }
@@ -113,6 +116,6 @@ test "the old rule leaves the last player a sprint" {
 }
 
 test "empty lists have empty answers" {
-  expect Drill.strides([], 1).is_empty() and Drill.close_passes([], 1, 1).is_empty()
+  expect Drill.strides([], 1).is_empty() and Drill.near_collisions([], 1, 1).is_empty()
   expect Drill.squared_distances([], []).is_empty() and Drill.nearest_free_spots([], []).is_empty()
 }

@@ -45,11 +45,11 @@ fn expect_c_agrees(a: Move, b: Move, limit: Length, counts: Counts) {
   expect a.fits(limit, counts) == (Drill.strides([a], counts)[0] <= limit)
   expect a.has_stride(Drill.strides([a], counts)[0], counts)
 
-  passes = Drill.close_passes([a, b], limit, counts)
-  expect passes.is_empty() != pass_too_close(a, b, limit)
-  for pass in passes {
-    expect not pass_too_close(a, b, pass.gap) and pass_too_close(a, b, pass.gap + 1)
-    expect are_closest_at(a, b, pass.tenths_of_counts, counts)
+  collisions = Drill.near_collisions([a, b], limit, counts)
+  expect collisions.is_empty() != pass_too_close(a, b, limit)
+  for collision in collisions {
+    expect not pass_too_close(a, b, collision.gap) and pass_too_close(a, b, collision.gap + 1)
+    expect are_closest_at(a, b, collision.tenths_of_counts, counts)
   }
 }
 
@@ -79,7 +79,7 @@ test "a halfway point in the middle of a path changes nothing" (a: SmallMove, b:
   through_middle = Move { ..straight, via: Point { x: a.from.0 + a.to.0, y: a.from.1 + a.to.1 } }
   expect Drill.strides([through_middle], 3) == Drill.strides([straight], 3)
 
-  pass = Drill.close_passes([through_middle, b.full()], 20, 101)[0]
-  expect Drill.close_passes([straight, b.full()], 20, 101)[0].gap == pass.gap
-  expect are_closest_at(straight, b.full(), pass.tenths_of_counts, 101)
+  collision = Drill.near_collisions([through_middle, b.full()], 20, 101)[0]
+  expect Drill.near_collisions([straight, b.full()], 20, 101)[0].gap == collision.gap
+  expect are_closest_at(straight, b.full(), collision.tenths_of_counts, 101)
 }

@@ -1,7 +1,7 @@
 // These tests run the real main, with the real C module, on a simulated machine. This file has the
 // ways that a run can end, and command/ has a file for each group of rules.
 import server/scenarios { CommandResult, run_command, start_command }
-import ./drill { ClosePass, Drill }
+import ./drill { NearCollision, Drill }
 
 with scenarios
 
@@ -59,9 +59,9 @@ test "a table of distances of the wrong size is a failed check, and no crash" {
   expect_internal_error("the C module's table of distances wasn't the right size")
 }
 
-test "a close pass with a player who doesn't exist is a failed check, and no crash" {
+test "a near collision with a player who doesn't exist is a failed check, and no crash" {
   (first, second) = each((0, 6), (6, 0))
-  Drill.close_passes.answer_next([ClosePass { first, second, gap: 0, tenths_of_counts: 0 }])
+  Drill.near_collisions.answer_next([NearCollision { first, second, gap: 0, tenths_of_counts: 0 }])
   expect_internal_error("the C module's near collisions weren't the real ones")
 }
 

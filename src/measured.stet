@@ -1,21 +1,23 @@
-// A plan with the C module's measurements. They're all checked here, since a missing close pass
+// A plan with the C module's measurements. They're all checked here, since a missing near collision
 // could get someone hurt, and a wrong stride would mislead the arranger.
-import ./drill { ClosePass, Drill }
+import ./drill { NearCollision, Drill }
 import ./geometry {
   Counts, Length, Move, are_closest_at, are_ever_close, is_closest_count, is_closest_gap,
   max_length, pass_too_close,
 }
 import ./plan { FailedCheck, Plan, routes }
-import ./rules { collision_count, collisions_with, is_stride_of }
+import ./rules { near_collision_count, near_collisions_with, is_stride_of }
 
 pub type Measured {
   pub readonly plan: Plan,
   pub readonly strides: List<Size>,
-  pub readonly close_passes: List<ClosePass>,
+  pub readonly near_collisions: List<NearCollision>,
 }
   claim are_the_strides(@strides, routes(@plan), @plan.transition.counts)
-  claim are_the_close_pairs(@close_passes, routes(@plan), @plan.transition.clearance)
-  claim every pass in @close_passes { is_accurate(pass, routes(@plan), @plan.transition.counts) }
+  claim are_the_close_pairs(@near_collisions, routes(@plan), @plan.transition.clearance)
+  claim every collision in @near_collisions {
+    is_accurate(collision, routes(@plan), @plan.transition.counts)
+  }
 
 spec fn are_the_strides(strides: [Size], moves: [Move], counts: Int) -> Bool {
   strides.size == moves.size
@@ -24,29 +26,35 @@ spec fn are_the_strides(strides: [Size], moves: [Move], counts: Int) -> Bool {
 
 // Whether a pair is listed exactly when there's a moment at which they're too close. The size rules
 // out repeats, and anything else.
-spec fn are_the_close_pairs(passes: [ClosePass], moves: [Move], clearance: Int) -> Bool {
-  passes.size == collision_count(moves, clearance) and every first in 0..moves.size {
+spec fn are_the_close_pairs(collisions: [NearCollision], moves: [Move], clearance: Int) -> Bool {
+  collisions.size == near_collision_count(moves, clearance) and every first in 0..moves.size {
     every second in first + 1..moves.size {
-      passes.any(pass => pass.first == first and pass.second == second)
+      collisions.any(collision => collision.first == first and collision.second == second)
         == are_ever_close(moves[first], moves[second], clearance)
     }
   }
 }
 
 // Whether it truly says how close its two players come, and when.
-spec fn is_accurate(pass: ClosePass, moves: [Move], counts: Int) -> Bool {
-  pass.first < pass.second < moves.size
-    and is_closest_gap(moves[pass.first], moves[pass.second], pass.gap)
-    and is_closest_count(moves[pass.first], moves[pass.second], pass.tenths_of_counts, counts)
+spec fn is_accurate(collision: NearCollision, moves: [Move], counts: Int) -> Bool {
+  collision.first < collision.second < moves.size
+    and is_closest_gap(moves[collision.first], moves[collision.second], collision.gap)
+    and is_closest_count(
+      moves[collision.first],
+      moves[collision.second],
+      collision.tenths_of_counts,
+      counts,
+    )
 }
 
 pub fn Measured.of(take plan: Plan) -> Measured {
   claim if succeeds { result.plan == old plan }
 
   moves = plan.moves()
-  close_passes = checked_passes(moves, plan.transition.clearance, plan.transition.counts)
+  near_collisions =
+    checked_near_collisions(moves, plan.transition.clearance, plan.transition.counts)
   strides = checked_strides(moves, plan.transition.counts)
-  Measured { plan, strides, close_passes }
+  Measured { plan, strides, near_collisions }
 }
 
 fn checked_strides(moves: [Move], counts: Counts) -> List<Size> {
@@ -61,37 +69,45 @@ fn checked_strides(moves: [Move], counts: Counts) -> List<Size> {
   strides
 }
 
-fn checked_passes(moves: [Move], clearance: Length, counts: Counts) -> List<ClosePass> {
+fn checked_near_collisions(
+  moves: [Move],
+  clearance: Length,
+  counts: Counts,
+) -> List<NearCollision> {
   claim if succeeds { are_the_close_pairs(result, moves, clearance) }
   claim if succeeds {
-    every pass in result { is_accurate(pass, moves, counts) }
+    every collision in result { is_accurate(collision, moves, counts) }
   }
 
-  passes = Drill.close_passes(moves, clearance, counts)
-  if passes.map(pass => (pass.first, pass.second)) != close_pairs(moves, clearance) {
-    fail FailedCheck.wrong_passes
+  collisions = Drill.near_collisions(moves, clearance, counts)
+  if collisions.map(collision => (collision.first, collision.second))
+      != close_pairs(moves, clearance) {
+    fail FailedCheck.wrong_near_collisions
   }
 
-  for pass in passes {
-    if not has_true_figures(pass, moves, counts) { fail FailedCheck.wrong_approach }
+  for collision in collisions {
+    if not has_true_figures(collision, moves, counts) { fail FailedCheck.wrong_approach }
   }
 
-  passes
+  collisions
 }
 
-fn has_true_figures(pass: ClosePass, moves: [Move], counts: Counts) -> Bool {
-  claim if result { is_accurate(pass, moves, counts) }
+fn has_true_figures(collision: NearCollision, moves: [Move], counts: Counts) -> Bool {
+  claim if result { is_accurate(collision, moves, counts) }
 
-  if not (pass.first < pass.second < moves.size and pass.gap < max_length) { return false }
-  a = moves[pass.first]
-  b = moves[pass.second]
-  not pass_too_close(a, b, pass.gap)
-    and pass_too_close(a, b, pass.gap + 1)
-    and are_closest_at(a, b, pass.tenths_of_counts, counts)
+  if not (collision.first < collision.second < moves.size and collision.gap < max_length) {
+    return false
+  }
+
+  a = moves[collision.first]
+  b = moves[collision.second]
+  not pass_too_close(a, b, collision.gap)
+    and pass_too_close(a, b, collision.gap + 1)
+    and are_closest_at(a, b, collision.tenths_of_counts, counts)
 }
 
 fn close_pairs(moves: [Move], clearance: Length) -> List<(Size, Size)> {
-  claim result.size == collision_count(moves, clearance)
+  claim result.size == near_collision_count(moves, clearance)
   claim every a in 0..moves.size {
     every b in a + 1..moves.size {
       result.has((a, b)) == are_ever_close(moves[a], moves[b], clearance)
@@ -101,13 +117,13 @@ fn close_pairs(moves: [Move], clearance: Length) -> List<(Size, Size)> {
   var pairs = List<(Size, Size)>()
   for first in 0..moves.size {
     // The pairs that aren't listed yet are those among the players from `first` on.
-    invariant pairs.size + collision_count(moves[first..], clearance)
-      == collision_count(moves, clearance)
+    invariant pairs.size + near_collision_count(moves[first..], clearance)
+      == near_collision_count(moves, clearance)
 
     spec listed = pairs.size
     for second in first + 1..moves.size {
       invariant pairs.size
-        == listed + collisions_with(moves[first], moves[first + 1..second], clearance)
+        == listed + near_collisions_with(moves[first], moves[first + 1..second], clearance)
       invariant every a in 0..moves.size {
         every b in a + 1..moves.size {
           pairs.has((a, b))

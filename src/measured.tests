@@ -7,17 +7,22 @@ fn head_on() -> Plan {
   Plan.by_section(transition, _ => [])
 }
 
-test "a plan's strides and close passes are measured" {
+test "a plan's strides and near collisions are measured" {
   measured = Measured.of(head_on())
   expect measured.strides == [80, 80, 50]
-  expect measured.close_passes == [ClosePass { first: 0, second: 1, gap: 3, tenths_of_counts: 5 }]
+  expect measured.near_collisions
+    == [NearCollision { first: 0, second: 1, gap: 3, tenths_of_counts: 5 }]
 }
 
-test "a close pass that the C module misses, repeats or makes up is noticed" {
-  real = ClosePass { first: 0, second: 1, gap: 3, tenths_of_counts: 5 }
-  answers: List<List<ClosePass>> = [[], [real, real], [real, ClosePass { ..real, second: 2 }]]
-  Drill.close_passes.answer_next(answers[each(0..3)])
-  expect Measured.of(head_on()) fails FailedCheck.wrong_passes
+test "a near collision that the C module misses, repeats or makes up is noticed" {
+  real = NearCollision { first: 0, second: 1, gap: 3, tenths_of_counts: 5 }
+  answers: List<List<NearCollision>> = [
+    [],
+    [real, real],
+    [real, NearCollision { ..real, second: 2 }],
+  ]
+  Drill.near_collisions.answer_next(answers[each(0..3)])
+  expect Measured.of(head_on()) fails FailedCheck.wrong_near_collisions
 }
 
 test "a stride that the C module gets wrong, leaves out or makes up is noticed" {
@@ -35,6 +40,6 @@ test "a stride that the C module gets wrong, leaves out or makes up is noticed" 
 
 test "a gap or a count that the C module gets wrong is noticed" {
   (gap, tenths_of_counts) = each((2, 5), (4, 5), (max_length, 5), (3, 4), (3, 6), (3, 1 << 56))
-  Drill.close_passes.answer_next([ClosePass { first: 0, second: 1, gap, tenths_of_counts }])
+  Drill.near_collisions.answer_next([NearCollision { first: 0, second: 1, gap, tenths_of_counts }])
   expect Measured.of(head_on()) fails FailedCheck.wrong_approach
 }

@@ -26,15 +26,15 @@ pub proof fn every_spot_is_filled(plan: Plan, spot: Size) {
 }
 
 // An answer from the C module or from a search was wrong. That's a bug, whatever the chart says.
-pub table FailedCheck | message: LogLine {
-  invalid_plan        | "a plan didn't give every spot one player who may take it"
-  not_shortest        | "a longest stride couldn't be shown to be the shortest possible"
-  wrong_distances     | "the C module's table of distances wasn't the right size"
-  wrong_passes        | "the C module's near collisions weren't the real ones"
-  wrong_approach      | "the C module's gap or count for a near collision wasn't the real one"
-  unhelpful_exchange  | "an exchange that the C module chose wouldn't leave fewer near collisions"
-  closer_pass         | "an exchange that the C module chose would make a near collision closer"
-  wrong_strides       | "the C module's strides weren't the real ones"
+pub table FailedCheck   | message: LogLine {
+  invalid_plan          | "a plan didn't give every spot one player who may take it"
+  not_shortest          | "a longest stride couldn't be shown to be the shortest possible"
+  wrong_distances       | "the C module's table of distances wasn't the right size"
+  wrong_near_collisions | "the C module's near collisions weren't the real ones"
+  wrong_approach        | "the C module's gap or count for a near collision wasn't the real one"
+  unhelpful_exchange    | "an exchange that the C module chose wouldn't leave fewer near collisions"
+  closer_near_collision | "an exchange that the C module chose would make a near collision closer"
+  wrong_strides         | "the C module's strides weren't the real ones"
 }
 
 // Sends pinned players to their spots, and asks `choose` about the rest, a section at a time. It

@@ -1,10 +1,10 @@
-// Repairs close passes by having two players of a section trade spots, and then shortens what
+// Repairs near collisions by having two players of a section trade spots, and then shortens what
 // strides it can of those that this lengthened.
-import ./collisions
+import ./near_collisions
 import ./drill { Drill, Exchange }
 import ./geometry { Move, SquaredSpan, are_ever_close, closeness_is_mutual }
 import ./plan { FailedCheck, Plan, routes }
-import ./rules { can_reach, collision_count, comes_within, has_pass_within, squared_span }
+import ./rules { can_reach, near_collision_count, comes_within, anyone_comes_within, squared_span }
 import ./transition { Section }
 
 part proofs/repair
@@ -19,19 +19,20 @@ pub spec fn pushes_nobody_too_far(before: Plan, after: Plan) -> Bool {
 // Whether the exchange saves a near collision, or else shortens the longer of its two strides and
 // leaves both players clear of everyone.
 pub spec fn achieves_something(moves: [Move], first: Int, second: Int, clearance: Int) -> Bool {
-  after = collisions.traded(moves, first, second)
+  after = near_collisions.traded(moves, first, second)
   shortens = max(squared_span(after[first]), squared_span(after[second]))
     < max(squared_span(moves[first]), squared_span(moves[second]))
   are_clear =
     not comes_within(after, first, clearance) and not comes_within(after, second, clearance)
-  collision_count(after, clearance) < collision_count(moves, clearance) or (shortens and are_clear)
+  near_collision_count(after, clearance) < near_collision_count(moves, clearance)
+    or (shortens and are_clear)
 }
 
 // What has to be true of every exchange, given the moves just before it.
 pub spec fn is_sound(moves: [Move], exchange: Exchange, clearance: Int) -> Bool {
   Exchange { first, second } = exchange
   first < second < moves.size
-    and collisions.is_no_closer(moves, first, second, clearance)
+    and near_collisions.is_no_closer(moves, first, second, clearance)
     and achieves_something(moves, first, second, clearance)
 }
 
@@ -45,14 +46,14 @@ pub spec fn is_sound_run(
   exchange = exchanges.first() else return before == after
   is_sound(before, exchange, clearance)
     and is_sound_run(
-      collisions.traded(before, exchange.first, exchange.second),
+      near_collisions.traded(before, exchange.first, exchange.second),
       exchanges[1..],
       after,
       clearance,
     )
 }
 
-// So the closest pass of all gets no closer either.
+// So the closest near collision of all gets no closer either.
 pub proof fn run_brings_nobody_closer(
   before: [Move],
   exchanges: [Exchange],
@@ -61,10 +62,10 @@ pub proof fn run_brings_nobody_closer(
   clearance: Int,
 ) {
   require is_sound_run(before, exchanges, after, clearance), 0 <= distance <= clearance
-  claim if has_pass_within(after, distance) { has_pass_within(before, distance) }
+  claim if anyone_comes_within(after, distance) { anyone_comes_within(before, distance) }
 
   if exchanges.first() is some(exchange) {
-    spec next = collisions.traded(before, exchange.first, exchange.second)
+    spec next = near_collisions.traded(before, exchange.first, exchange.second)
     exchange_brings_nobody_closer(before, exchange, distance, clearance)
     run_brings_nobody_closer(next, exchanges[1..], after, distance, clearance)
   }
@@ -74,32 +75,35 @@ pub spec fn leads_soundly(before: Plan, exchanges: [Exchange], after: Plan) -> B
   is_sound_run(routes(before), exchanges, routes(after), before.transition.clearance)
 }
 
-spec fn collisions_in(plan: Plan) -> Int {
-  collision_count(routes(plan), plan.transition.clearance)
+spec fn near_collisions_in(plan: Plan) -> Int {
+  near_collision_count(routes(plan), plan.transition.clearance)
 }
 
-// Makes exchanges until none is left that would save a close pass or shorten a lengthened move, and
-// returns them in order.
+// Makes exchanges until none is left that would save a near collision or shorten a lengthened move,
+// and returns them in order.
 pub fn repair(edit plan: Plan) -> List<Exchange> {
   claim plan.transition == old plan.transition and pushes_nobody_too_far(old plan, plan)
-  claim collisions_in(plan) <= collisions_in(old plan)
+  claim near_collisions_in(plan) <= near_collisions_in(old plan)
   claim if succeeds { leads_soundly(old plan, result, plan) }
-  claim if succeeds and not result.is_empty() { collisions_in(plan) < collisions_in(old plan) }
-  claim Drill.first_helpful_exchange.calls.size <= 3 * collisions_in(old plan) + 1
+  claim if succeeds and not result.is_empty() {
+    near_collisions_in(plan) < near_collisions_in(old plan)
+  }
+
+  claim Drill.first_helpful_exchange.calls.size <= 3 * near_collisions_in(old plan) + 1
 
   unrepaired = copy plan
   var exchanges = List<Exchange>()
   loop {
     invariant Drill.first_helpful_exchange.calls.size
-      <= 3 * (collisions_in(old plan) - collisions_in(plan))
+      <= 3 * (near_collisions_in(old plan) - near_collisions_in(plan))
 
     spec before_saving = plan
-    helpful = save_close_passes(edit plan)
+    helpful = save_near_collisions(edit plan)
     proof repairs_join(old plan, exchanges, before_saving, helpful, plan)
     if helpful.is_empty() { return exchanges }
     exchanges.append(helpful)
 
-    // Shortening a move can open the way to saving another close pass.
+    // Shortening a move can open the way to saving another near collision.
     shortening = shorten_moves(edit plan, unrepaired)
     if shortening.is_empty() { return exchanges }
     exchanges.append(shortening)
@@ -107,18 +111,21 @@ pub fn repair(edit plan: Plan) -> List<Exchange> {
 }
 
 // Makes exchanges until the C module finds none that helps.
-fn save_close_passes(edit plan: Plan) -> List<Exchange> {
+fn save_near_collisions(edit plan: Plan) -> List<Exchange> {
   claim plan.transition == old plan.transition and pushes_nobody_too_far(old plan, plan)
-  claim collisions_in(plan) <= collisions_in(old plan)
-  claim if succeeds { collisions_in(plan) + result.size <= collisions_in(old plan) }
+  claim near_collisions_in(plan) <= near_collisions_in(old plan)
+  claim if succeeds {
+    near_collisions_in(plan) + result.size <= near_collisions_in(old plan)
+  }
+
   claim if succeeds { leads_soundly(old plan, result, plan) }
 
   // Each turn of this loop, and of a round's, asks the C module. So they end whatever it answers.
-  claim Drill.first_helpful_exchange.calls.size <= 2 * collisions_in(old plan) + 1
+  claim Drill.first_helpful_exchange.calls.size <= 2 * near_collisions_in(old plan) + 1
 
   var exchanges = List<Exchange>()
   loop {
-    invariant collisions_in(plan) + exchanges.size <= collisions_in(old plan)
+    invariant near_collisions_in(plan) + exchanges.size <= near_collisions_in(old plan)
     invariant Drill.first_helpful_exchange.calls.size <= 2 * exchanges.size
 
     spec before = plan
@@ -132,15 +139,18 @@ fn save_close_passes(edit plan: Plan) -> List<Exchange> {
 // Goes through the candidates once, and makes those exchanges that help.
 fn repair_round(edit plan: Plan) -> List<Exchange> {
   claim plan.transition == old plan.transition and pushes_nobody_too_far(old plan, plan)
-  claim collisions_in(plan) <= collisions_in(old plan)
-  claim if succeeds { collisions_in(plan) + result.size <= collisions_in(old plan) }
+  claim near_collisions_in(plan) <= near_collisions_in(old plan)
+  claim if succeeds {
+    near_collisions_in(plan) + result.size <= near_collisions_in(old plan)
+  }
+
   claim if succeeds { leads_soundly(old plan, result, plan) }
-  claim Drill.first_helpful_exchange.calls.size <= collisions_in(old plan) + 1
+  claim Drill.first_helpful_exchange.calls.size <= near_collisions_in(old plan) + 1
   claim if succeeds { Drill.first_helpful_exchange.calls.size <= result.size + 1 }
 
   var made = List<Exchange>(), pending = candidates(plan)
   loop {
-    invariant collisions_in(plan) + made.size <= collisions_in(old plan)
+    invariant near_collisions_in(plan) + made.size <= near_collisions_in(old plan)
     invariant Drill.first_helpful_exchange.calls.size == made.size
 
     exchanges = pending.map(candidate => candidate.exchange)
@@ -165,25 +175,30 @@ fn repair_round(edit plan: Plan) -> List<Exchange> {
   }
 }
 
-// Fails, and changes nothing, unless the exchange leaves fewer close passes, and keeps its two
+// Fails, and changes nothing, unless the exchange leaves fewer near collisions, and keeps its two
 // players' closest one from getting closer.
 fn make_helpful_exchange(edit plan: Plan, exchange: Exchange) {
   claim plan.transition == old plan.transition and pushes_nobody_too_far(old plan, plan)
-  claim if succeeds { collisions_in(plan) < collisions_in(old plan) } else { plan == old plan }
+  claim if succeeds {
+    near_collisions_in(plan) < near_collisions_in(old plan)
+  } else {
+    plan == old plan
+  }
+
   claim if succeeds { leads_soundly(old plan, [exchange], plan) }
 
   Exchange { first, second } = exchange
   moves = plan.moves()
-  if collisions.saved_by_exchange(moves, first, second, plan.transition.clearance) <= 0 {
+  if near_collisions.saved_by_exchange(moves, first, second, plan.transition.clearance) <= 0 {
     fail FailedCheck.unhelpful_exchange
   }
 
-  if collisions.brings_closer(moves, first, second, plan.transition.clearance) {
-    fail FailedCheck.closer_pass
+  if near_collisions.brings_closer(moves, first, second, plan.transition.clearance) {
+    fail FailedCheck.closer_near_collision
   }
 
   plan.exchange(first, second)
-  prove routes(plan) == collisions.traded(routes(old plan), first, second)
+  prove routes(plan) == near_collisions.traded(routes(old plan), first, second)
 }
 
 fn share_a_player(a: Exchange, b: Exchange) -> Bool {
@@ -196,14 +211,18 @@ data Candidate {
   lengthens: Bool,           // whether it would make the section's longest stride longer
 }
 
-// Returns the exchanges that are allowed and that involve someone in a close pass, gentlest first.
+// Returns the exchanges that are allowed and that involve someone in a near collision, gentlest
+// first.
 fn candidates(plan: Plan) -> List<Candidate> {
   transition = plan.transition
-  var passes_close = List.filled(plan.spot_of.size, false)
-  for pass in Drill.close_passes(plan.moves(), transition.clearance, transition.counts) {
-    if not (pass.first < pass.second < passes_close.size) { fail FailedCheck.wrong_passes }
-    passes_close[pass.first] = true
-    passes_close[pass.second] = true
+  var is_involved = List.filled(plan.spot_of.size, false)
+  for collision in Drill.near_collisions(plan.moves(), transition.clearance, transition.counts) {
+    if not (collision.first < collision.second < is_involved.size) {
+      fail FailedCheck.wrong_near_collisions
+    }
+
+    is_involved[collision.first] = true
+    is_involved[collision.second] = true
   }
 
   var found = List<Candidate>()
@@ -211,7 +230,7 @@ fn candidates(plan: Plan) -> List<Candidate> {
     longest = longest_move(plan, group.section)
     for at, second in group.players {
       for first in group.players[..at] {
-        if not (passes_close[first] or passes_close[second]) { continue }
+        if not (is_involved[first] or is_involved[second]) { continue }
         if not plan.may_exchange(first, second) { continue }
         longer_move = longer_move_if_traded(plan, first, second)
         found.push(Candidate {
@@ -247,14 +266,14 @@ fn longest_move(plan: Plan, section: Section) -> SquaredSpan {
 // replaces a move with two shorter ones, so this ends.
 fn shorten_moves(edit plan: Plan, unrepaired: Plan) -> List<Exchange> {
   claim plan.transition == old plan.transition and pushes_nobody_too_far(old plan, plan)
-  claim collisions_in(plan) <= collisions_in(old plan)
+  claim near_collisions_in(plan) <= near_collisions_in(old plan)
   claim leads_soundly(old plan, result, plan)
 
   var made = List<Exchange>()
   while first_shortening(plan, unrepaired) is some(exchange) {
     spec before = plan
     plan.exchange(exchange.first, exchange.second)
-    prove routes(plan) == collisions.traded(routes(before), exchange.first, exchange.second)
+    prove routes(plan) == near_collisions.traded(routes(before), exchange.first, exchange.second)
     proof repairs_join(old plan, made, before, [exchange], plan)
     made.push(exchange)
   }
@@ -263,11 +282,11 @@ fn shorten_moves(edit plan: Plan, unrepaired: Plan) -> List<Exchange> {
 }
 
 // Both players have to end up clear of everyone, so that a shorter stride is never bought with a
-// new close pass, or a closer one.
+// new near collision, or a closer one.
 fn first_shortening(plan: Plan, unrepaired: Plan) -> Exchange? {
   claim if result is some(exchange) {
-    traded = collisions.traded(routes(plan), exchange.first, exchange.second)
-    collision_count(traded, plan.transition.clearance) <= collisions_in(plan)
+    traded = near_collisions.traded(routes(plan), exchange.first, exchange.second)
+    near_collision_count(traded, plan.transition.clearance) <= near_collisions_in(plan)
       and is_sound(routes(plan), exchange, plan.transition.clearance)
   }
 
@@ -281,7 +300,7 @@ fn first_shortening(plan: Plan, unrepaired: Plan) -> Exchange? {
         if longer_move > needed
             and longer_move_if_traded(plan, first, second) < longer_move
             and plan.may_exchange(first, second)
-            and collisions.leaves_both_clear(moves, first, second, plan.transition.clearance) {
+            and near_collisions.leaves_both_clear(moves, first, second, plan.transition.clearance) {
           return Exchange { first, second }
         }
       }

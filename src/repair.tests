@@ -59,7 +59,7 @@ test "an exchange takes a player round someone else's halfway point" {
   expect repair(edit plan) == [Exchange { first: 0, second: 1 }]
 }
 
-test "an exchange that leaves no fewer close passes is refused, whatever the C module says" {
+test "an exchange that leaves no fewer near collisions is refused, whatever the C module says" {
   // Two trumpets start out too close, which no exchange can mend. A tuba stands off to one side, or
   // where it would then be in their way.
   tuba = each((500, 500), (60, 22))
@@ -76,8 +76,8 @@ test "an exchange that leaves no fewer close passes is refused, whatever the C m
   expect plan == before
 }
 
-test "an exchange that makes a close pass closer is refused, whatever the C module says" {
-  // It would turn three close passes into two, but send the second trumpet through the tuba.
+test "an exchange that makes a near collision closer is refused, whatever the C module says" {
+  // It would turn three near collisions into two, but send the second trumpet through the tuba.
   entries = [
     Entry { move: march((100, 200), (100, 0)) },
     Entry { move: march((100, 100), (300, 100)) },
@@ -87,7 +87,7 @@ test "an exchange that makes a close pass closer is refused, whatever the C modu
 
   var plan = copy before
   Drill.first_helpful_exchange.answer_next(0)
-  expect repair(edit plan) fails FailedCheck.closer_pass
+  expect repair(edit plan) fails FailedCheck.closer_near_collision
   expect plan == before
 }
 
@@ -122,8 +122,8 @@ fn traded(spot_of: [Size], exchange: Exchange) -> List<Size> {
   after
 }
 
-// The smallest gap, rounded down, of the close passes that either player is in. It's the clearance
-// if they're in none.
+// The smallest gap, rounded down, of the near collisions that either player is in. It's the
+// clearance if they're in none.
 fn smallest_gap(transition: Transition, spot_of: [Size], exchange: Exchange) -> Int {
   var gap = transition.clearance
   for player in [exchange.first, exchange.second] {
@@ -145,7 +145,7 @@ fn is_short_enough(transition: Transition, player: Size, spot: Size) -> Bool {
     .all(limit => transition.squared_distance(player, spot) <= limit * limit)
 }
 
-// Every exchange that keeps the rules and leaves fewer close passes, found by trying them all.
+// Every exchange that keeps the rules and leaves fewer near collisions, found by trying them all.
 fn helpful_exchanges(transition: Transition, spot_of: [Size]) -> List<Exchange> {
   var helpful = List<Exchange>()
   for second in 0..spot_of.size {

@@ -12,7 +12,7 @@ pub fn sheet(march: March) -> Text {
   outcome = march.outcome
   counts = outcome.marched.plan.transition.counts.with_noun("count", "counts")
   title = printf.replace_control_chars("{march.from_title} -> {march.to_title}, {counts}")
-  parts: List<Text> = ["{title}\n", moves(outcome), comparison(outcome), near_collisions(march)]
+  parts: List<Text> = ["{title}\n", moves(outcome), comparison(outcome), near_collision_list(march)]
   parts.join("\n")
 }
 
@@ -81,7 +81,7 @@ fn comparison(outcome: Outcome) -> Text {
       measured => "{players_over_limit(measured.plan).size}",
     )
   )
-  rows.push(compared("Near collisions", outcome, measured => "{measured.close_passes.size}"))
+  rows.push(compared("Near collisions", outcome, measured => "{measured.near_collisions.size}"))
   unicode.format_table(rows, [:left, :right, :right, :right, :right])
 }
 
@@ -105,18 +105,19 @@ fn longest_stride(measured: Measured, includes: fn(Section) -> Bool) -> Text {
   length(longest)
 }
 
-fn near_collisions(march: March) -> Text {
+fn near_collision_list(march: March) -> Text {
   measured = march.outcome.marched
   transition = measured.plan.transition
   clearance = length(transition.clearance)
-  if measured.close_passes.is_empty() { return "Nobody passes closer than {clearance}.\n" }
+  if measured.near_collisions.is_empty() { return "Nobody passes closer than {clearance}.\n" }
 
   var text = "Still passing closer than {clearance}:\n"
-  for pass in measured.close_passes {
-    pair = "{transition.players[pass.first].name} and {transition.players[pass.second].name}"
-    count = Tenths.units(pass.tenths_of_counts).text().without_trailing_zeros()
-    var line = "{pair}, {length(pass.gap)} apart at count {count}"
-    titles = march.tight_pictures(pass)
+  for collision in measured.near_collisions {
+    pair =
+      "{transition.players[collision.first].name} and {transition.players[collision.second].name}"
+    count = Tenths.units(collision.tenths_of_counts).text().without_trailing_zeros()
+    var line = "{pair}, {length(collision.gap)} apart at count {count}"
+    titles = march.tight_pictures(collision)
     if not titles.is_empty() { line.add(", standing too close in {titles.join(" and ")}") }
     text.add("  {printf.replace_control_chars(line)}\n")
   }

@@ -63,16 +63,17 @@ pub spec fn has_pin(transition: Transition, player: Int) -> Bool {
 }
 
 // How many of the others come closer than the clearance to the player who makes this move.
-pub spec fn collisions_with(move: Move, others: [Move], clearance: Int) -> Int {
+pub spec fn near_collisions_with(move: Move, others: [Move], clearance: Int) -> Int {
   others.count(other => are_ever_close(move, other, clearance))
 }
 
 // How many pairs of players come closer than the clearance.
-pub spec fn collision_count(moves: [Move], clearance: Int) -> Int {
+pub spec fn near_collision_count(moves: [Move], clearance: Int) -> Int {
   claim result >= 0
 
   if moves.size == 0 { return 0 }
-  collisions_with(moves[0], moves[1..], clearance) + collision_count(moves[1..], clearance)
+  near_collisions_with(moves[0], moves[1..], clearance)
+    + near_collision_count(moves[1..], clearance)
 }
 
 // Whether the player is ever less than `distance` from anyone else.
@@ -83,7 +84,7 @@ pub spec fn comes_within(moves: [Move], player: Int, distance: Int) -> Bool {
 }
 
 // Whether any two players are ever less than `distance` apart.
-pub spec fn has_pass_within(moves: [Move], distance: Int) -> Bool {
+pub spec fn anyone_comes_within(moves: [Move], distance: Int) -> Bool {
   any player in 0..moves.size { comes_within(moves, player, distance) }
 }
 
@@ -91,6 +92,6 @@ pub spec fn has_pass_within(moves: [Move], distance: Int) -> Bool {
 // printed.
 pub spec fn is_nowhere_closer(before: [Move], after: [Move], clearance: Int) -> Bool {
   every distance in 0..=clearance {
-    if has_pass_within(after, distance) { has_pass_within(before, distance) }
+    if anyone_comes_within(after, distance) { anyone_comes_within(before, distance) }
   }
 }

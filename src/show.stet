@@ -1,7 +1,7 @@
 // Plans a whole show, one picture after another.
 import ./bends
 import ./chart { Chart }
-import ./drill { ClosePass, Exchange }
+import ./drill { NearCollision, Exchange }
 import ./geometry { Move, are_ever_close, closeness_grows, closeness_is_mutual }
 import ./matching
 import ./measured { Measured }
@@ -9,8 +9,8 @@ import ./old_rule
 import ./plan { Plan, routes }
 import ./repair
 import ./rules {
-  can_reach, comes_within, fills_the_spots, has_pass_within, has_pin, is_covered, is_nowhere_closer,
-  is_stride_of, limit_of, stand_too_close,
+  can_reach, comes_within, fills_the_spots, anyone_comes_within, has_pin, is_covered,
+  is_nowhere_closer, is_stride_of, limit_of, stand_too_close,
 }
 import ./transition { Player, Section, Transition }
 
@@ -31,20 +31,21 @@ pub type Outcome {
     and repair.pushes_nobody_too_far(@matched.plan, @repaired.plan)
 
   // Repairs never leave more near collisions than they found, and leave fewer if there are any.
-  claim @repaired.close_passes.size <= @matched.close_passes.size
-  claim @exchanges.is_empty() or @repaired.close_passes.size < @matched.close_passes.size
+  claim @repaired.near_collisions.size <= @matched.near_collisions.size
+  claim @exchanges.is_empty() or @repaired.near_collisions.size < @matched.near_collisions.size
 
   // The listed exchanges are what led to the repaired plan. Each achieved something, and none made
-  // its two players' closest pass closer.
+  // its two players' closest near collision closer.
   claim repair.leads_soundly(@matched.plan, @exchanges, @repaired.plan)
 
-  // The closest pass, as it's printed, is never closer after the repairs than it was as matched.
-  claim every pass in @repaired.close_passes {
-    any earlier in @matched.close_passes { earlier.gap <= pass.gap }
+  // The closest near collision, as it's printed, is never closer after the repairs than it was as
+  // matched.
+  claim every collision in @repaired.near_collisions {
+    any earlier in @matched.near_collisions { earlier.gap <= collision.gap }
   }
 
   // The band marches the repaired plan, apart from the listed bends. Each saved a near collision,
-  // kept its player within their limit, and made their closest pass no closer.
+  // kept its player within their limit, and made their closest near collision no closer.
   claim bends.leads_soundly(@repaired.plan, @bent_players else [], @marched.plan)
 
   // Whatever the bends are, nobody changes spots or goes over their limit for them, and the list of
@@ -55,9 +56,10 @@ pub type Outcome {
       or can_reach(@marched.plan.transition, player, spot)
   }
 
-  claim @marched.close_passes.size + (@bent_players else []).size <= @repaired.close_passes.size
-  claim every pass in @marched.close_passes {
-    any earlier in @repaired.close_passes { earlier.gap <= pass.gap }
+  claim @marched.near_collisions.size + (@bent_players else []).size
+    <= @repaired.near_collisions.size
+  claim every collision in @marched.near_collisions {
+    any earlier in @repaired.near_collisions { earlier.gap <= collision.gap }
   }
 
 spec fn keeps_every_limit(transition: Transition, spot_of: [Size]) -> Bool {
@@ -132,13 +134,17 @@ pub fn Outcome.is_clean(self) -> Bool {
   claim result == is_safe(@marched.plan)
 
   // The first pair on the list is what makes it unsafe.
-  prove if @marched.close_passes.first() is some(pass) {
+  prove if @marched.near_collisions.first() is some(collision) {
     moves = routes(@marched.plan)
-    pass.first < pass.second < moves.size
-      and are_ever_close(moves[pass.first], moves[pass.second], @marched.plan.transition.clearance)
+    collision.first < collision.second < moves.size
+      and are_ever_close(
+        moves[collision.first],
+        moves[collision.second],
+        @marched.plan.transition.clearance,
+      )
   }
 
-  @marched.close_passes.is_empty() and players_over_limit(@marched.plan).is_empty()
+  @marched.near_collisions.is_empty() and players_over_limit(@marched.plan).is_empty()
 }
 
 pub fn players_over_limit(plan: Plan) -> List<Size> {
@@ -158,14 +164,15 @@ pub fn players_over_limit(plan: Plan) -> List<Size> {
 
 pub data March { from_title: Text, to_title: Text, outcome: Outcome }
 
-// Returns the titles of the pictures in which the pass's two players stand too close.
-pub fn March.tight_pictures(self, pass: ClosePass) -> List<Text> {
-  require pass.first < pass.second < @outcome.marched.plan.spot_of.size
+// Returns the titles of the pictures in which the near collision's two players stand too close.
+pub fn March.tight_pictures(self, collision: NearCollision) -> List<Text> {
+  require collision.first < collision.second < @outcome.marched.plan.spot_of.size
 
   spec moves = routes(@outcome.marched.plan)
   spec clearance = @outcome.marched.plan.transition.clearance
-  spec at_start = stand_too_close(moves[pass.first].from, moves[pass.second].from, clearance)
-  spec at_end = stand_too_close(moves[pass.first].to, moves[pass.second].to, clearance)
+  spec at_start =
+    stand_too_close(moves[collision.first].from, moves[collision.second].from, clearance)
+  spec at_end = stand_too_close(moves[collision.first].to, moves[collision.second].to, clearance)
   claim match (at_start, at_end) {
     (false, false) => result == []
     (true, false) => result == [@from_title]
@@ -174,7 +181,7 @@ pub fn March.tight_pictures(self, pass: ClosePass) -> List<Text> {
   }
 
   plan = @outcome.marched.plan
-  (a, b) = (plan.move_of(pass.first), plan.move_of(pass.second))
+  (a, b) = (plan.move_of(collision.first), plan.move_of(collision.second))
   var titles = List<Text>()
   if a.from.is_too_close(b.from, plan.transition.clearance) { titles.push(@from_title) }
   if a.to.is_too_close(b.to, plan.transition.clearance) { titles.push(@to_title) }

@@ -21,7 +21,7 @@ test "each march begins where the last one ended" {
 test "a pin is kept even if it causes trouble, and then the march isn't clean" {
   marches = plan_chart(two_marches())
   expect marches.map(each => each.outcome.is_clean()) == [true, false]
-  expect marches[1].outcome.repaired.close_passes.size == 1
+  expect marches[1].outcome.repaired.near_collisions.size == 1
   expect players_over_limit(marches[1].outcome.repaired.plan) == [0, 1]
 }
 
@@ -40,20 +40,30 @@ fn plan_march(clearance: Str, players: [Str], spots: [Str]) -> March {
   plan_chart(opener(players, clearance) + march_to("Second", spots))[0]
 }
 
-// Each pass is two players, their gap, and when it is in tenths of a count.
-fn expect_repaired(march: March, exchanges: Size, spot_of: [Size], passes: [(Int, Int, Int, Int)]) {
+// Each near collision is two players, their gap, and when it is in tenths of a count.
+fn expect_repaired(
+  march: March,
+  exchanges: Size,
+  spot_of: [Size],
+  collisions: [(Int, Int, Int, Int)],
+) {
   repaired = march.outcome.repaired
   expect march.outcome.exchanges.size == exchanges and repaired.plan.spot_of == spot_of
-  expect passes == repaired.close_passes.map(
-    pass => (Int(pass.first), Int(pass.second), Int(pass.gap), Int(pass.tenths_of_counts))
+  expect collisions == repaired.near_collisions.map(
+    collision => (
+      Int(collision.first),
+      Int(collision.second),
+      Int(collision.gap),
+      Int(collision.tenths_of_counts),
+    )
   )
 }
 
-test "a closer pass between two other players excuses nothing" {
+test "a closer near collision between two other players excuses nothing" {
   head_on = three_brushes(["drum 20 0 Gus", "drum 24 0 Hal"], ["drum 24 0 Gus", "drum 20 0 Hal"])
   planned = plan_chart(head_on)[0]
-  passes = [(0, 1, 707, 20), (0, 2, 632, 32), (1, 2, 707, 40), (3, 4, 0, 40)]
-  expect_repaired(planned, exchanges: 0, spot_of: [1, 0, 2, 3, 4], passes: passes)
+  collisions = [(0, 1, 707, 20), (0, 2, 632, 32), (1, 2, 707, 40), (3, 4, 0, 40)]
+  expect_repaired(planned, exchanges: 0, spot_of: [1, 0, 2, 3, 4], collisions: collisions)
 }
 
 test "when the gentlest exchange is ruled out, the next is tried" {
@@ -63,18 +73,18 @@ test "when the gentlest exchange is ruled out, the next is tried" {
     ["flute 3 1 Ann", "tuba 0 1 Bob", "tuba 1 2 Cy", "tuba 3 0 Dee"],
     ["flute 2 5", "tuba 5 3", "tuba 5 2", "tuba 0 2"],
   )
-  expect_repaired(planned, exchanges: 1, spot_of: [0, 2, 3, 1], passes: [])
+  expect_repaired(planned, exchanges: 1, spot_of: [0, 2, 3, 1], collisions: [])
 }
 
-test "a pass that's only a little closer rules an exchange out" {
+test "a near collision that's only a little closer rules an exchange out" {
   // The exchange would leave just Ann and Cy, at 0.171.
   planned = plan_march(
     "0.75",
     ["flute 2 0 Ann", "flute 0 0 Bob", "tuba 0 1 Cy"],
     ["flute 0 2", "flute 0 1", "tuba 3 0"],
   )
-  passes = [(0, 2, 185, 33), (1, 2, 707, 13)]
-  expect_repaired(planned, exchanges: 0, spot_of: [1, 0, 2], passes: passes)
+  collisions = [(0, 2, 185, 33), (1, 2, 707, 13)]
+  expect_repaired(planned, exchanges: 0, spot_of: [1, 0, 2], collisions: collisions)
 }
 
 test "an exchange may leave an equal gap" {
@@ -84,7 +94,7 @@ test "an exchange may leave an equal gap" {
     ["flute 0 2 Ann", "flute 0 3 Bob", "tuba 2 3 Cy"],
     ["flute 2 2", "flute 1 2", "tuba 1 0"],
   )
-  expect_repaired(planned, exchanges: 1, spot_of: [1, 0, 2], passes: [(0, 1, 707, 40)])
+  expect_repaired(planned, exchanges: 1, spot_of: [1, 0, 2], collisions: [(0, 1, 707, 40)])
 }
 
 test "it's the smallest gap of the two players together that counts" {
@@ -94,7 +104,7 @@ test "it's the smallest gap of the two players together that counts" {
     ["flute 3 1 Ann", "flute 1 4 Bob", "tuba 0 3 Cy"],
     ["flute 2 2", "flute 4 3", "tuba 4 2"],
   )
-  expect_repaired(planned, exchanges: 1, spot_of: [0, 1, 2], passes: [(0, 2, 742, 52)])
+  expect_repaired(planned, exchanges: 1, spot_of: [0, 1, 2], collisions: [(0, 2, 742, 52)])
 }
 
 test "an exchange may make a new near collision that's no closer" {
@@ -104,26 +114,26 @@ test "an exchange may make a new near collision that's no closer" {
     ["flute 1.5 2.5 Ann", "flute 3 3 Bob", "tuba 3 1.5 Cy"],
     ["flute 3 0", "flute 0.5 2", "tuba 2.5 0.5"],
   )
-  expect_repaired(planned, exchanges: 1, spot_of: [1, 0, 2], passes: [(1, 2, 363, 56)])
+  expect_repaired(planned, exchanges: 1, spot_of: [1, 0, 2], collisions: [(1, 2, 363, 56)])
 }
 
 test "gaps are compared as they're printed" {
   players: List<Str> = ["flute 0 2 Ann", "flute 0.5 0.5 Bob"]
   spots: List<Str> = ["flute 3.5 2.5", "flute 3 3", "tuba 0 0"]
 
-  // The exchange takes the closest pass from 0.2236 to 0.2234.
+  // The exchange takes the closest near collision from 0.2236 to 0.2234.
   allowed = plan_march("1", players + ["tuba 1.499 4 Cy"], spots)
   kept = [(0, 1, 707, 80), (0, 2, 223, 30)]
-  expect_repaired(allowed, exchanges: 1, spot_of: [1, 0, 2], passes: kept)
+  expect_repaired(allowed, exchanges: 1, spot_of: [1, 0, 2], collisions: kept)
 
   // Here it would take it to 0.2229.
   refused = plan_march("1", players + ["tuba 1.5 4 Cy"], spots)
-  passes = [(0, 1, 223, 56), (0, 2, 483, 29), (1, 2, 982, 37)]
-  expect_repaired(refused, exchanges: 0, spot_of: [0, 1, 2], passes: passes)
+  collisions = [(0, 1, 223, 56), (0, 2, 483, 29), (1, 2, 982, 37)]
+  expect_repaired(refused, exchanges: 0, spot_of: [0, 1, 2], collisions: collisions)
 }
 
 test "the march after a ruled-out exchange begins where the players were matched" {
   marches = plan_chart(three_brushes() + march_to("Third", ["flute 3 5", "flute 1 4", "tuba 3 4"]))
-  expect_repaired(marches[1], exchanges: 0, spot_of: [1, 0, 2], passes: [])
+  expect_repaired(marches[1], exchanges: 0, spot_of: [1, 0, 2], collisions: [])
   expect marches[1].outcome.repaired.plan.move_of(0) == march((1000, 0), (1000, 4000))
 }

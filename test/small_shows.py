@@ -71,7 +71,7 @@ def closest(path_a, path_b):
     return min(found)
 
 
-def close_passes(march, plan):
+def near_collisions(march, plan):
     """Yields each pair that's too close, with their gap and the count at which they're closest."""
     paths = [path(march, plan, i) for i in range(len(plan))]
     for a, b in itertools.combinations(range(len(plan)), 2):
@@ -121,7 +121,7 @@ def figures(march, plan):
         longest = max(stride(march, plan, i) for i in players if march.sections[i] == section)
         column[f"{section} (limit {length(limit_for(march, section))})"] = length(longest)
     column["Players over their limit"] = str(sum(is_over(march, plan, i) for i in players))
-    column["Near collisions"] = str(len(list(close_passes(march, plan))))
+    column["Near collisions"] = str(len(list(near_collisions(march, plan))))
     return column
 
 
@@ -137,7 +137,7 @@ def player_row(charted, march, matched, plan, player):
 
 def smallest_gap(march, plan, players):
     """Of the near collisions that any of these players is in, or the clearance if there are none."""
-    gaps = (gap for a, b, gap, _ in close_passes(march, plan) if a in players or b in players)
+    gaps = (gap for a, b, gap, _ in near_collisions(march, plan) if a in players or b in players)
     return min(gaps, default=march.clearance)
 
 
@@ -149,7 +149,7 @@ def allowed_exchanges(march, plans, plan):
         if after not in plans or any(is_over(march, after, i) for i in pair):
             continue
         old_gap, new_gap = (smallest_gap(march, each, pair) for each in (plan, after))
-        old_count, new_count = (len(list(close_passes(march, each))) for each in (plan, after))
+        old_count, new_count = (len(list(near_collisions(march, each))) for each in (plan, after))
         old_move, new_move = (max(squared_move(march, each, i) for i in pair) for each in (plan, after))
         if new_gap >= old_gap and (new_count < old_count or (new_move < old_move and new_gap == march.clearance)):
             yield after
@@ -168,7 +168,7 @@ def with_via(march, plan, player, via):
 
 
 def gaps_of(march, plan, player):
-    return [gap for a, b, gap, _ in close_passes(march, plan) if player in (a, b)]
+    return [gap for a, b, gap, _ in near_collisions(march, plan) if player in (a, b)]
 
 
 def allowed_bends(march, plan, player):
@@ -209,11 +209,11 @@ def tight_pictures(march, number, plan, a, b):
 
 def check_trouble(march, number, plan, text):
     heading, *lines = text.splitlines()
-    passes = list(close_passes(march, plan))
+    collisions = list(near_collisions(march, plan))
     clearance = length(march.clearance)
-    assert heading == (f"Still passing closer than {clearance}:" if passes else f"Nobody passes closer than {clearance}.")
-    assert len(lines) == len(passes)
-    for line, (a, b, gap, count) in zip(lines, passes):
+    assert heading == (f"Still passing closer than {clearance}:" if collisions else f"Nobody passes closer than {clearance}.")
+    assert len(lines) == len(collisions)
+    for line, (a, b, gap, count) in zip(lines, collisions):
         titles = tight_pictures(march, number, plan, a, b)
         ending = f", standing too close in {' and '.join(titles)}" if titles else ""
         assert line.endswith(ending)

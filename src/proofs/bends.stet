@@ -8,8 +8,10 @@ proof fn point_is_allowed(plan: Plan, player: Int, via: Point, moves: [Move], ga
   require 0 <= player < moves.size, straightened(moves, player) == before
   require moves[player].via == via, moves[player].from != moves[player].to
   require is_covered(moves[player], limit_of(plan.transition, player), plan.transition.counts)
-  require collision_count(moves, clearance) - collision_count(moves.without(player), clearance)
-    < collision_count(before, clearance) - collision_count(before.without(player), clearance)
+  require near_collision_count(moves, clearance)
+      - near_collision_count(moves.without(player), clearance)
+    < near_collision_count(before, clearance)
+      - near_collision_count(before.without(player), clearance)
   require gap >= 0, not comes_within(moves, player, gap)
   require gap == clearance or comes_within(before, player, gap + 1)
 
@@ -41,19 +43,19 @@ proof fn run_goes_on(
   claim leads_soundly(start, bent + [player], after)
 }
 
-// A pass either involves the player, or is as it was.
+// A near collision either involves the player, or is as it was.
 proof fn bend_brings_nobody_closer(transition: Transition, moves: [Move], player: Int) {
   require 0 <= player < min(moves.size, transition.players.size),
     is_sound(transition, moves, player)
 
   spec straight = straightened(moves, player)
   claim every distance in 0..=transition.clearance {
-    if has_pass_within(moves, distance) { has_pass_within(straight, distance) }
+    if anyone_comes_within(moves, distance) { anyone_comes_within(straight, distance) }
   } by {
     prove every a in 0..moves.size {
       every b in 0..moves.size {
         if a != b and are_ever_close(moves[a], moves[b], distance) {
-          has_pass_within(straight, distance)
+          anyone_comes_within(straight, distance)
         }
       }
     } by {
@@ -71,7 +73,8 @@ proof fn run_does_no_harm(transition: Transition, before: [Move], bent: [Size], 
   }
 
   claim is_nowhere_closer(before, after, clearance)
-  claim collision_count(after, clearance) + bent.size <= collision_count(before, clearance)
+  claim near_collision_count(after, clearance) + bent.size
+    <= near_collision_count(before, clearance)
 
   if bent.last() is some(player) {
     bend_brings_nobody_closer(transition, after, player)

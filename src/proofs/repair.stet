@@ -1,4 +1,5 @@
-// Why runs of sound exchanges can be joined, and why they make no march's closest pass closer.
+// Why runs of sound exchanges can be joined, and why they make no march's closest near collision
+// closer.
 part of repair
 
 proof fn runs_join(
@@ -14,7 +15,7 @@ proof fn runs_join(
   claim is_sound_run(start, earlier + later, end, clearance)
 
   if earlier.first() is some(exchange) {
-    spec next = collisions.traded(start, exchange.first, exchange.second)
+    spec next = near_collisions.traded(start, exchange.first, exchange.second)
     runs_join(next, earlier[1..], middle, later, end, clearance)
   }
 }
@@ -33,7 +34,7 @@ proof fn repairs_join(
   runs_join(routes(start), earlier, routes(middle), later, routes(end), start.transition.clearance)
 }
 
-// A pass either involves one of the two players, or is as it was.
+// A near collision either involves one of the two players, or is as it was.
 proof fn exchange_brings_nobody_closer(
   moves: [Move],
   exchange: Exchange,
@@ -42,13 +43,13 @@ proof fn exchange_brings_nobody_closer(
 ) {
   require is_sound(moves, exchange, clearance), 0 <= distance <= clearance
 
-  spec after = collisions.traded(moves, exchange.first, exchange.second)
-  claim if has_pass_within(after, distance) { has_pass_within(moves, distance) }
+  spec after = near_collisions.traded(moves, exchange.first, exchange.second)
+  claim if anyone_comes_within(after, distance) { anyone_comes_within(moves, distance) }
 
   prove every a in 0..moves.size {
     every b in 0..moves.size {
       if a != b and are_ever_close(after[a], after[b], distance) {
-        has_pass_within(moves, distance)
+        anyone_comes_within(moves, distance)
       }
     }
   } by {

@@ -54,7 +54,9 @@ proof fn repairs_bring_nobody_closer(before: Plan, exchanges: [Exchange], after:
   claim is_nowhere_closer(routes(before), routes(after), clearance)
 
   prove every distance in 0..=clearance {
-    if has_pass_within(routes(after), distance) { has_pass_within(routes(before), distance) }
+    if anyone_comes_within(routes(after), distance) {
+      anyone_comes_within(routes(before), distance)
+    }
   } by {
     repair.run_brings_nobody_closer(routes(before), exchanges, routes(after), distance, clearance)
   }
@@ -66,38 +68,38 @@ proof fn listed_gaps_are_no_closer(before: Measured, after: Measured) {
   require is_nowhere_closer(routes(before.plan), routes(after.plan), clearance)
   require after.plan.transition.clearance == clearance
 
-  claim every pass in after.close_passes {
-    any earlier in before.close_passes { earlier.gap <= pass.gap }
+  claim every collision in after.near_collisions {
+    any earlier in before.near_collisions { earlier.gap <= collision.gap }
   } by {
-    listed_pass_is_real(after, pass)
-    real_pass_is_listed(before, pass.gap + 1)
+    listed_near_collision_is_real(after, collision)
+    real_near_collision_is_listed(before, collision.gap + 1)
   }
 }
 
-proof fn listed_pass_is_real(measured: Measured, pass: ClosePass) {
-  require measured.close_passes.has(pass)
+proof fn listed_near_collision_is_real(measured: Measured, collision: NearCollision) {
+  require measured.near_collisions.has(collision)
 
   spec moves = routes(measured.plan)
   spec clearance = measured.plan.transition.clearance
-  claim pass.gap < clearance and has_pass_within(moves, pass.gap + 1)
+  claim collision.gap < clearance and anyone_comes_within(moves, collision.gap + 1)
 
-  prove pass.first < pass.second < moves.size
-  closeness_grows(moves[pass.first], moves[pass.second], clearance, pass.gap)
-  prove comes_within(moves, pass.first, pass.gap + 1)
+  prove collision.first < collision.second < moves.size
+  closeness_grows(moves[collision.first], moves[collision.second], clearance, collision.gap)
+  prove comes_within(moves, collision.first, collision.gap + 1)
 }
 
-proof fn real_pass_is_listed(measured: Measured, distance: Int) {
+proof fn real_near_collision_is_listed(measured: Measured, distance: Int) {
   spec moves = routes(measured.plan)
   spec clearance = measured.plan.transition.clearance
 
-  require 0 <= distance <= clearance, has_pass_within(moves, distance)
+  require 0 <= distance <= clearance, anyone_comes_within(moves, distance)
 
-  claim any pass in measured.close_passes { pass.gap < distance }
+  claim any collision in measured.near_collisions { collision.gap < distance }
 
   prove every a in 0..moves.size {
     every b in 0..moves.size {
       if a != b and are_ever_close(moves[a], moves[b], distance) {
-        any pass in measured.close_passes { pass.gap < distance }
+        any collision in measured.near_collisions { collision.gap < distance }
       }
     }
   } by {
@@ -105,10 +107,10 @@ proof fn real_pass_is_listed(measured: Measured, distance: Int) {
       spec first = min(a, b)
       spec second = max(a, b)
       closeness_is_mutual(moves[a], moves[b], distance)
-      prove every pass in measured.close_passes {
-        if pass.first == first and pass.second == second { pass.gap < distance }
+      prove every collision in measured.near_collisions {
+        if collision.first == first and collision.second == second { collision.gap < distance }
       } by {
-        closeness_grows(moves[first], moves[second], distance, pass.gap)
+        closeness_grows(moves[first], moves[second], distance, collision.gap)
       }
     }
   }

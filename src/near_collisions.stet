@@ -1,9 +1,9 @@
-// Works out what an exchange does to the number of near collisions, and to how close they are. It
-// only looks at the pairs that the two players are in, which is far quicker than counting again.
+// Counts the near collisions that one or two players are in, and finds how close they are, so that
+// an exchange or a bend can be judged. That's far quicker than counting every pair again.
 import ./geometry { Length, Move, are_ever_close, closeness_is_mutual, pass_too_close }
-import ./rules { collision_count, collisions_with, comes_within }
+import ./rules { near_collision_count, near_collisions_with, comes_within }
 
-part proofs/collisions
+part proofs/near_collisions
 
 // The moves after two players have traded the spots that they march to.
 pub spec fn traded(moves: [Move], first: Int, second: Int) -> [Move] {
@@ -28,7 +28,8 @@ pub spec fn is_no_closer(moves: [Move], first: Int, second: Int, clearance: Int)
 pub fn saved_by_exchange(moves: [Move], first: Size, second: Size, clearance: Length) -> Int {
   require first < second < moves.size
   claim result
-    == collision_count(moves, clearance) - collision_count(traded(moves, first, second), clearance)
+    == near_collision_count(moves, clearance)
+      - near_collision_count(traded(moves, first, second), clearance)
 
   after = with_traded_spots(moves, first, second)
   var changed = copy moves
@@ -56,7 +57,8 @@ pub fn brings_closer(moves: [Move], first: Size, second: Size, clearance: Length
 pub fn leaves_both_clear(moves: [Move], first: Size, second: Size, clearance: Length) -> Bool {
   require first < second < moves.size
   claim if result {
-    collision_count(traded(moves, first, second), clearance) <= collision_count(moves, clearance)
+    near_collision_count(traded(moves, first, second), clearance)
+      <= near_collision_count(moves, clearance)
   }
 
   claim if result { is_no_closer(moves, first, second, clearance) }
@@ -71,7 +73,8 @@ pub fn leaves_both_clear(moves: [Move], first: Size, second: Size, clearance: Le
   proof two_players_account_for(moves, first, second, clearance)
   proof two_players_account_for(changed, first, second, clearance)
   proof one_gap_decides(moves, first, second, clearance, clearance)
-  collisions_of(changed, first, clearance) == 0 and collisions_of(changed, second, clearance) == 0
+  near_collisions_of(changed, first, clearance) == 0
+    and near_collisions_of(changed, second, clearance) == 0
 }
 
 fn with_traded_spots(moves: [Move], first: Size, second: Size) -> List<Move> {
@@ -117,18 +120,20 @@ pub fn passes_within(moves: [Move], player: Size, distance: Length) -> Bool {
 fn redirect(edit moves: List<Move>, player: Size, move: Move, clearance: Length) -> Int {
   require player < moves.size
   claim moves == (old moves).with_item_at(player, move)
-  claim result == collision_count(old moves, clearance) - collision_count(moves, clearance)
+  claim result
+    == near_collision_count(old moves, clearance) - near_collision_count(moves, clearance)
 
-  before = collisions_of(moves, player, clearance)
+  before = near_collisions_of(moves, player, clearance)
   moves[player] = move
-  before - collisions_of(moves, player, clearance)
+  before - near_collisions_of(moves, player, clearance)
 }
 
 // Returns how many near collisions the player is in.
-pub fn collisions_of(moves: [Move], player: Size, clearance: Length) -> Int {
+pub fn near_collisions_of(moves: [Move], player: Size, clearance: Length) -> Int {
   require player < moves.size
   claim result
-    == collision_count(moves, clearance) - collision_count(moves.without(player), clearance)
+    == near_collision_count(moves, clearance)
+      - near_collision_count(moves.without(player), clearance)
   claim (result > 0) == comes_within(moves, player, clearance)
 
   proof one_player_accounts_for(moves, player, clearance)
@@ -137,7 +142,7 @@ pub fn collisions_of(moves: [Move], player: Size, clearance: Length) -> Int {
 }
 
 fn count_close(move: Move, others: [Move], clearance: Length) -> Int {
-  claim result == collisions_with(move, others, clearance)
+  claim result == near_collisions_with(move, others, clearance)
 
   others.count(other => pass_too_close(move, other, clearance))
 }

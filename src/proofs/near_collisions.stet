@@ -1,13 +1,13 @@
 // Why changing one player's move only changes the count by the pairs that they're in, and why one
-// distance settles whether an exchange makes a pass closer.
-part of collisions
+// distance settles whether an exchange makes a near collision closer.
+part of near_collisions
 
 proof fn one_player_accounts_for(moves: [Move], player: Int, clearance: Int) {
   require 0 <= player < moves.size
-  claim collision_count(moves, clearance)
-    == collision_count(moves.without(player), clearance)
-      + collisions_with(moves[player], moves[..player], clearance)
-      + collisions_with(moves[player], moves[player + 1..], clearance)
+  claim near_collision_count(moves, clearance)
+    == near_collision_count(moves.without(player), clearance)
+      + near_collisions_with(moves[player], moves[..player], clearance)
+      + near_collisions_with(moves[player], moves[player + 1..], clearance)
 
   if player > 0 {
     spec rest = moves[1..]
@@ -15,8 +15,8 @@ proof fn one_player_accounts_for(moves: [Move], player: Int, clearance: Int) {
 
     // Their pair with the first player is counted from the first player's side.
     closeness_is_mutual(moves[0], moves[player], clearance)
-    prove collisions_with(moves[0], rest, clearance)
-      == collisions_with(moves[0], rest.without(player - 1), clearance)
+    prove near_collisions_with(moves[0], rest, clearance)
+      == near_collisions_with(moves[0], rest.without(player - 1), clearance)
         + Int(are_ever_close(moves[0], moves[player], clearance))
   }
 }
@@ -25,11 +25,11 @@ proof fn one_player_accounts_for(moves: [Move], player: Int, clearance: Int) {
 proof fn two_players_account_for(moves: [Move], first: Int, second: Int, clearance: Int) {
   require 0 <= first < second < moves.size
 
-  spec all = collision_count(moves, clearance)
-  spec others = collision_count(moves.without(second).without(first), clearance)
+  spec all = near_collision_count(moves, clearance)
+  spec others = near_collision_count(moves.without(second).without(first), clearance)
   claim others <= all
-  claim if collision_count(moves.without(first), clearance) == all
-      and collision_count(moves.without(second), clearance) == all {
+  claim if near_collision_count(moves.without(first), clearance) == all
+      and near_collision_count(moves.without(second), clearance) == all {
     others == all
   }
 
@@ -39,8 +39,8 @@ proof fn two_players_account_for(moves: [Move], first: Int, second: Int, clearan
   one_player_accounts_for(rest, first, clearance)
   prove rest[..first] == moves[..first]
   prove rest[first + 1..] == moves[first + 1..].without(second - first - 1)
-  prove collisions_with(moves[first], rest[first + 1..], clearance)
-    <= collisions_with(moves[first], moves[first + 1..], clearance)
+  prove near_collisions_with(moves[first], rest[first + 1..], clearance)
+    <= near_collisions_with(moves[first], moves[first + 1..], clearance)
 }
 
 pub proof fn coming_within_grows(moves: [Move], player: Int, near: Int, far: Int) {

@@ -130,7 +130,7 @@ fn points_to_try(move: Move, clearance: Length) -> List<Point> {
   ys = around_middle(move.from.y, move.to.y, step)
   around_middle(move.from.x, move.to.x, step)
     .flat_map(x => ys.map(y => Point { x, y }))
-    .sorted_by(via => (Move { ..move, via }.squared_length(), via.x, via.y))
+    .sorted_by(via => (Move { ..move, via }.squared_span(), via.x, via.y))
 }
 
 // Leaves out any that are beyond the chart's range of numbers.

@@ -37,9 +37,9 @@ pub fn Point.is_too_close(self, other: Point, clearance: Length) -> Bool {
 // a steady pace, unless it has a halfway point. Then it has two such legs, of half the counts each.
 pub data Move { from: Point, to: Point, via: Point? = none }
 
-// The square of how far the move's longest stride would go in all of the counts. For a straight
-// move, that's its length.
-pub fn Move.squared_length(self) -> SquaredSpan {
+// A move's span is how far its longest stride would go in all of the counts. For a straight move,
+// that's its length.
+pub fn Move.squared_span(self) -> SquaredSpan {
   claim result == squared_span(self)
 
   via = @via else return @from.squared_distance(@to)
@@ -49,7 +49,7 @@ pub fn Move.squared_length(self) -> SquaredSpan {
 // Whether the move can be marched in `counts` strides, none of them longer than `limit`.
 pub fn Move.fits(self, limit: Length, counts: Counts) -> Bool {
   reach = i128(limit * counts)
-  i128(@squared_length()) <= reach * reach
+  i128(@squared_span()) <= reach * reach
 }
 
 // Whether this is the length of the move's longest stride, rounded up.
@@ -59,7 +59,7 @@ pub fn Move.has_stride(self, stride: Size, counts: Counts) -> Bool {
   // No move is this long, and the squares below could overflow.
   if stride > 6 * max_length { return false }
 
-  squared = i128(@squared_length())
+  squared = i128(@squared_span())
   reach = i128(stride * counts)
   short = reach - i128(counts)
   squared <= reach * reach and (stride == 0 or squared > short * short)

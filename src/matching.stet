@@ -61,8 +61,7 @@ fn Crowd.is_near(self, transition: Transition, spot: Size) -> Bool {
   claim if not result { not @reaches(transition, spot) }
 
   @players.any(player => {
-    transition.may_take(player, spot)
-      and transition.squared_distance(player, spot) < @squared_distance
+    transition.may_take(player, spot) and transition.squared_span(player, spot) < @squared_distance
   })
 }
 
@@ -106,6 +105,6 @@ fn is_accounted_for(plan: Plan, crowds: [Crowd], player: Size) -> Bool {
   spot = plan.spot_of[player]
   plan.transition.spots[spot].pinned_player == player or crowds.any(crowd => {
     crowd.section == plan.transition.players[player].section
-      and plan.transition.squared_distance(player, spot) <= crowd.squared_distance
+      and plan.transition.squared_span(player, spot) <= crowd.squared_distance
   })
 }

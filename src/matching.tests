@@ -1,4 +1,6 @@
-import ./samples { Entry, longest_free_move, march, permutations, small_band, transition_of }
+import ./samples {
+  Entry, longest_free_squared_span, march, permutations, small_band, transition_of,
+}
 
 fn file_of_three() -> Transition {
   transition_of([20, 10, 0].map(x => Entry { move: march((x, 0), (x + 10, 0)) }))
@@ -13,8 +15,8 @@ test "it agrees with trying every way to fill the spots" (seed: u64) {
   plan = shortest_strides(transition)
   rivals = permutations(transition.players.size).filter(rival => transition.allows(rival))
   for section in ["trumpet", "tuba"] {
-    expect rivals.map(rival => longest_free_move(transition, rival, section)).min()
-      == longest_free_move(transition, plan.spot_of, section)
+    expect rivals.map(rival => longest_free_squared_span(transition, rival, section)).min()
+      == longest_free_squared_span(transition, plan.spot_of, section)
   }
 }
 

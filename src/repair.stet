@@ -158,14 +158,14 @@ fn repair_round(edit plan: Plan) -> List<Exchange> {
       else return made
     chosen = exchanges.get(at) else fail FailedCheck.unhelpful_exchange
     section = copy plan.transition.players[chosen.first].section
-    longest = longest_move(plan, section)
+    longest = longest_squared_span(plan, section)
     spec before = plan
     make_helpful_exchange(edit plan, chosen)
     proof repairs_join(old plan, made, before, [chosen], plan)
     made.push(chosen)
 
     // If the section's longest stride has changed, so has which candidates would lengthen it.
-    if longest_move(plan, section) != longest { return made }
+    if longest_squared_span(plan, section) != longest { return made }
 
     // These two players' other candidates are out of date. Lengthening is a last resort, so it
     // waits for a new round, in case this exchange has opened a gentler way.
@@ -207,8 +207,8 @@ fn share_a_player(a: Exchange, b: Exchange) -> Bool {
 
 data Candidate {
   exchange: Exchange,
-  longer_move: SquaredSpan,  // of the two new ones
-  lengthens: Bool,           // whether it would make the section's longest stride longer
+  longer_squared_span: SquaredSpan,  // of the two new moves
+  lengthens: Bool,                   // whether it would make the section's longest stride longer
 }
 
 // Returns the exchanges that are allowed and that involve someone in a near collision, gentlest
@@ -227,36 +227,37 @@ fn candidates(plan: Plan) -> List<Candidate> {
 
   var found = List<Candidate>()
   for group in transition.groups() {
-    longest = longest_move(plan, group.section)
+    longest = longest_squared_span(plan, group.section)
     for at, second in group.players {
       for first in group.players[..at] {
         if not (is_involved[first] or is_involved[second]) { continue }
         if not plan.may_exchange(first, second) { continue }
-        longer_move = longer_move_if_traded(plan, first, second)
+        longer_squared_span = squared_span_if_traded(plan, first, second)
         found.push(Candidate {
           exchange: Exchange { first, second },
-          longer_move,
-          lengthens: longer_move > longest,
+          longer_squared_span,
+          lengthens: longer_squared_span > longest,
         })
       }
     }
   }
 
-  found.sort_by(candidate => (candidate.lengthens, candidate.longer_move))
+  found.sort_by(candidate => (candidate.lengthens, candidate.longer_squared_span))
   found
 }
 
-fn longer_move_if_traded(plan: Plan, first: Size, second: Size) -> SquaredSpan {
+// Of the longer of the two new moves.
+fn squared_span_if_traded(plan: Plan, first: Size, second: Size) -> SquaredSpan {
   max(
-    plan.transition.squared_distance(first, plan.spot_of[second]),
-    plan.transition.squared_distance(second, plan.spot_of[first]),
+    plan.transition.squared_span(first, plan.spot_of[second]),
+    plan.transition.squared_span(second, plan.spot_of[first]),
   )
 }
 
-fn longest_move(plan: Plan, section: Section) -> SquaredSpan {
+fn longest_squared_span(plan: Plan, section: Section) -> SquaredSpan {
   var longest: SquaredSpan = 0
   for index, player in plan.transition.players {
-    if player.section == section { longest = max(longest, plan.move_of(index).squared_length()) }
+    if player.section == section { longest = max(longest, plan.move_of(index).squared_span()) }
   }
 
   longest
@@ -292,13 +293,13 @@ fn first_shortening(plan: Plan, unrepaired: Plan) -> Exchange? {
 
   moves = plan.moves()
   for group in plan.transition.groups() {
-    needed = group.players.map(player => unrepaired.move_of(player).squared_length()).max()
+    needed = group.players.map(player => unrepaired.move_of(player).squared_span()).max()
       else panic("a group has a player")
     for at, second in group.players {
       for first in group.players[..at] {
-        longer_move = max(moves[first].squared_length(), moves[second].squared_length())
-        if longer_move > needed
-            and longer_move_if_traded(plan, first, second) < longer_move
+        longer_squared_span = max(moves[first].squared_span(), moves[second].squared_span())
+        if longer_squared_span > needed
+            and squared_span_if_traded(plan, first, second) < longer_squared_span
             and plan.may_exchange(first, second)
             and near_collisions.leaves_both_clear(moves, first, second, plan.transition.clearance) {
           return Exchange { first, second }

@@ -2,8 +2,8 @@ import ./geometry { Length, pass_too_close }
 import ./matching
 import ./old_rule
 import ./samples {
-  Entry, band_with_vias, bent, crowded_band, longest_free_move, march, small_band, transition_of,
-  with_limit,
+  Entry, band_with_vias, bent, crowded_band, longest_free_squared_span, march, small_band,
+  transition_of, with_limit,
 }
 import ./transition { Transition }
 
@@ -142,7 +142,7 @@ fn is_short_enough(transition: Transition, player: Size, spot: Size) -> Bool {
   limits: List<Length?> = [transition.players[player].section.stride_limit, transition.limit]
   limits
     .filter_map(limit => limit)
-    .all(limit => transition.squared_distance(player, spot) <= limit * limit)
+    .all(limit => transition.squared_span(player, spot) <= limit * limit)
 }
 
 // Every exchange that keeps the rules and leaves fewer near collisions, found by trying them all.
@@ -171,8 +171,8 @@ fn lengthened_to(transition: Transition, spot_of: [Size], exchange: Exchange) ->
   var longest_before = 0, longest_after = 0
   for index, player in transition.players {
     if player.section != transition.players[exchange.first].section { continue }
-    longest_before = max(longest_before, transition.squared_distance(index, spot_of[index]))
-    longest_after = max(longest_after, transition.squared_distance(index, after[index]))
+    longest_before = max(longest_before, transition.squared_span(index, spot_of[index]))
+    longest_after = max(longest_after, transition.squared_span(index, after[index]))
   }
 
   if longest_after > longest_before { longest_after } else { 0 }
@@ -202,10 +202,11 @@ fn is_shortening(start: Plan, spot_of: [Size], exchange: Exchange) -> Bool {
   transition = start.transition
   after = traded(spot_of, exchange)
   pair = [exchange.first, exchange.second]
-  needed = longest_free_move(transition, start.spot_of, transition.players[pair[0]].section.name)
+  needed =
+    longest_free_squared_span(transition, start.spot_of, transition.players[pair[0]].section.name)
   is_harmless(transition, after, exchange) and pair.any(player => {
-    long = transition.squared_distance(player, spot_of[player])
-    long > needed and pair.all(other => transition.squared_distance(other, after[other]) < long)
+    long = transition.squared_span(player, spot_of[player])
+    long > needed and pair.all(other => transition.squared_span(other, after[other]) < long)
   })
 }
 
@@ -261,8 +262,8 @@ fn expect_no_needless_stride(transition: Transition) {
       after = traded(plan.spot_of, Exchange { first, second })
       if not is_harmless(transition, after, Exchange { first, second }) { continue }
       section = transition.players[first].section.name
-      expect longest_free_move(transition, after, section)
-        >= longest_free_move(transition, plan.spot_of, section)
+      expect longest_free_squared_span(transition, after, section)
+        >= longest_free_squared_span(transition, plan.spot_of, section)
     }
   }
 }

@@ -97,9 +97,9 @@ pub fn with_limit(band: Transition, seed: u64) -> Transition {
   Transition { ..band, limit: usual / 2 + rng.below(usual + 1) }
 }
 
-// The longest move of a section's unpinned players, so that a long pinned move can't hide a bad
-// one.
-pub fn longest_free_move(transition: Transition, spot_of: [Size], section: Str) -> Int {
+// Of a section's unpinned players, so that a long pinned move can't hide a bad one. Their paths are
+// straight.
+pub fn longest_free_squared_span(transition: Transition, spot_of: [Size], section: Str) -> Int {
   var longest = 0
   for player, index in spot_of {
     spot = transition.spots[index]

@@ -33,10 +33,10 @@ pub fn Transition.move(self, player: Size, spot: Size) -> Move {
   Move { from: @players[player].at, to: @spots[spot].at, via: @spots[spot].via }
 }
 
-pub fn Transition.squared_distance(self, player: Size, spot: Size) -> SquaredSpan {
+pub fn Transition.squared_span(self, player: Size, spot: Size) -> SquaredSpan {
   claim result == squared_span(route(self, player, spot))
 
-  @move(player, spot).squared_length()
+  @move(player, spot).squared_span()
 }
 
 pub fn Transition.is_within_limit(self, player: Size, spot: Size) -> Bool {

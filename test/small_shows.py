@@ -40,14 +40,14 @@ def path(march, plan, player):
     return tuple((p[0] + q[0], p[1] + q[1]) for p, q in ends)
 
 
-def squared_move(march, plan, player):
+def squared_span(march, plan, player):
     """The square of the true stride times the counts."""
     start, spot = march.starts[player], march.spots[plan[player]]
     return 4 * max(squared(start, spot.via), squared(spot.via, spot.at)) if spot.via else squared(start, spot.at)
 
 
 def stride(march, plan, player):
-    move = squared_move(march, plan, player)
+    move = squared_span(march, plan, player)
     return math.isqrt(move - 1) // march.counts + 1 if move else 0
 
 
@@ -103,7 +103,7 @@ def best_matchings(march, plans):
     for section in march.limits:
         def moves(plan):
             free = [i for i, at in enumerate(plan) if march.spots[at].pin is None]
-            return [squared_move(march, plan, i) for i in free if march.sections[i] == section]
+            return [squared_span(march, plan, i) for i in free if march.sections[i] == section]
 
         def cost(plan):
             return max(moves(plan), default=0), sum(moves(plan))
@@ -150,7 +150,7 @@ def allowed_exchanges(march, plans, plan):
             continue
         old_gap, new_gap = (smallest_gap(march, each, pair) for each in (plan, after))
         old_count, new_count = (len(list(near_collisions(march, each))) for each in (plan, after))
-        old_move, new_move = (max(squared_move(march, each, i) for i in pair) for each in (plan, after))
+        old_move, new_move = (max(squared_span(march, each, i) for i in pair) for each in (plan, after))
         if new_gap >= old_gap and (new_count < old_count or (new_move < old_move and new_gap == march.clearance)):
             yield after
 
@@ -183,7 +183,7 @@ def allowed_bends(march, plan, player):
         if max(map(abs, via)) <= MAX_LENGTH and not is_over(bent, plan, player):
             after = gaps_of(bent, plan, player)
             if len(after) < len(before) and all(gap >= min(before) for gap in after):
-                yield len(after), squared_move(bent, plan, player), via
+                yield len(after), squared_span(bent, plan, player), via
 
 
 def with_bends(march, plan):

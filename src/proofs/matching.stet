@@ -6,7 +6,7 @@ spec fn Crowd.reaches(self, transition: Transition, spot: Size) -> Bool {
     player < transition.players.size
       and spot < transition.spots.size
       and transition.may_take(player, spot)
-      and transition.squared_distance(player, spot) < @squared_distance
+      and transition.squared_span(player, spot) < @squared_distance
   }
 }
 

@@ -1,7 +1,7 @@
 import ./geometry { max_length, pass_too_close }
 import ./matching
 import ./samples {
-  Entry, band_with_vias, bent, crowded_band, march, point, small_band, transition_of, with_limit,
+  Entry, band_with_vias, bent, crowded_band, straight, point, small_band, transition_of, with_limit,
 }
 
 // The halfway point that each of these pinned moves has after the search.
@@ -22,7 +22,7 @@ fn vias_for(
 }
 
 // The first player stands in the way of the second.
-fn blocked() -> List<Move> { [march((40, 0), (40, 0)), march((0, 0), (80, 0))] }
+fn blocked() -> List<Move> { [straight((40, 0), (40, 0)), straight((0, 0), (80, 0))] }
 
 test "a bend may take a player to exactly their limit, and no further" {
   expect vias_for(blocked(), stride_limit: 100, clearance: 20) == [none, point(40, -30)]
@@ -41,27 +41,27 @@ test "a step is rounded up" {
 }
 
 test "a negative midpoint is rounded down, and not toward zero" {
-  moves = [march((-40, 0), (-40, 0)), march((0, 0), (-81, 0))]
+  moves = [straight((-40, 0), (-40, 0)), straight((0, 0), (-81, 0))]
   expect vias_for(moves, stride_limit: 200, clearance: 20) == [none, point(-41, -30)]
 }
 
 test "a point outside the chart's range is skipped" {
   edge = -max_length
-  moves = [march((40, edge), (40, edge)), march((0, edge), (80, edge))]
+  moves = [straight((40, edge), (40, edge)), straight((0, edge), (80, edge))]
   expect vias_for(moves, stride_limit: 100, clearance: 20) == [none, point(40, edge + 30)]
 }
 
 test "the search goes eight steps, and no further" {
   // A wall of players stands across the path, and reaches this far to each side.
   reach = each(60, 61)
-  wall = [-reach, -40, -20, 0, 20, 40, reach].map(y => march((1000, y), (1000, y)))
-  moves = [march((0, 0), (2000, 0))] + wall
+  wall = [-reach, -40, -20, 0, 20, 40, reach].map(y => straight((1000, y), (1000, y)))
+  moves = [straight((0, 0), (2000, 0))] + wall
   via = vias_for(moves, stride_limit: 5000, clearance: 19)[0]
   expect via == if reach == 60 { point(1000, -80) } else { none }
 }
 
 test "a halfway point from the chart is kept, and the other player is bent" {
-  moves = [bent((40, 1), (40, 0), (40, -1)), march((0, 0), (80, 0))]
+  moves = [bent((40, 1), (40, 0), (40, -1)), straight((0, 0), (80, 0))]
   expect vias_for(moves, stride_limit: 100, clearance: 20) == [point(40, 0), point(40, -30)]
 }
 

@@ -117,7 +117,7 @@ fn limits(before: Str, after: Str) -> List<Length?> {
   parse(valid.replace(before, after)).pictures.map(picture => picture.limit)
 }
 
-test "a limit may come anywhere in its picture, in either case" {
+test "a limit may begin or end the last picture, or come among its spots, in either case" {
   line = each("The arrow", "8 Zoë", "trumpet 2 8")
   expect limits(line, "{line}\n{each("limit", "LIMIT")} 0.5") == [500]
 }

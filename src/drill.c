@@ -1,5 +1,5 @@
 // The C side of drill.stet. It applies the old module's measurements to whole lists, and adds those
-// for bent moves, which that module doesn't know.
+// for bent moves and the search for a helpful exchange, which that module doesn't have.
 // files: legacy
 // cc: -Ilegacy legacy/drill.c -lm
 #include <math.h>

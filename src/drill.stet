@@ -1,5 +1,8 @@
-// The band's old C module, legacy/drill.c. drill.c, beside this file, answers the port by calling
-// it.
+// What the program asks of C. drill.c, beside this file, answers the port.
+//
+// The band's old module, legacy/drill.c, gives the distances, the nearest free spot, and the
+// strides and near collisions of straight paths. The same measurements for bent paths are ours, and
+// so is the search in `first_helpful_exchange`.
 import ./geometry { Counts, Length, Move, Point, SquaredDistance }
 
 // Two players who come too close. They are positions in a list of moves, and `first` is the lower.

@@ -1,9 +1,9 @@
 // These tests call the real C code.
 import ./geometry { max_length }
-import ./samples { SmallMove, bent, march, point }
+import ./samples { SmallMove, bent, straight, point }
 
 test "a stride is the distance over the counts, rounded up" {
-  moves = [march((0, 0), (3000, 4000)), march((0, 0), (5000, 1)), march((7, 7), (7, 7))]
+  moves = [straight((0, 0), (3000, 4000)), straight((0, 0), (5000, 1)), straight((7, 7), (7, 7))]
   expect Drill.strides(moves, 8) == [625, 626, 0]
 }
 
@@ -25,25 +25,25 @@ test "the table of distances has a row for each start" {
 }
 
 test "two players whose paths cross at the same moment collide" {
-  moves = [march((0, 0), (8000, 8000)), march((0, 2000), (8000, 2000))]
+  moves = [straight((0, 0), (8000, 8000)), straight((0, 2000), (8000, 2000))]
   expect Drill.near_collisions(moves, 500, 16)
     == [NearCollision { first: 0, second: 1, gap: 0, tenths_of_counts: 40 }]
 }
 
 test "two players whose paths cross at different moments don't" {
-  moves = [march((0, 0), (8000, 0)), march((7000, -1000), (7000, 7000))]
+  moves = [straight((0, 0), (8000, 0)), straight((7000, -1000), (7000, 7000))]
   expect Drill.near_collisions(moves, 500, 16).is_empty()
 }
 
 test "passing at exactly the clearance is allowed" {
-  moves = [march((0, 0), (8000, 0)), march((8000, 500), (0, 500))]
+  moves = [straight((0, 0), (8000, 0)), straight((8000, 500), (0, 500))]
   expect Drill.near_collisions(moves, 500, 8).is_empty()
   expect Drill.near_collisions(moves, 501, 8)
     == [NearCollision { first: 0, second: 1, gap: 500, tenths_of_counts: 40 }]
 }
 
 test "standing too close at the start or the end counts" {
-  moves = [march((0, 0), (0, 0)), march((300, 0), (9000, 0)), march((-9000, 0), (-400, 0))]
+  moves = [straight((0, 0), (0, 0)), straight((300, 0), (9000, 0)), straight((-9000, 0), (-400, 0))]
   expect Drill.near_collisions(moves, 500, 8) == [
     NearCollision { first: 0, second: 1, gap: 300, tenths_of_counts: 0 },
     NearCollision { first: 0, second: 2, gap: 400, tenths_of_counts: 80 },
@@ -52,31 +52,31 @@ test "standing too close at the start or the end counts" {
 
 test "the longest possible moves don't overflow" {
   far = max_length
-  moves = [march((-far, -far), (far, far)), march((far, far), (-far, -far))]
+  moves = [straight((-far, -far), (far, far)), straight((far, far), (-far, -far))]
   expect Drill.strides(moves, 1) == [282_842_713, 282_842_713]
   expect Drill.near_collisions(moves, far, 2)
     == [NearCollision { first: 0, second: 1, gap: 0, tenths_of_counts: 10 }]
 }
 
 test "near collisions follow a bent path" {
-  standing = [march((2000, 0), (2000, 0)), march((1000, 2000), (1000, 2000))]
+  standing = [straight((2000, 0), (2000, 0)), straight((1000, 2000), (1000, 2000))]
   expect Drill.near_collisions([bent((0, 0), (2000, 4000), (4000, 0))] + standing, 500, 8)
     == [NearCollision { first: 0, second: 2, gap: 0, tenths_of_counts: 20 }]
 }
 
 test "a pair who meet in both halves are listed once, when they're first at their closest" {
   there_and_back = bent((0, 0), (2000, 0), (0, 0))
-  expect Drill.near_collisions([there_and_back, march((1500, 500), (1500, 500))], 750, 8)
+  expect Drill.near_collisions([there_and_back, straight((1500, 500), (1500, 500))], 750, 8)
     == [NearCollision { first: 0, second: 1, gap: 500, tenths_of_counts: 30 }]
 
   // Both of these gaps round down to 500, but the second is smaller.
-  expect Drill.near_collisions([there_and_back, march((1500, 501), (1500, 500))], 750, 8)
+  expect Drill.near_collisions([there_and_back, straight((1500, 501), (1500, 500))], 750, 8)
     == [NearCollision { first: 0, second: 1, gap: 500, tenths_of_counts: 50 }]
 }
 
 test "a straight move's halfway point isn't rounded" {
   side = each(1, -1)
-  moves = [march((0, 0), (side, 0)), bent((9000, 0), (501, 0), (9000, 0))]
+  moves = [straight((0, 0), (side, 0)), bent((9000, 0), (501, 0), (9000, 0))]
   gap = if side == 1 { 500 } else { 501 }
   expect Drill.near_collisions(moves, gap, 7).is_empty()
   expect Drill.near_collisions(moves, gap + 1, 7)

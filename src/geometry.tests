@@ -1,9 +1,9 @@
 import ./drill { Drill }
-import ./samples { SmallMove, bent, march }
+import ./samples { SmallMove, bent, straight }
 
 test "a stride of exactly the limit fits" {
-  expect march((0, 0), (3000, 4000)).fits(625, 8)
-  expect not march((0, 0), (5000, 1)).fits(625, 8)
+  expect straight((0, 0), (3000, 4000)).fits(625, 8)
+  expect not straight((0, 0), (5000, 1)).fits(625, 8)
 }
 
 test "the limit applies to each leg of a bent move" {
@@ -13,18 +13,20 @@ test "the limit applies to each leg of a bent move" {
 }
 
 test "players who swap places within one count pass too close" {
-  expect pass_too_close(march((0, 0), (900, 0)), march((900, 0), (0, 0)), 1)
+  expect pass_too_close(straight((0, 0), (900, 0)), straight((900, 0), (0, 0)), 1)
 }
 
 test "players who march side by side at the clearance don't" {
-  expect not pass_too_close(march((0, 0), (900, 0)), march((0, 500), (900, 500)), 500)
+  expect not pass_too_close(straight((0, 0), (900, 0)), straight((0, 500), (900, 500)), 500)
 }
 
 // The tenths that are accepted for a march of one count, past someone who stands at this x.
 fn accepted_tenths(x: Coordinate) -> List<Int> {
   List
     .filled_by(12, tenths => tenths)
-    .filter(tenths => are_closest_at(march((0, 0), (10_000, 0)), march((x, 1), (x, 1)), tenths, 1))
+    .filter(
+      tenths => are_closest_at(straight((0, 0), (10_000, 0)), straight((x, 1), (x, 1)), tenths, 1)
+    )
 }
 
 test accepted_tenths {
@@ -36,7 +38,7 @@ test accepted_tenths {
 }
 
 test "players who keep the same gap are closest at the start" {
-  (a, b) = (march((0, 0), (900, 0)), march((0, 5), (900, 5)))
+  (a, b) = (straight((0, 0), (900, 0)), straight((0, 5), (900, 5)))
   expect are_closest_at(a, b, 0, 8) and not are_closest_at(a, b, 80, 8)
 }
 
@@ -75,11 +77,11 @@ test "the longest possible bent moves don't overflow" {
 }
 
 test "a halfway point in the middle of a path changes nothing" (a: SmallMove, b: SmallMove) {
-  straight = march((2 * a.from.0, 2 * a.from.1), (2 * a.to.0, 2 * a.to.1))
-  through_middle = Move { ..straight, via: Point { x: a.from.0 + a.to.0, y: a.from.1 + a.to.1 } }
-  expect Drill.strides([through_middle], 3) == Drill.strides([straight], 3)
+  direct = straight((2 * a.from.0, 2 * a.from.1), (2 * a.to.0, 2 * a.to.1))
+  through_middle = Move { ..direct, via: Point { x: a.from.0 + a.to.0, y: a.from.1 + a.to.1 } }
+  expect Drill.strides([through_middle], 3) == Drill.strides([direct], 3)
 
   collision = Drill.near_collisions([through_middle, b.full()], 20, 101)[0]
-  expect Drill.near_collisions([straight, b.full()], 20, 101)[0].gap == collision.gap
-  expect are_closest_at(straight, b.full(), collision.tenths_of_counts, 101)
+  expect Drill.near_collisions([direct, b.full()], 20, 101)[0].gap == collision.gap
+  expect are_closest_at(direct, b.full(), collision.tenths_of_counts, 101)
 }

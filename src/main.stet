@@ -64,5 +64,5 @@ fn main() -> u8 {
     return report_error(3, "the output is incomplete: {e}")
   }
 
-  if marches.all(march => march.outcome.is_clean()) { 0 } else { 1 }
+  if marches.all(march => march.outcome.is_safe()) { 0 } else { 1 }
 }

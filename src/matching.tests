@@ -1,9 +1,9 @@
 import ./samples {
-  Entry, longest_free_squared_span, march, permutations, small_band, transition_of,
+  Entry, longest_free_squared_span, straight, permutations, small_band, transition_of,
 }
 
 fn file_of_three() -> Transition {
-  transition_of([20, 10, 0].map(x => Entry { move: march((x, 0), (x + 10, 0)) }))
+  transition_of([20, 10, 0].map(x => Entry { move: straight((x, 0), (x + 10, 0)) }))
 }
 
 test "a file shuffles along, and nobody sprints" {
@@ -40,8 +40,8 @@ test "a crowd is all from its own section" {
 }
 
 test "a long pinned move can't excuse a sprint by someone else" {
-  var entries = [20, 10, 0].map(x => Entry { move: march((x, 0), (x + 10, 0)) })
-  entries.push(Entry { move: march((0, 500), (900, 500)), is_pinned: true })
+  var entries = [20, 10, 0].map(x => Entry { move: straight((x, 0), (x + 10, 0)) })
+  entries.push(Entry { move: straight((0, 500), (900, 500)), is_pinned: true })
   transition = transition_of(entries)
   expect shortest_strides(transition).spot_of == [0, 1, 2, 3]
 

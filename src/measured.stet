@@ -1,4 +1,4 @@
-// A plan with the C module's measurements. They're all checked here, since a missing near collision
+// A plan with its measurements from C. They're all checked here, since a missing near collision
 // could get someone hurt, and a wrong stride would mislead the arranger.
 import ./drill { NearCollision, Drill }
 import ./geometry {

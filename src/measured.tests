@@ -1,8 +1,8 @@
-import ./samples { Entry, march, transition_of }
+import ./samples { Entry, straight, transition_of }
 
 // The first two players meet head on, and the third is well clear of them.
 fn head_on() -> Plan {
-  moves = [march((0, 0), (80, 0)), march((80, 3), (0, 3)), march((0, 50), (30, 90))]
+  moves = [straight((0, 0), (80, 0)), straight((80, 3), (0, 3)), straight((0, 50), (30, 90))]
   transition = transition_of(moves.map(move => Entry { move, is_pinned: true }), clearance: 5)
   Plan.by_section(transition, _ => [])
 }

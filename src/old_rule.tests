@@ -1,9 +1,9 @@
 import ./plan { FailedCheck }
-import ./samples { Entry, march, transition_of }
+import ./samples { Entry, straight, transition_of }
 
 // Three players in a file, who all have to move 10 to the right.
 fn file_of_three() -> List<Entry> {
-  [20, 10, 0].map(x => Entry { move: march((x, 0), (x + 10, 0)) })
+  [20, 10, 0].map(x => Entry { move: straight((x, 0), (x + 10, 0)) })
 }
 
 test "the last player gets the spot that's left" {

@@ -2,7 +2,7 @@ import ./geometry { Length, pass_too_close }
 import ./matching
 import ./old_rule
 import ./samples {
-  Entry, band_with_vias, bent, crowded_band, longest_free_squared_span, march, small_band,
+  Entry, band_with_vias, bent, crowded_band, longest_free_squared_span, straight, small_band,
   transition_of, with_limit,
 }
 import ./transition { Transition }
@@ -11,9 +11,9 @@ import ./transition { Transition }
 // trade spots.
 fn blocked(stride_limit: Length, is_pinned: Bool = false, limit: Length? = none) -> Plan {
   entries = [
-    Entry { move: march((0, 0), (120, 0)) },
-    Entry { move: march((20, 50), (120, 50)), is_pinned },
-    Entry { move: march((60, 0), (60, 0)), section: "tuba" },
+    Entry { move: straight((0, 0), (120, 0)) },
+    Entry { move: straight((20, 50), (120, 50)), is_pinned },
+    Entry { move: straight((60, 0), (60, 0)), section: "tuba" },
   ]
 
   matching.shortest_strides(Transition {
@@ -51,8 +51,8 @@ test "it isn't made with a pinned player" {
 
 test "an exchange takes a player round someone else's halfway point" {
   entries = [
-    Entry { move: march((0, 0), (120, 0)) },
-    Entry { move: march((20, 50), (120, 50)) },
+    Entry { move: straight((0, 0), (120, 0)) },
+    Entry { move: straight((20, 50), (120, 50)) },
     Entry { move: bent((60, -40), (60, 0), (60, -40)), section: "tuba", is_pinned: true },
   ]
   var plan = matching.shortest_strides(transition_of(entries, stride_limit: 130, clearance: 3))
@@ -64,9 +64,9 @@ test "an exchange that leaves no fewer near collisions is refused, whatever the 
   // where it would then be in their way.
   tuba = each((500, 500), (60, 22))
   entries = [
-    Entry { move: march((0, 0), (120, 0)) },
-    Entry { move: march((0, 1), (120, 50)) },
-    Entry { move: march((tuba.0, tuba.1), (tuba.0, tuba.1)), section: "tuba" },
+    Entry { move: straight((0, 0), (120, 0)) },
+    Entry { move: straight((0, 1), (120, 50)) },
+    Entry { move: straight((tuba.0, tuba.1), (tuba.0, tuba.1)), section: "tuba" },
   ]
   before = matching.shortest_strides(transition_of(entries, clearance: 3))
 
@@ -79,9 +79,9 @@ test "an exchange that leaves no fewer near collisions is refused, whatever the 
 test "an exchange that makes a near collision closer is refused, whatever the C module says" {
   // It would turn three near collisions into two, but send the second trumpet through the tuba.
   entries = [
-    Entry { move: march((100, 200), (100, 0)) },
-    Entry { move: march((100, 100), (300, 100)) },
-    Entry { move: march((0, 100), (300, 0)), section: "tuba" },
+    Entry { move: straight((100, 200), (100, 0)) },
+    Entry { move: straight((100, 100), (300, 100)) },
+    Entry { move: straight((0, 100), (300, 0)), section: "tuba" },
   ]
   before = matching.shortest_strides(transition_of(entries, clearance: 75))
 

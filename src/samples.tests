@@ -5,7 +5,7 @@ import ./transition { Player, Section, Spot, Transition }
 
 pub fn point(x: Coordinate, y: Coordinate) -> Point { Point { x, y } }
 
-pub fn march(from: (Coordinate, Coordinate), to: (Coordinate, Coordinate)) -> Move {
+pub fn straight(from: (Coordinate, Coordinate), to: (Coordinate, Coordinate)) -> Move {
   Move { from: point(from.0, from.1), to: point(to.0, to.1) }
 }
 
@@ -14,7 +14,7 @@ pub fn bent(
   via: (Coordinate, Coordinate),
   to: (Coordinate, Coordinate),
 ) -> Move {
-  Move { ..march(from, to), via: point(via.0, via.1) }
+  Move { ..straight(from, to), via: point(via.0, via.1) }
 }
 
 // On a grid this small, generated moves often tie, touch and share a spot.
@@ -22,7 +22,7 @@ pub type Near = Int where -4 <= it <= 4
 pub data SmallMove { from: (Near, Near), to: (Near, Near), via: (Near, Near)? }
 
 pub fn SmallMove.full(self) -> Move {
-  Move { ..march((@from.0, @from.1), (@to.0, @to.1)), via: @via.map(via => point(via.0, via.1)) }
+  Move { ..straight((@from.0, @from.1), (@to.0, @to.1)), via: @via.map(via => point(via.0, via.1)) }
 }
 
 // One player, and one spot in the same section, which is theirs if it's pinned.
@@ -60,7 +60,7 @@ pub fn permutations(size: Size) -> List<List<Size>> {
 fn random_entries(edit rng: random.Rng, count: Size, width: Length) -> List<Entry> {
   List.filled_by(count, _ => Entry {
     section: if rng.below(4) == 0 { "tuba" } else { "trumpet" },
-    move: march((rng.below(width), rng.below(width)), (rng.below(width), rng.below(width))),
+    move: straight((rng.below(width), rng.below(width)), (rng.below(width), rng.below(width))),
     is_pinned: rng.below(5) == 0,
   })
 }

@@ -130,7 +130,7 @@ pub spec fn is_safe(plan: Plan) -> Bool {
 }
 
 // Whether the band can march it as it is.
-pub fn Outcome.is_clean(self) -> Bool {
+pub fn Outcome.is_safe(self) -> Bool {
   claim result == is_safe(@marched.plan)
 
   // The first pair on the list is what makes it unsafe.

@@ -1,5 +1,5 @@
 import ./charts { long_way_round, march_to, opener, three_brushes }
-import ./samples { march }
+import ./samples { straight }
 
 fn plan_chart(text: Str) -> List<March> { plan_show(chart.parse(text)) }
 
@@ -14,25 +14,25 @@ test "each march begins where the last one ended" {
   marches = plan_chart(two_marches())
   expect marches.map(each => (each.from_title, each.to_title))
     == [("Opener", "Forward"), ("Forward", "Crossed")]
-  expect marches[0].outcome.repaired.plan.move_of(0) == march((0, 0), (0, 8000))
-  expect marches[1].outcome.repaired.plan.move_of(0) == march((0, 8000), (4000, 16_000))
+  expect marches[0].outcome.repaired.plan.move_of(0) == straight((0, 0), (0, 8000))
+  expect marches[1].outcome.repaired.plan.move_of(0) == straight((0, 8000), (4000, 16_000))
 }
 
-test "a pin is kept even if it causes trouble, and then the march isn't clean" {
+test "a pin is kept even if it causes trouble, and then the march isn't safe" {
   marches = plan_chart(two_marches())
-  expect marches.map(each => each.outcome.is_clean()) == [true, false]
+  expect marches.map(each => each.outcome.is_safe()) == [true, false]
   expect marches[1].outcome.repaired.near_collisions.size == 1
   expect players_over_limit(marches[1].outcome.repaired.plan) == [0, 1]
 }
 
 test "either kind of trouble is enough" {
   marches = plan_chart(each(two_marches(clearance: "0"), two_marches(flute_limit: "2")))
-  expect not marches[1].outcome.is_clean()
+  expect not marches[1].outcome.is_safe()
 }
 
 test "a stride that a repair lengthened is shortened again if there's a clear way" {
   outcome = plan_chart(long_way_round())[0].outcome
-  expect outcome.is_clean() and outcome.repaired.strides == [516, 560, 354, 396]
+  expect outcome.is_safe() and outcome.repaired.strides == [516, 560, 354, 396]
   expect outcome.exchanges.size == 2
 }
 
@@ -135,5 +135,5 @@ test "gaps are compared as they're printed" {
 test "the march after a ruled-out exchange begins where the players were matched" {
   marches = plan_chart(three_brushes() + march_to("Third", ["flute 3 5", "flute 1 4", "tuba 3 4"]))
   expect_repaired(marches[1], exchanges: 0, spot_of: [1, 0, 2], collisions: [])
-  expect marches[1].outcome.repaired.plan.move_of(0) == march((1000, 0), (1000, 4000))
+  expect marches[1].outcome.repaired.plan.move_of(0) == straight((1000, 0), (1000, 4000))
 }

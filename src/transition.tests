@@ -1,7 +1,7 @@
-import ./samples { Entry, march, transition_of }
+import ./samples { Entry, straight, transition_of }
 
 fn mixed_band() -> Transition {
-  move = march((0, 0), (0, 0))
+  move = straight((0, 0), (0, 0))
   transition_of([
     Entry { move },
     Entry { move, section: "tuba" },

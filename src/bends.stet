@@ -1,10 +1,10 @@
-// Bends a player's path around a near collision, by giving it a halfway point.
-import ./near_collisions { near_collisions_of, coming_within_grows, passes_within, smallest_gap }
+// Bends a player's path around a near collision, by giving it a halfway point. The plan is left as
+// it is, and the bends are a list to go with it.
 import ./geometry { Coordinate, Length, Move, Point, are_ever_close, closeness_is_mutual }
-import ./plan { Plan, only_adds_vias, routes }
+import ./near_collisions { coming_within_grows, near_collisions_of, passes_within, smallest_gap }
+import ./plan { Plan, routes }
 import ./rules {
-  can_reach, near_collision_count, comes_within, anyone_comes_within, is_covered, is_nowhere_closer,
-  limit_of,
+  anyone_comes_within, comes_within, is_nowhere_closer, is_within_limit, near_collision_count,
 }
 import ./transition { Transition }
 
@@ -13,108 +13,131 @@ part proofs/bends
 // How many steps from a path's midpoint the search goes, each way in x and in y.
 const max_steps = 8
 
-spec fn straightened(moves: [Move], player: Int) -> [Move] {
-  moves.with_item_at(player, Move { from: moves[player].from, to: moves[player].to })
-}
+// A halfway point that the search found, and not one that the chart gave.
+pub data Bend { player: Size, via: Point }
 
-// What has to be true of every bend, given the moves just after it. It saves a near collision,
-// keeps the player within their limit, and makes their closest near collision no closer, as gaps
-// are printed.
-spec fn is_sound(transition: Transition, moves: [Move], player: Int) -> Bool {
-  straight = straightened(moves, player)
-  moves[player].from != moves[player].to
-    and near_collision_count(moves, transition.clearance)
-      < near_collision_count(straight, transition.clearance)
-    and is_covered(moves[player], limit_of(transition, player), transition.counts)
-    and every distance in 0..=transition.clearance {
-      if comes_within(moves, player, distance) { comes_within(straight, player, distance) }
-    }
-}
-
-// Whether bending these players' straight paths in order turns `before` into `after`, and each bend
-// is sound in its turn.
-spec fn is_sound_run(transition: Transition, before: [Move], bent: [Size], after: [Move]) -> Bool {
-  player = bent.last() else return before == after
-  player < after.size
-    and player < transition.players.size
-    and is_sound(transition, after, player)
-    and is_sound_run(transition, before, bent[..bent.size - 1], straightened(after, player))
-}
-
-pub spec fn leads_soundly(before: Plan, bent: [Size], after: Plan) -> Bool {
-  only_adds_vias(before, after)
-    and is_sound_run(before.transition, routes(before), bent, routes(after))
-}
-
-// So everyone who is bent is within their limit, no near collision is closer than the closest was,
-// and each bend leaves fewer near collisions in all.
-pub proof fn bends_do_no_harm(before: Plan, bent: [Size], after: Plan) {
-  spec clearance = before.transition.clearance
-
-  require leads_soundly(before, bent, after)
-
-  claim every player, spot in after.spot_of {
-    routes(after)[player] == routes(before)[player] or can_reach(after.transition, player, spot)
+// The moves once these bends are made.
+pub spec fn after_bends(moves: [Move], bends: [Bend]) -> [Move] {
+  claim result.size == moves.size
+  claim every player, move in moves {
+    result[player].from == move.from and result[player].to == move.to
   }
 
-  claim is_nowhere_closer(routes(before), routes(after), clearance)
-  claim near_collision_count(routes(after), clearance) + bent.size
-    <= near_collision_count(routes(before), clearance)
-
-  run_does_no_harm(before.transition, routes(before), bent, routes(after))
+  bend = bends.last() else return moves
+  before = after_bends(moves, bends[..bends.size - 1])
+  move = before.get(bend.player) else return before
+  before.with_item_at(bend.player, Move { ..move, via: bend.via })
 }
 
-spec fn is_allowed(plan: Plan, player: Int, via: Point) -> Bool {
-  move = routes(plan)[player]
-  move.via is none
-    and is_sound(plan.transition, routes(plan).with_item_at(player, Move { ..move, via }), player)
+pub fn bent_moves(plan: Plan, bends: [Bend]) -> List<Move> {
+  claim result == after_bends(routes(plan), bends)
+
+  var moves = plan.moves()
+  for done, bend in bends {
+    invariant moves == after_bends(routes(plan), bends[..done])
+
+    moves[bend.player].via = bend.via
+  }
+
+  moves
 }
 
-// Bends paths until a whole round bends nobody, and returns their players in order.
-pub fn bend_paths(edit plan: Plan) -> List<Size> {
-  claim leads_soundly(old plan, result, plan)
+// What has to be true of every bend, given the moves just before it. It's for a player who is on a
+// straight path to another spot. It saves a near collision, keeps them within their limit, and
+// makes their closest near collision no closer, as gaps are printed.
+spec fn is_sound(transition: Transition, moves: [Move], bend: Bend) -> Bool {
+  Bend { player, via } = bend
+  move = moves.get(player) else return false
+  after = moves.with_item_at(player, Move { ..move, via })
+  player < transition.players.size
+    and move.via is none
+    and move.from != move.to
+    and near_collision_count(after, transition.clearance)
+      < near_collision_count(moves, transition.clearance)
+    and is_within_limit(transition, player, after[player])
+    and every distance in 0..=transition.clearance {
+      if comes_within(after, player, distance) { comes_within(moves, player, distance) }
+    }
+}
 
-  var bent = List<Size>()
+// Whether each of the plan's bends is sound in its turn.
+pub spec fn are_sound(plan: Plan, bends: [Bend]) -> Bool {
+  bend = bends.last() else return true
+  earlier = bends[..bends.size - 1]
+  are_sound(plan, earlier) and is_sound(plan.transition, after_bends(routes(plan), earlier), bend)
+}
+
+// So everyone who is bent had no halfway point and is within their limit, no near collision is
+// closer than the closest was, and each bend leaves fewer near collisions in all.
+pub proof fn bends_do_no_harm(plan: Plan, bends: [Bend]) {
+  require are_sound(plan, bends)
+
+  spec clearance = plan.transition.clearance
+  spec before = routes(plan)
+  spec after = after_bends(before, bends)
+  claim every player, move in after {
+    move == before[player]
+      or (before[player].via is none and is_within_limit(plan.transition, player, move))
+  }
+
+  claim is_nowhere_closer(before, after, clearance)
+  claim near_collision_count(after, clearance) + bends.size
+    <= near_collision_count(before, clearance)
+
+  if bends.last() is some(bend) {
+    spec earlier = bends[..bends.size - 1]
+    bends_do_no_harm(plan, earlier)
+    bend_brings_nobody_closer(plan.transition, after_bends(before, earlier), bend)
+  }
+}
+
+// Bends paths until a whole round bends nobody, and returns the bends in order.
+pub fn find_bends(plan: Plan) -> List<Bend> {
+  claim are_sound(plan, result)
+
+  var moves = plan.moves(), bends = List<Bend>()
   loop {
-    earlier = bent.size
+    invariant are_sound(plan, bends) and moves == after_bends(routes(plan), bends)
+
+    earlier = bends.size
     for player in 0..plan.spot_of.size {
-      via = best_via(plan, player) else continue
-      spec before = plan
-      plan.bend(player, via)
-      proof run_goes_on(old plan, bent, before, player, via, plan)
-      bent.push(player)
+      invariant are_sound(plan, bends) and moves == after_bends(routes(plan), bends)
+
+      via = best_via(plan.transition, moves, player) else continue
+      moves[player].via = via
+      bends.push(Bend { player, via })
     }
 
-    if bent.size == earlier { return bent }
+    if bends.size == earlier { return bends }
   }
 }
 
 // Returns the allowed halfway point that leaves the fewest near collisions, if the player can be
 // bent.
-fn best_via(plan: Plan, player: Size) -> Point? {
-  require player < plan.spot_of.size
-  claim if result is some(via) { is_allowed(plan, player, via) }
+fn best_via(transition: Transition, moves: [Move], player: Size) -> Point? {
+  require player < moves.size, player < transition.players.size
+  claim if result is some(via) { is_sound(transition, moves, Bend { player, via }) }
 
-  straight = plan.move_of(player)
+  straight = moves[player]
   if straight.via is not none or straight.from == straight.to { return none }
 
-  clearance = plan.transition.clearance
-  var moves = plan.moves()
+  clearance = transition.clearance
   var fewest = near_collisions_of(moves, player, clearance), best: Point? = none
   if fewest == 0 { return none }
 
   spec at_first = fewest
   gap = smallest_gap(moves, player, clearance)
-  limit = plan.transition.limit_for(plan.transition.players[player].section)
+  limit = transition.limit_for(transition.players[player].section)
+  var tried = copy moves
   for via in points_to_try(straight, clearance) {
     // So a point that beats the best so far also beats the straight path.
     invariant fewest <= at_first
 
-    moves[player].via = via
-    if not moves[player].fits(limit, plan.transition.counts) { continue }
-    left = near_collisions_of(moves, player, clearance)
-    if left < fewest and not passes_within(moves, player, gap) {
-      proof point_is_allowed(plan, player, via, moves, gap)
+    tried[player].via = via
+    if not tried[player].fits(limit, transition.counts) { continue }
+    left = near_collisions_of(tried, player, clearance)
+    if left < fewest and not passes_within(tried, player, gap) {
+      proof point_is_sound(transition, moves, Bend { player, via }, tried, gap)
       fewest = left
       best = via
       if fewest == 0 { break }

@@ -12,13 +12,12 @@ fn vias_for(
   limit: Length? = none,
 ) -> List<Point?> {
   entries = moves.map(move => Entry { move, is_pinned: true })
-  var plan = matching.shortest_strides(Transition {
+  plan = matching.shortest_strides(Transition {
     ..transition_of(entries, stride_limit, clearance),
     limit,
   })
 
-  _ = bend_paths(edit plan)
-  plan.moves().map(move => move.via)
+  bent_moves(plan, find_bends(plan)).map(move => move.via)
 }
 
 // The first player stands in the way of the second.
@@ -105,7 +104,7 @@ fn model_via(moves: [Move], player: Size, limit: Int, clearance: Length) -> Poin
 
 // Returns how many rounds bent someone.
 fn expect_model_agrees(transition: Transition) -> Int {
-  var plan = matching.shortest_strides(transition)
+  plan = matching.shortest_strides(transition)
   var moves = plan.moves(), rounds = List<List<Size>>()
   loop {
     var round = List<Size>()
@@ -119,7 +118,9 @@ fn expect_model_agrees(transition: Transition) -> Int {
     rounds.push(round)
   }
 
-  expect bend_paths(edit plan) == rounds.flat_map(round => round) and plan.moves() == moves
+  bends = find_bends(plan)
+  expect bends.map(bend => bend.player) == rounds.flat_map(round => round)
+  expect bent_moves(plan, bends) == moves
   rounds.size
 }
 

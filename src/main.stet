@@ -39,7 +39,7 @@ fn main() -> u8 {
 
   // Once a show is planned, the exit code says whether every march is safe, unless output was lost.
   claim every show.plan_show(_, _) returned marches {
-    is_safe = marches.all(march => show.is_safe(march.outcome.marched.plan))
+    is_safe = marches.all(march => show.is_safe(march.outcome.marched))
     result == if io.with_stdout failed _ { 3 } else if is_safe { 0 } else { 1 }
   }
 

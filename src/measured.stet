@@ -1,6 +1,7 @@
-// A plan with its measurements from C. They're all checked here, since a missing near collision
-// could get someone hurt, and a wrong stride would mislead the arranger.
-import ./drill { NearCollision, Drill }
+// A plan, any bends, and their measurements from C. They're all checked here, since a missing near
+// collision could get someone hurt, and a wrong stride would mislead the arranger.
+import ./bends { Bend, after_bends, bent_moves }
+import ./drill { Drill, NearCollision }
 import ./geometry {
   Counts, Length, Move, are_closest_at, are_ever_close, is_closest_count, is_closest_gap,
   max_length, pass_too_close,
@@ -10,13 +11,16 @@ import ./rules { near_collision_count, near_collisions_with, is_stride_of }
 
 pub type Measured {
   pub readonly plan: Plan,
+  pub readonly bends: List<Bend>,
+  pub readonly moves: List<Move>,
   pub readonly strides: List<Size>,
   pub readonly near_collisions: List<NearCollision>,
 }
-  claim are_the_strides(@strides, routes(@plan), @plan.transition.counts)
-  claim are_the_close_pairs(@near_collisions, routes(@plan), @plan.transition.clearance)
+  claim @moves == after_bends(routes(@plan), @bends)
+  claim are_the_strides(@strides, @moves, @plan.transition.counts)
+  claim are_the_close_pairs(@near_collisions, @moves, @plan.transition.clearance)
   claim every collision in @near_collisions {
-    is_accurate(collision, routes(@plan), @plan.transition.counts)
+    is_accurate(collision, @moves, @plan.transition.counts)
   }
 
 spec fn are_the_strides(strides: [Size], moves: [Move], counts: Int) -> Bool {
@@ -37,24 +41,20 @@ spec fn are_the_close_pairs(collisions: [NearCollision], moves: [Move], clearanc
 
 // Whether it truly says how close its two players come, and when.
 spec fn is_accurate(collision: NearCollision, moves: [Move], counts: Int) -> Bool {
-  collision.first < collision.second < moves.size
-    and is_closest_gap(moves[collision.first], moves[collision.second], collision.gap)
-    and is_closest_count(
-      moves[collision.first],
-      moves[collision.second],
-      collision.tenths_of_counts,
-      counts,
-    )
+  NearCollision { first, second, gap, tenths_of_counts } = collision
+  first < second < moves.size
+    and is_closest_gap(moves[first], moves[second], gap)
+    and is_closest_count(moves[first], moves[second], tenths_of_counts, counts)
 }
 
-pub fn Measured.of(take plan: Plan) -> Measured {
-  claim if succeeds { result.plan == old plan }
+pub fn Measured.of(take plan: Plan, take bends: List<Bend> = []) -> Measured {
+  claim if succeeds { result.plan == old plan and result.bends == old bends }
 
-  moves = plan.moves()
+  moves = bent_moves(plan, bends)
   near_collisions =
     checked_near_collisions(moves, plan.transition.clearance, plan.transition.counts)
   strides = checked_strides(moves, plan.transition.counts)
-  Measured { plan, strides, near_collisions }
+  Measured { plan, bends, moves, strides, near_collisions }
 }
 
 fn checked_strides(moves: [Move], counts: Counts) -> List<Size> {

@@ -1,8 +1,8 @@
 // Who goes where. Only this module can make or change a Plan, so every one keeps the rules below,
 // whichever code proposed it.
-import ./geometry { Move, Point }
+import ./geometry { Move }
 import ./rules { can_reach, fills_the_spots, route }
-import ./transition { Group, Spot, Transition }
+import ./transition { Group, Transition }
 
 pub type Plan { pub readonly transition: Transition, pub readonly spot_of: List<Size> }
   claim fills_the_spots(@transition, @spot_of)
@@ -68,7 +68,7 @@ pub fn Plan.by_section(
 
 pub fn Plan.move_of(self, player: Size) -> Move { @transition.move(player, @spot_of[player]) }
 
-// Each player's move, as the claims see it.
+// Each player's move before any bends, as the claims see it.
 pub spec fn routes(plan: Plan) -> [Move] {
   claim result.size == plan.spot_of.size
   claim every player, spot in plan.spot_of {
@@ -85,16 +85,12 @@ pub fn Plan.moves(self) -> List<Move> {
   List.filled_by(@spot_of.size, player => @move_of(player))
 }
 
-pub fn Plan.is_within_limit(self, player: Size) -> Bool {
-  @transition.is_within_limit(player, @spot_of[player])
-}
-
 // Two players may trade spots if each may take the other's, and can reach it within their limit.
 pub fn Plan.may_exchange(self, first: Size, second: Size) -> Bool {
   @transition.may_take(first, @spot_of[second])
     and @transition.may_take(second, @spot_of[first])
-    and @transition.is_within_limit(first, @spot_of[second])
-    and @transition.is_within_limit(second, @spot_of[first])
+    and @transition.can_reach(first, @spot_of[second])
+    and @transition.can_reach(second, @spot_of[first])
 }
 
 // This is the only way to change who goes where.
@@ -108,28 +104,4 @@ pub fn Plan.exchange(edit self, first: Size, second: Size) {
   claim can_reach(@transition, second, @spot_of[second])
 
   @spot_of.swap(first, second)
-}
-
-// Whether the plans are the same, apart from halfway points that `after` has where `before` had
-// none.
-pub spec fn only_adds_vias(before: Plan, after: Plan) -> Bool {
-  after.spot_of == before.spot_of
-    and after.transition.players == before.transition.players
-    and after.transition.counts == before.transition.counts
-    and after.transition.clearance == before.transition.clearance
-    and after.transition.limit == before.transition.limit
-    and every index, spot in before.transition.spots {
-      now = after.transition.spots[index]
-      now == spot or (spot.via is none and now == Spot { ..spot, via: now.via })
-    }
-}
-
-// Gives a halfway point to a player who has none.
-pub fn Plan.bend(edit self, player: Size, via: Point) {
-  require player < @spot_of.size, @move_of(player).via is none
-  claim only_adds_vias(old self, self)
-  claim routes(self)
-    == routes(old self).with_item_at(player, Move { ..routes(old self)[player], via })
-
-  @transition.spots[@spot_of[player]].via = via
 }

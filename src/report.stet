@@ -17,10 +17,9 @@ pub fn sheet(march: March) -> Text {
 }
 
 fn moves(outcome: Outcome) -> Text {
-  plan = outcome.marched.plan
   var rows: List<List<Text>> = [["Player", "Section", "From", "To", "Stride", "Notes"]]
-  for index, player in plan.transition.players {
-    move = plan.move_of(index)
+  for index, player in outcome.marched.plan.transition.players {
+    move = outcome.marched.moves[index]
     stride = length(outcome.marched.strides[index])
     rows.push([
       player.name,
@@ -41,12 +40,12 @@ fn notes(outcome: Outcome, player: Size) -> Text {
   var found = List<Text>()
   if plan.transition.spots[spot].pinned_player is not none { found.push("pinned") }
   if spot != outcome.matched.plan.spot_of[player] { found.push("exchanged") }
-  if plan.transition.spots[spot].via is some(via) {
-    is_from_chart = outcome.repaired.plan.transition.spots[spot].via is not none
-    found.push(if is_from_chart { "via {place(via)}" } else { "bent via {place(via)}" })
+  if plan.move_of(player).via is some(via) { found.push("via {place(via)}") }
+  if outcome.marched.bends.first_where(bend => bend.player == player) is some(bend) {
+    found.push("bent via {place(bend.via)}")
   }
 
-  if not plan.is_within_limit(player) {
+  if not plan.transition.is_within_limit(player, outcome.marched.moves[player]) {
     limit = plan.transition.limit_for(plan.transition.players[player].section)
     found.push("OVER THE LIMIT of {length(limit)}")
   }
@@ -57,8 +56,8 @@ fn notes(outcome: Outcome, player: Size) -> Text {
 fn comparison(outcome: Outcome) -> Text {
   exchanges = outcome.exchanges.size.with_noun("exchange", "exchanges")
   var headings: List<Text> = ["", "Nearest free spot", "Matched", "After {exchanges}"]
-  if outcome.bent_players is some(players) {
-    headings.push("After {players.size.with_noun("bend", "bends")}")
+  if outcome.may_bend {
+    headings.push("After {outcome.marched.bends.size.with_noun("bend", "bends")}")
   }
 
   var rows: List<List<Text>> = [headings]
@@ -75,11 +74,7 @@ fn comparison(outcome: Outcome) -> Text {
   }
 
   rows.push(
-    compared(
-      "Players over their limit",
-      outcome,
-      measured => "{players_over_limit(measured.plan).size}",
-    )
+    compared("Players over their limit", outcome, measured => "{players_over_limit(measured).size}")
   )
   rows.push(compared("Near collisions", outcome, measured => "{measured.near_collisions.size}"))
   unicode.format_table(rows, [:left, :right, :right, :right, :right])
@@ -92,7 +87,7 @@ fn compared(label: Str, outcome: Outcome, figure: fn(Measured) -> Text) -> List<
     figure(outcome.matched),
     figure(outcome.repaired),
   ]
-  if outcome.bent_players is not none { row.push(figure(outcome.marched)) }
+  if outcome.may_bend { row.push(figure(outcome.marched)) }
   row
 }
 

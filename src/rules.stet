@@ -40,9 +40,13 @@ pub spec fn limit_of(transition: Transition, player: Int) -> Int {
   if transition.limit is some(limit) and limit < instrument { limit } else { instrument }
 }
 
+pub spec fn is_within_limit(transition: Transition, player: Int, move: Move) -> Bool {
+  is_covered(move, limit_of(transition, player), transition.counts)
+}
+
 // Whether the player can get to the spot without going over their limit.
 pub spec fn can_reach(transition: Transition, player: Int, spot: Int) -> Bool {
-  is_covered(route(transition, player, spot), limit_of(transition, player), transition.counts)
+  is_within_limit(transition, player, route(transition, player, spot))
 }
 
 // Whether each player has a spot to themselves, in their section and not pinned to someone else,

@@ -1,5 +1,5 @@
 // Plans a whole show, one picture after another.
-import ./bends
+import ./bends { are_sound, bends_do_no_harm, find_bends }
 import ./chart { Chart }
 import ./drill { NearCollision, Exchange }
 import ./geometry { Move, are_ever_close, closeness_grows, closeness_is_mutual }
@@ -10,7 +10,7 @@ import ./plan { Plan, routes }
 import ./repair
 import ./rules {
   can_reach, comes_within, fills_the_spots, anyone_comes_within, has_pin, is_covered,
-  is_nowhere_closer, is_stride_of, limit_of, stand_too_close,
+  is_nowhere_closer, is_stride_of, is_within_limit, limit_of, stand_too_close,
 }
 import ./transition { Player, Section, Transition }
 
@@ -22,13 +22,15 @@ pub type Outcome {
   pub readonly matched: Measured,
   pub readonly repaired: Measured,
   pub readonly exchanges: List<Exchange>,
+  pub readonly may_bend: Bool,  // whether bends were asked for
   pub readonly marched: Measured,
-  pub readonly bent_players: List<Size>?,  // in order, or none if bends weren't asked for
 }
   claim @by_old_rule.plan.transition == @repaired.plan.transition
     and @matched.plan.transition == @repaired.plan.transition
     and matching.is_shortest(@matched.plan)
     and repair.pushes_nobody_too_far(@matched.plan, @repaired.plan)
+
+  claim @by_old_rule.bends.is_empty() and @matched.bends.is_empty() and @repaired.bends.is_empty()
 
   // Repairs never leave more near collisions than they found, and leave fewer if there are any.
   claim @repaired.near_collisions.size <= @matched.near_collisions.size
@@ -44,20 +46,20 @@ pub type Outcome {
     any earlier in @matched.near_collisions { earlier.gap <= collision.gap }
   }
 
-  // The band marches the repaired plan, apart from the listed bends. Each saved a near collision,
-  // kept its player within their limit, and made their closest near collision no closer.
-  claim bends.leads_soundly(@repaired.plan, @bent_players else [], @marched.plan)
+  // The band marches the repaired plan, with any bends. Each saved a near collision, kept its
+  // player within their limit, and made their closest near collision no closer.
+  claim @marched.plan == @repaired.plan and are_sound(@marched.plan, @marched.bends)
+  claim @may_bend or @marched.bends.is_empty()
 
-  // Whatever the bends are, nobody changes spots or goes over their limit for them, and the list of
-  // near collisions gets no longer and no closer.
-  claim @marched.plan.spot_of == @repaired.plan.spot_of
-  claim every player, spot in @marched.plan.spot_of {
-    routes(@marched.plan)[player] == routes(@repaired.plan)[player]
-      or can_reach(@marched.plan.transition, player, spot)
+  // Whatever the bends are, nobody loses the chart's halfway point or goes over their limit for
+  // them, and the list of near collisions gets no longer and no closer.
+  claim every player, move in @marched.moves {
+    move == @repaired.moves[player]
+      or (@repaired.moves[player].via is none
+        and is_within_limit(@marched.plan.transition, player, move))
   }
 
-  claim @marched.near_collisions.size + (@bent_players else []).size
-    <= @repaired.near_collisions.size
+  claim @marched.near_collisions.size + @marched.bends.size <= @repaired.near_collisions.size
   claim every collision in @marched.near_collisions {
     any earlier in @repaired.near_collisions { earlier.gap <= collision.gap }
   }
@@ -77,7 +79,7 @@ spec fn spares_section(transition: Transition, spot_of: [Size], section: Section
 
 // A long pinned move, or another section's trouble, never puts a section over its limit.
 pub proof fn no_section_is_needlessly_over(outcome: Outcome, rival: [Size], section: Section) {
-  spec plan = outcome.repaired.plan
+  spec plan = outcome.marched.plan
 
   require fills_the_spots(plan.transition, rival), spares_section(plan.transition, rival, section)
 
@@ -87,14 +89,14 @@ pub proof fn no_section_is_needlessly_over(outcome: Outcome, rival: [Size], sect
 }
 
 pub fn plan_transition(transition: Transition, may_bend: Bool) -> Outcome {
-  claim if succeeds { result.repaired.plan.transition == transition }
-  claim if succeeds { (result.bent_players is not none) == may_bend }
+  claim if succeeds { result.marched.plan.transition == transition }
+  claim if succeeds { result.may_bend == may_bend }
 
   // Nobody is sent past their limit if there was a way to fill the spots that avoids it.
   claim if succeeds {
     every rival: List<Size> {
       if fills_the_spots(transition, rival) and keeps_every_limit(transition, rival) {
-        keeps_every_limit(transition, result.repaired.plan.spot_of)
+        keeps_every_limit(transition, result.marched.plan.spot_of)
       }
     }
   }
@@ -107,56 +109,48 @@ pub fn plan_transition(transition: Transition, may_bend: Bool) -> Outcome {
   after = Measured.of(repaired)
   proof repairs_bring_nobody_closer(before.plan, exchanges, after.plan)
   proof listed_gaps_are_no_closer(before, after)
-  (marched, bent_players) = if may_bend { with_bends(after) } else { (after, none) }
-  proof bends.bends_do_no_harm(after.plan, bent_players else [], marched.plan)
+  marched = if may_bend { Measured.of(after.plan, find_bends(after.plan)) } else { after }
+  proof bends_do_no_harm(marched.plan, marched.bends)
   proof listed_gaps_are_no_closer(after, marched)
-  Outcome { by_old_rule, matched: before, repaired: after, exchanges, marched, bent_players }
-}
-
-fn with_bends(repaired: Measured) -> (Measured, List<Size>?) {
-  var plan = copy repaired.plan
-  players = bends.bend_paths(edit plan)
-  (Measured.of(plan), players)
+  Outcome { by_old_rule, matched: before, repaired: after, exchanges, may_bend, marched }
 }
 
 // Whether nobody is over their limit, and no two players are ever closer than the clearance.
-pub spec fn is_safe(plan: Plan) -> Bool {
-  moves = routes(plan)
-  keeps_every_limit(plan.transition, plan.spot_of) and every first in 0..moves.size {
-    every second in first + 1..moves.size {
-      not are_ever_close(moves[first], moves[second], plan.transition.clearance)
+pub spec fn is_safe(measured: Measured) -> Bool {
+  moves = measured.moves
+  transition = measured.plan.transition
+  (every player, move in moves { is_within_limit(transition, player, move) })
+    and every first in 0..moves.size {
+      every second in first + 1..moves.size {
+        not are_ever_close(moves[first], moves[second], transition.clearance)
+      }
     }
-  }
 }
 
 // Whether the band can march it as it is.
 pub fn Outcome.is_safe(self) -> Bool {
-  claim result == is_safe(@marched.plan)
+  claim result == is_safe(@marched)
 
   // The first pair on the list is what makes it unsafe.
-  prove if @marched.near_collisions.first() is some(collision) {
-    moves = routes(@marched.plan)
-    collision.first < collision.second < moves.size
-      and are_ever_close(
-        moves[collision.first],
-        moves[collision.second],
-        @marched.plan.transition.clearance,
-      )
+  prove if @marched.near_collisions.first() is some(NearCollision { first, second, .. }) {
+    moves = @marched.moves
+    first < second < moves.size
+      and are_ever_close(moves[first], moves[second], @marched.plan.transition.clearance)
   }
 
-  @marched.near_collisions.is_empty() and players_over_limit(@marched.plan).is_empty()
+  @marched.near_collisions.is_empty() and players_over_limit(@marched).is_empty()
 }
 
-pub fn players_over_limit(plan: Plan) -> List<Size> {
-  claim result == range_list(0, plan.spot_of.size)
-    .filter(player => not can_reach(plan.transition, player, plan.spot_of[player]))
-  claim every player, spot in plan.spot_of {
-    result.has(player) == not can_reach(plan.transition, player, spot)
+pub fn players_over_limit(measured: Measured) -> List<Size> {
+  claim result == range_list(0, measured.moves.size)
+    .filter(player => not is_within_limit(measured.plan.transition, player, measured.moves[player]))
+  claim every player, move in measured.moves {
+    result.has(player) == not is_within_limit(measured.plan.transition, player, move)
   }
 
   var players = List<Size>()
-  for player in 0..plan.spot_of.size {
-    if not plan.is_within_limit(player) { players.push(player) }
+  for player, move in measured.moves {
+    if not measured.plan.transition.is_within_limit(player, move) { players.push(player) }
   }
 
   players
@@ -166,9 +160,9 @@ pub data March { from_title: Text, to_title: Text, outcome: Outcome }
 
 // Returns the titles of the pictures in which the near collision's two players stand too close.
 pub fn March.tight_pictures(self, collision: NearCollision) -> List<Text> {
-  require collision.first < collision.second < @outcome.marched.plan.spot_of.size
+  require collision.first < collision.second < @outcome.marched.moves.size
 
-  spec moves = routes(@outcome.marched.plan)
+  spec moves = @outcome.marched.moves
   spec clearance = @outcome.marched.plan.transition.clearance
   spec at_start =
     stand_too_close(moves[collision.first].from, moves[collision.second].from, clearance)
@@ -210,14 +204,14 @@ spec fn is_reached(
   }
 
   last = marches[done - 1]
-  title == last.to_title and stand_where_sent(players, last.outcome.repaired.plan)
+  title == last.to_title and stand_where_sent(players, last.outcome.marched.plan)
 }
 
 // Whether each march goes to its own picture, with that picture's spots, pins, counts and limit,
-// from where the repaired plan before it left the players.
+// from where the march before it left the players.
 spec fn follows_chart(chart: Chart, marches: [March]) -> Bool {
   marches.size <= chart.pictures.size and every index, march in marches {
-    transition = march.outcome.repaired.plan.transition
+    transition = march.outcome.marched.plan.transition
     march.to_title == chart.pictures[index].title
       and transition.spots == chart.pictures[index].spots
       and transition.counts == chart.pictures[index].counts
@@ -240,12 +234,12 @@ spec fn overstrides(chart: Chart, marches: [March], index: Int, player: Int) -> 
 pub proof fn no_long_stride_is_missed(chart: Chart, marches: [March], index: Size, player: Size) {
   require follows_chart(chart, marches), index < marches.size, player < chart.players.size
 
-  spec plan = marches[index].outcome.marched.plan
-  claim if players_over_limit(plan) returns counted {
+  spec marched = marches[index].outcome.marched
+  claim if players_over_limit(marched) returns counted {
     counted.has(player) == overstrides(chart, marches, index, player)
   }
 
-  claim if overstrides(chart, marches, index, player) { not is_safe(plan) }
+  claim if overstrides(chart, marches, index, player) { not is_safe(marched) }
 
   overstriding_is_not_reaching(chart, marches, index, player)
 }
@@ -257,7 +251,7 @@ pub proof fn no_repair_overstrides(chart: Chart, marches: [March], index: Size, 
 
   spec outcome = marches[index].outcome
   claim if overstrides(chart, marches, index, player) {
-    routes(outcome.marched.plan)[player] == routes(outcome.matched.plan)[player]
+    outcome.marched.moves[player] == outcome.matched.moves[player]
   }
 
   overstriding_is_not_reaching(chart, marches, index, player)
@@ -269,7 +263,7 @@ pub fn plan_show(chart: Chart, may_bend: Bool = false) -> List<March> {
   }
 
   claim if succeeds {
-    every march in result { (march.outcome.bent_players is not none) == may_bend }
+    every march in result { march.outcome.may_bend == may_bend }
   }
 
   var marches = List<March>(), players = copy chart.players, from_title = copy chart.start_title
@@ -286,7 +280,7 @@ pub fn plan_show(chart: Chart, may_bend: Bool = false) -> List<March> {
     }
 
     outcome = plan_transition(transition, may_bend)
-    players = players_after(outcome.repaired.plan)
+    players = players_after(outcome.marched.plan)
     marches.push(March { from_title, to_title: picture.title, outcome })
     from_title = picture.title
   }

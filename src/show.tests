@@ -22,7 +22,7 @@ test "a pin is kept even if it causes trouble, and then the march isn't safe" {
   marches = plan_chart(two_marches())
   expect marches.map(each => each.outcome.is_safe()) == [true, false]
   expect marches[1].outcome.repaired.near_collisions.size == 1
-  expect players_over_limit(marches[1].outcome.repaired.plan) == [0, 1]
+  expect players_over_limit(marches[1].outcome.repaired) == [0, 1]
 }
 
 test "either kind of trouble is enough" {

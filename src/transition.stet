@@ -1,7 +1,7 @@
 // The band's change from one picture to the next: where the players stand, and the spots to fill.
 // Players and spots are known by their positions in a Transition's lists.
 import ./geometry { Counts, Length, Move, Point, SquaredSpan }
-import ./rules { can_reach, fills_the_spots, route, squared_span }
+import ./rules { can_reach, fills_the_spots, is_within_limit, route, squared_span }
 
 pub data Section { name: Text, stride_limit: Length }
 pub data Player { name: Text, section: Section, at: Point }
@@ -39,10 +39,16 @@ pub fn Transition.squared_span(self, player: Size, spot: Size) -> SquaredSpan {
   @move(player, spot).squared_span()
 }
 
-pub fn Transition.is_within_limit(self, player: Size, spot: Size) -> Bool {
+pub fn Transition.is_within_limit(self, player: Size, move: Move) -> Bool {
+  claim result == is_within_limit(self, player, move)
+
+  move.fits(@limit_for(@players[player].section), @counts)
+}
+
+pub fn Transition.can_reach(self, player: Size, spot: Size) -> Bool {
   claim result == can_reach(self, player, spot)
 
-  @move(player, spot).fits(@limit_for(@players[player].section), @counts)
+  @is_within_limit(player, @move(player, spot))
 }
 
 pub fn Transition.may_take(self, player: Size, spot: Size) -> Bool {

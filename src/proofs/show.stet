@@ -14,7 +14,7 @@ proof fn matching_spares_section(plan: Plan, rival: [Size], section: Section) {
 proof fn players_keep_their_sections(chart: Chart, marches: [March], index: Int, player: Int) {
   require follows_chart(chart, marches), 0 <= index < marches.size, 0 <= player < chart.players.size
 
-  spec players = marches[index].outcome.repaired.plan.transition.players
+  spec players = marches[index].outcome.marched.plan.transition.players
   claim players.size == chart.players.size
     and players[player].section == chart.players[player].section
 
@@ -34,13 +34,13 @@ proof fn overstriding_is_not_reaching(chart: Chart, marches: [March], index: Siz
 
   spec marched = marches[index].outcome.marched
   spec transition = marched.plan.transition
-  claim player < marched.plan.spot_of.size
+  claim player < marched.moves.size
   claim overstrides(chart, marches, index, player)
-    == not can_reach(transition, player, marched.plan.spot_of[player])
+    == not is_within_limit(transition, player, marched.moves[player])
 
   players_keep_their_sections(chart, marches, index, player)
   only_longer_strides_cover(
-    routes(marched.plan)[player],
+    marched.moves[player],
     marched.strides[player],
     limit_of(transition, player),
     transition.counts,
@@ -65,7 +65,7 @@ proof fn repairs_bring_nobody_closer(before: Plan, exchanges: [Exchange], after:
 proof fn listed_gaps_are_no_closer(before: Measured, after: Measured) {
   spec clearance = before.plan.transition.clearance
 
-  require is_nowhere_closer(routes(before.plan), routes(after.plan), clearance)
+  require is_nowhere_closer(before.moves, after.moves, clearance)
   require after.plan.transition.clearance == clearance
 
   claim every collision in after.near_collisions {
@@ -79,7 +79,7 @@ proof fn listed_gaps_are_no_closer(before: Measured, after: Measured) {
 proof fn listed_near_collision_is_real(measured: Measured, collision: NearCollision) {
   require measured.near_collisions.has(collision)
 
-  spec moves = routes(measured.plan)
+  spec moves = measured.moves
   spec clearance = measured.plan.transition.clearance
   claim collision.gap < clearance and anyone_comes_within(moves, collision.gap + 1)
 
@@ -89,7 +89,7 @@ proof fn listed_near_collision_is_real(measured: Measured, collision: NearCollis
 }
 
 proof fn real_near_collision_is_listed(measured: Measured, distance: Int) {
-  spec moves = routes(measured.plan)
+  spec moves = measured.moves
   spec clearance = measured.plan.transition.clearance
 
   require 0 <= distance <= clearance, anyone_comes_within(moves, distance)

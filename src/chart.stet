@@ -8,6 +8,7 @@ import ./transition { Player, Section, Spot }
 pub data Picture {
   title: Text,
   counts: Counts,
+  vias: List<Point?>,  // each player's halfway point on the march to it, if they have one
   spots: List<Spot> = [],
   limit: Length? = none,  // the longest stride for anyone on the march to it
 }
@@ -179,7 +180,8 @@ fn Reader.read_march(edit self, words: [Word]) {
     fail @invalid("a title can't end with a limit, so put it on its own line, just under this one")
   }
 
-  @pictures.push(Picture { title: joined(words[3..]), counts })
+  vias = List<Point?>.filled(@players.size, none)
+  @pictures.push(Picture { title: joined(words[3..]), counts, vias })
   @picture_line = @line
 }
 
@@ -286,18 +288,20 @@ fn Reader.check_last_picture(self) {
   }
 }
 
-// Checks the picture, and gives each of its halfway points to the spot that its player is pinned
-// to.
+// Checks the picture, and gives each of its halfway points to its player.
 fn Reader.finish_last_picture(edit self) {
   @check_last_picture()
   for via in @vias {
-    edit spots = @pictures[@pictures.size - 1].spots
-    spot = spots.find_where(each => each.pinned_player == via.player) else fail InvalidChart {
-      line: via.line,
-      message: "{@players[via.player].name} has a halfway point, but isn't pinned in this picture",
+    edit picture = @pictures[@pictures.size - 1]
+    if not picture.spots.any(spot => spot.pinned_player == via.player) {
+      name = @players[via.player].name
+      fail InvalidChart {
+        line: via.line,
+        message: "{name} has a halfway point, but isn't pinned in this picture",
+      }
     }
 
-    spots[spot].via = via.at
+    picture.vias[via.player] = via.at
   }
 
   @vias.clear()

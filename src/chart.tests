@@ -30,7 +30,9 @@ test "a chart is read" {
     Spot { section: trumpet, at: point(2000, 8000) },
   ]
 
-  pictures: List<Picture> = [Picture { title: "The arrow", counts: 16, spots }]
+  pictures: List<Picture> = [
+    Picture { title: "The arrow", counts: 16, vias: [none, none, none], spots },
+  ]
   expect parse(valid) == Chart { clearance: 500, start_title: "Opening block", players, pictures }
 }
 
@@ -65,21 +67,21 @@ test "a pin names a player of that section, once" {
   expect complaint("2 8", "2 8 zoë") == "13: Zoë is already pinned in this picture"
 }
 
-// The halfway point of each spot in each picture, after one edit to the valid chart.
+// The halfway point of each player in each picture, after one edit to the valid chart.
 fn vias(before: Str, after: Str) -> List<List<Point?>> {
-  parse(valid.replace(before, after)).pictures.map(picture => picture.spots.map(spot => spot.via))
+  parse(valid.replace(before, after)).pictures.map(picture => picture.vias)
 }
 
 test "a halfway point may come before or after its pin" {
   line = each("The arrow", "8 Zoë", "trumpet 2 8")
   expect vias(line, "{line}\nVIA -1 0.5 ZOË") == [[none, point(-1000, 500), none]]
-  expect vias("2 8", "2 8 Ann Lee\nvia 3 4 ann  lee") == [[none, none, point(3000, 4000)]]
+  expect vias("2 8", "2 8 Ann Lee\nvia 3 4 ann  lee") == [[point(3000, 4000), none, none]]
 }
 
 test "a halfway point holds for one march" {
   next = "march 8 to Next\ntrumpet 1 9 Zoë\ntrumpet 2 9\ntuba 4 9"
   expect vias("2 8", "2 8\nvia 1 2 Zoë\n{next}\n{next}\nvia 3 4 Zoë")
-    == [[none, point(1000, 2000), none], [none, none, none], [point(3000, 4000), none, none]]
+    == [[none, point(1000, 2000), none], [none, none, none], [none, point(3000, 4000), none]]
 }
 
 // The complaint about these lines, if they follow the valid chart's thirteen.

@@ -139,7 +139,7 @@ static bool exchange_helps(MoveList moves, const Tally *tallies, Exchange exchan
   int64_t before = tallies[first].count + tallies[second].count - too_close(old_a, old_b, clearance);
   int64_t gap = smaller(tallies[first].gap, tallies[second].gap);
 
-  Move a = {old_a->from, old_b->to, old_b->via}, b = {old_b->from, old_a->to, old_a->via};
+  Move a = {old_a->from, old_b->to, old_a->via}, b = {old_b->from, old_a->to, old_b->via};
   if (too_close(&a, &b, gap)) return false;
 
   int64_t after = too_close(&a, &b, clearance);

@@ -99,8 +99,8 @@ test "whether an exchange helps agrees with measuring again" (
   before = [a.full()] + others.map(move => move.full()) + [b.full()]
   last = before.size - 1
   var after = copy before
-  after[0] = Move { ..before[last], from: before[0].from }
-  after[last] = Move { ..before[0], from: before[last].from }
+  after[0].to = before[last].to
+  after[last].to = before[0].to
   old_collisions = Drill.near_collisions(before, 2, 1)
   new_collisions = Drill.near_collisions(after, 2, 1)
   helps = new_collisions.size < old_collisions.size

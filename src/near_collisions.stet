@@ -8,8 +8,8 @@ part proofs/near_collisions
 // The moves after two players have traded the spots that they march to.
 pub spec fn traded(moves: [Move], first: Int, second: Int) -> [Move] {
   moves
-    .with_item_at(first, Move { ..moves[second], from: moves[first].from })
-    .with_item_at(second, Move { ..moves[first], from: moves[second].from })
+    .with_item_at(first, Move { ..moves[first], to: moves[second].to })
+    .with_item_at(second, Move { ..moves[second], to: moves[first].to })
 }
 
 // Whether the closest near collision that either player is in would be no closer if they traded
@@ -82,8 +82,8 @@ fn with_traded_spots(moves: [Move], first: Size, second: Size) -> List<Move> {
   claim result == traded(moves, first, second)
 
   var changed = copy moves
-  changed[first] = Move { ..moves[second], from: moves[first].from }
-  changed[second] = Move { ..moves[first], from: moves[second].from }
+  changed[first].to = moves[second].to
+  changed[second].to = moves[first].to
   changed
 }
 

@@ -40,7 +40,7 @@ fn notes(outcome: Outcome, player: Size) -> Text {
   var found = List<Text>()
   if plan.transition.spots[spot].pinned_player is not none { found.push("pinned") }
   if spot != outcome.matched.plan.spot_of[player] { found.push("exchanged") }
-  if plan.move_of(player).via is some(via) { found.push("via {place(via)}") }
+  if plan.transition.vias[player] is some(via) { found.push("via {place(via)}") }
   if outcome.marched.bends.first_where(bend => bend.player == player) is some(bend) {
     found.push("bent via {place(bend.via)}")
   }

@@ -5,8 +5,8 @@ import ./transition { Transition }
 
 // The way from where the player stands to the spot.
 pub spec fn route(transition: Transition, player: Int, spot: Int) -> Move {
-  end = transition.spots[spot]
-  Move { from: transition.players[player].at, to: end.at, via: end.via }
+  from = transition.players[player].at
+  Move { from, to: transition.spots[spot].at, via: transition.vias[player] }
 }
 
 spec fn squared_leg(from: Point, to: Point) -> Int {

@@ -39,10 +39,10 @@ pub fn transition_of(
     section = Section { name: entry.section, stride_limit }
     pinned_player: Size? = if entry.is_pinned { index } else { none }
     players.push(Player { name: "P{index}", section, at: entry.move.from })
-    spots.push(Spot { section, at: entry.move.to, pinned_player, via: entry.move.via })
+    spots.push(Spot { section, at: entry.move.to, pinned_player })
   }
 
-  Transition { players, spots, counts: 1, clearance }
+  Transition { players, vias: entries.map(entry => entry.move.via), spots, counts: 1, clearance }
 }
 
 // Every order of the numbers below `size`, for tests that try all the possible answers.
@@ -83,8 +83,8 @@ pub fn crowded_band(seed: u64) -> Transition {
 // The same, but each pinned player has a halfway point.
 pub fn band_with_vias(seed: u64) -> Transition {
   var rng = random.new(seed), band = crowded_band(seed)
-  for edit spot in band.spots {
-    if spot.pinned_player is not none { spot.via = point(rng.below(100), rng.below(100)) }
+  for player in band.spots.filter_map(spot => spot.pinned_player) {
+    band.vias[player] = point(rng.below(100), rng.below(100))
   }
 
   band

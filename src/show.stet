@@ -207,13 +207,14 @@ spec fn is_reached(
   title == last.to_title and stand_where_sent(players, last.outcome.marched.plan)
 }
 
-// Whether each march goes to its own picture, with that picture's spots, pins, counts and limit,
-// from where the march before it left the players.
+// Whether each march goes to its own picture, with that picture's spots, pins, halfway points,
+// counts and limit, from where the march before it left the players.
 spec fn follows_chart(chart: Chart, marches: [March]) -> Bool {
   marches.size <= chart.pictures.size and every index, march in marches {
     transition = march.outcome.marched.plan.transition
     march.to_title == chart.pictures[index].title
       and transition.spots == chart.pictures[index].spots
+      and transition.vias == chart.pictures[index].vias
       and transition.counts == chart.pictures[index].counts
       and transition.limit == chart.pictures[index].limit
       and transition.clearance == chart.clearance
@@ -273,6 +274,7 @@ pub fn plan_show(chart: Chart, may_bend: Bool = false) -> List<March> {
 
     transition = Transition {
       players,
+      vias: picture.vias,
       spots: picture.spots,
       counts: picture.counts,
       clearance: chart.clearance,

@@ -5,21 +5,16 @@ import ./rules { can_reach, fills_the_spots, is_within_limit, route, squared_spa
 
 pub data Section { name: Text, stride_limit: Length }
 pub data Player { name: Text, section: Section, at: Point }
-
-pub data Spot {
-  section: Section,
-  at: Point,
-  pinned_player: Size? = none,
-  via: Point? = none,  // the halfway point of the player who takes it
-}
+pub data Spot { section: Section, at: Point, pinned_player: Size? = none }
 
 pub data Transition {
   players: List<Player>,
+  vias: List<Point?>,  // each player's halfway point, if the chart gives them one
   spots: List<Spot>,
   counts: Counts,
   clearance: Length,      // No two players should be closer than this.
   limit: Length? = none,  // Nobody's stride should be longer, whatever their instrument.
-}
+} where vias.size == players.size
 
 // The stride limit that's in force for the section's players. A march's own only ever lowers it.
 pub fn Transition.limit_for(self, section: Section) -> Length {
@@ -30,7 +25,7 @@ pub fn Transition.limit_for(self, section: Section) -> Length {
 pub fn Transition.move(self, player: Size, spot: Size) -> Move {
   claim result == route(self, player, spot)
 
-  Move { from: @players[player].at, to: @spots[spot].at, via: @spots[spot].via }
+  Move { from: @players[player].at, to: @spots[spot].at, via: @vias[player] }
 }
 
 pub fn Transition.squared_span(self, player: Size, spot: Size) -> SquaredSpan {

@@ -7,6 +7,7 @@ import system
 import ./chart
 import ./plan
 import ./report
+import ./rules
 import ./show
 
 // Assigns band members to their next spots, so that the longest stride is as short as possible.
@@ -39,7 +40,10 @@ fn main() -> u8 {
 
   // Once a show is planned, the exit code says whether every march is safe, unless output was lost.
   claim every show.plan_show(_, _) returned marches {
-    is_safe = marches.all(march => show.is_safe(march.outcome.marched))
+    is_safe = marches.all(march => {
+      rules.is_safe(march.outcome.marched.plan.transition, march.outcome.marched.moves)
+    })
+
     result == if io.with_stdout failed _ { 3 } else if is_safe { 0 } else { 1 }
   }
 

@@ -2,8 +2,9 @@
 import printf
 import unicode
 import ./geometry { Point, Units }
+import ./limits { players_over_limit }
 import ./measured { Measured }
-import ./show { March, Outcome, players_over_limit }
+import ./show { March, Outcome }
 import ./transition { Section }
 
 pub fn sheets(marches: [March]) -> Text { marches.map(march => sheet(march)).join("\n\n") }

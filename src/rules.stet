@@ -92,6 +92,16 @@ pub spec fn anyone_comes_within(moves: [Move], distance: Int) -> Bool {
   any player in 0..moves.size { comes_within(moves, player, distance) }
 }
 
+// Whether nobody is over their limit, and no two players are ever closer than the clearance.
+pub spec fn is_safe(transition: Transition, moves: [Move]) -> Bool {
+  (every player, move in moves { is_within_limit(transition, player, move) })
+    and every first in 0..moves.size {
+      every second in first + 1..moves.size {
+        not are_ever_close(moves[first], moves[second], transition.clearance)
+      }
+    }
+}
+
 // Whether the closest near collision of all is no closer `after` than `before`, as gaps are
 // printed.
 pub spec fn is_nowhere_closer(before: [Move], after: [Move], clearance: Int) -> Bool {

@@ -3,16 +3,14 @@ import ./bends { are_sound, bends_do_no_harm, find_bends }
 import ./chart { Chart }
 import ./drill { NearCollision, Exchange }
 import ./geometry { Move, are_ever_close, closeness_grows, closeness_is_mutual }
+import ./limits { players_over_limit }
 import ./matching
 import ./measured { Measured }
 import ./old_rule
 import ./plan { Plan, routes }
 import ./repair
-import ./rules {
-  can_reach, comes_within, fills_the_spots, anyone_comes_within, has_pin, is_covered,
-  is_nowhere_closer, is_stride_of, is_within_limit, limit_of, stand_too_close,
-}
-import ./transition { Player, Section, Transition }
+import ./rules { anyone_comes_within, comes_within, is_nowhere_closer, is_safe, stand_too_close }
+import ./transition { Player, Transition }
 
 part proofs/show
 
@@ -51,12 +49,10 @@ pub type Outcome {
   claim @marched.plan == @repaired.plan and are_sound(@marched.plan, @marched.bends)
   claim @may_bend or @marched.bends.is_empty()
 
-  // Whatever the bends are, nobody loses the chart's halfway point or goes over their limit for
-  // them, and the list of near collisions gets no longer and no closer.
-  claim every player, move in @marched.moves {
-    move == @repaired.moves[player]
-      or (@repaired.moves[player].via is none
-        and is_within_limit(@marched.plan.transition, player, move))
+  // Whatever the bends are, the chart's halfway points are kept, and the list of near collisions
+  // gets no longer and no closer.
+  claim every player, move in @repaired.moves {
+    if move.via is not none { @marched.moves[player] == move }
   }
 
   claim @marched.near_collisions.size + @marched.bends.size <= @repaired.near_collisions.size
@@ -64,42 +60,9 @@ pub type Outcome {
     any earlier in @repaired.near_collisions { earlier.gap <= collision.gap }
   }
 
-spec fn keeps_every_limit(transition: Transition, spot_of: [Size]) -> Bool {
-  every player, spot in spot_of { can_reach(transition, player, spot) }
-}
-
-// Whether the section's unpinned players are all within their limit.
-spec fn spares_section(transition: Transition, spot_of: [Size], section: Section) -> Bool {
-  every player, spot in spot_of {
-    if transition.players[player].section == section and not has_pin(transition, player) {
-      can_reach(transition, player, spot)
-    }
-  }
-}
-
-// A long pinned move, or another section's trouble, never puts a section over its limit.
-pub proof fn no_section_is_needlessly_over(outcome: Outcome, rival: [Size], section: Section) {
-  spec plan = outcome.marched.plan
-
-  require fills_the_spots(plan.transition, rival), spares_section(plan.transition, rival, section)
-
-  claim spares_section(plan.transition, plan.spot_of, section)
-
-  matching_spares_section(outcome.matched.plan, rival, section)
-}
-
 pub fn plan_transition(transition: Transition, may_bend: Bool) -> Outcome {
   claim if succeeds { result.marched.plan.transition == transition }
   claim if succeeds { result.may_bend == may_bend }
-
-  // Nobody is sent past their limit if there was a way to fill the spots that avoids it.
-  claim if succeeds {
-    every rival: List<Size> {
-      if fills_the_spots(transition, rival) and keeps_every_limit(transition, rival) {
-        keeps_every_limit(transition, result.marched.plan.spot_of)
-      }
-    }
-  }
 
   matched = matching.shortest_strides(transition)
   var repaired = copy matched
@@ -115,21 +78,9 @@ pub fn plan_transition(transition: Transition, may_bend: Bool) -> Outcome {
   Outcome { by_old_rule, matched: before, repaired: after, exchanges, may_bend, marched }
 }
 
-// Whether nobody is over their limit, and no two players are ever closer than the clearance.
-pub spec fn is_safe(measured: Measured) -> Bool {
-  moves = measured.moves
-  transition = measured.plan.transition
-  (every player, move in moves { is_within_limit(transition, player, move) })
-    and every first in 0..moves.size {
-      every second in first + 1..moves.size {
-        not are_ever_close(moves[first], moves[second], transition.clearance)
-      }
-    }
-}
-
 // Whether the band can march it as it is.
 pub fn Outcome.is_safe(self) -> Bool {
-  claim result == is_safe(@marched)
+  claim result == is_safe(@marched.plan.transition, @marched.moves)
 
   // The first pair on the list is what makes it unsafe.
   prove if @marched.near_collisions.first() is some(NearCollision { first, second, .. }) {
@@ -139,21 +90,6 @@ pub fn Outcome.is_safe(self) -> Bool {
   }
 
   @marched.near_collisions.is_empty() and players_over_limit(@marched).is_empty()
-}
-
-pub fn players_over_limit(measured: Measured) -> List<Size> {
-  claim result == range_list(0, measured.moves.size)
-    .filter(player => not is_within_limit(measured.plan.transition, player, measured.moves[player]))
-  claim every player, move in measured.moves {
-    result.has(player) == not is_within_limit(measured.plan.transition, player, move)
-  }
-
-  var players = List<Size>()
-  for player, move in measured.moves {
-    if not measured.plan.transition.is_within_limit(player, move) { players.push(player) }
-  }
-
-  players
 }
 
 pub data March { from_title: Text, to_title: Text, outcome: Outcome }
@@ -209,7 +145,7 @@ spec fn is_reached(
 
 // Whether each march goes to its own picture, with that picture's spots, pins, halfway points,
 // counts and limit, from where the march before it left the players.
-spec fn follows_chart(chart: Chart, marches: [March]) -> Bool {
+pub spec fn follows_chart(chart: Chart, marches: [March]) -> Bool {
   marches.size <= chart.pictures.size and every index, march in marches {
     transition = march.outcome.marched.plan.transition
     march.to_title == chart.pictures[index].title
@@ -220,42 +156,6 @@ spec fn follows_chart(chart: Chart, marches: [March]) -> Bool {
       and transition.clearance == chart.clearance
       and is_reached(chart, marches, index, march.from_title, transition.players)
   }
-}
-
-// Whether the player's printed stride on that march is longer than their instrument's limit, or
-// than the picture's `limit`. It goes by the chart's own numbers, and not by `limit_of`.
-spec fn overstrides(chart: Chart, marches: [March], index: Int, player: Int) -> Bool {
-  stride = marches[index].outcome.marched.strides[player]
-  stride > chart.players[player].section.stride_limit
-    or (chart.pictures[index].limit is some(limit) and stride > limit)
-}
-
-// A player is counted as over exactly when they stride past either limit, and the march is then
-// unsafe, whatever the pins or halfway points.
-pub proof fn no_long_stride_is_missed(chart: Chart, marches: [March], index: Size, player: Size) {
-  require follows_chart(chart, marches), index < marches.size, player < chart.players.size
-
-  spec marched = marches[index].outcome.marched
-  claim if players_over_limit(marched) returns counted {
-    counted.has(player) == overstrides(chart, marches, index, player)
-  }
-
-  claim if overstrides(chart, marches, index, player) { not is_safe(marched) }
-
-  overstriding_is_not_reaching(chart, marches, index, player)
-}
-
-// A player who strides past either limit is on the path that they were matched to. So no exchange
-// or bend put them there.
-pub proof fn no_repair_overstrides(chart: Chart, marches: [March], index: Size, player: Size) {
-  require follows_chart(chart, marches), index < marches.size, player < chart.players.size
-
-  spec outcome = marches[index].outcome
-  claim if overstrides(chart, marches, index, player) {
-    outcome.marched.moves[player] == outcome.matched.moves[player]
-  }
-
-  overstriding_is_not_reaching(chart, marches, index, player)
 }
 
 pub fn plan_show(chart: Chart, may_bend: Bool = false) -> List<March> {

@@ -9,6 +9,7 @@ import ./plan
 import ./report
 import ./rules
 import ./show
+import ./trouble
 
 // Assigns band members to their next spots, so that the longest stride is as short as possible.
 // Exits with 1 if anyone still passes too close or is over their stride limit.
@@ -68,5 +69,5 @@ fn main() -> u8 {
     return report_error(3, "the output is incomplete: {e}")
   }
 
-  if marches.all(march => march.outcome.is_safe()) { 0 } else { 1 }
+  if marches.all(march => trouble.is_safe(march.outcome.marched)) { 0 } else { 1 }
 }

@@ -6,6 +6,7 @@ import ./limits { players_over_limit }
 import ./measured { Measured }
 import ./show { March, Outcome }
 import ./transition { Section }
+import ./trouble { tight_pictures }
 
 pub fn sheets(marches: [March]) -> Text { marches.map(march => sheet(march)).join("\n\n") }
 
@@ -113,7 +114,7 @@ fn near_collision_list(march: March) -> Text {
       "{transition.players[collision.first].name} and {transition.players[collision.second].name}"
     count = Tenths.units(collision.tenths_of_counts).text().without_trailing_zeros()
     var line = "{pair}, {length(collision.gap)} apart at count {count}"
-    titles = march.tight_pictures(collision)
+    titles = tight_pictures(march, collision)
     if not titles.is_empty() { line.add(", standing too close in {titles.join(" and ")}") }
     text.add("  {printf.replace_control_chars(line)}\n")
   }

@@ -1,5 +1,7 @@
 import ./charts { long_way_round, march_to, opener, three_brushes }
+import ./limits { players_over_limit }
 import ./samples { straight }
+import ./trouble { is_safe }
 
 fn plan_chart(text: Str) -> List<March> { plan_show(chart.parse(text)) }
 
@@ -20,19 +22,19 @@ test "each march begins where the last one ended" {
 
 test "a pin is kept even if it causes trouble, and then the march isn't safe" {
   marches = plan_chart(two_marches())
-  expect marches.map(each => each.outcome.is_safe()) == [true, false]
+  expect marches.map(each => is_safe(each.outcome.marched)) == [true, false]
   expect marches[1].outcome.repaired.near_collisions.size == 1
   expect players_over_limit(marches[1].outcome.repaired) == [0, 1]
 }
 
 test "either kind of trouble is enough" {
   marches = plan_chart(each(two_marches(clearance: "0"), two_marches(flute_limit: "2")))
-  expect not marches[1].outcome.is_safe()
+  expect not is_safe(marches[1].outcome.marched)
 }
 
 test "a stride that a repair lengthened is shortened again if there's a clear way" {
   outcome = plan_chart(long_way_round())[0].outcome
-  expect outcome.is_safe() and outcome.repaired.strides == [516, 560, 354, 396]
+  expect is_safe(outcome.marched) and outcome.repaired.strides == [516, 560, 354, 396]
   expect outcome.exchanges.size == 2
 }
 

@@ -2,19 +2,23 @@
 // before them.
 part of show
 
-proof fn repairs_bring_nobody_closer(before: Plan, exchanges: [Exchange], after: Plan) {
-  require repair.leads_soundly(before, exchanges, after)
+proof fn exchanges_list_no_closer_gap(before: Measured, exchanges: [Exchange], after: Measured) {
+  require repair.leads_soundly(before.plan, exchanges, after.plan)
+  require after.plan.transition == before.plan.transition
+  require before.bends.is_empty(), after.bends.is_empty()
 
-  spec clearance = before.transition.clearance
-  claim is_nowhere_closer(routes(before), routes(after), clearance)
-
-  prove every distance in 0..=clearance {
-    if anyone_comes_within(routes(after), distance) {
-      anyone_comes_within(routes(before), distance)
-    }
-  } by {
-    repair.run_brings_nobody_closer(routes(before), exchanges, routes(after), distance, clearance)
+  claim every collision in after.near_collisions {
+    any earlier in before.near_collisions { earlier.gap <= collision.gap }
   }
+
+  spec clearance = before.plan.transition.clearance
+  prove every distance in 0..=clearance {
+    if anyone_comes_within(after.moves, distance) { anyone_comes_within(before.moves, distance) }
+  } by {
+    repair.run_brings_nobody_closer(before.moves, exchanges, after.moves, distance, clearance)
+  }
+
+  listed_gaps_are_no_closer(before, after)
 }
 
 proof fn listed_gaps_are_no_closer(before: Measured, after: Measured) {

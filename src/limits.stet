@@ -48,6 +48,7 @@ pub proof fn no_long_stride_is_missed(chart: Chart, marches: [March], index: Siz
   }
 
   overstriding_is_being_over(chart, marches, index, player)
+  being_over_is_being_counted(marched, player)
 }
 
 // A player who strides past either limit is on the path that they were matched to. So no exchange

@@ -52,3 +52,11 @@ proof fn overstriding_is_being_over(chart: Chart, marches: [March], index: Size,
     transition.counts,
   )
 }
+
+proof fn being_over_is_being_counted(measured: Measured, player: Size) {
+  require player < measured.moves.size
+  claim if players_over_limit(measured) returns counted {
+    counted.has(player)
+      == not is_within_limit(measured.plan.transition, player, measured.moves[player])
+  }
+}

@@ -1,8 +1,8 @@
 // Reads a chart, which is the arranger's file of sections and pictures. README.md has the format.
-import printf
-import unicode
-import ./geometry { Coordinate, Counts, Length, Point, Units, max_counts, max_length }
+import ./geometry { Counts, Length, Point }
+import ./numbers { InvalidNumber }
 import ./transition { Player, Section, Spot }
+import ./words { Word, joined, key_of, with_lf_endings, words_of }
 
 // A picture after the first. It has as many spots for each section as that section has players.
 pub data Picture {
@@ -22,52 +22,20 @@ pub data Chart {
 
 pub data InvalidChart { line: Size, message: Text }
 
-// What ends a line, besides LF. CR LF has to come first, so that it counts as one.
-const other_line_endings: List<Text> = [
-  "\r\n",
-  "\r",
-  "\u{b}",
-  "\u{c}",
-  "\u{85}",
-  "\u{2028}",
-  "\u{2029}",
-]
-
 pub fn parse(bytes: [u8]) -> Chart {
   var reader = Reader {}
-  var unified = copy bytes
-  for ending in other_line_endings { unified = unified.replace(ending, "\n") }
+  unified = with_lf_endings(bytes)
   lines = unified.split('\n').list()
   for index, raw_line in lines {
     reader.line = index + 1
     line = raw_line.utf8() else fail reader.invalid("the line isn't UTF-8")
-    reader.read_line(words_of(line), later: lines[index + 1..])
+    reader.read_line(words_of(line), later: lines[index + 1..]) catch InvalidNumber(number) {
+      fail reader.invalid(number.message)
+    }
   }
 
   reader.finish()
 }
-
-// A word without its stray characters. Some editors show one of those, the soft hyphen, as a minus
-// sign, so it can't just be dropped from a number.
-data Word {
-  text: Text,
-  had_soft_hyphen: Bool,  // in it, at either end, or alone before it
-}
-
-fn words_of(line: Str) -> List<Word> {
-  var words = List<Word>(), had_soft_hyphen = false
-  for typed in unicode.words(line) {
-    if typed.contains("\u{ad}") { had_soft_hyphen = true }
-    text = without(typed, c => is_stray(c))
-    if text.is_empty() { continue }
-    words.push(Word { text, had_soft_hyphen })
-    had_soft_hyphen = false
-  }
-
-  words
-}
-
-fn joined(words: [Word]) -> Text { words.map(word => word.text).join(" ") }
 
 // Returns the line's first word in lower case, or none if the line is blank or a comment.
 fn keyword_of(words: [Word]) -> Text? {
@@ -82,28 +50,6 @@ fn first_keyword(lines: [[u8]]) -> Text? {
   }
 
   none
-}
-
-// Whether it's an invisible character that pasted text often has, such as a direction mark or a
-// byte-order mark. Joiners and variation selectors aren't, since they shape the letters of a name.
-fn is_stray(c: Char) -> Bool {
-  is_joiner = c is '\u{200c}' | '\u{200d}'
-  unicode.is_default_ignorable(c) and not is_joiner and unicode.category(c) is not :nonspacing_mark
-}
-
-// Names have the same key if they only differ in case, or in ways that the sheet wouldn't show.
-fn key_of(name: Str) -> Text {
-  visible = without(name, c => unicode.is_default_ignorable(c))
-  unicode.name_key(printf.replace_control_chars(unicode.words(visible).join(" ")))
-}
-
-fn without(text: Str, is_unwanted: fn(Char) -> Bool) -> Text {
-  var kept = ""
-  for c in text.chars {
-    if not is_unwanted(c) { kept.push_char(c) }
-  }
-
-  kept
 }
 
 // What's been read so far. The maps are keyed by `key_of`.
@@ -143,7 +89,7 @@ fn Reader.read_line(edit self, words: [Word], later: [[u8]]) {
 fn Reader.read_clearance(edit self, words: [Word]) {
   [_, distance] = words else fail @invalid("expected `clearance DISTANCE`")
   if @clearance is not none { fail @invalid("there's already a clearance") }
-  @clearance = @length(distance)
+  @clearance = numbers.length(distance)
 }
 
 fn Reader.read_section(edit self, words: [Word]) {
@@ -155,7 +101,7 @@ fn Reader.read_section(edit self, words: [Word]) {
   }
 
   if @sections.has(key) { fail @invalid("there's already a section named {name}") }
-  @sections[key] = Section { name, stride_limit: @length(limit) }
+  @sections[key] = Section { name, stride_limit: numbers.length(limit) }
 }
 
 fn Reader.read_start(edit self, words: [Word]) {
@@ -175,7 +121,7 @@ fn Reader.read_march(edit self, words: [Word]) {
 
   @finish_last_picture()
 
-  counts = @counts(words[1])
+  counts = numbers.counts(words[1])
   if ends_with_limit(words[3..]) {
     fail @invalid("a title can't end with a limit, so put it on its own line, just under this one")
   }
@@ -188,14 +134,14 @@ fn Reader.read_march(edit self, words: [Word]) {
 fn ends_with_limit(title: [Word]) -> Bool {
   title.last_items(2) is [keyword, length]
     and keyword.text.equals_no_case_ascii("limit")
-    and parse_thousandths(length.text, lowest: 0) is not none
+    and numbers.is_length(length.text)
 }
 
 fn Reader.read_via(edit self, words: [Word]) {
   if words.size < 4 { fail @invalid("expected `via X Y NAME`") }
   if @pictures.is_empty() { fail @invalid("expected `march COUNTS to TITLE` first") }
 
-  at = Point { x: @coordinate(words[1]), y: @coordinate(words[2]) }
+  at = numbers.point(words[1], words[2])
   player = @player_named(joined(words[3..]))
   if @vias.any(via => via.player == player) {
     fail @invalid("{@players[player].name} already has a halfway point in this picture")
@@ -215,7 +161,7 @@ fn Reader.read_limit(edit self, words: [Word], next_keyword: Str?) {
   [_, limit] = words else fail @invalid("expected `limit LENGTH`")
   picture = @pictures.last() else fail @invalid("expected `march COUNTS to TITLE` first")
   if picture.limit is not none { fail @invalid("there's already a limit in this picture") }
-  @pictures[@pictures.size - 1].limit = @length(limit)
+  @pictures[@pictures.size - 1].limit = numbers.length(limit)
 }
 
 // Reads a player in the starting picture, or a spot in a later one.
@@ -225,7 +171,7 @@ fn Reader.read_place(edit self, words: [Word]) {
   if @start_title is none { fail @invalid("expected `start TITLE` first") }
   if words.size < 3 { fail @invalid("expected an x and a y after the section") }
 
-  at = Point { x: @coordinate(words[1]), y: @coordinate(words[2]) }
+  at = numbers.point(words[1], words[2])
   name = joined(words[3..])
   if @pictures.is_empty() {
     @add_player(Player { name, section, at })
@@ -316,39 +262,4 @@ fn Reader.finish(edit self) -> Chart {
   }
 
   Chart { clearance, start_title, players: @players, pictures: @pictures }
-}
-
-fn parse_counts(word: Str) -> Counts? { Counts.of(try word.to_int()) }
-
-fn parse_thousandths(word: Str, lowest: Coordinate) -> Coordinate? {
-  number = try Units.read(word)
-  if lowest <= number.units <= max_length { number.units } else { none }
-}
-
-fn Reader.counts(self, word: Word) -> Counts {
-  text = @number_text(word)
-  parse_counts(text)
-    else fail @invalid("{text} isn't a whole number of counts from 1 to {max_counts}")
-}
-
-fn Reader.length(self, word: Word) -> Length { Length(@thousandths(word, lowest: 0)) }
-
-fn Reader.coordinate(self, word: Word) -> Coordinate { @thousandths(word, lowest: -max_length) }
-
-fn Reader.thousandths(self, word: Word, lowest: Coordinate) -> Coordinate {
-  text = @number_text(word)
-  if parse_thousandths(text, lowest) is some(number) { return number }
-
-  range = "from {lowest / 1000} to {max_length / 1000}"
-  fail @invalid("{text} isn't a number {range} with at most 3 decimal places")
-}
-
-// The text of a word that's in a number's place.
-fn Reader.number_text(self, word: Word) -> Text {
-  if word.had_soft_hyphen {
-    advice = "delete it or type a minus sign in its place"
-    fail @invalid("there's a soft hyphen (U+00AD) in or beside {word.text}, so {advice}")
-  }
-
-  word.text
 }

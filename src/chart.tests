@@ -1,3 +1,4 @@
+import unicode
 import ./samples { point }
 
 const valid = """

@@ -22,14 +22,27 @@ pub data Chart {
 
 pub data InvalidChart { line: Size, message: Text }
 
+// A line that doesn't begin with one of these begins with a section's name.
+type Keyword = clearance | section | start | march | via | limit
+
 pub fn parse(bytes: [u8]) -> Chart {
   var reader = Reader {}
   unified = with_lf_endings(bytes)
   lines = unified.split('\n').list()
-  for index, raw_line in lines {
+  for index, line in lines {
     reader.line = index + 1
-    line = raw_line.utf8() else fail reader.invalid("the line isn't UTF-8")
-    reader.read_line(words_of(line), later: lines[index + 1..]) catch InvalidNumber(number) {
+    words = words_of(line.utf8() else fail reader.invalid("the line isn't UTF-8"))
+    if is_skipped(words) { continue }
+
+    // Such a limit could mean the march before it or the one after.
+    keyword = keyword_of(words[0])
+    if keyword == :limit and begins_with_march(lines[index + 1..]) {
+      fail reader.invalid(
+        "a limit can't come just before a march, so put it just under its own `march` line"
+      )
+    }
+
+    reader.read_line(keyword, words) catch InvalidNumber(number) {
       fail reader.invalid(number.message)
     }
   }
@@ -37,19 +50,19 @@ pub fn parse(bytes: [u8]) -> Chart {
   reader.finish()
 }
 
-// Returns the line's first word in lower case, or none if the line is blank or a comment.
-fn keyword_of(words: [Word]) -> Text? {
-  first = try words.first()?.text
-  if first.starts_with("#") { none } else { first.lower_ascii() }
-}
+// Whether the line is blank or a comment.
+fn is_skipped(words: [Word]) -> Bool { words.is_empty() or words[0].text.starts_with("#") }
 
-// The keyword of the first of these lines that isn't skipped.
-fn first_keyword(lines: [[u8]]) -> Text? {
+fn keyword_of(word: Word) -> Keyword? { Keyword.from_name(word.text.lower_ascii()) }
+
+// Whether the first of these lines that isn't skipped is a `march`.
+fn begins_with_march(lines: [[u8]]) -> Bool {
   for line in lines {
-    if keyword_of(words_of(line.utf8_lossy())) is some(keyword) { return keyword }
+    words = words_of(line.utf8_lossy())
+    if not is_skipped(words) { return keyword_of(words[0]) == :march }
   }
 
-  none
+  false
 }
 
 // What's been read so far. The maps are keyed by `key_of`.
@@ -67,22 +80,19 @@ type Reader {
 
 data Via { player: Size, at: Point, line: Size }
 
-const keywords: List<Text> = ["clearance", "section", "start", "march", "via", "limit"]
-
 fn Reader.invalid(self, take message: Text) -> InvalidChart {
   InvalidChart { line: @line, message }
 }
 
-fn Reader.read_line(edit self, words: [Word], later: [[u8]]) {
-  keyword = keyword_of(words) else return
+fn Reader.read_line(edit self, keyword: Keyword?, words: [Word]) {
   match keyword {
-    "clearance" => @read_clearance(words)
-    "section" => @read_section(words)
-    "start" => @read_start(words)
-    "march" => @read_march(words)
-    "via" => @read_via(words)
-    "limit" => @read_limit(words, next_keyword: first_keyword(later))
-    else => @read_place(words)
+    some(:clearance) => @read_clearance(words)
+    some(:section) => @read_section(words)
+    some(:start) => @read_start(words)
+    some(:march) => @read_march(words)
+    some(:via) => @read_via(words)
+    some(:limit) => @read_limit(words)
+    none => @read_place(words)
   }
 }
 
@@ -96,7 +106,7 @@ fn Reader.read_section(edit self, words: [Word]) {
   [_, Word { text: name, .. }, limit] =
     words else fail @invalid("expected `section NAME STRIDE-LIMIT`, with a name of one word")
   key = key_of(name)
-  if keywords.has(key) or key.is_empty() or key.starts_with("#") {
+  if Keyword.from_name(key) is not none or key.is_empty() or key.starts_with("#") {
     fail @invalid("a section can't be named {name}")
   }
 
@@ -132,8 +142,8 @@ fn Reader.read_march(edit self, words: [Word]) {
 }
 
 fn ends_with_limit(title: [Word]) -> Bool {
-  title.last_items(2) is [keyword, length]
-    and keyword.text.equals_no_case_ascii("limit")
+  title.last_items(2) is [word, length]
+    and keyword_of(word) == :limit
     and numbers.is_length(length.text)
 }
 
@@ -150,14 +160,7 @@ fn Reader.read_via(edit self, words: [Word]) {
   @vias.push(Via { player, at, line: @line })
 }
 
-fn Reader.read_limit(edit self, words: [Word], next_keyword: Str?) {
-  // It could mean the march before it or the one after.
-  if next_keyword == "march" {
-    fail @invalid(
-      "a limit can't come just before a march, so put it just under its own `march` line"
-    )
-  }
-
+fn Reader.read_limit(edit self, words: [Word]) {
   [_, limit] = words else fail @invalid("expected `limit LENGTH`")
   picture = @pictures.last() else fail @invalid("expected `march COUNTS to TITLE` first")
   if picture.limit is not none { fail @invalid("there's already a limit in this picture") }

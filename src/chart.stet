@@ -1,8 +1,8 @@
 // Reads a chart, which is the arranger's file of sections and pictures. README.md has the format.
 import ./geometry { Counts, Length, Point }
-import ./numbers { InvalidNumber }
+import ./numbers
 import ./transition { Player, Section, Spot }
-import ./words { Word, joined, key_of, with_lf_endings, words_of }
+import ./words { Mistake, Word, joined, key_of, with_lf_endings, words_of }
 
 // A picture after the first. It has as many spots for each section as that section has players.
 pub data Picture {
@@ -12,6 +12,8 @@ pub data Picture {
   spots: List<Spot> = [],
   limit: Length? = none,  // the longest stride for anyone on the march to it
 }
+
+fn Picture.pins(self, player: Size) -> Bool { @spots.any(spot => spot.pinned_player == player) }
 
 pub data Chart {
   clearance: Length,
@@ -42,9 +44,7 @@ pub fn parse(bytes: [u8]) -> Chart {
       )
     }
 
-    reader.read_line(keyword, words) catch InvalidNumber(number) {
-      fail reader.invalid(number.message)
-    }
+    reader.read_line(keyword, words) catch Mistake(mistake) { fail reader.invalid(mistake.message) }
   }
 
   reader.finish()
@@ -65,20 +65,24 @@ fn begins_with_march(lines: [[u8]]) -> Bool {
   false
 }
 
-// What's been read so far. The maps are keyed by `key_of`.
+// What's been read so far.
 type Reader {
   line: Size = 1,
   clearance: Length? = none,
-  sections: Map<Text, Section> = Map(),
+  sections: Map<Text, Section> = Map(),  // by `key_of` each name
   start_title: Text? = none,
-  players: List<Player> = [],
-  player_indexes: Map<Text, Size> = Map(),
-  pictures: List<Picture> = [],
-  picture_line: Size = 1,  // where the last of `pictures` began
-  vias: List<Via> = [],    // in that picture. They wait for its end, since a pin may come later.
+  band: Band = Band {},
+  pictures: List<Picture> = [],  // those that have ended
+  open: OpenPicture? = none,     // the one that's being read, from the first `march` on
 }
 
-data Via { player: Size, at: Point, line: Size }
+type OpenPicture {
+  picture: Picture,
+  line: Size,                // of its `march`
+  vias: List<ViaLine> = [],  // They're checked at its end, since a pin may come later.
+}
+
+data ViaLine { player: Size, line: Size }
 
 fn Reader.invalid(self, take message: Text) -> InvalidChart {
   InvalidChart { line: @line, message }
@@ -97,48 +101,45 @@ fn Reader.read_line(edit self, keyword: Keyword?, words: [Word]) {
 }
 
 fn Reader.read_clearance(edit self, words: [Word]) {
-  [_, distance] = words else fail @invalid("expected `clearance DISTANCE`")
-  if @clearance is not none { fail @invalid("there's already a clearance") }
+  [_, distance] = words else fail Mistake("expected `clearance DISTANCE`")
+  if @clearance is not none { fail Mistake("there's already a clearance") }
   @clearance = numbers.length(distance)
 }
 
 fn Reader.read_section(edit self, words: [Word]) {
   [_, Word { text: name, .. }, limit] =
-    words else fail @invalid("expected `section NAME STRIDE-LIMIT`, with a name of one word")
+    words else fail Mistake("expected `section NAME STRIDE-LIMIT`, with a name of one word")
   key = key_of(name)
   if Keyword.from_name(key) is not none or key.is_empty() or key.starts_with("#") {
-    fail @invalid("a section can't be named {name}")
+    fail Mistake("a section can't be named {name}")
   }
 
-  if @sections.has(key) { fail @invalid("there's already a section named {name}") }
+  if @sections.has(key) { fail Mistake("there's already a section named {name}") }
   @sections[key] = Section { name, stride_limit: numbers.length(limit) }
 }
 
 fn Reader.read_start(edit self, words: [Word]) {
-  if words.size < 2 { fail @invalid("expected `start TITLE`") }
-  if @start_title is not none { fail @invalid("there's already a start") }
+  if words.size < 2 { fail Mistake("expected `start TITLE`") }
+  if @start_title is not none { fail Mistake("there's already a start") }
   @start_title = joined(words[1..])
 }
 
 fn Reader.read_march(edit self, words: [Word]) {
   if words.size < 4 or not words[2].text.equals_no_case_ascii("to") {
-    fail @invalid("expected `march COUNTS to TITLE`")
+    fail Mistake("expected `march COUNTS to TITLE`")
   }
 
-  if @players.is_empty() {
-    fail @invalid("expected `start TITLE` and its players first")
-  }
+  if @band.players.is_empty() { fail Mistake("expected `start TITLE` and its players first") }
 
-  @finish_last_picture()
+  @close_picture()
 
   counts = numbers.counts(words[1])
   if ends_with_limit(words[3..]) {
-    fail @invalid("a title can't end with a limit, so put it on its own line, just under this one")
+    fail Mistake("a title can't end with a limit, so put it on its own line, just under this one")
   }
 
-  vias = List<Point?>.filled(@players.size, none)
-  @pictures.push(Picture { title: joined(words[3..]), counts, vias })
-  @picture_line = @line
+  vias = List<Point?>.filled(@band.players.size, none)
+  @open = OpenPicture { picture: Picture { title: joined(words[3..]), counts, vias }, line: @line }
 }
 
 fn ends_with_limit(title: [Word]) -> Bool {
@@ -148,121 +149,118 @@ fn ends_with_limit(title: [Word]) -> Bool {
 }
 
 fn Reader.read_via(edit self, words: [Word]) {
-  if words.size < 4 { fail @invalid("expected `via X Y NAME`") }
-  if @pictures.is_empty() { fail @invalid("expected `march COUNTS to TITLE` first") }
+  if words.size < 4 { fail Mistake("expected `via X Y NAME`") }
+  edit open = @open else fail Mistake("expected `march COUNTS to TITLE` first")
 
   at = numbers.point(words[1], words[2])
-  player = @player_named(joined(words[3..]))
-  if @vias.any(via => via.player == player) {
-    fail @invalid("{@players[player].name} already has a halfway point in this picture")
+  player = @band.player_named(joined(words[3..]))
+  if open.picture.vias[player] is not none {
+    fail Mistake("{@band.players[player].name} already has a halfway point in this picture")
   }
 
-  @vias.push(Via { player, at, line: @line })
+  open.picture.vias[player] = at
+  open.vias.push(ViaLine { player, line: @line })
 }
 
 fn Reader.read_limit(edit self, words: [Word]) {
-  [_, limit] = words else fail @invalid("expected `limit LENGTH`")
-  picture = @pictures.last() else fail @invalid("expected `march COUNTS to TITLE` first")
-  if picture.limit is not none { fail @invalid("there's already a limit in this picture") }
-  @pictures[@pictures.size - 1].limit = numbers.length(limit)
+  [_, limit] = words else fail Mistake("expected `limit LENGTH`")
+  edit open = @open else fail Mistake("expected `march COUNTS to TITLE` first")
+  if open.picture.limit is not none { fail Mistake("there's already a limit in this picture") }
+  open.picture.limit = numbers.length(limit)
 }
 
 // Reads a player in the starting picture, or a spot in a later one.
 fn Reader.read_place(edit self, words: [Word]) {
   section = @sections.get(key_of(words[0].text))
-    else fail @invalid("there's no section named {words[0].text}")
-  if @start_title is none { fail @invalid("expected `start TITLE` first") }
-  if words.size < 3 { fail @invalid("expected an x and a y after the section") }
+    else fail Mistake("there's no section named {words[0].text}")
+  if @start_title is none { fail Mistake("expected `start TITLE` first") }
+  if words.size < 3 { fail Mistake("expected an x and a y after the section") }
 
   at = numbers.point(words[1], words[2])
   name = joined(words[3..])
-  if @pictures.is_empty() {
-    @add_player(Player { name, section, at })
+  edit open = @open else return @band.add(Player { name, section, at })
+  pinned_player: Size? = if key_of(name).is_empty() {
+    none
   } else {
-    pinned_player: Size? = if key_of(name).is_empty() {
-      none
-    } else {
-      @player_to_pin(name, section)
-    }
-
-    @pictures[@pictures.size - 1].spots.push(Spot { section, at, pinned_player })
+    @band.player_to_pin(name, section, open.picture)
   }
+
+  open.picture.spots.push(Spot { section, at, pinned_player })
 }
 
-fn Reader.add_player(edit self, take player: Player) {
-  key = key_of(player.name)
-  if key.is_empty() {
-    fail @invalid("a player in the starting picture needs a name")
-  }
-
-  if @player_indexes.has(key) {
-    fail @invalid("there's already a player named {player.name}")
-  }
-
-  @player_indexes[key] = @players.size
-  @players.push(player)
+fn Reader.close_picture(edit self) {
+  open = @open.take() else return
+  @check_spots(open)
+  @check_vias(open)
+  @pictures.push(take open.picture)
 }
 
-fn Reader.player_named(self, name: Str) -> Size {
-  @player_indexes.get(key_of(name)) else fail @invalid("there's no player named {name}")
-}
-
-fn Reader.player_to_pin(self, name: Str, section: Section) -> Size {
-  index = @player_named(name)
-  player = @players[index]
-  if player.section != section {
-    fail @invalid("{player.name} plays {player.section.name}, not {section.name}")
-  }
-
-  if @pictures[@pictures.size - 1].spots.any(spot => spot.pinned_player == index) {
-    fail @invalid("{player.name} is already pinned in this picture")
-  }
-
-  index
-}
-
-fn Reader.check_last_picture(self) {
-  picture = @pictures.last() else return
+fn Reader.check_spots(self, open: OpenPicture) {
   for _, section in @sections {
-    players = @players.count(player => player.section == section)
-    spots = picture.spots.count(spot => spot.section == section)
+    players = @band.players.count(player => player.section == section)
+    spots = open.picture.spots.count(spot => spot.section == section)
     if spots != players {
       has = spots.with_noun("spot", "spots")
       needs = players.with_noun("player", "players")
       fail InvalidChart {
-        line: @picture_line,
-        message: "{section.name} has {needs}, but {has} in {picture.title}",
+        line: open.line,
+        message: "{section.name} has {needs}, but {has} in {open.picture.title}",
       }
     }
   }
 }
 
-// Checks the picture, and gives each of its halfway points to its player.
-fn Reader.finish_last_picture(edit self) {
-  @check_last_picture()
-  for via in @vias {
-    edit picture = @pictures[@pictures.size - 1]
-    if not picture.spots.any(spot => spot.pinned_player == via.player) {
-      name = @players[via.player].name
-      fail InvalidChart {
-        line: via.line,
-        message: "{name} has a halfway point, but isn't pinned in this picture",
-      }
-    }
-
-    picture.vias[via.player] = via.at
+fn Reader.check_vias(self, open: OpenPicture) {
+  via = open.vias.first_where(via => not open.picture.pins(via.player)) else return
+  fail InvalidChart {
+    line: via.line,
+    message: "{@band.players[via.player].name} has a halfway point, but isn't pinned in this picture",
   }
-
-  @vias.clear()
 }
 
 fn Reader.finish(edit self) -> Chart {
-  @finish_last_picture()
+  @close_picture()
   clearance = @clearance else fail @invalid("the chart ends without a `clearance DISTANCE`")
   start_title = @start_title else fail @invalid("the chart ends without a `start TITLE`")
   if @pictures.is_empty() {
     fail @invalid("the chart ends without a `march COUNTS to TITLE`")
   }
 
-  Chart { clearance, start_title, players: @players, pictures: @pictures }
+  Chart { clearance, start_title, players: @band.players, pictures: @pictures }
+}
+
+// The players in the starting picture.
+type Band {
+  players: List<Player> = [],
+  indexes: Map<Text, Size> = Map(),  // by `key_of` each name
+}
+
+fn Band.add(edit self, take player: Player) {
+  key = key_of(player.name)
+  if key.is_empty() {
+    fail Mistake("a player in the starting picture needs a name")
+  }
+
+  if @indexes.has(key) { fail Mistake("there's already a player named {player.name}") }
+
+  @indexes[key] = @players.size
+  @players.push(player)
+}
+
+fn Band.player_named(self, name: Str) -> Size {
+  @indexes.get(key_of(name)) else fail Mistake("there's no player named {name}")
+}
+
+fn Band.player_to_pin(self, name: Str, section: Section, picture: Picture) -> Size {
+  index = @player_named(name)
+  player = @players[index]
+  if player.section != section {
+    fail Mistake("{player.name} plays {player.section.name}, not {section.name}")
+  }
+
+  if picture.pins(index) {
+    fail Mistake("{player.name} is already pinned in this picture")
+  }
+
+  index
 }

@@ -1,14 +1,11 @@
 // Reads the numbers in a chart. One that's out of range or too fine is refused, and never rounded.
 import ./geometry { Coordinate, Counts, Length, Point, Units, max_counts, max_length }
-import ./words { Word }
-
-pub data InvalidNumber { message: Text }
+import ./words { Mistake, Word }
 
 pub fn counts(word: Word) -> Counts {
   text = number_text(word)
-  parse_counts(text) else fail InvalidNumber {
-    message: "{text} isn't a whole number of counts from 1 to {max_counts}",
-  }
+  parse_counts(text)
+    else fail Mistake("{text} isn't a whole number of counts from 1 to {max_counts}")
 }
 
 pub fn length(word: Word) -> Length { Length(thousandths(word, lowest: 0)) }
@@ -24,16 +21,14 @@ fn thousandths(word: Word, lowest: Coordinate) -> Coordinate {
   if parse_thousandths(text, lowest) is some(number) { return number }
 
   range = "from {lowest / 1000} to {max_length / 1000}"
-  fail InvalidNumber { message: "{text} isn't a number {range} with at most 3 decimal places" }
+  fail Mistake("{text} isn't a number {range} with at most 3 decimal places")
 }
 
 // The text of a word that's in a number's place.
 fn number_text(word: Word) -> Text {
   if word.had_soft_hyphen {
     advice = "delete it or type a minus sign in its place"
-    fail InvalidNumber {
-      message: "there's a soft hyphen (U+00AD) in or beside {word.text}, so {advice}",
-    }
+    fail Mistake("there's a soft hyphen (U+00AD) in or beside {word.text}, so {advice}")
   }
 
   word.text

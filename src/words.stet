@@ -26,6 +26,11 @@ pub data Word {
   had_soft_hyphen: Bool,  // in it, at either end, or alone before it
 }
 
+// Something that's wrong with a line's words. Whoever is reading the line adds its number.
+pub data Mistake { message: Text }
+
+pub fn Mistake.new(take message: Text) -> Mistake { Mistake { message } }
+
 pub fn words_of(line: Str) -> List<Word> {
   var words = List<Word>(), had_soft_hyphen = false
   for typed in unicode.words(line) {

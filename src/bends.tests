@@ -1,7 +1,8 @@
-import ./geometry { max_length, pass_too_close }
+import ./geometry { max_length }
 import ./matching
 import ./samples {
-  Entry, band_with_vias, bent, crowded_band, straight, point, small_band, transition_of, with_limit,
+  Entry, band_with_vias, bent, crowded_band, gaps_of, point, straight, small_band, transition_of,
+  with_limit,
 }
 
 // The halfway point that each of these pinned moves has after the search.
@@ -62,18 +63,6 @@ test "the search goes eight steps, and no further" {
 test "a halfway point from the chart is kept, and the other player is bent" {
   moves = [bent((40, 1), (40, 0), (40, -1)), straight((0, 0), (80, 0))]
   expect vias_for(moves, stride_limit: 100, clearance: 20) == [point(40, 0), point(40, -30)]
-}
-
-// The gap of each near collision that the player is in, rounded down.
-fn gaps_of(moves: [Move], player: Size, clearance: Length) -> List<Int> {
-  var gaps = List<Int>()
-  for other, move in moves {
-    var gap = clearance
-    while other != player and pass_too_close(moves[player], move, gap) { gap -= 1 }
-    if gap < clearance { gaps.push(gap) }
-  }
-
-  gaps
 }
 
 // The rule for one player, by ranking every point. These bands are far from the edge of the range,

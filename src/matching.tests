@@ -1,13 +1,10 @@
 import ./samples {
-  Entry, longest_free_squared_span, straight, permutations, small_band, transition_of,
-}
-
-fn file_of_three() -> Transition {
-  transition_of([20, 10, 0].map(x => Entry { move: straight((x, 0), (x + 10, 0)) }))
+  Entry, file_of_three, longest_free_squared_span, straight, permutations, small_band,
+  transition_of,
 }
 
 test "a file shuffles along, and nobody sprints" {
-  expect shortest_strides(file_of_three()).spot_of == [0, 1, 2]
+  expect shortest_strides(transition_of(file_of_three())).spot_of == [0, 1, 2]
 }
 
 test "it agrees with trying every way to fill the spots" (seed: u64) {
@@ -24,11 +21,11 @@ test "wrong distances from the C module can't pass off a worse plan" {
   // These make the old rule's answer look free, or look like the best that's possible.
   cost = each(0, 900)
   Drill.squared_distances.answer_next([999, cost, 999, 999, 999, cost, cost, 999, 999])
-  expect shortest_strides(file_of_three()) fails FailedCheck.not_shortest
+  expect shortest_strides(transition_of(file_of_three())) fails FailedCheck.not_shortest
 }
 
 test "a crowd can't count a player twice" {
-  transition = file_of_three()
+  transition = transition_of(file_of_three())
   section = transition.players[0].section
   expect Crowd { section, players: [2], squared_distance: 100 }.is_genuine(transition)
   expect not Crowd { section, players: [2, 2], squared_distance: 101 }.is_genuine(transition)
@@ -36,11 +33,13 @@ test "a crowd can't count a player twice" {
 
 test "a crowd is all from its own section" {
   section = Section { name: "tuba", stride_limit: 1000 }
-  expect not Crowd { section, players: [2], squared_distance: 100 }.is_genuine(file_of_three())
+  expect not Crowd { section, players: [2], squared_distance: 100 }.is_genuine(
+    transition_of(file_of_three())
+  )
 }
 
 test "a long pinned move can't excuse a sprint by someone else" {
-  var entries = [20, 10, 0].map(x => Entry { move: straight((x, 0), (x + 10, 0)) })
+  var entries = file_of_three()
   entries.push(Entry { move: straight((0, 500), (900, 500)), is_pinned: true })
   transition = transition_of(entries)
   expect shortest_strides(transition).spot_of == [0, 1, 2, 3]

@@ -1,10 +1,5 @@
 import ./plan { FailedCheck }
-import ./samples { Entry, straight, transition_of }
-
-// Three players in a file, who all have to move 10 to the right.
-fn file_of_three() -> List<Entry> {
-  [20, 10, 0].map(x => Entry { move: straight((x, 0), (x + 10, 0)) })
-}
+import ./samples { file_of_three, transition_of }
 
 test "the last player gets the spot that's left" {
   expect nearest_free_spots(transition_of(file_of_three())).spot_of == [1, 2, 0]

@@ -1,9 +1,9 @@
-import ./geometry { Length, pass_too_close }
+import ./geometry { Length }
 import ./matching
 import ./old_rule
 import ./samples {
-  Entry, band_with_vias, bent, crowded_band, longest_free_squared_span, straight, small_band,
-  transition_of, with_limit,
+  Entry, band_with_vias, bent, crowded_band, gaps_of, longest_free_squared_span, straight,
+  small_band, transition_of, with_limit,
 }
 import ./transition { Transition }
 
@@ -104,13 +104,16 @@ test "a candidate is out of date if either of its players has traded" {
   expect not share_a_player(Exchange { first: 0, second: 2 }, made)
 }
 
-fn count_passes(transition: Transition, spot_of: [Size]) -> Int {
+fn moves_to(transition: Transition, spot_of: [Size]) -> List<Move> {
+  List.filled_by(spot_of.size, player => transition.move(player, spot_of[player]))
+}
+
+// Each pair is counted for its later player.
+fn count_near_collisions(transition: Transition, spot_of: [Size]) -> Int {
+  moves = moves_to(transition, spot_of)
   var count = 0
-  for a in 0..spot_of.size {
-    for b in 0..a {
-      first = transition.move(a, spot_of[a])
-      if pass_too_close(first, transition.move(b, spot_of[b]), transition.clearance) { count += 1 }
-    }
+  for player in 0..moves.size {
+    count += gaps_of(moves[..player + 1], player, transition.clearance).size
   }
 
   count
@@ -125,16 +128,11 @@ fn traded(spot_of: [Size], exchange: Exchange) -> List<Size> {
 // The smallest gap, rounded down, of the near collisions that either player is in. It's the
 // clearance if they're in none.
 fn smallest_gap(transition: Transition, spot_of: [Size], exchange: Exchange) -> Int {
-  var gap = transition.clearance
-  for player in [exchange.first, exchange.second] {
-    move = transition.move(player, spot_of[player])
-    for other, spot in spot_of {
-      if other == player { continue }
-      while pass_too_close(move, transition.move(other, spot), gap) { gap -= 1 }
-    }
-  }
-
-  gap
+  moves = moves_to(transition, spot_of)
+  [exchange.first, exchange.second]
+      .flat_map(player => gaps_of(moves, player, transition.clearance))
+      .min()
+    else transition.clearance
 }
 
 // Whether an exchange may send the player this far. These bands march for one count.
@@ -147,6 +145,7 @@ fn is_short_enough(transition: Transition, player: Size, spot: Size) -> Bool {
 
 // Every exchange that keeps the rules and leaves fewer near collisions, found by trying them all.
 fn helpful_exchanges(transition: Transition, spot_of: [Size]) -> List<Exchange> {
+  at_first = count_near_collisions(transition, spot_of)
   var helpful = List<Exchange>()
   for second in 0..spot_of.size {
     for first in 0..second {
@@ -154,7 +153,7 @@ fn helpful_exchanges(transition: Transition, spot_of: [Size]) -> List<Exchange> 
       after = traded(spot_of, exchange)
       if transition.allows(after)
           and [first, second].all(player => is_short_enough(transition, player, after[player]))
-          and count_passes(transition, after) < count_passes(transition, spot_of)
+          and count_near_collisions(transition, after) < at_first
           and smallest_gap(transition, after, exchange)
             >= smallest_gap(transition, spot_of, exchange) {
         helpful.push(exchange)
@@ -178,22 +177,14 @@ fn lengthened_to(transition: Transition, spot_of: [Size], exchange: Exchange) ->
   if longest_after > longest_before { longest_after } else { 0 }
 }
 
-fn passes_nobody(transition: Transition, spot_of: [Size], player: Size) -> Bool {
-  move = transition.move(player, spot_of[player])
-  for other, spot in spot_of {
-    if other == player { continue }
-    if pass_too_close(move, transition.move(other, spot), transition.clearance) { return false }
-  }
-
-  true
-}
-
 // Whether the exchange that led to `after` kept the rules, and left its two players clear of
 // everyone.
 fn is_harmless(transition: Transition, after: [Size], exchange: Exchange) -> Bool {
-  transition.allows(after) and [exchange.first, exchange.second].all(player => {
-    is_short_enough(transition, player, after[player]) and passes_nobody(transition, after, player)
-  })
+  transition.allows(after)
+    and [exchange.first, exchange.second].all(
+      player => is_short_enough(transition, player, after[player])
+    )
+    and smallest_gap(transition, after, exchange) == transition.clearance
 }
 
 // Whether the exchange harmlessly shortens a move that's longer than its section needed at the

@@ -1,6 +1,6 @@
-// Ways for the tests to build their inputs.
+// Ways for the tests to build their inputs, and slow, plain ways to measure the answers.
 import random
-import ./geometry { Coordinate, Length, Move, Point }
+import ./geometry { Coordinate, Length, Move, Point, pass_too_close }
 import ./transition { Player, Section, Spot, Transition }
 
 pub fn point(x: Coordinate, y: Coordinate) -> Point { Point { x, y } }
@@ -43,6 +43,11 @@ pub fn transition_of(
   }
 
   Transition { players, vias: entries.map(entry => entry.move.via), spots, counts: 1, clearance }
+}
+
+// Three players in a file, who all have to move 10 to the right.
+pub fn file_of_three() -> List<Entry> {
+  [20, 10, 0].map(x => Entry { move: straight((x, 0), (x + 10, 0)) })
 }
 
 // Every order of the numbers below `size`, for tests that try all the possible answers.
@@ -109,4 +114,16 @@ pub fn longest_free_squared_span(transition: Transition, spot_of: [Size], sectio
   }
 
   longest
+}
+
+// The gap of each near collision that the player is in, rounded down.
+pub fn gaps_of(moves: [Move], player: Size, clearance: Length) -> List<Int> {
+  var gaps = List<Int>()
+  for other, move in moves {
+    var gap = clearance
+    while other != player and pass_too_close(moves[player], move, gap) { gap -= 1 }
+    if gap < clearance { gaps.push(gap) }
+  }
+
+  gaps
 }

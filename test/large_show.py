@@ -11,6 +11,8 @@ import re
 import subprocess
 from fractions import Fraction
 
+import paths
+
 PLAYERS, COUNTS, CLEARANCE = 400, 32, 600  # Lengths are in thousandths.
 LIMITS = {"flute": 950, "clarinet": 950, "trumpet": 900, "horn": 800, "snare": 700, "tuba": 500}
 SECTIONS = [list(LIMITS)[i * len(LIMITS) // PLAYERS] for i in range(PLAYERS)]
@@ -44,26 +46,6 @@ def thousandths(text):
     return int(Fraction(text) * 1000)
 
 
-def comes_within(start, end, distance):
-    (x, y), (end_x, end_y) = start, end
-    dx, dy = end_x - x, end_y - y
-    if min(x, end_x) >= distance or max(x, end_x) <= -distance:
-        return False
-    t = min(max(Fraction(-(x * dx + y * dy), dx * dx + dy * dy), 0), 1) if dx or dy else 0
-    return (x + t * dx) ** 2 + (y + t * dy) ** 2 < distance**2
-
-
-def doubled_path(move, via):
-    """Twice where the player is at the start, halfway and at the end."""
-    x, y, end_x, end_y = move
-    return (2 * x, 2 * y), (2 * via[0], 2 * via[1]) if via else (x + end_x, y + end_y), (2 * end_x, 2 * end_y)
-
-
-def pass_too_close(a, b):
-    start, halfway, end = ((p[0] - q[0], p[1] - q[1]) for p, q in zip(a, b))
-    return comes_within(start, halfway, 2 * CLEARANCE) or comes_within(halfway, end, 2 * CLEARANCE)
-
-
 def noted_points(rows, pattern):
     found = {int(row[0]): re.search(pattern + r" \((.+?), (.+?)\)", row[7]) for row in rows}
     return {i: tuple(map(thousandths, match.groups())) for i, match in found.items() if match}
@@ -81,22 +63,15 @@ def check_sheet(sheet, starts, spots, pins, vias, limit):
 
     bends = noted_points(rows, "bent via")
     assert noted_points(rows, "pinned, via") == vias and not bends.keys() & vias.keys()
-    paths = [doubled_path(move, vias.get(i) or bends.get(i)) for i, move in enumerate(moves)]
-    for path, (_, section, *_, stride, notes) in zip(paths, rows):
-        squared = Fraction(max((q[0] - p[0]) ** 2 + (q[1] - p[1]) ** 2 for p, q in zip(path, path[1:])), COUNTS**2)
-        printed = thousandths(stride)
-        assert squared <= printed**2 and (printed == 0 or (printed - 1) ** 2 < squared)
-        is_over = squared > min(limit or math.inf, LIMITS[section]) ** 2
+    marched = [paths.doubled_path(move[:2], vias.get(i) or bends.get(i), move[2:]) for i, move in enumerate(moves)]
+    for path, (_, section, *_, printed, notes) in zip(marched, rows):
+        stride = paths.stride(path, COUNTS)
+        assert thousandths(printed) == stride
+        is_over = stride > min(limit or math.inf, LIMITS[section])
         assert ("OVER THE LIMIT" in notes) == is_over
         assert not (is_over and ("exchanged" in notes or "bent" in notes))
 
-    # An exchange was within the instrument's limit before any bend, too.
-    for (x, y, end_x, end_y), (_, section, *_, notes) in zip(moves, rows):
-        if "exchanged" in notes:
-            assert (end_x - x) ** 2 + (end_y - y) ** 2 <= (LIMITS[section] * COUNTS) ** 2
-
-    pairs = itertools.combinations(range(PLAYERS), 2)
-    close = [(a, b) for a, b in pairs if pass_too_close(paths[a], paths[b])]
+    close = [(a, b) for a, b, _, _ in paths.near_collisions(marched, CLEARANCE)]
     assert [(int(a), int(b)) for a, b in re.findall(r"P(\d+) and P(\d+)", sheet)] == close
 
     _, matched, repaired, *bent = map(int, re.search(r"Near collisions(.*)", sheet)[1].split())

@@ -4,7 +4,6 @@
 The proofs stop before the sheet's text is written, and begin after the chart is read, so this covers
 both ends. It uses exact fractions, and shares nothing with the program or its C module.
 """
-import functools
 import itertools
 import math
 import os
@@ -13,6 +12,8 @@ import re
 import subprocess
 from collections import Counter, namedtuple
 from fractions import Fraction
+
+import paths
 
 # Lengths are in thousandths. A plan is a tuple with each player's place in the list of spots.
 Spot = namedtuple("Spot", "section at pin via")
@@ -29,26 +30,17 @@ def place(point):
     return "({}, {})".format(*(length(n).rstrip("0").rstrip(".") for n in point))
 
 
-def squared(start, end):
-    return (end[0] - start[0]) ** 2 + (end[1] - start[1]) ** 2
-
-
 def path(march, plan, player):
-    """Where the player is at the start, halfway and at the end, in half-thousandths."""
-    start, spot = march.starts[player], march.spots[plan[player]]
-    ends = [(start, start), (spot.via, spot.via) if spot.via else (start, spot.at), (spot.at, spot.at)]
-    return tuple((p[0] + q[0], p[1] + q[1]) for p, q in ends)
+    spot = march.spots[plan[player]]
+    return paths.doubled_path(march.starts[player], spot.via, spot.at)
 
 
 def squared_span(march, plan, player):
-    """The square of the true stride times the counts."""
-    start, spot = march.starts[player], march.spots[plan[player]]
-    return 4 * max(squared(start, spot.via), squared(spot.via, spot.at)) if spot.via else squared(start, spot.at)
+    return paths.squared_span(path(march, plan, player))
 
 
 def stride(march, plan, player):
-    move = squared_span(march, plan, player)
-    return math.isqrt(move - 1) // march.counts + 1 if move else 0
+    return paths.stride(path(march, plan, player), march.counts)
 
 
 def limit_for(march, section):
@@ -59,25 +51,8 @@ def is_over(march, plan, player):
     return stride(march, plan, player) > limit_for(march, march.sections[player])
 
 
-@functools.cache
-def closest(path_a, path_b):
-    """The least squared gap between two paths, and the first fraction of the march at which it's so."""
-    offsets = [(p[0] - q[0], p[1] - q[1]) for p, q in zip(path_a, path_b)]
-    found = []
-    for half, ((x, y), (end_x, end_y)) in enumerate(zip(offsets, offsets[1:])):
-        dx, dy = end_x - x, end_y - y
-        t = min(max(Fraction(-(x * dx + y * dy), dx * dx + dy * dy), 0), 1) if dx or dy else 0
-        found.append((Fraction((x + t * dx) ** 2 + (y + t * dy) ** 2, 4), Fraction(half + t, 2)))
-    return min(found)
-
-
 def near_collisions(march, plan):
-    """Yields each pair that's too close, with their gap and the count at which they're closest."""
-    paths = [path(march, plan, i) for i in range(len(plan))]
-    for a, b in itertools.combinations(range(len(plan)), 2):
-        squared_gap, t = closest(paths[a], paths[b])
-        if squared_gap < march.clearance**2:
-            yield a, b, math.isqrt(math.floor(squared_gap)), t * march.counts
+    return list(paths.near_collisions([path(march, plan, i) for i in range(len(plan))], march.clearance))
 
 
 def every_plan(march):
@@ -94,7 +69,7 @@ def by_old_rule(march):
         if player not in plan:
             ours = [at for at, spot in enumerate(march.spots) if spot.section == march.sections[player]]
             free = [at for at in ours if at not in plan.values()]
-            plan[player] = min(free, key=lambda at: squared(start, march.spots[at].at))
+            plan[player] = min(free, key=lambda at: paths.squared_distance(start, march.spots[at].at))
     return tuple(plan[player] for player in range(len(plan)))
 
 
@@ -121,7 +96,7 @@ def figures(march, plan):
         longest = max(stride(march, plan, i) for i in players if march.sections[i] == section)
         column[f"{section} (limit {length(limit_for(march, section))})"] = length(longest)
     column["Players over their limit"] = str(sum(is_over(march, plan, i) for i in players))
-    column["Near collisions"] = str(len(list(near_collisions(march, plan))))
+    column["Near collisions"] = str(len(near_collisions(march, plan)))
     return column
 
 
@@ -149,7 +124,7 @@ def allowed_exchanges(march, plans, plan):
         if after not in plans or any(is_over(march, after, i) for i in pair):
             continue
         old_gap, new_gap = (smallest_gap(march, each, pair) for each in (plan, after))
-        old_count, new_count = (len(list(near_collisions(march, each))) for each in (plan, after))
+        old_count, new_count = (len(near_collisions(march, each)) for each in (plan, after))
         old_move, new_move = (max(squared_span(march, each, i) for i in pair) for each in (plan, after))
         if new_gap >= old_gap and (new_count < old_count or (new_move < old_move and new_gap == march.clearance)):
             yield after
@@ -204,23 +179,23 @@ def cells(table):
 def tight_pictures(march, number, plan, a, b):
     """The titles of the pictures in which the two stand too close."""
     places = {f"Set {number}": march.starts, f"Set {number + 1}": [march.spots[at].at for at in plan]}
-    return [title for title, at in places.items() if squared(at[a], at[b]) < march.clearance**2]
+    return [title for title, at in places.items() if paths.squared_distance(at[a], at[b]) < march.clearance**2]
 
 
 def check_trouble(march, number, plan, text):
     heading, *lines = text.splitlines()
-    collisions = list(near_collisions(march, plan))
+    collisions = near_collisions(march, plan)
     clearance = length(march.clearance)
     assert heading == (f"Still passing closer than {clearance}:" if collisions else f"Nobody passes closer than {clearance}.")
     assert len(lines) == len(collisions)
-    for line, (a, b, gap, count) in zip(lines, collisions):
+    for line, (a, b, gap, when) in zip(lines, collisions):
         titles = tight_pictures(march, number, plan, a, b)
         ending = f", standing too close in {' and '.join(titles)}" if titles else ""
         assert line.endswith(ending)
         seen[f"too close in {len(titles)}"] += 1
         words, printed = line.removesuffix(ending).rsplit(" ", 1)
         assert words == f"  P{a} and P{b}, {length(gap)} apart at count"
-        assert abs(Fraction(printed) - count) <= Fraction(1, 20)
+        assert abs(Fraction(printed) - when * march.counts) <= Fraction(1, 20)
 
 
 def check_sheet(march, number, sheet, may_bend):

@@ -19,7 +19,16 @@ import paths
 Spot = namedtuple("Spot", "section at pin via")
 March = namedtuple("March", "sections limits clearance starts spots counts limit")
 MAX_LENGTH = 100_000_000
-seen = Counter()
+
+# A picture's `lines` are its spots, halfway points and limit, in the order that the chart has them.
+Picture = namedtuple("Picture", "spots counts limit lines")
+Show = namedtuple("Show", "sections limits clearance starts pictures")
+
+# What a sheet shows: the march as charted and with its bends, and the plan as matched and after its exchanges.
+Outcome = namedtuple("Outcome", "number charted bent matched plan exchanges")
+
+
+# What the program should print
 
 
 def length(thousandths):
@@ -172,79 +181,127 @@ def with_bends(march, plan):
     return march
 
 
+def tight_pictures(outcome, a, b):
+    """The titles of the pictures in which the two stand too close."""
+    march = outcome.charted
+    places = {f"Set {outcome.number}": march.starts, f"Set {outcome.number + 1}": ends(outcome)}
+    return [title for title, at in places.items() if paths.squared_distance(at[a], at[b]) < march.clearance**2]
+
+
+def ends(outcome):
+    return [outcome.charted.spots[at].at for at in outcome.plan]
+
+
+def count_bends(outcome):
+    return sum(before != after for before, after in zip(outcome.charted.spots, outcome.bent.spots))
+
+
+def exit_code(outcomes):
+    """0 if every march is safe, and otherwise 1."""
+    columns = [figures(outcome.bent, outcome.plan) for outcome in outcomes]
+    return int(any(column[row] != "0" for column in columns for row in ("Near collisions", "Players over their limit")))
+
+
+# Checking what was printed
+
+
 def cells(table):
     return [re.split("  +", line.strip()) for line in table.splitlines()]
 
 
-def tight_pictures(march, number, plan, a, b):
-    """The titles of the pictures in which the two stand too close."""
-    places = {f"Set {number}": march.starts, f"Set {number + 1}": [march.spots[at].at for at in plan]}
-    return [title for title, at in places.items() if paths.squared_distance(at[a], at[b]) < march.clearance**2]
+def explain_moves(march, rows, matched_column, may_bend):
+    """Returns each matching, final plan and bent march that would print these rows and that column."""
+    plans = every_plan(march)
+    return [
+        (matched, plan, bent)
+        for plan in plans if [place(march.spots[at].at) for at in plan] == [row[3] for row in rows]
+        for bent in [with_bends(march, plan) if may_bend else march]
+        for matched in best_matchings(march, plans)
+        if rows == [player_row(march, bent, matched, plan, i) for i in range(len(plan))]
+        and matched_column == figures(march, matched)
+    ]
 
 
-def check_trouble(march, number, plan, text):
+def check_comparison(outcome, heading, rows, may_bend):
+    march, bends = outcome.charted, count_bends(outcome)
+    columns = [figures(march, plan) for plan in (by_old_rule(march), outcome.matched, outcome.plan)]
+    columns += [figures(outcome.bent, outcome.plan)] * may_bend
+    assert heading[3:] == [f"After {bends} bend{'s' * (bends != 1)}"] * may_bend
+    assert {label: rest for label, *rest in rows} == {label: [column[label] for column in columns] for label in columns[0]}
+
+
+def check_exchanges(outcome, explanations):
+    march, matched, plan, exchanges = outcome.charted, outcome.matched, outcome.plan, outcome.exchanges
+    players, plans = range(len(plan)), every_plan(march)
+    moved = [i for i in players if plan[i] != matched[i]]
+    saved = len(near_collisions(march, matched)) - len(near_collisions(march, plan))
+    assert len(moved) / 2 <= exchanges and (saved > 0 if exchanges else saved == 0)
+    assert any(after in reachable(march, plans, before, exchanges) for before, after, _ in explanations)
+    assert not any(is_over(march, plan, i) for i in moved)
+    assert smallest_gap(march, plan, players) >= smallest_gap(march, matched, players)
+
+
+def check_near_collisions(outcome, text):
     heading, *lines = text.splitlines()
-    collisions = near_collisions(march, plan)
-    clearance = length(march.clearance)
+    march = outcome.bent
+    collisions, clearance = near_collisions(march, outcome.plan), length(march.clearance)
     assert heading == (f"Still passing closer than {clearance}:" if collisions else f"Nobody passes closer than {clearance}.")
     assert len(lines) == len(collisions)
     for line, (a, b, gap, when) in zip(lines, collisions):
-        titles = tight_pictures(march, number, plan, a, b)
+        titles = tight_pictures(outcome, a, b)
         ending = f", standing too close in {' and '.join(titles)}" if titles else ""
         assert line.endswith(ending)
-        seen[f"too close in {len(titles)}"] += 1
         words, printed = line.removesuffix(ending).rsplit(" ", 1)
         assert words == f"  P{a} and P{b}, {length(gap)} apart at count"
         assert abs(Fraction(printed) - when * march.counts) <= Fraction(1, 20)
 
 
 def check_sheet(march, number, sheet, may_bend):
-    """Returns where the players end up, and whether the march is safe."""
+    """Returns the Outcome that it shows."""
     title, moves, comparison, trouble = sheet.split("\n\n")
     assert title == f"Set {number} -> Set {number + 1}, {march.counts:,} count{'s' * (march.counts > 1)}"
-    rows, (heading, *compared) = cells(moves)[1:], cells(comparison)
-    old, middle, last = ({row[0]: row[column] for row in compared} for column in (1, 2, 3))
-    assert old == figures(march, by_old_rule(march))
 
-    # Matchings can tie and spots can coincide, so any pair of plans that explains the sheet will do.
-    plans = every_plan(march)
-    explained = [
-        (matched, plan, bent)
-        for plan in plans if [place(march.spots[at].at) for at in plan] == [row[3] for row in rows]
-        for bent in [with_bends(march, plan) if may_bend else march]
-        for matched in best_matchings(march, plans)
-        if rows == [player_row(march, bent, matched, plan, i) for i in range(len(plan))]
-        and middle == figures(march, matched)
-    ]
-    assert explained
-    matched, plan, bent = explained[0]
-    assert last == figures(march, plan)
-    check_trouble(bent, number, plan, trouble)
+    # Matchings can tie and spots can coincide, so any explanation of the sheet will do.
+    heading, *compared = cells(comparison)
+    explanations = explain_moves(march, cells(moves)[1:], {row[0]: row[2] for row in compared}, may_bend)
+    assert explanations
+    matched, plan, bent = explanations[0]
+    outcome = Outcome(number, march, bent, matched, plan, exchanges=int(heading[2].split()[1]))
 
-    bends = sum(before != after for before, after in zip(march.spots, bent.spots))
-    marched = figures(bent, plan)
-    assert heading[3:] == [f"After {bends} bend{'s' * (bends != 1)}"] * may_bend
-    assert {row[0]: row[4:] for row in compared} == {label: [n] * may_bend for label, n in marched.items()}
-    seen["bends"] += bends
-    seen["vias"] += sum(spot.via is not None for spot in march.spots)
-    if march.limit is not None:
-        for i in range(len(plan)):
-            was_over = is_over(bent._replace(limit=None), plan, i)
-            seen["newly over"] += is_over(bent, plan, i) and not was_over
-            seen["only over their instrument's"] += was_over and stride(bent, plan, i) <= march.limit
-
-    exchanges = int(heading[2].split()[1])
-    moved = [i for i in range(len(plan)) if plan[i] != matched[i]]
-    saved = int(middle["Near collisions"]) - int(last["Near collisions"])
-    assert len(moved) / 2 <= exchanges and (saved > 0 if exchanges else saved == 0)
-    assert any(after in reachable(march, plans, before, exchanges) for before, after, _ in explained)
-    assert not any(is_over(march, plan, i) for i in moved)
-    assert smallest_gap(march, plan, range(len(plan))) >= smallest_gap(march, matched, range(len(plan)))
-    seen["exchanges"] += exchanges
-    return [march.spots[at].at for at in plan], marched["Near collisions"] == marched["Players over their limit"] == "0"
+    check_comparison(outcome, heading, compared, may_bend)
+    check_exchanges(outcome, explanations)
+    check_near_collisions(outcome, trouble)
+    return outcome
 
 
-def check_show(rng, has_vias=False, may_bend=False, has_limits=False):
+def check_run(show, run, may_bend):
+    """Returns each march's Outcome."""
+    sheets, starts, outcomes = run.stdout.split("\n\n\n"), show.starts, []
+    assert run.stderr == "" and len(sheets) == len(show.pictures)
+    for number, (sheet, picture) in enumerate(zip(sheets, show.pictures)):
+        march = March(show.sections, show.limits, show.clearance, starts, picture.spots, picture.counts, picture.limit)
+        outcomes.append(check_sheet(march, number, sheet, may_bend))
+        starts = ends(outcomes[-1])
+    assert run.returncode == exit_code(outcomes)
+    return outcomes
+
+
+# Drawing a show, and writing its chart
+
+
+def draw_lines(rng, spots, limit, is_last):
+    """Returns a picture's lines, each as its first word, its lengths and the player that it names, if any."""
+    lines = [(spot.section, spot.at, spot.pin) for spot in spots]
+    for spot in spots:
+        if spot.via:
+            lines.insert(rng.randint(0, len(lines)), ("via", spot.via, spot.pin))
+    if limit is not None:
+        # It can only be a picture's last line if no march follows.
+        lines.insert(rng.randint(0, len(lines) - (not is_last)), ("limit", [limit], None))
+    return lines
+
+
+def draw_show(rng, has_vias=False, has_limits=False):
     # A coarse grid makes ties and shared spots common. The widest reaches the largest coordinates.
     step, reach = rng.choice([(1, 3), (250, 4), (1, 4000), (MAX_LENGTH // 4, 4)])
     longest = step * reach
@@ -252,53 +309,71 @@ def check_show(rng, has_vias=False, may_bend=False, has_limits=False):
     def point():
         return step * rng.randint(-reach, reach), step * rng.randint(-reach, reach)
 
-    limits = {name: rng.choice([rng.randint(0, longest), longest]) for name in ("flute", "tuba", "unused")}
-    sections = rng.choices(["flute", "tuba"], [2, 1], k=rng.randint(1, 6))
-    clearance, starts = rng.randint(0, longest // 2), [point() for _ in sections]
-    lines = [f"clearance {length(clearance)}", *(f"section {name} {length(n)}" for name, n in limits.items())]
-    lines += ["start Set 0", *(f"{sections[i]} {length(x)} {length(y)} P{i}" for i, (x, y) in enumerate(starts))]
-    pictures, marches = [], rng.randint(1, 3)
-    for number in range(marches):
+    def picture(is_last):
         spots = [Spot(section, point(), i if rng.random() < 0.2 else None, None) for i, section in enumerate(sections)]
         if has_vias:
             spots = [spot._replace(pin=i, via=point()) if rng.random() < 0.3 else spot for i, spot in enumerate(spots)]
         rng.shuffle(spots)
         counts = rng.choice([1, 2, 3, 8, 100_000])
         limit = rng.randint(0, longest) if has_limits and rng.random() < 0.7 else None
-        pictures.append((spots, counts, limit))
-        lines.append(f"march {counts} to Set {number + 1}")
-        body = [f"{section} {length(x)} {length(y)} {'' if pin is None else f'P{pin}'}" for section, (x, y), pin, _ in spots]
-        for _, _, pin, via in spots:
-            if via:
-                body.insert(rng.randint(0, len(body)), f"via {length(via[0])} {length(via[1])} P{pin}")
-        if limit is not None:
-            # It can only be a picture's last line if no march follows.
-            body.insert(rng.randint(0, len(body) - (number < marches - 1)), f"limit {length(limit)}")
-        lines += body
+        return Picture(spots, counts, limit, draw_lines(rng, spots, limit, is_last))
 
-    chart = "\n".join(lines)
+    limits = {name: rng.choice([rng.randint(0, longest), longest]) for name in ("flute", "tuba", "unused")}
+    sections = rng.choices(["flute", "tuba"], [2, 1], k=rng.randint(1, 6))
+    clearance, starts, marches = rng.randint(0, longest // 2), [point() for _ in sections], rng.randint(1, 3)
+    return Show(sections, limits, clearance, starts, [picture(number == marches - 1) for number in range(marches)])
+
+
+def write_chart(show):
+    def line(word, lengths, player=None):
+        return " ".join([word, *map(length, lengths)] + [f"P{player}"] * (player is not None))
+
+    lines = [line("clearance", [show.clearance]), *(line(f"section {name}", [n]) for name, n in show.limits.items())]
+    lines += ["start Set 0", *(line(show.sections[i], at, i) for i, at in enumerate(show.starts))]
+    for number, picture in enumerate(show.pictures, 1):
+        lines += [f"march {picture.counts} to Set {number}", *(line(*each) for each in picture.lines)]
+    return "\n".join(lines)
+
+
+# Running the shows
+
+
+def cases_in(outcome):
+    """Counts the things that the shows have to include often enough for their checks to mean anything."""
+    charted, bent, plan = outcome.charted, outcome.bent, outcome.plan
+    vias = sum(spot.via is not None for spot in charted.spots)
+    seen = Counter(exchanges=outcome.exchanges, bends=count_bends(outcome), vias=vias)
+    for a, b, _, _ in near_collisions(bent, plan):
+        seen[f"too close in {len(tight_pictures(outcome, a, b))}"] += 1
+    if charted.limit is not None:
+        for i in range(len(plan)):
+            was_over = is_over(bent._replace(limit=None), plan, i)
+            seen["newly over"] += is_over(bent, plan, i) and not was_over
+            seen["only over their instrument's"] += was_over and stride(bent, plan, i) <= charted.limit
+    return seen
+
+
+def try_show(show, may_bend=False):
+    """Runs the program on the show and checks it. Returns the cases that were seen."""
+    chart = write_chart(show)
     run = subprocess.run([os.environ["PROGRAM"]] + ["--bend"] * may_bend, input=chart, text=True, capture_output=True, timeout=60)
     try:
-        sheets, exit_code = run.stdout.split("\n\n\n"), 0
-        assert run.stderr == "" and len(sheets) == len(pictures)
-        for number, (sheet, picture) in enumerate(zip(sheets, pictures)):
-            starts, is_safe = check_sheet(March(sections, limits, clearance, starts, *picture), number, sheet, may_bend)
-            exit_code |= not is_safe
-        assert run.returncode == exit_code
-        seen[f"exit code {exit_code}"] += 1
+        outcomes = check_run(show, run, may_bend)
     except AssertionError:
         print(chart, run.stdout, run.stderr, sep="\n\n")
         raise
+    return sum(map(cases_in, outcomes), Counter([f"exit code {run.returncode}"]))
 
 
+seen = Counter()
 for seed in range(600):
-    check_show(random.Random(seed))
+    seen += try_show(draw_show(random.Random(seed)))
 for seed in range(600, 900):
-    check_show(random.Random(seed), has_vias=seed % 3 != 0, may_bend=seed % 3 != 1)
+    seen += try_show(draw_show(random.Random(seed), has_vias=seed % 3 != 0), may_bend=seed % 3 != 1)
 assert all(seen[case] >= 50 for case in ("exchanges", "vias", "bends", "exit code 0", "exit code 1")), seen
 assert all(seen[f"too close in {count}"] >= 5 for count in (0, 1, 2)), seen
 
-seen.clear()
+seen = Counter()
 for seed in range(900, 1200):
-    check_show(random.Random(seed), has_vias=seed % 3 == 0, may_bend=seed % 2 == 0, has_limits=True)
+    seen += try_show(draw_show(random.Random(seed), has_vias=seed % 3 == 0, has_limits=True), may_bend=seed % 2 == 0)
 assert all(seen[case] >= 20 for case in ("exchanges", "bends", "newly over", "only over their instrument's", "exit code 0")), seen

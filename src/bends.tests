@@ -1,7 +1,7 @@
 import ./geometry { max_length }
 import ./matching
 import ./samples {
-  Entry, band_with_vias, bent, crowded_band, gaps_of, point, straight, small_band, transition_of,
+  Entry, band_with_vias, bent, crowded_band, gaps_of, point, small_band, straight, transition_of,
   with_limit,
 }
 

@@ -1,6 +1,6 @@
 // These tests call the real C code.
 import ./geometry { max_length }
-import ./samples { SmallMove, bent, straight, point }
+import ./samples { SmallMove, bent, point, straight }
 
 test "a stride is the distance over the counts, rounded up" {
   moves = [straight((0, 0), (3000, 4000)), straight((0, 0), (5000, 1)), straight((7, 7), (7, 7))]

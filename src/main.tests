@@ -1,7 +1,7 @@
 // These tests run the real main, with the real C module, on a simulated machine. This file has the
 // ways that a run can end, and command/ has a file for each group of rules.
 import server/scenarios { CommandResult, run_command, start_command }
-import ./drill { NearCollision, Drill }
+import ./drill { Drill, NearCollision }
 
 with scenarios
 

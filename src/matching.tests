@@ -1,5 +1,5 @@
 import ./samples {
-  Entry, file_of_three, longest_free_squared_span, straight, permutations, small_band,
+  Entry, file_of_three, longest_free_squared_span, permutations, small_band, straight,
   transition_of,
 }
 

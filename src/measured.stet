@@ -7,7 +7,7 @@ import ./geometry {
   max_length, pass_too_close,
 }
 import ./plan { FailedCheck, Plan, routes }
-import ./rules { near_collision_count, near_collisions_with, is_stride_of }
+import ./rules { is_stride_of, near_collision_count, near_collisions_with }
 
 pub type Measured {
   pub readonly plan: Plan,

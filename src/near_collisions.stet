@@ -1,7 +1,7 @@
 // Counts the near collisions that one or two players are in, and finds how close they are, so that
 // an exchange or a bend can be judged. That's far quicker than counting every pair again.
 import ./geometry { Length, Move, are_ever_close, closeness_is_mutual, pass_too_close }
-import ./rules { near_collision_count, near_collisions_with, comes_within }
+import ./rules { comes_within, near_collision_count, near_collisions_with }
 
 part proofs/near_collisions
 

@@ -4,7 +4,7 @@ import ./near_collisions
 import ./drill { Drill, Exchange }
 import ./geometry { Move, SquaredSpan, are_ever_close, closeness_is_mutual }
 import ./plan { FailedCheck, Plan, routes }
-import ./rules { can_reach, near_collision_count, comes_within, anyone_comes_within, squared_span }
+import ./rules { anyone_comes_within, can_reach, comes_within, near_collision_count, squared_span }
 import ./transition { Section }
 
 part proofs/repair

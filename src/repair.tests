@@ -2,8 +2,8 @@ import ./geometry { Length }
 import ./matching
 import ./old_rule
 import ./samples {
-  Entry, band_with_vias, bent, crowded_band, gaps_of, longest_free_squared_span, straight,
-  small_band, transition_of, with_limit,
+  Entry, band_with_vias, bent, crowded_band, gaps_of, longest_free_squared_span, small_band,
+  straight, transition_of, with_limit,
 }
 import ./transition { Transition }
 

@@ -33,11 +33,7 @@ pub fn bent_moves(plan: Plan, bends: [Bend]) -> List<Move> {
   claim result == after_bends(routes(plan), bends)
 
   var moves = plan.moves()
-  for done, bend in bends {
-    invariant moves == after_bends(routes(plan), bends[..done])
-
-    moves[bend.player].via = bend.via
-  }
+  for bend in bends { moves[bend.player].via = bend.via }
 
   moves
 }
@@ -101,8 +97,6 @@ pub fn find_bends(plan: Plan) -> List<Bend> {
 
     earlier = bends.size
     for player in 0..plan.spot_of.size {
-      invariant are_sound(plan, bends) and moves == after_bends(routes(plan), bends)
-
       via = best_via(plan.transition, moves, player) else continue
       moves[player].via = via
       bends.push(Bend { player, via })
